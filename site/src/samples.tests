@@ -1,0 +1,46 @@
+// Histories for the other tests to share.
+import ./history { Event, History }
+
+// Reads events such as "A A B<A1", where the third is on B and receives a message from A1.
+pub fn written(process_count: Int, text: Str) -> History {
+  var history = History(process_count)
+  for word in text.words() {
+    (_, sender) = word.cut('<')
+    event = Event { process: word[0] - 'A', sender: sender.map(name => named(history, name)) }
+    expect history.add(event)
+  }
+
+  history
+}
+
+pub fn named(history: History, name: Str) -> Int {
+  history.all().first_where(event => history.name(event) == name) else panic("no such event")
+}
+
+pub fn names(history: History, events: [Int]) -> Text {
+  events.map(event => history.name(event)).join(" ")
+}
+
+// A2 sends to B2, and B3 sends to C2.
+//
+//     A1  A2            A3
+//           \
+//     B1     B2  B3        B4
+//                  \
+//     C1            C2  C3
+pub fn relay() -> History { written(3, "A B C A B<A2 B C<B3 A B C") }
+
+pub type Small = Int where 0 <= it <= 13
+pub data Move { process: Small, sender: Small? }
+
+// Makes a history of generated moves. A message that can't be received is left out.
+pub fn played(moves: [Move]) -> History {
+  var history = History(4)
+  for move in moves {
+    process = move.process % 4
+    sender = move.sender.map(send => send % max(history.size(), 1))
+    if not history.add(Event { process, sender }) { _ = history.add(Event { process }) }
+  }
+
+  history
+}
