@@ -1,0 +1,131 @@
+// One event precedes another just when a chain of steps leads from the first to the second.
+import ./history { History }
+
+// The events that a chain passes through, with both of its ends.
+pub type Chain = List<Int>
+
+// There's no way to say that one event precedes another without giving the chain.
+pub type Verdict = before(Chain) | after(Chain) | concurrent
+
+pub fn is_chain(history: History, chain: [Int], from: Int, to: Int) -> Bool {
+  chain.size >= 2
+    and chain[0] == from
+    and chain[chain.size - 1] == to
+    and every at in 1..chain.size { history.is_step(chain[at - 1], chain[at]) }
+}
+
+// Lamport's "happened before". `chains_precede` and `find_chain` show between them that this is
+// true just when there's a chain.
+pub spec fn precedes(history: History, from: Int, to: Int) -> Bool {
+  claim if result { 0 <= from < to < history.size() }
+  decreases max(to, 0)
+
+  any via in 0..to {
+    history.is_step(via, to) and (via == from or precedes(history, from, via))
+  }
+}
+
+pub proof fn chains_precede(history: History, chain: [Int], from: Int, to: Int) {
+  require is_chain(history, chain, from, to)
+  claim precedes(history, from, to)
+
+  if chain.size > 2 {
+    chains_precede(history, chain[..chain.size - 1], from, chain[chain.size - 2])
+  }
+}
+
+proof fn no_chain(history: History, from: Int, to: Int) {
+  require not precedes(history, from, to)
+  claim every chain: Chain { not is_chain(history, chain, from, to) }
+
+  prove every chain: Chain {
+    if is_chain(history, chain, from, to) { false }
+  } by {
+    chains_precede(history, chain, from, to)
+  }
+}
+
+// Says how the first event stands to the second.
+pub fn relate(history: History, first: Int, second: Int) -> Verdict {
+  require history.has(first) and history.has(second)
+  claim match result {
+    :before(chain) => is_chain(history, chain, first, second)
+    :after(chain) => is_chain(history, chain, second, first)
+    :concurrent => every chain: Chain {
+      not is_chain(history, chain, first, second) and not is_chain(history, chain, second, first)
+    }
+  }
+
+  if find_chain(history, first, second) is some(chain) { return :before(chain) }
+  if find_chain(history, second, first) is some(chain) { return :after(chain) }
+  proof no_chain(history, first, second)
+  proof no_chain(history, second, first)
+  :concurrent
+}
+
+// What a search should come back with: a chain if there is one, and none otherwise.
+spec fn is_finding(history: History, found: Chain?, from: Int, to: Int) -> Bool {
+  (found is not none) == precedes(history, from, to)
+    and if found is some(chain) { is_chain(history, chain, from, to) }
+}
+
+// Finds the chain that's easiest to follow: the one with the fewest messages, and then steps.
+pub fn find_chain(history: History, from: Int, to: Int) -> Chain? {
+  require history.has(from) and history.has(to)
+  claim is_finding(history, result, from, to)
+
+  var found = List<Chain?>()
+  for event in 0..to + 1 {
+    invariant found.size == event
+    invariant every at, chain in found { is_finding(history, chain, from, at) }
+
+    found.push(best_chain(history, found, from, event))
+  }
+
+  found[to]
+}
+
+// `found` has the best chain from `from` to each of the events that are listed before `to`.
+fn best_chain(history: History, found: [Chain?], from: Int, to: Int) -> Chain? {
+  proved require history.has(from) and history.has(to) and found.size == to
+  proved require every at, chain in found { is_finding(history, chain, from, at) }
+  claim is_finding(history, result, from, to)
+
+  var best: Chain? = none
+  for via, so_far in found {
+    invariant if best is some(chain) { is_chain(history, chain, from, to) }
+    invariant (best is not none) == any tried in 0..via {
+      history.is_step(tried, to) and (tried == from or precedes(history, from, tried))
+    }
+
+    if not history.is_step(via, to) { continue }
+    start: Chain = if via == from { [from] } else { so_far else continue }
+    chain = start + [to]
+    if best is some(other) and effort(history, other) <= effort(history, chain) { continue }
+    best = chain
+  }
+
+  best
+}
+
+fn effort(history: History, chain: [Int]) -> (Int, Int) {
+  (message_count(history, chain), chain.size)
+}
+
+pub fn message_count(history: History, chain: [Int]) -> Int {
+  steps(chain).count(((from, to)) => history.process(from) != history.process(to))
+}
+
+pub fn steps(chain: [Int]) -> List<(Int, Int)> {
+  List.filled_by(max(chain.size - 1, 0), at => (chain[at], chain[at + 1]))
+}
+
+// A chain from each event that precedes this one.
+pub fn chains_to(history: History, event: Int) -> List<Chain> {
+  history.all().filter_map(from => find_chain(history, from, event))
+}
+
+// A chain to each event that this one precedes.
+pub fn chains_from(history: History, event: Int) -> List<Chain> {
+  history.all().filter_map(to => find_chain(history, event, to))
+}
