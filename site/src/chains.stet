@@ -34,6 +34,18 @@ pub proof fn chains_precede(history: History, chain: [Int], from: Int, to: Int) 
   }
 }
 
+pub proof fn precedes_is_transitive(history: History, first: Int, second: Int, third: Int) {
+  require precedes(history, first, second) and precedes(history, second, third)
+  claim precedes(history, first, third)
+  decreases max(third, 0)
+
+  prove every via in 0..third {
+    if precedes(history, second, via) { precedes(history, first, via) }
+  } by {
+    precedes_is_transitive(history, first, second, via)
+  }
+}
+
 proof fn no_chain(history: History, from: Int, to: Int) {
   require not precedes(history, from, to)
   claim every chain: Chain { not is_chain(history, chain, from, to) }

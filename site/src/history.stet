@@ -62,10 +62,13 @@ pub fn History.lane(self, process: Int) -> List<Int> {
   @all().filter(event => @process(event) == process)
 }
 
-// An event's place among those of its process, counting from 1.
-pub fn History.number(self, event: Int) -> Int {
-  @events[..event].count(earlier => earlier.process == @events[event].process) + 1
+// How many events of this process are listed before `end`.
+pub fn History.count_before(self, end: Int, process: Int) -> Int {
+  @events[..end].count(event => event.process == process)
 }
+
+// An event's place among those of its process, counting from 1.
+pub fn History.number(self, event: Int) -> Int { @count_before(event, @process(event)) + 1 }
 
 pub fn process_name(process: Int) -> Str { ["A", "B", "C", "D"][process] }
 
