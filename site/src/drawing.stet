@@ -1,0 +1,141 @@
+// A drawing gives each event of a history a place from left to right. Every drawing that the page
+// shows, even for one frame, is of this type.
+import ./chains { precedes, relate }
+import ./clocks { clocks }
+import ./history { History }
+
+pub const width = 1000
+
+// The least distances between two events of one process, and between the ends of a message. The
+// longest chain just fits in the width.
+pub const lane_gap = 75
+pub const message_gap = 30
+
+pub type Drawing { pub readonly history: History, pub readonly places: List<Int> }
+  claim is_spaced(@history, @places) and is_on_paper(@places)
+  // No message arrives before it's sent.
+  claim every receive, event in @history.events {
+    if event.sender is some(send) { @places[send] < @places[receive] }
+  }
+
+pub fn gap(history: History, from: Int, to: Int) -> Int {
+  if history.process(from) == history.process(to) { lane_gap } else { message_gap }
+}
+
+pub spec fn is_spaced(history: History, places: [Int]) -> Bool {
+  places.size == history.size() and every to in 0..places.size {
+    every from in 0..to {
+      if history.is_step(from, to) { places[from] + gap(history, from, to) <= places[to] }
+    }
+  }
+}
+
+pub spec fn is_on_paper(places: [Int]) -> Bool {
+  every place in places { 0 <= place <= width }
+}
+
+// Puts each event where it's wished, and moves those that would break a rule.
+pub fn Drawing.new(history: History, wishes: [Int]) -> Drawing {
+  require wishes.size == history.size()
+  claim result.history == history
+  claim if is_spaced(history, wishes) and is_on_paper(wishes) { result.places == wishes }
+
+  Drawing { history, places: pulled_earlier(history, pushed_later(history, wishes)) }
+}
+
+// Moves each event right until it's on the paper, and clear of its causes.
+fn pushed_later(history: History, wishes: [Int]) -> List<Int> {
+  require wishes.size == history.size()
+  claim is_spaced(history, result) and every place in result { place >= 0 }
+  claim if is_spaced(history, wishes) and is_on_paper(wishes) { result == wishes }
+
+  var places = List<Int>()
+  for to, wish in wishes {
+    var place = wish.clamp(0, width)
+    for from in 0..to {
+      if history.is_step(from, to) { place = max(place, places[from] + gap(history, from, to)) }
+    }
+
+    places.push(place)
+  }
+
+  places
+}
+
+// Moves each event left until it's clear of its effects, and of the paper's right edge.
+fn pulled_earlier(history: History, wishes: [Int]) -> List<Int> {
+  require wishes.size == history.size()
+  claim is_spaced(history, result)
+  claim every event, place in result {
+    place <= width
+      and if is_spaced(history, wishes) { place >= min(wishes[event], safe_place(history, event)) }
+  }
+
+  claim if is_spaced(history, wishes) and is_on_paper(wishes) { result == wishes }
+
+  var places = wishes.map(wish => min(wish, width))
+  for from in reverse 0..wishes.size {
+    for to in from + 1..wishes.size {
+      if history.is_step(from, to) {
+        places[from] = min(places[from], places[to] - gap(history, from, to))
+      }
+    }
+  }
+
+  places
+}
+
+// An event that's this far left leaves room for all those that are listed after it.
+spec fn safe_place(history: History, event: Int) -> Int {
+  width - (history.size() - 1 - event) * lane_gap
+}
+
+// The nearest that an event can come to the left edge and to the right.
+pub fn Drawing.reach(self, event: Int) -> (Int, Int) {
+  size = @history.size()
+  leftmost = Drawing(@history, List.filled(size, 0))
+  rightmost = Drawing(@history, List.filled(size, width))
+  (leftmost.places[event], rightmost.places[event])
+}
+
+// Drags one event as near to a place as it can go. It pushes along only the events that are in
+// its way, which are those that it has a chain to or from.
+pub fn Drawing.dragged(self, event: Int, place: Int) -> Drawing {
+  claim result.history == @history
+
+  (leftmost, rightmost) = @reach(event)
+  var wishes = copy @places
+  wishes[event] = place.clamp(leftmost, rightmost)
+  if place < @places[event] { wishes = pulled_earlier(@history, wishes) }
+  Drawing(@history, wishes)
+}
+
+// One frame of the move to another drawing of the same history.
+pub fn Drawing.toward(self, goal: Drawing, per_mille: Int) -> Drawing {
+  require goal.places.size == @places.size
+  claim result.history == @history
+
+  Drawing(@history, List.filled_by(@places.size, event => {
+    (@places[event] * (1000 - per_mille) + goal.places[event] * per_mille) / 1000
+  }))
+}
+
+// A cause is always drawn to the left of its effects. The drill is about why the converse is false.
+pub proof fn causes_are_to_the_left(drawing: Drawing, from: Int, to: Int) {
+  require precedes(drawing.history, from, to)
+  claim drawing.places[from] < drawing.places[to]
+}
+
+pub proof fn stretching_changes_no_answer(
+  drawing: Drawing,
+  wishes: [Int],
+  first: Int,
+  second: Int,
+) {
+  require wishes.size == drawing.history.size()
+  require drawing.history.has(first) and drawing.history.has(second)
+  claim if Drawing(drawing.history, wishes) returns stretched {
+    relate(stretched.history, first, second) == relate(drawing.history, first, second)
+      and clocks(stretched.history) == clocks(drawing.history)
+  }
+}
