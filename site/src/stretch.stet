@@ -1,0 +1,128 @@
+// Chooses drawings that are easy on the eye. This only makes wishes, and `Drawing` keeps the rules.
+import random { Rng }
+import ./drawing { Drawing, gap, width }
+import ./history { History, Message }
+
+// An event to drag to a place, and hold there.
+pub data Pin { event: Int, place: Int }
+
+const attempts = 12
+
+// Any tidy drawing of a history.
+pub fn scattered(edit rng: Rng, history: History) -> Drawing {
+  claim result.history == history
+
+  tidiest(history, () => arranged(edit rng, history, [
+    Pin { event: rng.below(history.size()), place: rng.below(width) },
+  ]))
+}
+
+// A tidy drawing with the second event this far right of the first, or as near to that as the
+// history allows. Each event in `drawn_in` is brought as close to them as it can be.
+pub fn posed(
+  edit rng: Rng,
+  history: History,
+  first: Int,
+  second: Int,
+  distance: Int,
+  drawn_in: [Int] = [],
+) -> Drawing {
+  claim result.history == history
+
+  (low, high) = room_for_first(history, first, second, distance)
+  tidiest(history, () => {
+    place = low + (high - low) * rng.between(20, 80) / 100
+    var pins = drawn_in.map(event => Pin { event, place })
+    pins.push(Pin { event: first, place })
+    pins.push(Pin { event: second, place: place + distance })
+    arranged(edit rng, history, pins)
+  })
+}
+
+// The places for the first event that leave room for the second.
+fn room_for_first(history: History, first: Int, second: Int, distance: Int) -> (Int, Int) {
+  drawing = Drawing(history, List.filled(history.size(), 0))
+  (leftmost, rightmost) = drawing.reach(first)
+  (second_leftmost, second_rightmost) = drawing.reach(second)
+  (
+    (second_leftmost - distance).clamp(leftmost, rightmost),
+    (second_rightmost - distance).clamp(leftmost, rightmost),
+  )
+}
+
+fn tidiest(history: History, attempt: fn() -> List<Int>) -> Drawing {
+  claim result.history == history
+
+  best = List.filled_by(attempts, _ => attempt()).min_by(places => clutter(history, places))
+  Drawing(history, best else panic("there was no attempt"))
+}
+
+// Drags each pinned event to its place, and then lets the others spread out.
+fn arranged(edit rng: Rng, history: History, pins: [Pin]) -> List<Int> {
+  var drawing = Drawing(history, history.all().map(event => event * width / history.size()))
+  for pin in pins { drawing = drawing.dragged(pin.event, pin.place) }
+
+  var places = copy drawing.places
+  loose = history.all().filter(event => not pins.any(pin => pin.event == event))
+  for _ in 0..5 {
+    for event in loose {
+      (low, high) = slack(history, places, event)
+      places[event] = low + (high - low) * rng.between(20, 80) / 100
+    }
+  }
+
+  places
+}
+
+// How far an event can slide each way without pushing another.
+fn slack(history: History, places: [Int], event: Int) -> (Int, Int) {
+  var low = 0, high = width
+  for other, place in places {
+    if history.is_step(other, event) { low = max(low, place + gap(history, other, event)) }
+    if history.is_step(event, other) { high = min(high, place - gap(history, event, other)) }
+  }
+
+  (low, high)
+}
+
+// Roughly how a drawing comes out, in pixels.
+table Screen | unit: F64 | lane_height: F64 | clearance: F64 {
+  desktop    | 0.75      | 96.0             | 26.0
+  phone      | 0.3       | 96.0             | 16.0
+}
+
+// How badly arrows brush past events that they have nothing to do with. It's 0 if none does.
+pub fn clutter(history: History, places: [Int]) -> Int {
+  var total = 0.0
+  for message in history.messages() {
+    for event in 0..places.size {
+      if event == message.send or event == message.receive { continue }
+      for screen in Screen.all {
+        distance = distance_to_arrow(history, places, screen, event, message)
+        total += max(screen.clearance - distance, 0.0)
+      }
+    }
+  }
+
+  total.to_int_clamped(0, 10_000)
+}
+
+fn distance_to_arrow(
+  history: History,
+  places: [Int],
+  screen: Screen,
+  event: Int,
+  message: Message,
+) -> F64 {
+  (x, y) = offset(history, places, screen, message.send, event)
+  (run, rise) = offset(history, places, screen, message.send, message.receive)
+  along = ((x * run + y * rise) / (run * run + rise * rise)).clamp(0.0, 1.0)
+  (x - along * run).hypot(y - along * rise)
+}
+
+fn offset(history: History, places: [Int], screen: Screen, from: Int, to: Int) -> (F64, F64) {
+  (
+    F64(places[to] - places[from]) * screen.unit,
+    F64(history.process(to) - history.process(from)) * screen.lane_height,
+  )
+}

@@ -1,0 +1,31 @@
+import random
+import ./samples { named, relay, written }
+
+fn distance_when_posed(seed: u32, first_name: Str, second_name: Str, distance: Int) -> Int {
+  var rng = random.new(seed)
+  (first, second) = (named(relay(), first_name), named(relay(), second_name))
+  places = posed(edit rng, relay(), first, second, distance).places
+  places[second] - places[first]
+}
+
+test "concurrent events can be posed in either order, or level" (seed: u8) {
+  distance = each(-400, 0, 400)
+  expect distance_when_posed(seed, "A3", "C2", distance) == distance
+}
+
+test "a chain can be squeezed no shorter than its steps" (seed: u8) {
+  expect distance_when_posed(seed, "A2", "C2", -400) == 30 + 75 + 30
+  expect distance_when_posed(seed, "A2", "C2", 600) == 600
+}
+
+test "an arrow that runs through another event is clutter" {
+  history = written(3, "A B C<A1")
+  expect clutter(history, [100, 200, 300]) > 0
+  expect clutter(history, [100, 600, 300]) == 0
+}
+
+test "a scattered drawing keeps its arrows clear" (seed: u8) {
+  var rng = random.new(seed)
+  history = written(3, "A B B C<A1 B")
+  expect clutter(history, scattered(edit rng, history).places) == 0
+}
