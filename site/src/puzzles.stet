@@ -1,0 +1,144 @@
+// A puzzle is a drawing and two of its events, stretched so that one habit gives the wrong answer.
+import ./chains { chains_to, find_chain, message_count }
+import ./drawing { Drawing, width }
+import ./habits {
+  Answer, Habit, diagnose, false_trail, picture_answer, reversed_message, right_answer, short_trail,
+}
+import random { Rng }
+import ./history { History, Message }
+import ./levels { Level, random_history }
+import ./stretch { clutter, posed }
+
+// A puzzle with no trap is a decoy. Its picture tells the truth, so that distrusting every picture
+// is no way to pass.
+pub data Puzzle { drawing: Drawing, first: Int, second: Int, trap: Habit? }
+
+// Two events that are this far apart clearly seem to be in order.
+const clear_distance = 400
+
+// A chain that's no longer than this looks squeezed.
+const squeezed_distance = 300
+
+// An arrow that runs no further right than this looks steep.
+const steep_run = 150
+
+// Makes a puzzle whose first event precedes the second, or else is meant to seem to.
+pub fn new_puzzle(edit rng: Rng, level: Level, trap: Habit?) -> Puzzle {
+  loop {
+    history = random_history(edit rng, level)
+    (first, second) = rng.choice(suitable_pairs(history, trap)) else continue
+    puzzle = Puzzle { drawing: bait(edit rng, history, first, second, trap), first, second, trap }
+    if clutter(history, puzzle.drawing.places) == 0 and puzzle.is_tempting() { return puzzle }
+  }
+}
+
+fn suitable_pairs(history: History, trap: Habit?) -> List<(Int, Int)> {
+  var pairs = List<(Int, Int)>()
+  for second in history.all() {
+    // An event that has heard from nobody would have a dull clock.
+    if chains_to(history, second).size < history.number(second) { continue }
+    for first in history.all() {
+      if history.process(first) == history.process(second) { continue }
+      if suits(history, first, second, trap) { pairs.push((first, second)) }
+    }
+  }
+
+  pairs
+}
+
+fn suits(history: History, first: Int, second: Int, trap: Habit?) -> Bool {
+  if find_chain(history, first, second) is some(chain) {
+    return can_be_squeezed(history, first, second) and match trap {
+      none => chain.size > 2
+      some(habit) => habit == :indirect and message_count(history, chain) >= 2
+    }
+  }
+
+  if find_chain(history, second, first) is not none { return false }
+  match trap {
+    some(:position) =>
+      not has_short_trail(history, first, second) and not has_short_trail(history, second, first)
+    some(:backward) => has_short_trail(history, first, second)
+    else => false
+  }
+}
+
+fn can_be_squeezed(history: History, first: Int, second: Int) -> Bool {
+  tightest =
+    Drawing(history, List.filled(history.size(), 0)).dragged(first, width).dragged(second, 0)
+  tightest.places[second] - tightest.places[first] <= squeezed_distance
+}
+
+fn has_short_trail(history: History, from: Int, to: Int) -> Bool {
+  false_trail(history, from, to) is some(trail) and trail.size <= short_trail
+}
+
+fn bait(edit rng: Rng, history: History, first: Int, second: Int, trap: Habit?) -> Drawing {
+  match trap {
+    none | some(:position) => posed(edit rng, history, first, second, rng.between(450, 600))
+
+    // The chain is squeezed until its ends look nearly simultaneous.
+    some(:indirect) => posed(edit rng, history, first, second, 0)
+
+    // The arrow stands as near upright as it can, so that its direction is easy to miss. The two
+    // events are level, so that position can't be what misled.
+    some(:backward) => {
+      arrow = tempting_arrow(history, first, second)
+      posed(edit rng, history, first, second, 0, drawn_in: [arrow.send, arrow.receive])
+    }
+  }
+}
+
+fn tempting_arrow(history: History, first: Int, second: Int) -> Message {
+  trail = false_trail(history, first, second) else panic("the pair has no trail")
+  reversed_message(history, trail) else panic("the trail reverses no arrow")
+}
+
+// Whether the trap's habit gives a wrong answer that no other habit would.
+fn Puzzle.is_tempting(self) -> Bool {
+  match @trap {
+    none => @distance() >= clear_distance
+    some(:position) => @distance() >= clear_distance and @blames(:before, :position)
+    some(:backward) => {
+      arrow = tempting_arrow(@drawing.history, @first, @second)
+      is_steep = @drawing.places[arrow.receive] - @drawing.places[arrow.send] <= steep_run
+      is_steep and @distance() == 0 and @blames(:before, :backward)
+    }
+    some(:indirect) => @blames(:concurrent, :indirect)
+  }
+}
+
+fn Puzzle.blames(self, given: Answer, habit: Habit) -> Bool {
+  diagnose(@drawing, @first, @second, given) == [habit]
+}
+
+// How far right of the first event the second is drawn.
+pub fn Puzzle.distance(self) -> Int { @drawing.places[@second] - @drawing.places[@first] }
+
+pub fn Puzzle.answer(self) -> Answer { right_answer(@drawing.history, @first, @second) }
+
+// The same puzzle, with its events named in the other order.
+pub fn Puzzle.swapped(self) -> Puzzle { Puzzle { ..self, first: @second, second: @first } }
+
+// The same history and the same question, looking as different as they can. Concurrent events
+// change sides, and a chain that was squeezed is pulled long, or the other way round.
+pub fn Puzzle.redrawn(self, edit rng: Rng) -> Puzzle {
+  claim result.drawing.history == @drawing.history
+  claim result.first == @first and result.second == @second
+
+  history = @drawing.history
+  (left, right) = if @distance() >= 0 { (@first, @second) } else { (@second, @first) }
+  drawing = if @answer() == :concurrent {
+    posed(edit rng, history, right, left, 400)
+  } else {
+    posed(
+      edit rng,
+      history,
+      left,
+      right,
+      if @distance().abs() <= squeezed_distance { 750 } else { 0 },
+    )
+  }
+
+  Puzzle { drawing, first: @first, second: @second, trap: none }
+}

@@ -1,0 +1,48 @@
+import random
+import ./habits { picture_answer }
+
+fn made(seed: Int, level: Level, trap: Habit?) -> Puzzle {
+  var rng = random.new(seed)
+  new_puzzle(edit rng, level, trap)
+}
+
+fn looks(puzzle: Puzzle) -> Answer { picture_answer(puzzle.drawing, puzzle.first, puzzle.second) }
+
+test "a trap for position has concurrent events that look ordered" {
+  puzzle = made(each(0..40), each(Level.all), :position)
+  expect puzzle.answer() == :concurrent and looks(puzzle) == :before
+  expect looks(puzzle.swapped()) == :after
+}
+
+test "a trap for backward arrows has level events, and a steep arrow that seems to join them" {
+  puzzle = made(each(0..40), each(Level.all), :backward)
+  expect puzzle.answer() == :concurrent and looks(puzzle) == :concurrent
+  history = puzzle.drawing.history
+  trail = false_trail(history, puzzle.first, puzzle.second) else panic("no trail")
+  arrow = reversed_message(history, trail) else panic("no arrow")
+  expect puzzle.drawing.places[arrow.receive] - puzzle.drawing.places[arrow.send] <= 150
+}
+
+test "a trap for indirect chains needs two messages" {
+  puzzle = made(each(0..40), each(Level.all), :indirect)
+  history = puzzle.drawing.history
+  chain = find_chain(history, puzzle.first, puzzle.second) else panic("no chain")
+  expect message_count(history, chain) >= 2
+}
+
+test "a decoy's picture tells the truth" {
+  puzzle = made(each(0..40), each(Level.all), none)
+  expect puzzle.answer() == :before and looks(puzzle) == :before
+  expect puzzle.swapped().answer() == :after
+}
+
+test "a redraw keeps the answer, and has concurrent events change sides" {
+  seed = each(0..40)
+  puzzle =
+    made(seed, each(Level.all), each(none, some(:position), some(:backward), some(:indirect)))
+  var rng = random.new(seed)
+  redrawn = puzzle.redrawn(edit rng)
+  expect redrawn.answer() == puzzle.answer()
+  expect (redrawn.distance() - puzzle.distance()).abs() >= 100
+  if puzzle.answer() == :concurrent { expect looks(redrawn) == :after }
+}
