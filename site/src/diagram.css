@@ -1,0 +1,119 @@
+.diagram {
+  --size: 32px;
+  --lift: 23px;
+  --lane-height: 96px;
+  --margin: 4%;
+  --label: 40px;
+  position: relative;
+  height: calc(var(--lanes) * var(--lane-height));
+  overflow: hidden;
+  border-radius: 12px;
+  background: radial-gradient(var(--grid) 1px, transparent 1.2px) 0 0 / 16px 16px, var(--sheet);
+  user-select: none;
+}
+
+.lane {
+  position: absolute;
+  inset-inline: var(--label) 0;
+  height: 2px;
+  margin-top: -1px;
+  background: var(--lane);
+}
+
+.lane b {
+  position: absolute;
+  right: 100%;
+  width: var(--label);
+  translate: 0 -50%;
+  color: var(--muted-foreground);
+  font: italic 600 1.25rem var(--font-heading);
+  text-align: center;
+}
+
+.plot { position: absolute; inset: 0 var(--margin) 0 calc(var(--label) + var(--margin)); }
+.plot svg { position: absolute; inset: 0; width: 100%; height: 100%; overflow: visible; }
+.shading polygon { fill: var(--tone); opacity: 0.12; animation: appear 0.5s; }
+
+.message { stroke: var(--ink); stroke-width: 2; }
+marker path { fill: var(--ink); }
+
+.past, [data-tone="past"] { --tone: var(--past); }
+.future, [data-tone="future"] { --tone: var(--future); }
+.chain, [data-tone="chain"] { --tone: var(--right); }
+.trail, .against, [data-tone="trail"], [data-tone="against"] { --tone: var(--wrong); }
+
+/* Strokes are opaque tints, so that they don't darken where they overlap. */
+.stroke {
+  stroke: color-mix(in oklab, var(--tone) 45%, var(--sheet));
+  stroke-width: 8;
+  stroke-linecap: round;
+  animation: appear 0.5s;
+}
+
+.stroke.chain { stroke: color-mix(in oklab, var(--tone) 62%, var(--sheet)); stroke-width: 12; }
+.stroke.trail, .stroke.against { stroke: var(--tone); stroke-width: 5; stroke-dasharray: 0 10; }
+.stroke.against { stroke-width: 8; stroke-dasharray: 0 12; }
+
+.spot { position: absolute; }
+
+.event {
+  position: absolute;
+  display: grid;
+  place-items: center;
+  width: var(--size);
+  height: var(--size);
+  min-height: 0;
+  padding: 0;
+  translate: -50% -50%;
+  border: 2px solid var(--tone, var(--ink));
+  border-radius: 50%;
+  background: var(--card);
+  color: var(--ink);
+  font-size: calc(var(--size) * 0.39);
+  font-weight: 700;
+  line-height: 1;
+  opacity: 1;
+  transition: box-shadow 0.15s, background 0.15s;
+}
+
+.event:disabled { cursor: default; }
+.event:enabled:hover { box-shadow: 0 0 0 5px color-mix(in oklab, var(--asked) 22%, transparent); }
+
+.event.asked {
+  border-color: var(--asked);
+  background: var(--asked);
+  color: var(--on-asked);
+  box-shadow: 0 0 0 5px color-mix(in oklab, var(--asked) 22%, transparent);
+}
+
+.stamp {
+  position: absolute;
+  bottom: var(--lift);
+  display: flex;
+  gap: 4px;
+  padding: 2px 4px;
+  translate: -50%;
+  border-radius: 5px;
+  background: color-mix(in oklab, var(--card) 82%, transparent);
+  box-shadow: 0 0 0 1px var(--border);
+  color: var(--muted-foreground);
+  font: 600 0.72rem / 1.1 var(--font-mono);
+  pointer-events: none;
+  animation: appear 0.5s;
+}
+
+.stamp.below { top: var(--lift); bottom: auto; }
+.stamp.asked { box-shadow: 0 0 0 1.5px var(--asked); color: var(--asked); }
+
+@keyframes appear { from { opacity: 0; } }
+
+/* Events can be 22 pixels apart here, so the clocks stand upright. */
+@media (max-width: 640px) {
+  .diagram { --size: 22px; --lift: 14px; --lane-height: calc(var(--lanes) * 22px + 30px); --label: 18px; }
+  .lane b { font-size: 0.95rem; }
+  .event { border-width: 1.5px; font-size: 10px; }
+  .message { stroke-width: 1.5; }
+  .stroke { stroke-width: 6; }
+  .stroke.chain { stroke-width: 9; }
+  .stamp { flex-direction: column; gap: 0; padding: 1px 3px; font-size: 10px; line-height: 1; }
+}

@@ -1,0 +1,153 @@
+// The message diagram. Places are percentages of its width, so that it fits any screen while the
+// events stay large enough to read and press.
+import ./clocks { clocks }
+import ./drawing { Drawing, width }
+import ./highlights { Highlight, future_edge, past_edge, tone_at }
+import ./history { History, process_name }
+
+pub view Diagram(
+  drawing: Drawing,
+  highlight: Highlight = Highlight {},
+  asked: [Int] = [],
+  shows_clocks: Bool = false,
+  can_pick: Bool = false,
+  on.pick: Int,
+) {
+  live history = drawing.history
+  live strokes = highlight.strokes(@history)
+  live stamps = clocks(@history)
+
+  <div
+    class="diagram"
+    role="group"
+    aria-label="Message diagram"
+    style.--lanes={@history.process_count}
+  >
+    for process in 0..@history.process_count {
+      <div class="lane" style.top="{lane_y(@history, process)}%">
+        <b>{process_name(process)}</b>
+      </div>
+    }
+    <div class="plot">
+      <Shading drawing={drawing} highlight={highlight}/>
+      <svg class="lines" aria-hidden="true">
+        <Arrowhead/>
+        for at, stroke in @strokes key at {
+          <Line
+            drawing={drawing}
+            from={stroke.from}
+            to={stroke.to}
+            class="stroke {stroke.tone.name}"
+          />
+        }
+        for message in @history.messages() {
+          <Line
+            drawing={drawing}
+            from={message.send}
+            to={message.receive}
+            class="message"
+            marker-end="url(#arrowhead)"
+          />
+        }
+      </svg>
+      for event in by_lane(@history) {
+        <div class="spot" style.left="{x(drawing, event)}%" style.top="{y(drawing, event)}%">
+          <button
+            class="plain event"
+            class.asked={asked.has(event)}
+            data-tone={tone_at(@strokes, event)?.name}
+            aria-label={@history.name(event)}
+            aria-description={describe(@history, event)}
+            disabled={not can_pick}
+            on.click={on.pick(event)}
+          >
+            {@history.name(event)}
+          </button>
+          if shows_clocks {
+            <span
+              class="stamp"
+              class.asked={asked.has(event)}
+              class.below={has_arrow_above(@history, event)}
+            >
+              for process, counter in @stamps[event] key process { <span>"{counter}"</span> }
+            </span>
+          }
+        </div>
+      }
+    </div>
+  </div>
+}
+
+view Line(drawing: Drawing, from: Int, to: Int, ...line) {
+  <line
+    x1="{x(drawing, from)}%"
+    y1="{y(drawing, from)}%"
+    x2="{x(drawing, to)}%"
+    y2="{y(drawing, to)}%"
+    ...
+  />
+}
+
+// The head is set back from the line's end, so that it stops at the edge of an event.
+view Arrowhead() {
+  <marker
+    id="arrowhead"
+    viewBox="0 0 12 10"
+    refX="27"
+    refY="5"
+    markerWidth="6"
+    markerHeight="5"
+    orient="auto"
+  >
+    <path d="M0 0 L12 5 L0 10 L2.5 5 Z"/>
+  </marker>
+}
+
+view Shading(drawing: Drawing, highlight: Highlight) {
+  <svg class="shading" viewBox="0 0 {width} 100" preserveAspectRatio="none" aria-hidden="true">
+    if highlight.past_of is some(event) {
+      <polygon class="past" points={outline(drawing.history, past_edge(drawing, event), -width)}/>
+    }
+    if highlight.future_of is some(event) {
+      <polygon
+        class="future"
+        points={outline(drawing.history, future_edge(drawing, event), 2 * width)}
+      />
+    }
+  </svg>
+}
+
+// The shape between one side of the diagram and an edge that crosses every lane.
+fn outline(history: History, edge: [Int], side: Int) -> Text {
+  var points = "{side},0 {edge[0]},0"
+  for process, place in edge { points.add(" {place},{lane_y(history, process)}") }
+
+  "{points} {edge[edge.size - 1]},100 {side},100"
+}
+
+fn x(drawing: Drawing, event: Int) -> F64 { F64(drawing.places[event]) * 100.0 / F64(width) }
+
+fn y(drawing: Drawing, event: Int) -> F64 {
+  lane_y(drawing.history, drawing.history.process(event))
+}
+
+fn lane_y(history: History, process: Int) -> F64 {
+  (F64(process) + 0.5) * 100.0 / F64(history.process_count)
+}
+
+// The order in which the Tab key and a screen reader meet the events.
+fn by_lane(history: History) -> List<Int> {
+  history.all().sorted_by(event => history.process(event))
+}
+
+// An event's clock goes on the side that its arrow leaves free.
+fn has_arrow_above(history: History, event: Int) -> Bool {
+  other = history.events[event].sender else history.receiver(event) else return false
+  history.process(other) < history.process(event)
+}
+
+fn describe(history: History, event: Int) -> Text {
+  if history.events[event].sender is some(send) { return "receives from {history.name(send)}" }
+  if history.receiver(event) is some(receive) { return "sends to {history.name(receive)}" }
+  "a local event"
+}

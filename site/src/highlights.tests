@@ -1,0 +1,29 @@
+import ./chains { find_chain }
+import ./samples { Move, named, names, played, relay }
+
+fn listed(highlight: Highlight) -> List<Text> {
+  highlight.strokes(relay()).map(it => "{it.tone.name} {names(relay(), [it.from, it.to])}")
+}
+
+test "a past is drawn as its chains, with each step once" {
+  expect listed(Highlight { past_of: named(relay(), "B2") })
+    == ["past A1 A2", "past A2 B2", "past B1 B2"]
+}
+
+test "a trail's wrong step stands out" {
+  trail = ["B1", "B2", "A2"].map(name => named(relay(), name))
+  expect listed(Highlight { trail }) == ["trail B1 B2", "against B2 A2"]
+}
+
+test "shading covers just the events that have a chain" (moves: List<Move>, wishes: [u16; 14]) {
+  history = played(moves)
+  drawing = Drawing(history, history.all().map(event => wishes[event] % 1000))
+  for event in history.all() {
+    (past, future) = (past_edge(drawing, event), future_edge(drawing, event))
+    for other in history.all().filter(it => it != event) {
+      (place, process) = (drawing.places[other], history.process(other))
+      expect (place < past[process]) == (find_chain(history, other, event) is not none)
+      expect (place > future[process]) == (find_chain(history, event, other) is not none)
+    }
+  }
+}
