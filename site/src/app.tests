@@ -1,6 +1,65 @@
-import test_tabs { css, open_tab }
+import test_tabs { BrowserTab, css, open_tab, wait }
+import ./reader { read_picture, read_stamp }
 
-test "the page draws a history" with test_tabs {
-  tab = open_tab("/")
-  expect tab.count(css(".event")) == 12 and tab.count(css(".message")) == 5
+with test_tabs
+
+fn exploring() -> BrowserTab { open_tab("/") }
+
+test "each clock on the diagram counts the events that its arrows lead from" {
+  tab = exploring()
+  picture = read_picture(tab)
+  expect picture.dots.size == 12 and picture.arrows.size == 5
+  for dot in picture.dots { expect read_stamp(tab, dot.name) == picture.clock(dot.name) }
+}
+
+test "no message arrives before it's sent at any point in a stretch, even an interrupted one" {
+  tab = exploring()
+  before = read_picture(tab)
+  for frame in 0..14 {
+    if frame == 0 or frame == 3 { tab.click("Stretch it") }
+    wait(100ms)
+    now = read_picture(tab)
+    expect now.is_lawful() and now.arrows == before.arrows
+  }
+
+  expect read_picture(tab).dots != before.dots
+}
+
+test "a send that's dragged off the edge pushes its receive along, and isn't picked" {
+  tab = exploring()
+  before = read_picture(tab)
+  (send, receive) = before.arrows[0]
+  tab.point_at(send, 10.0, 10.0)
+  tab.pointer_down()
+  tab.point_at(css(".diagram"), tab.bounding_box(css(".diagram")).width - 1.0, 10.0)
+  tab.pointer_up()
+  after = read_picture(tab)
+  expect after.is_lawful() and after.x(receive) > before.x(receive)
+  expect after.dots.any(dot => dot.x == 100.0)
+  expect tab.count(css(".event.asked")) == 0
+
+  // The drag is over, so the pointer moves nothing, and the next click picks.
+  tab.point_at(css(".diagram"), 100.0, 10.0)
+  expect read_picture(tab) == after
+  tab.click(send)
+  expect tab.texts(css(".event.asked")) == [send]
+}
+
+test "a drag that the browser cancels lets go" {
+  tab = exploring()
+  tab.finger_down("B1", 10.0, 10.0)
+  tab.finger_move("B1", 40.0, 10.0)
+  tab.cancel_touch()
+  after = read_picture(tab)
+  tab.point_at(css(".plot"), 300.0, 10.0)
+  expect read_picture(tab) == after
+}
+
+test "the arrow keys move an event" {
+  tab = exploring()
+  start = read_picture(tab).x("B2")
+  tab.press_in("B2", "right")
+  expect (read_picture(tab).x("B2") - start - 2.5).abs() < 0.01
+  tab.press_in("B2", "left")
+  expect read_picture(tab).x("B2") == start
 }

@@ -76,6 +76,10 @@ marker path { fill: var(--ink); }
   transition: box-shadow 0.15s, background 0.15s;
 }
 
+/* This makes a small event easier to hit with a finger. */
+.event::after { content: ""; position: absolute; inset: -12px -3px; }
+.draggable .event { cursor: grab; touch-action: pan-y; }
+.draggable .event:active { cursor: grabbing; }
 .event:disabled { cursor: default; }
 .event:enabled:hover { box-shadow: 0 0 0 5px color-mix(in oklab, var(--asked) 22%, transparent); }
 

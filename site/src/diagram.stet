@@ -5,13 +5,24 @@ import ./drawing { Drawing, width }
 import ./highlights { Highlight, future_edge, past_edge, tone_at }
 import ./history { History, process_name }
 
+pub data Press { event: Int, pointer: Int, client_x: F64 }
+pub data Nudge { event: Int, distance: Int }
+
+const nudge_distance = 25
+
+// `on.pick` gives an event, and whether a pointer picked it. Other handlers go on the box that the
+// places are measured in.
 pub view Diagram(
   drawing: Drawing,
   highlight: Highlight = Highlight {},
   asked: [Int] = [],
   shows_clocks: Bool = false,
-  can_pick: Bool = false,
-  on.pick: Int,
+  is_enabled: Bool = false,
+  can_drag: Bool = false,
+  on.pick: (Int, Bool),
+  on.press: Press,
+  on.nudge: Nudge,
+  ...div,
 ) {
   live history = drawing.history
   live strokes = highlight.strokes(@history)
@@ -28,7 +39,7 @@ pub view Diagram(
         <b>{process_name(process)}</b>
       </div>
     }
-    <div class="plot">
+    <div class="plot" class.draggable={can_drag} ...>
       <Shading drawing={drawing} highlight={highlight}/>
       <svg class="lines" aria-hidden="true">
         <Arrowhead/>
@@ -50,26 +61,35 @@ pub view Diagram(
           />
         }
       </svg>
-      for event in by_lane(@history) {
-        <div class="spot" style.left="{x(drawing, event)}%" style.top="{y(drawing, event)}%">
+      for id in by_lane(@history) {
+        <div class="spot" style.left="{x(drawing, id)}%" style.top="{y(drawing, id)}%">
           <button
             class="plain event"
-            class.asked={asked.has(event)}
-            data-tone={tone_at(@strokes, event)?.name}
-            aria-label={@history.name(event)}
-            aria-description={describe(@history, event)}
-            disabled={not can_pick}
-            on.click={on.pick(event)}
+            class.asked={asked.has(id)}
+            data-tone={tone_at(@strokes, id)?.name}
+            aria-label={@history.name(id)}
+            aria-description={describe(@history, id)}
+            disabled={not is_enabled}
+            on.click={on.pick((id, event.click_count > 0))}
+            on.pointerdown={
+              if event.button == 0 {
+                on.press(Press { event: id, pointer: event.id, client_x: event.client_x })
+              }
+            }
+            // With both handlers, the button follows the pointer beyond its own edges.
+            on.pointermove={}
+            on.keydown.left.prevent={on.nudge(Nudge { event: id, distance: -nudge_distance })}
+            on.keydown.right.prevent={on.nudge(Nudge { event: id, distance: nudge_distance })}
           >
-            {@history.name(event)}
+            {@history.name(id)}
           </button>
           if shows_clocks {
             <span
               class="stamp"
-              class.asked={asked.has(event)}
-              class.below={has_arrow_above(@history, event)}
+              class.asked={asked.has(id)}
+              class.below={has_arrow_above(@history, id)}
             >
-              for process, counter in @stamps[event] key process { <span>"{counter}"</span> }
+              for process, counter in @stamps[id] key process { <span>"{counter}"</span> }
             </span>
           }
         </div>

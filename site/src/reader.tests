@@ -1,0 +1,77 @@
+// Reads a diagram off the page, as a student would, and works out its answers afresh. It shares no
+// code with the page, so that it can check what's drawn against what's said.
+import test_tabs { BrowserTab, css }
+
+// `x` and `y` are percentages of the diagram's width and height.
+pub data Dot { name: Text, x: F64, y: F64 }
+pub data Picture { dots: List<Dot>, arrows: List<(Text, Text)> }
+
+pub fn read_picture(tab: BrowserTab) -> Picture {
+  dots = tab.texts(css(".event")).map(name => {
+    style = tab.attribute(css(".spot:has([aria-label={name}])"), "style") else panic("no style")
+    Dot { name, x: percent_after(style, "left:"), y: percent_after(style, "top:") }
+  })
+
+  Picture { dots, arrows: read_lines(tab, dots, ".message") }
+}
+
+fn percent_after(text: Str, label: Str) -> F64 {
+  (_, some(rest)) = text.cut_text(label) else panic("no {label} in {text}")
+  rest.cut('%').0.trim().to_float() else panic("no number in {text}")
+}
+
+// The events at the start and the end of each line that matches a selector.
+pub fn read_lines(tab: BrowserTab, dots: [Dot], selector: Str) -> List<(Text, Text)> {
+  var lines = List<(Text, Text)>()
+  for at in 1..=tab.count(css(".lines line")) {
+    line = css(".lines line{selector}:nth-of-type({at})")
+    if tab.count(line) == 0 { continue }
+    lines.push((dot_at(tab, dots, line, 1), dot_at(tab, dots, line, 2)))
+  }
+
+  lines
+}
+
+fn dot_at(tab: BrowserTab, dots: [Dot], line: Str, end: Int) -> Text {
+  x = percent_after(":{tab.attribute(line, "x{end}") else ""}", ":")
+  y = percent_after(":{tab.attribute(line, "y{end}") else ""}", ":")
+  dot = dots.first_where(dot => (dot.x - x).abs() < 0.01 and (dot.y - y).abs() < 0.01)
+  (dot else panic("a line ends at no event")).name
+}
+
+pub fn Picture.dot(self, name: Str) -> Dot {
+  @dots.first_where(dot => dot.name == name) else panic("no event is called {name}")
+}
+
+pub fn Picture.x(self, name: Str) -> F64 { @dot(name).x }
+
+pub fn Picture.is_step(self, from: Str, to: Str) -> Bool {
+  is_along_lane = @dot(from).y == @dot(to).y and @x(from) < @x(to)
+  is_along_lane or @arrows.any(arrow => arrow.0 == from and arrow.1 == to)
+}
+
+pub fn Picture.leads_to(self, from: Str, to: Str) -> Bool {
+  @dots.any(dot => @is_step(from, dot.name) and (dot.name == to or @leads_to(dot.name, to)))
+}
+
+pub fn Picture.answer(self, first: Str, second: Str) -> Text {
+  if @leads_to(first, second) { return "before" }
+  if @leads_to(second, first) { "after" } else { "concurrent" }
+}
+
+pub fn Picture.clock(self, name: Str) -> List<Int> {
+  known = @dots.filter(dot => dot.name == name or @leads_to(dot.name, name))
+  lanes = Set.of(@dots.map(dot => dot.name[0]))
+  List.filled_by(lanes.size, lane => known.count(dot => dot.name[0] - 'A' == lane))
+}
+
+// Every arrow points right, and each lane's events are in the order of their names.
+pub fn Picture.is_lawful(self) -> Bool {
+  @arrows.all(arrow => @x(arrow.0) < @x(arrow.1))
+    and @dots.all(a => @dots.all(b => a.y != b.y or (a.x < b.x) == (a.name < b.name)))
+    and @dots.all(dot => 0.0 <= dot.x <= 100.0)
+}
+
+pub fn read_stamp(tab: BrowserTab, name: Str) -> List<Int> {
+  tab.texts(css("[aria-label={name}] + .stamp span")).map(text => text.to_int() else -1)
+}
