@@ -5,6 +5,7 @@
 :root {
   --font-heading: "Iowan Old Style", "Palatino Linotype", Palatino, Georgia, "Liberation Serif", serif;
   --font-mono: ui-monospace, "SF Mono", Menlo, Consolas, "DejaVu Sans Mono", monospace;
+  --font-size: 15px;
   --radius: 10px;
 
   --desk: light-dark(#f4f0e7, #131218);
@@ -29,6 +30,10 @@ html, body { background: var(--desk); }
 .masthead p { margin-top: 2px; color: var(--muted-foreground); }
 
 .sheet {
+  display: grid;
+  grid-template-columns: minmax(0, 1fr);
+  align-content: start;
+  gap: 14px;
   min-width: 0;
   padding: 20px;
   border: 1px solid var(--border);
@@ -37,7 +42,16 @@ html, body { background: var(--desk); }
   box-shadow: 0 8px 24px -16px rgb(40 30 10 / 0.3);
 }
 
+/* Each screen has a prompt, then a diagram, and then notes on it. */
+.prompt { display: flex; flex-wrap: wrap; align-items: center; justify-content: space-between; gap: 8px 16px; }
+.prompt h2 { margin: 0; font: 600 1.5rem / 38px var(--font-heading); }
+.notes { display: grid; grid-template-columns: repeat(auto-fit, minmax(min(300px, 100%), 1fr)); gap: 12px 24px; }
+.note { display: grid; grid-template-columns: minmax(0, 1fr); align-content: start; gap: 8px; margin: 0; }
+.note p { margin: 0; }
+p.note { gap: 2px; }
+
 @media (max-width: 640px) {
+  .prompt h2 { font-size: 1.2rem; line-height: 30px; }
   .page { gap: 12px; padding: 12px 6px 24px; }
   .masthead { padding-inline: 6px; }
   .masthead h1 { font-size: 1.45rem; }

@@ -1,5 +1,5 @@
 import test_tabs { BrowserTab, css, open_tab, wait }
-import ./reader { read_picture, read_stamp }
+import ./reader { expect_lit, expect_relation, read_picture, read_stamp }
 
 with test_tabs
 
@@ -62,4 +62,50 @@ test "the arrow keys move an event" {
   expect (read_picture(tab).x("B2") - start - 2.5).abs() < 0.01
   tab.press_in("B2", "left")
   expect read_picture(tab).x("B2") == start
+}
+
+test "picking an event lists its past and its future, and lights a chain for each" {
+  tab = exploring()
+  picture = read_picture(tab)
+  names = picture.dots.map(dot => copy dot.name)
+  for name in ["A1", "B2", "C2"] {
+    tab.click(name)
+    past = names.filter(other => picture.leads_to(other, name))
+    future = names.filter(other => picture.leads_to(name, other))
+    expect tab.texts(css(".horizons .past .name")) == past
+    expect tab.texts(css(".horizons .future .name")) == future
+    expect tab.count(css(".horizons .rest .name")) == 11 - past.size - future.size
+    expect_lit(tab, picture, ".past", past.map(other => (copy other, "{name}")))
+    expect_lit(tab, picture, ".future", future.map(other => ("{name}", copy other)))
+    tab.click(name)
+  }
+}
+
+test "picking two events relates them, with a chain if there is one" {
+  tab = exploring()
+  picture = read_picture(tab)
+  var answers = Set<Text>()
+  for dot in picture.dots.filter(dot => dot.name != "B2") {
+    tab.click("B2")
+    tab.click(dot.name)
+    expect_relation(tab, picture, "B2", dot.name)
+    answers.add(picture.answer("B2", dot.name))
+    tab.click("B2")
+    tab.click(dot.name)
+  }
+
+  expect answers.size == 3
+}
+
+test "a new history in the middle of a stretch starts clean" {
+  tab = exploring()
+  before = read_picture(tab)
+  tab.click("A1")
+  tab.click("Stretch it")
+  wait(300ms)
+  tab.click("New history")
+  after = read_picture(tab)
+  expect after.arrows != before.arrows and tab.count(css(".event.asked")) == 0
+  wait(1s)
+  expect read_picture(tab) == after
 }

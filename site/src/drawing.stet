@@ -40,7 +40,7 @@ pub fn Drawing.new(history: History, wishes: [Int]) -> Drawing {
   claim result.history == history
   claim if is_spaced(history, wishes) and is_on_paper(wishes) { result.places == wishes }
 
-  Drawing { history, places: pulled_earlier(history, pushed_later(history, wishes)) }
+  Drawing { history: copy history, places: pulled_earlier(history, pushed_later(history, wishes)) }
 }
 
 // Moves each event right until it's on the paper, and clear of its causes.

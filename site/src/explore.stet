@@ -1,34 +1,115 @@
 // A diagram with no questions, to poke at.
 import icons { Icon }
-import random { Rng }
+import ./chains { chains_from, chains_to, find_chain }
+import ./clocks { clock_text, clocks }
+import ./dice { new_rng }
 import ./drawing { Drawing }
+import ./evidence { ClockComparison, Name, Relation }
 import ./highlights { Highlight }
+import ./history { History }
 import ./levels { Level, random_history }
 import ./stretch { scattered }
 import ./stretchy { Stretchy }
 
-fn new_rng() -> Rng { random.new(Random.below(1_000_000_000)) }
+var drawing = fresh(:medium)
+var history_count = 1
+var picked: List<Int> = []
+
+live history = @drawing.history
 
 fn fresh(level: Level) -> Drawing {
   var rng = new_rng()
   scattered(edit rng, random_history(edit rng, level))
 }
 
-var drawing = fresh(:medium)
-var picked: Int? = none
+fn start_again() {
+  @drawing = fresh(:medium)
+  @history_count += 1
+  @picked = []
+}
 
 fn stretch() {
   var rng = new_rng()
-  @drawing = scattered(edit rng, @drawing.history)
+  @drawing = scattered(edit rng, @history)
+}
+
+// A second press lets go of an event, and a third event starts a new pair.
+fn pick(event: Int) {
+  if @picked.has(event) { return @picked.retain(other => other != event) }
+  if @picked.size == 2 { @picked.clear() }
+  @picked.push(event)
+}
+
+live highlight = match @picked {
+  [event] => Highlight { past_of: event, future_of: event }
+  [first, second] => Highlight {
+    chain: find_chain(@history, min(first, second), max(first, second)) else [],
+  }
+  else => Highlight {}
 }
 
 pub view Explore() {
+  <header class="prompt">
+    <h2>"Pull a history around"</h2>
+    <div class="row">
+      <button on.click={stretch()}><Icon name={icons.move_horizontal}/>"Stretch it"</button>
+      <button on.click={start_again()}><Icon name={icons.dices}/>"New history"</button>
+    </div>
+  </header>
   <Stretchy
+    key={@history_count}
     drawing={edit @drawing}
-    highlight={Highlight { past_of: @picked, future_of: @picked }}
-    asked={if @picked is some(event) { [event] } else { [] }}
+    highlight={@highlight}
+    asked={@picked}
     shows_clocks
-    on.pick={@picked = value}
+    on.pick={pick(value)}
   />
-  <button on.click={stretch()}><Icon name={icons.move_horizontal}/>"Stretch it"</button>
+  <div class="notes" role="status">
+    match @picked {
+      [event] => <Horizons history={@history} event={event}/>
+      [first, second] => {
+        <div class="note"><Relation history={@history} first={first} second={second}/></div>
+        <div class="note"><ClockComparison history={@history} first={first} second={second}/></div>
+      }
+      else => {
+        <p class="note">
+          <b>"Pick an event"</b>
+          "to light up its past and its future. Pick a second one to relate the two."
+        </p>
+        <p class="note">
+          <b>"Drag an event"</b>
+          "and it pushes only those that it’s chained to. Watch the clocks: they never change."
+        </p>
+      }
+    }
+  </div>
+}
+
+view Horizons(history: History, event: Int) {
+  name = history.name(event)
+  past = chains_to(history, event).map(chain => chain[0])
+  future = chains_from(history, event).map(chain => chain[chain.size - 1])
+  rest = history.all().filter(it => it != event and not past.has(it) and not future.has(it))
+
+  <dl class="note horizons">
+    <Group title="Before {name}" history={history} events={past} class="past"/>
+    <Group title="After {name}" history={history} events={future} class="future"/>
+    <Group title="Concurrent" history={history} events={rest} class="rest"/>
+  </dl>
+  <p class="note">
+    <b>"{name}’s clock is {clock_text(clocks(history)[event])}."</b>
+    "It counts the gold events on each process, and {name} itself. Pick another event to relate the two."
+  </p>
+}
+
+view Group(title: Str, history: History, events: [Int], ...div) {
+  <div ...>
+    <dt>{title}</dt>
+    <dd>
+      for event in events.sorted_by(it => history.process(it)) {
+        <Name history={history} event={event}/>
+      }
+      if events.is_empty() { "Nothing" }
+    </dd>
+  </div>
 }

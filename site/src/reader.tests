@@ -72,6 +72,48 @@ pub fn Picture.is_lawful(self) -> Bool {
     and @dots.all(dot => 0.0 <= dot.x <= 100.0)
 }
 
+// Checks that the page spells out a real chain between two events, and highlights just that.
+pub fn expect_chain(tab: BrowserTab, picture: Picture, from: Str, to: Str) {
+  names = tab.texts(css(".route.chain .name"))
+  expect names.first() == from and names.last() == to
+  links = List.filled_by(names.size - 1, at => (copy names[at], copy names[at + 1]))
+  expect links.all(link => picture.is_step(link.0, link.1))
+  expect read_lines(tab, picture.dots, ".chain") == links
+  words = links.map(link => if link.0[0] == link.1[0] { "then" } else { "sends" })
+  expect tab.texts(css(".route.chain .via")).join(" ") == words.join(" ")
+}
+
+// Checks all that the page says about how two events stand.
+pub fn expect_relation(tab: BrowserTab, picture: Picture, first: Str, second: Str) {
+  answer = picture.answer(first, second)
+  expect tab.texts(css(".counters")) == [first, second].map(name => written(picture.clock(name)))
+  if answer == "concurrent" {
+    expect tab.has_text(css(".fact"), "{first} and {second} are concurrent.")
+    expect tab.is_visible("The clocks agree: each is ahead somewhere.")
+    expect tab.count(css("line.chain")) == 0
+    return
+  }
+
+  (from, to) = if answer == "before" { (first, second) } else { (second, first) }
+  expect tab.has_text(css(".fact"), "{first} happened {answer} {second}")
+  expect tab.is_visible("The clocks agree: {from}’s is nowhere ahead of {to}’s.")
+  expect_chain(tab, picture, from, to)
+}
+
+// Checks that lines of this tone are all real steps, and make a chain for each of these pairs.
+pub fn expect_lit(tab: BrowserTab, picture: Picture, selector: Str, pairs: [(Text, Text)]) {
+  lines = read_lines(tab, picture.dots, selector)
+  expect lines.all(line => picture.is_step(line.0, line.1))
+  expect pairs.all(pair => joins(lines, pair.0, pair.1))
+  expect lines.all(line => pairs.any(pair => pair.0 == line.0 or pair.1 == line.1))
+}
+
+fn joins(lines: [(Text, Text)], from: Str, to: Str) -> Bool {
+  lines.any(line => line.0 == from and (line.1 == to or joins(lines, line.1, to)))
+}
+
+pub fn written(clock: [Int]) -> Text { "[{clock.map(counter => "{counter}").join(", ")}]" }
+
 pub fn read_stamp(tab: BrowserTab, name: Str) -> List<Int> {
   tab.texts(css("[aria-label={name}] + .stamp span")).map(text => text.to_int() else -1)
 }

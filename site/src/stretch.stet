@@ -53,8 +53,9 @@ fn room_for_first(history: History, first: Int, second: Int, distance: Int) -> (
 fn tidiest(history: History, attempt: fn() -> List<Int>) -> Drawing {
   claim result.history == history
 
-  best = List.filled_by(attempts, _ => attempt()).min_by(places => clutter(history, places))
-  Drawing(history, best else panic("there was no attempt"))
+  var tried = List.filled_by(attempts, _ => attempt())
+  tried.sort_by(places => clutter(history, places))
+  Drawing(history, tried[0])
 }
 
 // Drags each pinned event to its place, and then lets the others spread out.

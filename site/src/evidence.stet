@@ -1,0 +1,94 @@
+// The pieces that show why two events stand as they do.
+import ./chains { Chain, relate }
+import ./clocks { clocks, is_below }
+import ./history { History }
+
+pub view Name(history: History, event: Int, is_asked: Bool = false) {
+  <b class="name" class.asked={is_asked}>{history.name(event)}</b>
+}
+
+// One sentence, with the chain spelled out below it if there is one.
+pub view Relation(history: History, first: Int, second: Int) {
+  (one, other) = (history.name(first), history.name(second))
+
+  match relate(history, first, second) {
+    :before(chain) => {
+      <p class="fact">"{one} happened before {other}, by this chain:"</p>
+      <Route history={history} events={chain} class="chain"/>
+    }
+    :after(chain) => {
+      <p class="fact">"{one} happened after {other}, by this chain:"</p>
+      <Route history={history} events={chain} class="chain"/>
+    }
+    :concurrent => <p class="fact">
+      "{one} and {other} are concurrent. No chain leads from either to the other."
+    </p>
+  }
+}
+
+// A chain or a false trail, with a word on each link.
+pub view Route(history: History, events: Chain, ...ol) {
+  <ol class="route" ...>
+    for at, event in events key at {
+      <li>
+        if at > 0 {
+          link = link_between(history, events[at - 1], event)
+          <small class="via" class.broken={link.is_broken}>{link.word}</small>
+        }
+        <Name history={history} event={event}/>
+      </li>
+    }
+  </ol>
+}
+
+table Link | word: Str  | is_broken: Bool {
+  local    | "then"     | false
+  message  | "sends"    | false
+  earlier  | "earlier"  | true
+  reversed | "backward" | true
+}
+
+fn link_between(history: History, from: Int, to: Int) -> Link {
+  is_local = history.process(from) == history.process(to)
+  if history.is_step(from, to) {
+    return if is_local { :local } else { :message }
+  }
+
+  if is_local { :earlier } else { :reversed }
+}
+
+// What this says comes from the two clocks alone, and not from the chains.
+pub view ClockComparison(history: History, first: Int, second: Int) {
+  all = clocks(history)
+  (one, other) = (history.name(first), history.name(second))
+
+  <div class="comparison">
+    <span>
+      <Name history={history} event={first}/><Counters clock={all[first]} rival={all[second]}/>
+    </span>
+    <span>
+      <Name history={history} event={second}/><Counters clock={all[second]} rival={all[first]}/>
+    </span>
+    <p>
+      if is_below(all[first], all[second]) {
+        "The clocks agree: {one}’s is nowhere ahead of {other}’s."
+      } else if is_below(all[second], all[first]) {
+        "The clocks agree: {other}’s is nowhere ahead of {one}’s."
+      } else {
+        "The clocks agree: each is ahead somewhere."
+      }
+    </p>
+  </div>
+}
+
+// A clock, with each counter marked that's larger than its rival's.
+pub view Counters(clock: [Int], rival: [Int]) {
+  <span class="counters">
+    "["
+    for process, counter in clock key process {
+      if process > 0 { ", " }
+      <span class.ahead={counter > rival[process]}>"{counter}"</span>
+    }
+    "]"
+  </span>
+}
