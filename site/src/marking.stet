@@ -1,0 +1,62 @@
+// Marks a reply. A wrong counter in a clock is a wrong belief about two events, so both kinds of
+// question are diagnosed in the same way.
+import ./clocks { Clock, clocks }
+import ./habits { Answer, Habit, diagnose }
+import ./history { History }
+import ./puzzles { Puzzle }
+
+// A puzzle asks how its first event stands to its second, or else for the second's clock.
+pub type Reply = relation(Answer) | clock(Clock)
+
+// The student took the first event to stand to the second as `given` says, and it doesn't.
+pub data Mistake { first: Int, second: Int, given: Answer, habits: List<Habit> }
+
+pub fn mistakes(puzzle: Puzzle, reply: Reply) -> List<Mistake> {
+  claim result.is_empty() == match reply {
+    :relation(given) => given == puzzle.answer()
+    :clock(given) => given == clocks(puzzle.drawing.history)[puzzle.second]
+  }
+
+  match reply {
+    :relation(given) if given == puzzle.answer() => []
+    :relation(given) => [mistake(puzzle, puzzle.first, given)]
+    :clock(given) => miscounts(puzzle, given)
+  }
+}
+
+// A counter that's too high takes in an event that doesn't precede, and one that's too low leaves
+// out an event that does.
+fn miscounts(puzzle: Puzzle, given: [Int]) -> List<Mistake> {
+  require is_possible_clock(puzzle.drawing.history, given)
+
+  history = puzzle.drawing.history
+  right = clocks(history)[puzzle.second]
+  var found = List<Mistake>()
+  for process, counter in given {
+    if counter == right[process] { continue }
+    event = history.lane(process)[max(counter, right[process]) - 1]
+    found.push(mistake(puzzle, event, if counter > right[process] { :before } else { :concurrent }))
+  }
+
+  found
+}
+
+fn mistake(puzzle: Puzzle, first: Int, given: Answer) -> Mistake {
+  Mistake {
+    first,
+    second: puzzle.second,
+    given,
+    habits: diagnose(puzzle.drawing, first, puzzle.second, given),
+  }
+}
+
+// Whether there's a counter for each process, and each counts events that exist.
+pub fn is_possible_clock(history: History, clock: [Int]) -> Bool {
+  clock.size == history.process_count
+    and every process, counter in clock { 0 <= counter <= history.lane(process).size }
+}
+
+// The habits that some mistake fits, with no other habit to share the blame.
+pub fn sure_habits(found: [Mistake]) -> List<Habit> {
+  Habit.all.filter(habit => found.any(it => it.habits == [habit]))
+}
