@@ -1,7 +1,7 @@
 // Marks a reply. A wrong counter in a clock is a wrong belief about two events, so both kinds of
 // question are diagnosed in the same way.
 import ./clocks { Clock, clocks }
-import ./habits { Answer, Habit, diagnose }
+import ./habits { Answer, Habit, diagnose, picture_answer }
 import ./history { History }
 import ./puzzles { Puzzle }
 
@@ -35,10 +35,19 @@ fn miscounts(puzzle: Puzzle, given: [Int]) -> List<Mistake> {
   for process, counter in given {
     if counter == right[process] { continue }
     event = history.lane(process)[max(counter, right[process]) - 1]
-    found.push(mistake(puzzle, event, if counter > right[process] { :before } else { :concurrent }))
+    var wrong = mistake(puzzle, event, if counter > right[process] { :before } else { :concurrent })
+
+    // Someone who went by the picture would have counted all that's to the left.
+    if counter != count_to_the_left(puzzle, process) { wrong.habits.retain(it => it != :position) }
+    found.push(wrong)
   }
 
   found
+}
+
+fn count_to_the_left(puzzle: Puzzle, process: Int) -> Int {
+  lane = puzzle.drawing.history.lane(process)
+  lane.count(event => picture_answer(puzzle.drawing, event, puzzle.second) == :before)
 }
 
 fn mistake(puzzle: Puzzle, first: Int, given: Answer) -> Mistake {

@@ -24,6 +24,12 @@ test "a counter that's too high or too low is blamed on the event that it's wron
   expect marked("B3", [2, 3, 2]) == ["C2 before: backward"]
 }
 
+test "position is only blamed for the count that the picture suggests" {
+  expect marked("A3", [3, 3, 0]) == ["B3 before: position"]
+  expect marked("A3", [3, 0, 1]) == ["C1 before: position"]
+  expect marked("A3", [3, 2, 0]) == ["B2 before: backward"]
+}
+
 test "a wrong count of the event's own process, or a missed arrow, is no habit" {
   expect marked("C2", [2, 3, 1]) == ["C2 concurrent: "]
   expect marked("C2", [2, 0, 3]) == ["B3 concurrent: ", "C3 before: "]

@@ -1,0 +1,147 @@
+// A drill is ten questions. Each new one is aimed at the student's habits, and three are earlier
+// ones in disguise.
+import random { Rng }
+import ./habits { Answer, Habit }
+import ./levels { Level }
+import ./marking { Mistake, Reply, mistakes, sure_habits }
+import ./puzzles { Puzzle, new_puzzle }
+import ./record { Meeting, Record }
+
+pub const question_count = 10
+
+pub type Kind = relations | clocks
+
+// `original` is the place in the drill of the question that this one redraws.
+pub data Question { puzzle: Puzzle, original: Int? = none }
+
+pub type Drill {
+  pub readonly kind: Kind,
+  pub readonly questions: List<Question>,
+  pub readonly replies: List<Reply>,
+}
+  // Only the latest question can be waiting for its reply.
+  claim 1 <= @questions.size <= question_count and 0 <= @questions.size - @replies.size <= 1
+  // A redraw asks about the same events of the same history as an earlier question.
+  claim every at, question in @questions {
+    if question.original is some(earlier) {
+      0 <= earlier < at and asks_the_same(question.puzzle, @questions[earlier].puzzle)
+    }
+  }
+
+spec fn asks_the_same(one: Puzzle, other: Puzzle) -> Bool {
+  one.drawing.history == other.drawing.history
+    and one.first == other.first
+    and one.second == other.second
+}
+
+pub fn Drill.new(edit rng: Rng, kind: Kind, level: Level, record: Record) -> Drill {
+  puzzle = puzzle_for(edit rng, kind, level, weakest(edit rng, record, Habit.all))
+  Drill { kind, questions: [Question { puzzle }], replies: [] }
+}
+
+pub fn Drill.latest(self) -> Int { @questions.size - 1 }
+pub fn Drill.is_waiting(self) -> Bool { @replies.size < @questions.size }
+pub fn Drill.is_over(self) -> Bool { @replies.size == question_count }
+
+pub fn Drill.mistakes(self, at: Int) -> List<Mistake> {
+  mistakes(@questions[at].puzzle, @replies[at])
+}
+
+pub fn Drill.is_right(self, at: Int) -> Bool { @mistakes(at).is_empty() }
+pub fn Drill.answered(self) -> List<Int> { List.filled_by(@replies.size, at => at) }
+pub fn Drill.score(self) -> Int { @answered().count(at => @is_right(at)) }
+
+// Returns what the reply shows of the student's habits. Only the first reply to a question counts.
+pub fn Drill.reply(edit self, reply: Reply) -> List<Meeting> {
+  claim @replies == if old @is_waiting() { old @replies + [reply] } else { old @replies }
+  claim if not old @is_waiting() { result.is_empty() }
+
+  if not @is_waiting() { return [] }
+  @replies.push(reply)
+  @meetings(@latest())
+}
+
+pub fn Drill.meetings(self, at: Int) -> List<Meeting> {
+  found = @mistakes(at)
+  if found.is_empty() and @questions[at].puzzle.trap is some(habit) {
+    return [Meeting { habit, is_slip: false }]
+  }
+
+  sure_habits(found).map(habit => Meeting { habit, is_slip: true })
+}
+
+// Asks the next question, unless one is waiting or the drill is over.
+pub fn Drill.advance(edit self, edit rng: Rng, level: Level, record: Record) {
+  claim @replies == old @replies
+
+  if @is_waiting() or @questions.size == question_count { return }
+  if @due_for_redraw() is some(original) {
+    @questions.push(Question { puzzle: @questions[original].puzzle.redrawn(edit rng), original })
+  } else {
+    @questions.push(Question {
+      puzzle: puzzle_for(edit rng, @kind, level, @next_trap(edit rng, record)),
+    })
+  }
+}
+
+// Questions 4, 7 and 10 are redraws, though never of the question just before. One that was missed
+// is the best to ask again, and then one whose events can change sides.
+fn Drill.due_for_redraw(self) -> Int? {
+  claim if result is some(at) { 0 <= at < @replies.size }
+
+  if @replies.size % 3 != 0 { return none }
+  unused = @answered().filter(at => {
+    at < @latest()
+      and @questions[at].original is none
+      and not @questions.any(it => it.original == at)
+  })
+
+  unused.min_by(at => (@is_right(at), @questions[at].puzzle.answer() != :concurrent))
+}
+
+// A habit that has just shown itself is tempted again, but no trap is set three times running.
+fn Drill.next_trap(self, edit rng: Rng, record: Record) -> Habit? {
+  traps = @questions.filter(it => it.original is none).map(it => it.puzzle.trap)
+  allowed =
+    Habit.all.filter(habit => not (traps is [.., one, other] and one == habit and other == habit))
+  if @suspect(record, allowed) is some(habit) { return habit }
+
+  is_any_untested = allowed.any(habit => record.standing(habit) == :untested)
+  if not is_any_untested and traps[traps.size - 1] is not none and rng.below(3) == 0 { return none }
+  weakest(edit rng, record, allowed)
+}
+
+// The habit that best explains the mistakes since the latest new history. If two are as good, the
+// one whose trap wasn't just set is tried, to tell them apart.
+fn Drill.suspect(self, record: Record, habits: [Habit]) -> Habit? {
+  since = try @questions.find_last_where(it => it.original is none)
+  fits = @answered()[since..].flat_map(at => @mistakes(at)).flat_map(it => it.habits)
+  habits.filter(habit => fits.has(habit)).max_by(habit => {
+    slips = record.recent(habit).count(is_slip => is_slip)
+    (fits.count(it => it == habit), slips, @questions[since].puzzle.trap != habit)
+  })
+}
+
+// Each habit is tested once, and after that the weaker ones come up more often.
+fn weakest(edit rng: Rng, record: Record, habits: [Habit]) -> Habit {
+  if habits.first_where(it => record.standing(it) == :untested) is some(habit) { return habit }
+  weights = habits.map(habit => F64(record.standing(habit).weight))
+  habits[rng.weighted(weights) else panic("every standing has a weight")]
+}
+
+// Half of the relations are asked the other way round, so that "after" is as likely as "before".
+fn puzzle_for(edit rng: Rng, kind: Kind, level: Level, trap: Habit?) -> Puzzle {
+  puzzle = new_puzzle(edit rng, level, trap)
+  if kind == :relations and rng.below(2) == 0 { puzzle.swapped() } else { puzzle }
+}
+
+// How the replies to a question and to its redraw compare.
+pub type Change = steady | mended | stuck | swayed
+
+pub fn Drill.change(self, original: Int, redraw: Int) -> Change {
+  if @is_right(redraw) {
+    return if @is_right(original) { :steady } else { :mended }
+  }
+
+  if @replies[original] == @replies[redraw] { :stuck } else { :swayed }
+}

@@ -1,0 +1,94 @@
+import random
+import ./chains { find_chain, message_count }
+import ./clocks { clocks }
+import ./drawing { Drawing }
+import ./habits { false_trail, picture_answer }
+import ./record { Standing }
+
+// A student is a way of judging whether one event comes before another. One with no habit is right.
+fn believes(habit: Habit?, drawing: Drawing, from: Int, to: Int) -> Bool {
+  history = drawing.history
+  chain = find_chain(history, from, to)
+  match habit {
+    none => chain is not none
+    some(:position) => picture_answer(drawing, from, to) == :before
+    some(:indirect) => chain is some(events) and message_count(history, events) < 2
+    some(:backward) => {
+      is_concurrent = chain is none and find_chain(history, to, from) is none
+      chain is not none
+        or (is_concurrent and false_trail(history, from, to) is some(trail) and trail.size <= 4)
+    }
+  }
+}
+
+fn reply_of(habit: Habit?, drill: Drill) -> Reply {
+  Puzzle { drawing, first, second, .. } = drill.questions[drill.latest()].puzzle
+  if drill.kind == :clocks {
+    return :clock(List.filled_by(drawing.history.process_count, process => {
+      lane = drawing.history.lane(process)
+      (lane.find_last_where(it => it == second or believes(habit, drawing, it, second)) else -1) + 1
+    }))
+  }
+
+  if believes(habit, drawing, first, second) { return :relation(:before) }
+  :relation(if believes(habit, drawing, second, first) { :after } else { :concurrent })
+}
+
+fn sat_by(habit: Habit?, kind: Kind, seed: Int) -> (Drill, Record) {
+  var rng = random.new(seed), record = Record {}
+  level = Level.all[seed % 3]
+  var drill = Drill(edit rng, kind, level, record)
+  while not drill.is_over() {
+    for meeting in drill.reply(reply_of(habit, drill)) { record.add(meeting) }
+
+    drill.advance(edit rng, level, record)
+  }
+
+  (drill, record)
+}
+
+test "a student who follows the chains meets every trap, and is blamed for nothing" {
+  (drill, record) = sat_by(none, each(Kind.all), each(0..12))
+  expect drill.score() == 10
+  expect Habit.all.all(habit => record.standing(habit) == :clear)
+}
+
+test "a student with one habit is found to have it, and is tempted by it most" {
+  habit = each(Habit.all)
+  (drill, record) = sat_by(habit, each(Kind.all), each(0..12))
+  expect record.standing(habit) == :catching
+  for other in Habit.all.filter(it => it != habit) {
+    expect record.recent(other).count(it => it) < record.recent(habit).count(it => it)
+    expect drill.questions.count(it => it.puzzle.trap == other)
+      < drill.questions.count(it => it.puzzle.trap == habit)
+  }
+}
+
+test "a slip is tempted again at once, but not for a third time running" {
+  (drill, _) = sat_by(:position, :relations, each(0..12))
+  traps = drill.questions.map(it => it.puzzle.trap)
+  expect traps[0] == :position and traps[1] == :position and traps[2] != :position
+}
+
+test "questions 4, 7 and 10 redraw three different earlier ones" {
+  (drill, _) = sat_by(each(none, some(Habit.indirect)), each(Kind.all), each(0..6))
+  redraws = drill.answered().filter(at => drill.questions[at].original is not none)
+  expect redraws == [3, 6, 9]
+  originals = redraws.filter_map(at => drill.questions[at].original)
+  expect Set.of(originals).size == 3 and not originals.any(at => redraws.has(at))
+  for at, original in originals { expect original < redraws[at] - 1 }
+}
+
+test "a redraw catches a student who reads by position changing their answer" {
+  (drill, _) = sat_by(:position, :relations, each(0..12))
+  expect drill.questions[3].original == 0 and drill.change(0, 3) == :swayed
+}
+
+test "a second reply, or a skipped one, changes nothing" {
+  var rng = random.new(1)
+  var drill = Drill(edit rng, :relations, :small, Record {})
+  drill.advance(edit rng, :small, Record {})
+  expect drill.questions.size == 1
+  expect drill.reply(:relation(:concurrent)) == [Meeting { habit: :position, is_slip: false }]
+  expect drill.reply(:relation(:before)).is_empty() and drill.score() == 1
+}
