@@ -25,6 +25,7 @@ html, body { background: var(--desk); }
 
 .page { display: grid; gap: 16px; max-width: 1240px; margin: 0 auto; padding: 20px 24px 32px; }
 
+.masthead { display: flex; flex-wrap: wrap; align-items: end; justify-content: space-between; gap: 8px 24px; }
 .masthead h1 { margin: 0; font: 700 1.9rem / 1.15 var(--font-heading); letter-spacing: -0.01em; }
 .masthead h1 em { color: var(--asked); font-weight: 400; }
 .masthead p { margin-top: 2px; color: var(--muted-foreground); }
@@ -48,6 +49,7 @@ html, body { background: var(--desk); }
 .notes { display: grid; grid-template-columns: repeat(auto-fit, minmax(min(300px, 100%), 1fr)); gap: 12px 24px; }
 .note { display: grid; grid-template-columns: minmax(0, 1fr); align-content: start; gap: 8px; margin: 0; }
 .note p { margin: 0; }
+.hint { margin: 0; color: var(--muted-foreground); text-align: center; }
 p.note { gap: 2px; }
 
 @media (max-width: 640px) {

@@ -1,6 +1,5 @@
 import random
 import ./chains { find_chain, message_count }
-import ./clocks { clocks }
 import ./drawing { Drawing }
 import ./habits { false_trail, picture_answer }
 import ./record { Standing }

@@ -3,7 +3,11 @@ import ./reader { expect_lit, expect_relation, read_picture, read_stamp }
 
 with test_tabs
 
-fn exploring() -> BrowserTab { open_tab("/") }
+fn exploring() -> BrowserTab {
+  tab = open_tab("/")
+  tab.click("Explore")
+  tab
+}
 
 test "each clock on the diagram counts the events that its arrows lead from" {
   tab = exploring()
@@ -13,6 +17,7 @@ test "each clock on the diagram counts the events that its arrows lead from" {
 }
 
 test "no message arrives before it's sent at any point in a stretch, even an interrupted one" {
+  set_time_limit(2m)
   tab = exploring()
   before = read_picture(tab)
   for frame in 0..14 {

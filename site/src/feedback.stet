@@ -1,0 +1,97 @@
+// What a reply shows about how the student reads a diagram.
+import ./chains { find_chain }
+import ./drill { Drill }
+import ./evidence { Route }
+import ./habits { Habit, Trail, false_trail }
+import ./highlights { Highlight }
+import ./history { History }
+import ./marking { Mistake }
+import ./puzzles { Puzzle }
+
+// Ordered events get their chain. Concurrent ones get the past of the one that seemed later.
+pub fn highlight_for(puzzle: Puzzle, mistakes: [Mistake]) -> Highlight {
+  history = puzzle.drawing.history
+  trail = mistakes.filter_map(it => trail_of(history, it)).first() else []
+  (earlier, later) = (min(puzzle.first, puzzle.second), max(puzzle.first, puzzle.second))
+  if find_chain(history, earlier, later) is some(chain) { return Highlight { chain, trail } }
+  Highlight { past_of: seemingly_later(puzzle, mistakes), trail }
+}
+
+// The event that the student put second, or else the one that the picture did.
+pub fn seemingly_later(puzzle: Puzzle, mistakes: [Mistake]) -> Int {
+  if mistakes is [mistake] { return believed_order(mistake).1 }
+  if puzzle.distance() >= 0 { puzzle.second } else { puzzle.first }
+}
+
+fn believed_order(mistake: Mistake) -> (Int, Int) {
+  if mistake.given == :after {
+    (mistake.second, mistake.first)
+  } else {
+    (mistake.first, mistake.second)
+  }
+}
+
+fn trail_of(history: History, mistake: Mistake) -> Trail? {
+  if not mistake.habits.has(:backward) { return none }
+  (from, to) = believed_order(mistake)
+  false_trail(history, from, to)
+}
+
+pub view Lessons(drill: Drill, at: Int) {
+  question = drill.questions[at]
+  mistakes = drill.mistakes(at)
+
+  <div class="note">
+    for index, mistake in mistakes key index {
+      <Diagnosis history={question.puzzle.drawing.history} mistake={mistake}/>
+    }
+    if mistakes.is_empty() and question.original is none { <Praise trap={question.puzzle.trap}/> }
+    <p class="muted">"Drag any event. The picture will change, and the answer won’t."</p>
+  </div>
+}
+
+view Praise(trap: Habit?) {
+  <section class="lesson good">
+    if trap is some(habit) {
+      <h3>"You saw through it"</h3>
+      <p>"This diagram was stretched to tempt you into {habit.title.lower_ascii()}."</p>
+    } else {
+      <h3>"No trap this time"</h3>
+      <p>"Sometimes the picture tells the truth. Only the chains can say when."</p>
+    }
+  </section>
+}
+
+view Diagnosis(history: History, mistake: Mistake) {
+  (from, to) = believed_order(mistake)
+  (one, other) = (history.name(from), history.name(to))
+
+  <section class="lesson bad">
+    for index, habit in mistake.habits key index {
+      <h3>
+        if index == 0 { "Looks like " } else { "Or like " } {habit.title.lower_ascii()}
+      </h3>
+      match habit {
+        :position => <p>"{one} was drawn to the left of {other}, but no news of it gets there."</p>
+        :indirect => <p>
+          "No one arrow joins {one} and {other}, but other events pass the news along."
+        </p>
+        :backward => {
+          <p>"This route from {one} to {other} goes against an arrow:"</p>
+          <Route history={history} events={trail_of(history, mistake) else []} class="trail"/>
+        }
+      }
+    }
+    if mistake.habits.size > 1 {
+      <p class="muted">"It could be either, so neither is held against you."</p>
+    }
+    if mistake.habits.is_empty() {
+      <h3>"A slip, but not a habit"</h3>
+      if mistake.given == :concurrent {
+        <p>"A single step joins {one} and {other}."</p>
+      } else {
+        <p>"No chain leads from {one} to {other}."</p>
+      }
+    }
+  </section>
+}

@@ -1,0 +1,79 @@
+// One question of a drill: the prompt, the diagram, and then the reply or how it went.
+import icons { Icon }
+import ./dice { new_rng }
+import ./drill { Drill, question_count }
+import ./feedback { Lessons, highlight_for }
+import ./highlights { Highlight }
+import ./relation_question { RelationChoices, RelationEvidence, RelationPrompt, reply_text }
+import ./session
+import ./stretchy { Stretchy }
+
+// Give it a new `key` for each question.
+pub view Question(drill: Drill, at: Int) {
+  live puzzle = drill.questions[at].puzzle
+  live is_answered = at < drill.replies.size
+  var drawing = @puzzle.drawing
+  live is_stretched = @drawing.places != @puzzle.drawing.places
+
+  fn stretch() {
+    var rng = new_rng()
+    @drawing = if @is_stretched { @puzzle.drawing } else { @puzzle.redrawn(edit rng).drawing }
+  }
+
+  <header class="prompt">
+    <h2 tabindex="-1" autofocus={at > 0 and not @is_answered}>
+      <RelationPrompt puzzle={@puzzle}/>
+    </h2>
+    <p class="muted">"Question {at + 1} of {question_count}"</p>
+  </header>
+  <Stretchy
+    drawing={edit @drawing}
+    highlight={if @is_answered { highlight_for(@puzzle, drill.mistakes(at)) } else { Highlight {} }}
+    asked={[@puzzle.first, @puzzle.second]}
+    shows_clocks={false}
+    is_enabled={@is_answered}
+    can_drag={@is_answered}
+  />
+  if @is_answered {
+    <Outcome drill={drill} at={at}>
+      <button on.click={stretch()}>
+        <Icon name={icons.move_horizontal}/>
+        if @is_stretched { "Put it back" } else { "Stretch it" }
+      </button>
+    </Outcome>
+    <div class="notes">
+      <RelationEvidence puzzle={@puzzle} mistakes={drill.mistakes(at)}/>
+      <Lessons drill={drill} at={at}/>
+    </div>
+  } else {
+    <RelationChoices puzzle={@puzzle} on.choose={session.reply(drill.kind, :relation(value))}/>
+  }
+}
+
+// Next takes the focus, so it ignores an Enter key that's still held down from the reply.
+view Outcome(drill: Drill, at: Int, children: view()) {
+  is_right = drill.is_right(at)
+
+  <div class="outcome" class.right={is_right}>
+    <p id="outcome">
+      <Icon name={if is_right { icons.circle_check } else { icons.circle_x }}/>
+      <b>
+        if is_right { "Right." } else { "Not quite." }
+      </b>
+      <span>"You said {reply_text(drill.questions[at].puzzle, drill.replies[at])}."</span>
+    </p>
+    <div class="row">
+      children()
+      <button
+        class="primary"
+        autofocus
+        aria-describedby="outcome"
+        on.keydown.enter={if event.repeat { event.prevent_default() }}
+        on.click={session.next(drill.kind)}
+      >
+        "Next"
+        <Icon name={icons.arrow_right}/>
+      </button>
+    </div>
+  </div>
+}

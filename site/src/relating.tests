@@ -1,0 +1,105 @@
+import test_tabs { css, open_tab, wait }
+import ./reader { expect_lit, expect_relation, read_lines, read_picture }
+import ./student { choose, pass, read_question }
+
+with test_tabs
+
+test "every question is marked as its arrows say, and nothing is lit until it's answered" {
+  tab = open_tab("/")
+  for number in 1..=10 {
+    expect tab.is_visible("Question {number} of 10")
+    asked = read_question(tab)
+    expect asked.picture.is_lawful()
+    expect tab.texts(css(".event.asked")).sorted() == [asked.first, asked.second].sorted()
+    expect tab.count(css(".stroke, .stamp, polygon")) == 0
+
+    given = ["before", "after", "concurrent"][number % 3]
+    choose(tab, given)
+    expect tab.is_visible(if given == asked.truth() { "Right." } else { "Not quite." })
+    expect_relation(tab, asked.picture, asked.first, asked.second)
+    tab.click(css(".outcome .primary"))
+  }
+}
+
+test "trusting the picture is spotted, and a stretch has the two events change sides" {
+  set_time_limit(2m)
+  tab = open_tab("/")
+  asked = read_question(tab)
+  choose(tab, asked.looks())
+  (left, right) = if asked.looks() == "before" {
+    (asked.first, asked.second)
+  } else {
+    (asked.second, asked.first)
+  }
+
+  expect tab.is_visible("Looks like reading by position")
+  expect tab.is_visible("{left} was drawn to the left of {right}, but no news of it gets there.")
+  expect tab.is_visible("The gold chains are all that lead to {right}, and {left} is on none.")
+  past = asked.picture.dots.filter(dot => asked.picture.leads_to(dot.name, right))
+  expect_lit(tab, asked.picture, ".past", past.map(dot => (copy dot.name, copy right)))
+
+  tab.click("Stretch it")
+  wait(1200ms)
+  stretched = read_picture(tab)
+  expect stretched.x(left) > stretched.x(right) and stretched.arrows == asked.picture.arrows
+  expect_relation(tab, stretched, asked.first, asked.second)
+  tab.click("Put it back")
+  wait(1200ms)
+  expect read_picture(tab) == asked.picture
+}
+
+test "following an arrow backward is spotted, and the arrow is shown" {
+  set_time_limit(2m)
+  for given in ["before", "after"] {
+    tab = open_tab("/", browser: given)
+    pass(tab, 1)
+    asked = read_question(tab)
+    choose(tab, given)
+    if not tab.is_visible("Looks like following arrows backward") { continue }
+    (from, to) = if given == "before" {
+      (asked.first, asked.second)
+    } else {
+      (asked.second, asked.first)
+    }
+
+    trail = tab.texts(css(".route.trail .name"))
+    expect trail.first() == from and trail.last() == to
+    [(receive, send)] = read_lines(tab, asked.picture.dots, ".against") else panic("not one arrow")
+    expect asked.picture.arrows.has((send, receive))
+    expect tab.texts(css(".broken")) == ["backward"]
+    return
+  }
+
+  panic("neither order was put down to the arrow")
+}
+
+test "missing an indirect chain is spotted" {
+  tab = open_tab("/")
+  pass(tab, 2)
+  choose(tab, "concurrent")
+  expect tab.is_visible("Looks like missing indirect chains")
+  expect tab.texts(css(".route.chain .via")).count(word => word == "sends") >= 2
+}
+
+test "a right answer is told what the trap was" {
+  tab = open_tab("/")
+  choose(tab, "concurrent")
+  expect tab.is_visible("This diagram was stretched to tempt you into reading by position.")
+}
+
+test "a drill waits while its student explores" {
+  tab = open_tab("/")
+  pass(tab, 1)
+  asked = read_question(tab)
+  tab.click("Explore")
+  tab.click("Relate events")
+  expect tab.is_visible("Question 2 of 10") and read_question(tab) == asked
+}
+
+test "a double click neither skips the feedback nor answers the next question" {
+  tab = open_tab("/")
+  tab.double_click("Concurrent")
+  expect tab.is_visible("Right.") and tab.is_visible("Question 1 of 10")
+  tab.double_click("Next")
+  expect tab.is_visible("Question 2 of 10") and tab.is_visible("Before")
+}

@@ -1,0 +1,44 @@
+// The drills in progress, and what's saved between visits.
+import storage
+import ./dice { new_rng }
+import ./drill { Drill, Kind }
+import ./levels { Level }
+import ./marking { Reply }
+import ./record { Record }
+
+live saved_record = storage.slot("record", Record {})
+pub live record = @saved_record.value
+pub live level = Level.small
+
+// `number` tells one drill from the next, and `shown` is the question that's on the screen.
+pub data Sitting { number: Int, drill: Drill, shown: Int = 0 }
+
+// There's one of each kind, so a student can leave a drill for another tab and come back to it.
+var sittings = Kind.all.map(kind => new_sitting(kind, 1))
+
+fn new_sitting(kind: Kind, number: Int) -> Sitting {
+  var rng = new_rng()
+  Sitting { number, drill: Drill(edit rng, kind, @level, @record) }
+}
+
+pub fn sitting(kind: Kind) -> Sitting { @sittings[Int(kind)] }
+
+pub fn start_again(kind: Kind) {
+  @sittings[Int(kind)] = new_sitting(kind, @sittings[Int(kind)].number + 1)
+}
+
+// Replies to the question on the screen, if that's still waiting.
+pub fn reply(kind: Kind, given: Reply) {
+  edit current = @sittings[Int(kind)]
+  if current.shown != current.drill.replies.size { return }
+  meetings = current.drill.reply(given)
+  @saved_record.change(it => for meeting in meetings { it.add(meeting) })
+}
+
+pub fn next(kind: Kind) {
+  var rng = new_rng(), current = sitting(kind)
+  if current.drill.is_over() { return start_again(kind) }
+  current.drill.advance(edit rng, @level, @record)
+  current.shown = current.drill.latest()
+  @sittings[Int(kind)] = current
+}
