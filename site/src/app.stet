@@ -1,7 +1,10 @@
 import widgets/tabs
+import ./diagram { Arrowhead }
 import ./drill { Kind }
 import ./explore { Explore }
+import ./progress { Progress }
 import ./question { Question }
+import ./report { Report }
 import ./session
 
 table Mode | title: Str      | kind: Kind? {
@@ -33,15 +36,17 @@ view Page() {
         if @mode.kind is some(kind) { <Sitting kind={kind}/> } else { <Explore/> }
       </tabs.Panel>
     </main>
+    <Arrowhead/>
   </div>
 }
 
 view Sitting(kind: Kind) {
   sitting = session.sitting(kind)
 
-  <Question
-    key="{kind.name} {sitting.number} {sitting.shown}"
-    drill={sitting.drill}
-    at={sitting.shown}
-  />
+  <Progress drill={sitting.drill} shown={sitting.shown}/>
+  if sitting.shown is some(at) {
+    <Question key="{kind.name} {sitting.number} {at}" drill={sitting.drill} at={at}/>
+  } else {
+    <Report drill={sitting.drill}/>
+  }
 }

@@ -35,6 +35,7 @@
 .shading polygon { fill: var(--tone); opacity: 0.12; animation: appear 0.5s; }
 
 .message { stroke: var(--ink); stroke-width: 2; }
+.definitions { position: absolute; width: 0; height: 0; }
 marker path { fill: var(--ink); }
 
 .past, [data-tone="past"] { --tone: var(--past); }
@@ -109,11 +110,17 @@ marker path { fill: var(--ink); }
 .stamp.below { top: var(--lift); bottom: auto; }
 .stamp.asked { box-shadow: 0 0 0 1.5px var(--asked); color: var(--asked); }
 
+.thumbnail { --size: 22px; --label: 22px; --lane-height: 48px; }
+.thumbnail .lane b { font-size: 0.95rem; }
+.thumbnail .event { border-width: 1.5px; font-size: 10px; }
+.thumbnail .message { stroke-width: 1.5; }
+.thumbnail .stroke { stroke-width: 6; }
+
 @keyframes appear { from { opacity: 0; } }
 
 /* Events can be 22 pixels apart here, so the clocks stand upright. */
 @media (max-width: 640px) {
-  .diagram { --size: 22px; --lift: 14px; --lane-height: calc(var(--lanes) * 22px + 30px); --label: 18px; }
+  .diagram:not(.thumbnail) { --size: 22px; --lift: 14px; --lane-height: calc(var(--lanes) * 22px + 30px); --label: 18px; }
   .lane b { font-size: 0.95rem; }
   .event { border-width: 1.5px; font-size: 10px; }
   .message { stroke-width: 1.5; }

@@ -17,6 +17,7 @@ pub view Diagram(
   highlight: Highlight = Highlight {},
   asked: [Int] = [],
   shows_clocks: Bool = false,
+  is_small: Bool = false,
   is_enabled: Bool = false,
   can_drag: Bool = false,
   on.pick: (Int, Bool),
@@ -30,6 +31,7 @@ pub view Diagram(
 
   <div
     class="diagram"
+    class.thumbnail={is_small}
     role="group"
     aria-label="Message diagram"
     style.--lanes={@history.process_count}
@@ -42,7 +44,6 @@ pub view Diagram(
     <div class="plot" class.draggable={can_drag} ...>
       <Shading drawing={drawing} highlight={highlight}/>
       <svg class="lines" aria-hidden="true">
-        <Arrowhead/>
         for at, stroke in @strokes key at {
           <Line
             drawing={drawing}
@@ -108,19 +109,22 @@ view Line(drawing: Drawing, from: Int, to: Int, ...line) {
   />
 }
 
-// The head is set back from the line's end, so that it stops at the edge of an event.
-view Arrowhead() {
-  <marker
-    id="arrowhead"
-    viewBox="0 0 12 10"
-    refX="27"
-    refY="5"
-    markerWidth="6"
-    markerHeight="5"
-    orient="auto"
-  >
-    <path d="M0 0 L12 5 L0 10 L2.5 5 Z"/>
-  </marker>
+// Draw this once, for all the diagrams on the page. The head is set back from its line's end, so
+// that it stops at the edge of an event.
+pub view Arrowhead() {
+  <svg class="definitions" aria-hidden="true">
+    <marker
+      id="arrowhead"
+      viewBox="0 0 12 10"
+      refX="27"
+      refY="5"
+      markerWidth="6"
+      markerHeight="5"
+      orient="auto"
+    >
+      <path d="M0 0 L12 5 L0 10 L2.5 5 Z"/>
+    </marker>
+  </svg>
 }
 
 view Shading(drawing: Drawing, highlight: Highlight) {

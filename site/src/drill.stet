@@ -70,6 +70,15 @@ pub fn Drill.meetings(self, at: Int) -> List<Meeting> {
   sure_habits(found).map(habit => Meeting { habit, is_slip: true })
 }
 
+// How many wrong replies this habit, and no other, explains.
+pub fn Drill.slips(self, habit: Habit) -> Int {
+  @answered().count(at => sure_habits(@mistakes(at)).has(habit))
+}
+
+pub fn Drill.worst_habit(self) -> Habit? {
+  Habit.all.filter(habit => @slips(habit) > 0).max_by(habit => @slips(habit))
+}
+
 // Asks the next question, unless one is waiting or the drill is over.
 pub fn Drill.advance(edit self, edit rng: Rng, level: Level, record: Record) {
   claim @replies == old @replies
@@ -136,7 +145,12 @@ fn puzzle_for(edit rng: Rng, kind: Kind, level: Level, trap: Habit?) -> Puzzle {
 }
 
 // How the replies to a question and to its redraw compare.
-pub type Change = steady | mended | stuck | swayed
+pub table Change | headline: Str {
+  steady         | "The picture didn’t move you"
+  mended         | "You got it the second time"
+  stuck          | "The same mistake, in another picture"
+  swayed         | "Your answer changed, but only the picture had"
+}
 
 pub fn Drill.change(self, original: Int, redraw: Int) -> Change {
   if @is_right(redraw) {

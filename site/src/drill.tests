@@ -48,14 +48,14 @@ fn sat_by(habit: Habit?, kind: Kind, seed: Int) -> (Drill, Record) {
 
 test "a student who follows the chains meets every trap, and is blamed for nothing" {
   (drill, record) = sat_by(none, each(Kind.all), each(0..12))
-  expect drill.score() == 10
+  expect drill.score() == 10 and drill.worst_habit() is none
   expect Habit.all.all(habit => record.standing(habit) == :clear)
 }
 
 test "a student with one habit is found to have it, and is tempted by it most" {
   habit = each(Habit.all)
   (drill, record) = sat_by(habit, each(Kind.all), each(0..12))
-  expect record.standing(habit) == :catching
+  expect record.standing(habit) == :catching and drill.worst_habit() == habit
   for other in Habit.all.filter(it => it != habit) {
     expect record.recent(other).count(it => it) < record.recent(habit).count(it => it)
     expect drill.questions.count(it => it.puzzle.trap == other)

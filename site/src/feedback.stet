@@ -5,7 +5,7 @@ import ./evidence { Route }
 import ./habits { Habit, Trail, false_trail }
 import ./highlights { Highlight }
 import ./history { History }
-import ./marking { Mistake }
+import ./marking { Mistake, reply_text }
 import ./puzzles { Puzzle }
 
 // Ordered events get their chain. Concurrent ones get the past of the one that seemed later.
@@ -42,12 +42,25 @@ pub view Lessons(drill: Drill, at: Int) {
   mistakes = drill.mistakes(at)
 
   <div class="note">
+    if question.original is some(earlier) {
+      <Unmasking drill={drill} original={earlier} redraw={at}/>
+    }
     for index, mistake in mistakes key index {
       <Diagnosis history={question.puzzle.drawing.history} mistake={mistake}/>
     }
     if mistakes.is_empty() and question.original is none { <Praise trap={question.puzzle.trap}/> }
     <p class="muted">"Drag any event. The picture will change, and the answer won’t."</p>
   </div>
+}
+
+// A student only learns that a question was a redraw once they've answered it.
+view Unmasking(drill: Drill, original: Int, redraw: Int) {
+  said = reply_text(drill.questions[original].puzzle, drill.replies[original])
+
+  <section class="lesson redraw">
+    <h3>{drill.change(original, redraw).headline}</h3>
+    <p>"This is question {original + 1} again, redrawn. Last time you said {said}."</p>
+  </section>
 }
 
 view Praise(trap: Habit?) {

@@ -1,12 +1,21 @@
 // Marks a reply. A wrong counter in a clock is a wrong belief about two events, so both kinds of
 // question are diagnosed in the same way.
-import ./clocks { Clock, clocks }
+import ./clocks { Clock, clock_text, clocks }
 import ./habits { Answer, Habit, diagnose, picture_answer }
 import ./history { History }
 import ./puzzles { Puzzle }
 
 // A puzzle asks how its first event stands to its second, or else for the second's clock.
 pub type Reply = relation(Answer) | clock(Clock)
+
+pub fn reply_text(puzzle: Puzzle, reply: Reply) -> Text {
+  history = puzzle.drawing.history
+  match reply {
+    :relation(:concurrent) => "concurrent"
+    :relation(order) => "{history.name(puzzle.first)} {order.name} {history.name(puzzle.second)}"
+    :clock(clock) => clock_text(clock)
+  }
+}
 
 // The student took the first event to stand to the second as `given` says, and it doesn't.
 pub data Mistake { first: Int, second: Int, given: Answer, habits: List<Habit> }

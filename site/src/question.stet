@@ -4,7 +4,8 @@ import ./dice { new_rng }
 import ./drill { Drill, question_count }
 import ./feedback { Lessons, highlight_for }
 import ./highlights { Highlight }
-import ./relation_question { RelationChoices, RelationEvidence, RelationPrompt, reply_text }
+import ./marking { reply_text }
+import ./relation_question { RelationChoices, RelationEvidence, RelationPrompt }
 import ./session
 import ./stretchy { Stretchy }
 
@@ -15,9 +16,16 @@ pub view Question(drill: Drill, at: Int) {
   var drawing = @puzzle.drawing
   live is_stretched = @drawing.places != @puzzle.drawing.places
 
+  // A redraw goes back to how its history was first drawn.
   fn stretch() {
     var rng = new_rng()
-    @drawing = if @is_stretched { @puzzle.drawing } else { @puzzle.redrawn(edit rng).drawing }
+    @drawing = if @is_stretched {
+      @puzzle.drawing
+    } else if drill.questions[at].original is some(earlier) {
+      drill.questions[earlier].puzzle.drawing
+    } else {
+      @puzzle.redrawn(edit rng).drawing
+    }
   }
 
   <header class="prompt">
@@ -38,7 +46,13 @@ pub view Question(drill: Drill, at: Int) {
     <Outcome drill={drill} at={at}>
       <button on.click={stretch()}>
         <Icon name={icons.move_horizontal}/>
-        if @is_stretched { "Put it back" } else { "Stretch it" }
+        if @is_stretched {
+          "Put it back"
+        } else if drill.questions[at].original is some(earlier) {
+          "Stretch to question {earlier + 1}"
+        } else {
+          "Stretch it"
+        }
       </button>
     </Outcome>
     <div class="notes">
@@ -71,7 +85,7 @@ view Outcome(drill: Drill, at: Int, children: view()) {
         on.keydown.enter={if event.repeat { event.prevent_default() }}
         on.click={session.next(drill.kind)}
       >
-        "Next"
+        if drill.is_over() { "See how you did" } else { "Next" }
         <Icon name={icons.arrow_right}/>
       </button>
     </div>

@@ -1,9 +1,8 @@
 // The parts of a question that asks how two events stand.
-import ./clocks { clock_text }
 import ./evidence { ClockComparison, Name, Relation }
 import ./feedback { seemingly_later }
 import ./habits { Answer }
-import ./marking { Mistake, Reply }
+import ./marking { Mistake }
 import ./puzzles { Puzzle }
 
 pub view RelationPrompt(puzzle: Puzzle) {
@@ -12,15 +11,6 @@ pub view RelationPrompt(puzzle: Puzzle) {
   " before, after or concurrent with "
   <Name history={puzzle.drawing.history} event={puzzle.second} is_asked/>
   "?"
-}
-
-pub fn reply_text(puzzle: Puzzle, reply: Reply) -> Text {
-  history = puzzle.drawing.history
-  match reply {
-    :relation(:concurrent) => "concurrent"
-    :relation(order) => "{history.name(puzzle.first)} {order.name} {history.name(puzzle.second)}"
-    :clock(clock) => clock_text(clock)
-  }
 }
 
 pub table choice_label(answer: Answer) -> Str {
@@ -35,10 +25,7 @@ pub view RelationChoices(puzzle: Puzzle, on.choose: Answer) {
 
   <div class="choices">
     for answer in Answer.all {
-      <button
-        aria-label={choice_label(answer)}
-        on.click={on.choose(answer)}
-      >
+      <button aria-label={choice_label(answer)} on.click={on.choose(answer)}>
         <b>{choice_label(answer)}</b>
         <small>
           match answer {
@@ -64,7 +51,9 @@ pub view RelationEvidence(puzzle: Puzzle, mistakes: [Mistake]) {
     if puzzle.answer() == :concurrent {
       later = seemingly_later(puzzle, mistakes)
       other = if later == puzzle.first { puzzle.second } else { puzzle.first }
-      <p>"The gold chains are all that lead to {history.name(later)}, and {history.name(other)} is on none."</p>
+      <p>
+        "The gold chains are all that lead to {history.name(later)}, and {history.name(other)} is on none."
+      </p>
     }
     <ClockComparison history={history} first={puzzle.first} second={puzzle.second}/>
   </div>

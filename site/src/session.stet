@@ -10,8 +10,9 @@ live saved_record = storage.slot("record", Record {})
 pub live record = @saved_record.value
 pub live level = Level.small
 
-// `number` tells one drill from the next, and `shown` is the question that's on the screen.
-pub data Sitting { number: Int, drill: Drill, shown: Int = 0 }
+// `number` tells one drill from the next. `shown` is the question that's on the screen, or none for
+// the report.
+pub data Sitting { number: Int, drill: Drill, shown: Int? = 0 }
 
 // There's one of each kind, so a student can leave a drill for another tab and come back to it.
 var sittings = Kind.all.map(kind => new_sitting(kind, 1))
@@ -35,10 +36,12 @@ pub fn reply(kind: Kind, given: Reply) {
   @saved_record.change(it => for meeting in meetings { it.add(meeting) })
 }
 
+pub fn show(kind: Kind, at: Int) { @sittings[Int(kind)].shown = at }
+
+// Goes on from any answered question to where the drill has got to.
 pub fn next(kind: Kind) {
   var rng = new_rng(), current = sitting(kind)
-  if current.drill.is_over() { return start_again(kind) }
   current.drill.advance(edit rng, @level, @record)
-  current.shown = current.drill.latest()
+  current.shown = if current.drill.is_over() { none } else { current.drill.latest() }
   @sittings[Int(kind)] = current
 }

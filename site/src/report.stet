@@ -1,0 +1,60 @@
+// The end of a drill: the score, the habits that showed, and each redraw beside its original.
+import icons { Icon }
+import ./diagram { Diagram }
+import ./drill { Drill, question_count }
+import ./feedback { highlight_for }
+import ./habits { Habit }
+import ./marking { reply_text }
+import ./session
+
+pub view Report(drill: Drill) {
+  <header class="summary">
+    <p class="score"><b>"{drill.score()}"</b>" of {question_count}"</p>
+    <div class="finding">
+      if drill.worst_habit() is some(habit) {
+        <h2 tabindex="-1" autofocus>"Watch for {habit.title.lower_ascii()}"</h2>
+        <p>
+          "It explains {drill.slips(habit).with_noun("wrong answer", "wrong answers")}. {habit.advice}"
+        </p>
+      } else if drill.score() == question_count {
+        <h2 tabindex="-1" autofocus>"No picture fooled you"</h2>
+        <p>"You followed the chains every time."</p>
+      } else {
+        <h2 tabindex="-1" autofocus>"No one habit stands out"</h2>
+        <p>"Go back over the questions that you missed, and trace each chain."</p>
+      }
+    </div>
+    <button class="primary" on.click={session.start_again(drill.kind)}>
+      <Icon name={icons.rotate_ccw}/>"Ten more"
+    </button>
+  </header>
+  <h3 class="divider">"Three histories came up twice"</h3>
+  for redraw, question in drill.questions key redraw {
+    original = question.original else continue
+    <section class="twins">
+      <h4>{drill.change(original, redraw).headline}</h4>
+      <Thumbnail drill={drill} at={original}/>
+      <Thumbnail drill={drill} at={redraw}/>
+    </section>
+  }
+}
+
+view Thumbnail(drill: Drill, at: Int) {
+  puzzle = drill.questions[at].puzzle
+
+  <figure>
+    <Diagram
+      drawing={puzzle.drawing}
+      highlight={highlight_for(puzzle, [])}
+      asked={[puzzle.first, puzzle.second]}
+      is_small
+    />
+    <figcaption class.right={drill.is_right(at)}>
+      <Icon name={if drill.is_right(at) { icons.check } else { icons.x }}/>
+      <button class="link" on.click={session.show(drill.kind, at)}>"Question {at + 1}"</button>
+      <span>
+        "You said {reply_text(puzzle, drill.replies[at])}, {if drill.is_right(at) { "rightly" } else { "wrongly" }}."
+      </span>
+    </figcaption>
+  </figure>
+}
