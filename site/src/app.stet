@@ -7,9 +7,10 @@ import ./question { Question }
 import ./report { Report }
 import ./session
 
-table Mode | title: Str      | kind: Kind? {
-  relate   | "Relate events" | :relations
-  explore  | "Explore"       | none
+table Mode | title: Str       | kind: Kind? {
+  relate   | "Relate events"  | :relations
+  clocks   | "Fill in clocks" | :clocks
+  explore  | "Explore"        | none
 }
 
 var mode = Mode.relate

@@ -84,6 +84,8 @@ marker path { fill: var(--ink); }
 .event:disabled { cursor: default; }
 .event:enabled:hover { box-shadow: 0 0 0 5px color-mix(in oklab, var(--asked) 22%, transparent); }
 
+.event.counted { border-color: var(--asked); background: color-mix(in oklab, var(--asked) 22%, var(--card)); }
+
 .event.asked {
   border-color: var(--asked);
   background: var(--asked);

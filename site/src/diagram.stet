@@ -67,6 +67,7 @@ pub view Diagram(
           <button
             class="plain event"
             class.asked={asked.has(id)}
+            class.counted={highlight.counted.has(id)}
             data-tone={tone_at(@strokes, id)?.name}
             aria-label={@history.name(id)}
             aria-description={describe(@history, id)}

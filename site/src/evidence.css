@@ -16,6 +16,7 @@
 .fact { margin: 0; font-weight: 600; }
 
 .route { --tone: var(--right); display: flex; flex-wrap: wrap; row-gap: 6px; margin: 0; padding: 0; list-style: none; }
+.route.past { --tone: var(--past); }
 .route.trail { --tone: var(--wrong); }
 .route li { display: flex; align-items: center; margin: 0; }
 

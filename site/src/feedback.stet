@@ -1,6 +1,6 @@
 // What a reply shows about how the student reads a diagram.
 import ./chains { find_chain }
-import ./drill { Drill }
+import ./drill { Drill, Kind }
 import ./evidence { Route }
 import ./habits { Habit, Trail, false_trail }
 import ./highlights { Highlight }
@@ -8,10 +8,17 @@ import ./history { History }
 import ./marking { Mistake, reply_text }
 import ./puzzles { Puzzle }
 
-// Ordered events get their chain. Concurrent ones get the past of the one that seemed later.
-pub fn highlight_for(puzzle: Puzzle, mistakes: [Mistake]) -> Highlight {
+// A question about a clock doesn't give away which other event it was built round.
+pub fn asked_events(kind: Kind, puzzle: Puzzle) -> List<Int> {
+  if kind == :clocks { [puzzle.second] } else { [puzzle.first, puzzle.second] }
+}
+
+// Ordered events get their chain. Concurrent ones get the past of the one that seemed later, and a
+// clock gets the past that it counts.
+pub fn highlight_for(kind: Kind, puzzle: Puzzle, mistakes: [Mistake]) -> Highlight {
   history = puzzle.drawing.history
   trail = mistakes.filter_map(it => trail_of(history, it)).first() else []
+  if kind == :clocks { return Highlight { past_of: puzzle.second, trail } }
   (earlier, later) = (min(puzzle.first, puzzle.second), max(puzzle.first, puzzle.second))
   if find_chain(history, earlier, later) is some(chain) { return Highlight { chain, trail } }
   Highlight { past_of: seemingly_later(puzzle, mistakes), trail }
@@ -46,7 +53,7 @@ pub view Lessons(drill: Drill, at: Int) {
       <Unmasking drill={drill} original={earlier} redraw={at}/>
     }
     for index, mistake in mistakes key index {
-      <Diagnosis history={question.puzzle.drawing.history} mistake={mistake}/>
+      <Diagnosis history={question.puzzle.drawing.history} mistake={mistake} kind={drill.kind}/>
     }
     if mistakes.is_empty() and question.original is none { <Praise trap={question.puzzle.trap}/> }
     <p class="muted">"Drag any event. The picture will change, and the answer won’t."</p>
@@ -75,36 +82,47 @@ view Praise(trap: Habit?) {
   </section>
 }
 
-view Diagnosis(history: History, mistake: Mistake) {
-  (from, to) = believed_order(mistake)
-  (one, other) = (history.name(from), history.name(to))
-
+view Diagnosis(history: History, mistake: Mistake, kind: Kind) {
   <section class="lesson bad">
-    for index, habit in mistake.habits key index {
-      <h3>
-        if index == 0 { "Looks like " } else { "Or like " } {habit.title.lower_ascii()}
-      </h3>
-      match habit {
-        :position => <p>"{one} was drawn to the left of {other}, but no news of it gets there."</p>
-        :indirect => <p>
-          "No one arrow joins {one} and {other}, but other events pass the news along."
-        </p>
-        :backward => {
-          <p>"This route from {one} to {other} goes against an arrow:"</p>
-          <Route history={history} events={trail_of(history, mistake) else []} class="trail"/>
-        }
+    <h3>{verdict_on(mistake)}</h3>
+    <p>
+      if kind == :clocks {
+        if mistake.given == :concurrent { "You left out " } else { "You counted " }
+        "{history.name(mistake.first)}. "
       }
+      {explanation(history, mistake)}
+    </p>
+    if trail_of(history, mistake) is some(trail) {
+      <Route history={history} events={trail} class="trail"/>
     }
     if mistake.habits.size > 1 {
       <p class="muted">"It could be either, so neither is held against you."</p>
     }
-    if mistake.habits.is_empty() {
-      <h3>"A slip, but not a habit"</h3>
-      if mistake.given == :concurrent {
-        <p>"A single step joins {one} and {other}."</p>
-      } else {
-        <p>"No chain leads from {one} to {other}."</p>
-      }
-    }
   </section>
+}
+
+fn verdict_on(mistake: Mistake) -> Text {
+  if mistake.habits.is_empty() { return "A slip, but not a habit" }
+  "Looks like {mistake.habits.map(habit => habit.title.lower_ascii()).join(", or ")}"
+}
+
+fn explanation(history: History, mistake: Mistake) -> Text {
+  (from, to) = believed_order(mistake)
+  (one, other) = (history.name(from), history.name(to))
+  if from == to { return "An event’s own clock always counts it." }
+  if mistake.habits.is_empty() {
+    return if mistake.given == :concurrent {
+      "A single step joins {one} and {other}."
+    } else {
+      "No chain leads from {one} to {other}."
+    }
+  }
+
+  mistake.habits
+    .map(habit => match habit {
+      :position => "{one} was drawn to the left of {other}, but no news of it gets there."
+      :backward => "This route from {one} to {other} goes against an arrow:"
+      :indirect => "No one arrow joins {one} and {other}, but other events pass the news along."
+    })
+    .join(" ")
 }

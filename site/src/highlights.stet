@@ -9,6 +9,8 @@ pub data Highlight {
   trail: Trail = [],
   past_of: Int? = none,
   future_of: Int? = none,
+  // Events that the student has counted, rightly or not.
+  counted: List<Int> = [],
 }
 
 // They're listed from the bottom layer to the top one.

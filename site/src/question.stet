@@ -1,8 +1,9 @@
 // One question of a drill: the prompt, the diagram, and then the reply or how it went.
 import icons { Icon }
+import ./clock_question { ClockEvidence, ClockForm, ClockPrompt }
 import ./dice { new_rng }
 import ./drill { Drill, question_count }
-import ./feedback { Lessons, highlight_for }
+import ./feedback { Lessons, asked_events, highlight_for }
 import ./highlights { Highlight }
 import ./marking { reply_text }
 import ./relation_question { RelationChoices, RelationEvidence, RelationPrompt }
@@ -13,6 +14,14 @@ import ./stretchy { Stretchy }
 pub view Question(drill: Drill, at: Int) {
   live puzzle = drill.questions[at].puzzle
   live is_answered = at < drill.replies.size
+  live is_clock = drill.kind == :clocks
+  live history = @puzzle.drawing.history
+  live highlight = if @is_answered {
+    highlight_for(drill.kind, @puzzle, drill.mistakes(at))
+  } else {
+    Highlight { counted: if @is_clock { session.draft.counted(@history) } else { [] } }
+  }
+
   var drawing = @puzzle.drawing
   live is_stretched = @drawing.places != @puzzle.drawing.places
 
@@ -30,17 +39,18 @@ pub view Question(drill: Drill, at: Int) {
 
   <header class="prompt">
     <h2 tabindex="-1" autofocus={at > 0 and not @is_answered}>
-      <RelationPrompt puzzle={@puzzle}/>
+      if @is_clock { <ClockPrompt puzzle={@puzzle}/> } else { <RelationPrompt puzzle={@puzzle}/> }
     </h2>
     <p class="muted">"Question {at + 1} of {question_count}"</p>
   </header>
   <Stretchy
     drawing={edit @drawing}
-    highlight={if @is_answered { highlight_for(@puzzle, drill.mistakes(at)) } else { Highlight {} }}
-    asked={[@puzzle.first, @puzzle.second]}
-    shows_clocks={false}
-    is_enabled={@is_answered}
+    highlight={@highlight}
+    asked={asked_events(drill.kind, @puzzle)}
+    shows_clocks={@is_clock and @is_answered}
+    is_enabled={@is_clock or @is_answered}
     can_drag={@is_answered}
+    on.pick={if not @is_answered { session.count_up_to(@history, value) }}
   />
   if @is_answered {
     <Outcome drill={drill} at={at}>
@@ -56,9 +66,14 @@ pub view Question(drill: Drill, at: Int) {
       </button>
     </Outcome>
     <div class="notes">
-      <RelationEvidence puzzle={@puzzle} mistakes={drill.mistakes(at)}/>
+      match drill.replies[at] {
+        :relation(_) => <RelationEvidence puzzle={@puzzle} mistakes={drill.mistakes(at)}/>
+        :clock(given) => <ClockEvidence puzzle={@puzzle} given={given}/>
+      }
       <Lessons drill={drill} at={at}/>
     </div>
+  } else if @is_clock {
+    <ClockForm puzzle={@puzzle}/>
   } else {
     <RelationChoices puzzle={@puzzle} on.choose={session.reply(drill.kind, :relation(value))}/>
   }

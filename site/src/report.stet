@@ -2,7 +2,7 @@
 import icons { Icon }
 import ./diagram { Diagram }
 import ./drill { Drill, question_count }
-import ./feedback { highlight_for }
+import ./feedback { asked_events, highlight_for }
 import ./habits { Habit }
 import ./marking { reply_text }
 import ./session
@@ -45,8 +45,8 @@ view Thumbnail(drill: Drill, at: Int) {
   <figure>
     <Diagram
       drawing={puzzle.drawing}
-      highlight={highlight_for(puzzle, [])}
-      asked={[puzzle.first, puzzle.second]}
+      highlight={highlight_for(drill.kind, puzzle, [])}
+      asked={asked_events(drill.kind, puzzle)}
       is_small
     />
     <figcaption class.right={drill.is_right(at)}>

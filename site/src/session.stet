@@ -1,7 +1,9 @@
 // The drills in progress, and what's saved between visits.
 import storage
 import ./dice { new_rng }
+import ./draft { Draft }
 import ./drill { Drill, Kind }
+import ./history { History }
 import ./levels { Level }
 import ./marking { Reply }
 import ./record { Record }
@@ -17,6 +19,9 @@ pub data Sitting { number: Int, drill: Drill, shown: Int? = 0 }
 // There's one of each kind, so a student can leave a drill for another tab and come back to it.
 var sittings = Kind.all.map(kind => new_sitting(kind, 1))
 
+// The clock that's being filled in.
+pub var draft = Draft {}
+
 fn new_sitting(kind: Kind, number: Int) -> Sitting {
   var rng = new_rng()
   Sitting { number, drill: Drill(edit rng, kind, @level, @record) }
@@ -25,6 +30,7 @@ fn new_sitting(kind: Kind, number: Int) -> Sitting {
 pub fn sitting(kind: Kind) -> Sitting { @sittings[Int(kind)] }
 
 pub fn start_again(kind: Kind) {
+  if kind == :clocks { @draft = Draft {} }
   @sittings[Int(kind)] = new_sitting(kind, @sittings[Int(kind)].number + 1)
 }
 
@@ -32,9 +38,13 @@ pub fn start_again(kind: Kind) {
 pub fn reply(kind: Kind, given: Reply) {
   edit current = @sittings[Int(kind)]
   if current.shown != current.drill.replies.size { return }
+  if kind == :clocks { @draft = Draft {} }
   meetings = current.drill.reply(given)
   @saved_record.change(it => for meeting in meetings { it.add(meeting) })
 }
+
+pub fn type_counter(process: Int, text: Str) { @draft.fields[process] = text }
+pub fn count_up_to(history: History, event: Int) { @draft.toggle(history, event) }
 
 pub fn show(kind: Kind, at: Int) { @sittings[Int(kind)].shown = at }
 

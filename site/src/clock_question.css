@@ -1,0 +1,27 @@
+.clock-form { display: flex; flex-flow: row wrap; align-items: center; justify-content: center; gap: 12px 20px; max-width: none; }
+.clock-form button { height: 44px; padding-inline: 24px; }
+
+/* The two sides of this box are the vector's brackets. */
+.vector { position: relative; display: flex; gap: 8px; padding: 4px 16px 8px; }
+.vector::before, .vector::after { content: ""; position: absolute; inset-block: 0; width: 10px; border: 2px solid var(--ink); }
+.vector::before { left: 0; border-right: 0; }
+.vector::after { right: 0; border-left: 0; }
+.vector label { justify-items: center; gap: 0; color: var(--muted-foreground); font: italic 600 1rem var(--font-heading); }
+.vector input { width: 56px; height: 44px; padding: 0; font: 700 1.3rem var(--font-mono); text-align: center; }
+
+.hint.danger { color: var(--wrong); }
+.hint:empty { position: absolute; }
+
+.reason { display: flex; align-items: center; gap: 10px; min-height: 28px; }
+
+.count {
+  --tone: var(--right);
+  flex: none;
+  padding: 2px 8px;
+  border-radius: 6px;
+  background: color-mix(in oklab, var(--tone) 12%, var(--card));
+  color: var(--tone);
+  font: 700 0.85rem var(--font-mono);
+}
+
+.missed .count { --tone: var(--wrong); box-shadow: 0 0 0 1.5px var(--tone); }

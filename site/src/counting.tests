@@ -1,0 +1,116 @@
+import test_tabs { BrowserTab, css, open_tab, role }
+import ./reader { Picture, expect_lit, read_picture, read_stamp, written }
+
+with test_tabs
+
+fn counting() -> BrowserTab {
+  tab = open_tab("/")
+  tab.click("Fill in clocks")
+  tab
+}
+
+fn asked(tab: BrowserTab) -> Text { tab.texts(css("h2 .name"))[0] }
+
+fn fill_in(tab: BrowserTab, clock: [Int]) {
+  for process, counter in clock { tab.type(["A", "B", "C", "D"][process], "{counter}") }
+
+  tab.click("Check")
+}
+
+// How many events of each process are drawn no further right than this one.
+fn by_position(picture: Picture, name: Str) -> List<Int> {
+  List.filled_by(
+    3,
+    lane => picture.dots.count(dot => dot.name[0] - 'A' == lane and dot.x <= picture.x(name)),
+  )
+}
+
+test "ten right clocks are each borne out by chains" {
+  set_time_limit(2m)
+  tab = counting()
+  for _ in 0..10 {
+    (picture, name) = (read_picture(tab), asked(tab))
+    expect tab.count(css(".stamp, .stroke, .counted")) == 0 and tab.value("A") == ""
+    expect tab.texts(css(".event.asked")) == [name]
+    clock = picture.clock(name)
+    fill_in(tab, clock)
+    expect tab.is_visible("Right.") and tab.is_visible("{name}’s clock is {written(clock)}.")
+    for dot in picture.dots { expect read_stamp(tab, dot.name) == picture.clock(dot.name) }
+
+    past = picture.dots.filter(dot => picture.leads_to(dot.name, name))
+    expect_lit(tab, picture, ".past", past.map(dot => (copy dot.name, copy name)))
+    for lane, letter in ["A", "B", "C"] {
+      route = tab.texts(css(".reason:nth-of-type({lane + 1}) .name"))
+      if clock[lane] == 0 or name.starts_with(letter) {
+        expect route.is_empty()
+        continue
+      }
+
+      expect route.first() == "{letter}{clock[lane]}" and route.last() == name
+      for at in 1..route.size { expect picture.is_step(route[at - 1], route[at]) }
+    }
+
+    tab.click(css(".outcome .primary"))
+  }
+
+  expect tab.texts(css(".score")) == ["10 of 10"]
+}
+
+test "counting all that's to the left is spotted, and the wrong counters are marked" {
+  tab = counting()
+  (picture, name) = (read_picture(tab), asked(tab))
+  (given, right) = (by_position(picture, name), picture.clock(name))
+  fill_in(tab, given)
+  wrong = [0, 1, 2].filter(lane => given[lane] != right[lane])
+  expect tab.is_visible("You said {written(given)}.")
+  expect tab.texts(css(".missed .count"))
+    == wrong.map(lane => "{["A", "B", "C"][lane]}: {right[lane]}")
+  expect tab.screen().contains("Looks like reading by position")
+  expect tab.screen().contains("You counted {["A", "B", "C"][wrong[0]]}{given[wrong[0]]}.")
+}
+
+test "a clock of zeros is told that an event counts itself" {
+  tab = counting()
+  name = asked(tab)
+  fill_in(tab, [0, 0, 0])
+  expect tab.is_visible("You left out {name}. An event’s own clock always counts it.")
+}
+
+test "a clock that's unfinished or impossible isn't marked" {
+  tab = counting()
+  tab.type("A", "1")
+  expect tab.texts(role(:alert)).all(text => text.is_empty())
+  tab.click("Check")
+  expect tab.is_visible("Give every process a counter, even if it’s 0.")
+  fill_in(tab, [1, 9, 0])
+  size = read_picture(tab).dots.count(dot => dot.name.starts_with("B"))
+  expect tab.is_visible("B’s counter has to be a number from 0 to {size}.")
+  expect tab.is_visible("Question 1, waiting")
+}
+
+test "pressing events fills in the clock, which is kept while the student is on another tab" {
+  tab = counting()
+  tab.click("A2")
+  tab.type("C", "1")
+  expect tab.texts(css(".counted")) == ["A1", "A2", "C1"]
+  tab.click("Relate events")
+  expect tab.count(css(".counted")) == 0
+  tab.click("Concurrent")
+  tab.click("Fill in clocks")
+  expect [tab.value("A"), tab.value("B"), tab.value("C")] == ["2", "", "1"]
+  tab.click("A2")
+  expect tab.value("A") == "1"
+}
+
+test "an Enter key that's held down doesn't skip the feedback" {
+  tab = counting()
+  for name in ["A1", "B1", "C1"] { tab.click(name) }
+
+  tab.focus("C")
+  tab.key_down("enter")
+  tab.key_repeat("enter")
+  tab.key_up("enter")
+  expect tab.is_visible("You said [1, 1, 1].")
+  tab.press("enter")
+  expect tab.is_visible("Question 2 of 10")
+}
