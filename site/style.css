@@ -23,9 +23,19 @@
 
 html, body { background: var(--desk); }
 
-.page { display: grid; gap: 16px; max-width: 1240px; margin: 0 auto; padding: 20px 24px 32px; }
+.page {
+  display: grid;
+  grid-template-columns: minmax(0, 1fr) 262px;
+  align-items: start;
+  gap: 16px 20px;
+  max-width: 1320px;
+  margin: 0 auto;
+  padding: 20px 24px 32px;
+}
 
-.masthead { display: flex; flex-wrap: wrap; align-items: end; justify-content: space-between; gap: 8px 24px; }
+.page > aside { display: grid; gap: 20px; }
+
+.masthead { grid-column: 1 / -1; display: flex; flex-wrap: wrap; align-items: end; justify-content: space-between; gap: 8px 24px; }
 .masthead h1 { margin: 0; font: 700 1.9rem / 1.15 var(--font-heading); letter-spacing: -0.01em; }
 .masthead h1 em { color: var(--asked); font-weight: 400; }
 .masthead p { margin-top: 2px; color: var(--muted-foreground); }
@@ -51,6 +61,11 @@ html, body { background: var(--desk); }
 .note p { margin: 0; }
 .hint { margin: 0; color: var(--muted-foreground); text-align: center; }
 p.note { gap: 2px; }
+
+@media (max-width: 1020px) {
+  .page { grid-template-columns: minmax(0, 1fr); }
+  .page > aside { grid-template-columns: repeat(auto-fit, minmax(260px, 1fr)); padding-inline: 6px; }
+}
 
 @media (max-width: 640px) {
   .prompt h2 { font-size: 1.2rem; line-height: 30px; }

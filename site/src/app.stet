@@ -1,7 +1,10 @@
+import widgets/dialog
 import widgets/tabs
+import ./sidebar { Habits, Sizes }
 import ./diagram { Arrowhead }
 import ./drill { Kind }
 import ./explore { Explore }
+import ./levels { Level }
 import ./progress { Progress }
 import ./question { Question }
 import ./report { Report }
@@ -14,6 +17,11 @@ table Mode | title: Str       | kind: Kind? {
 }
 
 var mode = Mode.relate
+
+fn resize(level: Level) {
+  session.set_level(level)
+  explore.start_again()
+}
 
 view Page() {
   <div class="page">
@@ -37,7 +45,12 @@ view Page() {
         if @mode.kind is some(kind) { <Sitting kind={kind}/> } else { <Explore/> }
       </tabs.Panel>
     </main>
+    <aside>
+      <Habits/>
+      <Sizes on.choose={resize(value)}/>
+    </aside>
     <Arrowhead/>
+    <dialog.ConfirmDialog/>
   </div>
 }
 

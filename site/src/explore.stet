@@ -8,10 +8,11 @@ import ./evidence { ClockComparison, Name, Relation }
 import ./highlights { Highlight }
 import ./history { History }
 import ./levels { Level, random_history }
+import ./session
 import ./stretch { scattered }
 import ./stretchy { Stretchy }
 
-var drawing = fresh(:medium)
+var drawing = fresh(session.level)
 var history_count = 1
 var picked: List<Int> = []
 
@@ -22,8 +23,8 @@ fn fresh(level: Level) -> Drawing {
   scattered(edit rng, random_history(edit rng, level))
 }
 
-fn start_again() {
-  @drawing = fresh(:medium)
+pub fn start_again() {
+  @drawing = fresh(session.level)
   @history_count += 1
   @picked = []
 }

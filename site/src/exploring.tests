@@ -6,6 +6,7 @@ with test_tabs
 fn exploring() -> BrowserTab {
   tab = open_tab("/")
   tab.click("Explore")
+  tab.click("Medium")
   tab
 }
 

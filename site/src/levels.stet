@@ -1,4 +1,5 @@
 // Random histories, in three sizes.
+import json { Json }
 import random { Rng }
 import ./history { Event, History }
 
@@ -7,6 +8,8 @@ pub table Level | title: Str | process_count: Int | event_count: Int | message_c
   medium        | "Medium"   | 3                  | 12               | 5
   large         | "Large"    | 4                  | 14               | 6
 }
+
+pub Level is Json
 
 pub fn random_history(edit rng: Rng, level: Level) -> History {
   loop {

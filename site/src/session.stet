@@ -10,7 +10,8 @@ import ./record { Record }
 
 live saved_record = storage.slot("record", Record {})
 pub live record = @saved_record.value
-pub live level = Level.small
+live saved_level = storage.slot("level", Level.small)
+pub live level = @saved_level.value
 
 // `number` tells one drill from the next. `shown` is the question that's on the screen, or none for
 // the report.
@@ -33,6 +34,16 @@ pub fn start_again(kind: Kind) {
   if kind == :clocks { @draft = Draft {} }
   @sittings[Int(kind)] = new_sitting(kind, @sittings[Int(kind)].number + 1)
 }
+
+// A drill that's under way keeps its waiting question, so this is no way to dodge one.
+pub fn set_level(level: Level) {
+  @saved_level.set(level)
+  for kind in Kind.all {
+    if sitting(kind).drill.replies.is_empty() { start_again(kind) }
+  }
+}
+
+pub fn forget_habits() { @saved_record.set(Record {}) }
 
 // Replies to the question on the screen, if that's still waiting.
 pub fn reply(kind: Kind, given: Reply) {

@@ -1,0 +1,76 @@
+import test_tabs { BrowserTab, css, open_tab }
+import ./student { choose, pass, read_question }
+
+with test_tabs
+
+fn standings(tab: BrowserTab) -> List<Text> { tab.texts(css(".standing")) }
+fn tallies(tab: BrowserTab) -> List<Text> { tab.texts(css(".tally")) }
+
+fn slip(tab: BrowserTab) {
+  choose(tab, read_question(tab).looks())
+  tab.click("Next")
+}
+
+test "a slip is recorded, tempted again, and remembered after a reload" {
+  tab = open_tab("/")
+  expect standings(tab) == ["Not tested yet", "Not tested yet", "Not tested yet"]
+  slip(tab)
+  expect standings(tab) == ["Catches you", "Not tested yet", "Not tested yet"]
+  choose(tab, "concurrent")
+  expect tab.is_visible("This diagram was stretched to tempt you into reading by position.")
+  tab.reload()
+  expect standings(tab)[0] == "Improving" and tallies(tab) == ["Fooled 1 of 2"]
+  expect tab.count(css(".pips i")) == 2 and tab.count(css(".pips .slip:first-child")) == 1
+}
+
+test "three right answers meet the three habits" {
+  tab = open_tab("/")
+  pass(tab, 3)
+  expect standings(tab) == ["Not fooled", "Not fooled", "Not fooled"]
+  expect tallies(tab) == ["Fooled 0 of 1", "Fooled 0 of 1", "Fooled 0 of 1"]
+}
+
+test "two tabs add to one record" {
+  (one, other) = (open_tab("/"), open_tab("/"))
+  slip(one)
+  choose(other, "concurrent")
+  slip(one)
+  expect tallies(one) == ["Fooled 2 of 3"] and tallies(other) == tallies(one)
+}
+
+test "habits are only forgotten when that's confirmed" {
+  tab = open_tab("/")
+  slip(tab)
+  tab.click("Forget my habits")
+  tab.press("escape")
+  expect tallies(tab) == ["Fooled 1 of 1"]
+  tab.click("Forget my habits")
+  tab.click("Forget")
+  tab.reload()
+  expect tallies(tab).is_empty()
+}
+
+test "a damaged record is set aside, and a full storage doesn't stop the drill" {
+  tab = open_tab("/")
+  tab.store(:local, "record", `{"meetings": 7}`)
+  tab.reload()
+  tab.set_storage_full(true)
+  pass(tab, 2)
+  expect tab.is_visible("Question 3 of 10") and tab.count(css(".progress .right")) == 2
+}
+
+test "a new size applies at once to a drill that hasn't begun, and otherwise to its next diagram" {
+  tab = open_tab("/")
+  expect tab.count(css(".event")) == 9
+  tab.click("Large")
+  expect tab.count(css(".event")) == 14 and tab.count(css(".lane")) == 4
+  expect tab.is_visible("4 processes, 14 events and 6 messages")
+  pass(tab, 1)
+  waiting = read_question(tab)
+  tab.click("Medium")
+  expect read_question(tab) == waiting
+  pass(tab, 1)
+  expect tab.count(css(".event")) == 12
+  tab.reload()
+  expect tab.count(css(".event")) == 12
+}
