@@ -62,6 +62,9 @@ html, body { background: var(--desk); }
 .hint { margin: 0; color: var(--muted-foreground); text-align: center; }
 p.note { gap: 2px; }
 
+dialog.primer { width: min(660px, 100% - 16px); max-width: none; }
+.primer h2 { outline: none; font: 600 1.5rem var(--font-heading); }
+
 @media (max-width: 1020px) {
   .page { grid-template-columns: minmax(0, 1fr); }
   .page > aside { grid-template-columns: repeat(auto-fit, minmax(260px, 1fr)); padding-inline: 6px; }

@@ -1,10 +1,14 @@
+import icons { Icon }
 import widgets/dialog
+import widgets/shortcuts { Command }
 import widgets/tabs
 import ./sidebar { Habits, Sizes }
 import ./diagram { Arrowhead }
 import ./drill { Kind }
 import ./explore { Explore }
+import ./habits { Answer }
 import ./levels { Level }
+import ./primer { Primer }
 import ./progress { Progress }
 import ./question { Question }
 import ./report { Report }
@@ -16,7 +20,25 @@ table Mode | title: Str       | kind: Kind? {
   explore  | "Explore"        | none
 }
 
+type Shortcut = answer(Answer) | help
+
+const commands: List<Command<Shortcut>> = [
+  Command { id: :answer(:before), label: "Answer “before”", keys: "1" },
+  Command { id: :answer(:after), label: "Answer “after”", keys: "2" },
+  Command { id: :answer(:concurrent), label: "Answer “concurrent”", keys: "3" },
+  Command { id: :help, label: "Show this page", keys: "?" },
+]
+
 var mode = Mode.relate
+var shows_primer = false
+var listener = shortcuts.Listener()
+
+fn run(shortcut: Shortcut) {
+  match shortcut {
+    :answer(answer) => if @mode == :relate { session.reply(:relations, :relation(answer)) }
+    :help => @shows_primer = true
+  }
+}
 
 fn resize(level: Level) {
   session.set_level(level)
@@ -24,21 +46,29 @@ fn resize(level: Level) {
 }
 
 view Page() {
-  <div class="page">
+  <div
+    class="page"
+    on.keydown={if @listener.press(event, commands) is some(shortcut) { run(shortcut) }}
+  >
     <header class="masthead">
       <hgroup>
         <h1>"Before, After " <em>"or"</em> " Concurrent"</h1>
         <p>"These diagrams are stretched to fool you. Trust the arrows."</p>
       </hgroup>
-      <tabs.Tabs
-        id="modes"
-        aria-label="Modes"
-        items={Mode.all}
-        selected={@mode}
-        on.select={@mode = value}
-      >
-        view label(tab) { {tab.title} }
-      </tabs.Tabs>
+      <div class="row">
+        <tabs.Tabs
+          id="modes"
+          aria-label="Modes"
+          items={Mode.all}
+          selected={@mode}
+          on.select={@mode = value}
+        >
+          view label(tab) { {tab.title} }
+        </tabs.Tabs>
+        <button class="ghost" aria-label="How it works" on.click={@shows_primer = true}>
+          <Icon name={icons.circle_question_mark}/><span class="wide-only">"How it works"</span>
+        </button>
+      </div>
     </header>
     <main>
       <tabs.Panel id="modes" class="sheet">
@@ -49,6 +79,11 @@ view Page() {
       <Habits/>
       <Sizes on.choose={resize(value)}/>
     </aside>
+    if @shows_primer {
+      <Primer on.close={@shows_primer = false}>
+        <shortcuts.Sheet commands={commands} class="wide-only"/>
+      </Primer>
+    }
     <Arrowhead/>
     <dialog.ConfirmDialog/>
   </div>

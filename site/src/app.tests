@@ -1,0 +1,57 @@
+import test_tabs { css, open_tab, role }
+
+with test_tabs
+
+test "the number keys answer once, and Enter goes on" {
+  tab = open_tab("/")
+  tab.press("3")
+  tab.press("1")
+  expect tab.is_visible("You said concurrent.") and tab.texts(css(".tally")) == ["Fooled 0 of 1"]
+  tab.press("enter")
+  [first, second] = tab.texts(css("h2 .name")) else panic("two events aren't named")
+  tab.press("2")
+  expect tab.is_visible("You said {first} after {second}.")
+}
+
+test "a number key answers no question that isn't on the screen" {
+  tab = open_tab("/")
+  tab.press("3")
+  tab.click("Next")
+  tab.click("Question 1, right")
+  tab.press("1")
+  tab.click("Next")
+  tab.click("Fill in clocks")
+  tab.press("1")
+  tab.click("Relate events")
+  tab.click("How it works")
+  tab.press("1")
+  tab.click("Got it")
+  expect tab.is_visible("Question 2, waiting")
+}
+
+test "the primer's words match its diagram" {
+  tab = open_tab("/")
+  tab.press("?")
+  expect tab.is_visible(role(:dialog, "How it works"))
+  expect tab.texts(css("dialog [data-tone=chain]")) == ["A1", "B1", "B2", "C2"]
+  expect tab.texts(css("dialog [aria-label=A2] + .stamp span")) == ["2", "0", "0"]
+  expect tab.is_visible("C2’s vector clock is [1, 2, 2].")
+  tab.press("escape")
+  expect not tab.is_visible(role(:dialog, "How it works"))
+}
+
+test "every screen fits a phone" {
+  tab = open_tab("/")
+  tab.resize(360, 740)
+  for step in [
+    "Large", "Before", "Fill in clocks", "A1", "B1", "C1", "D1", "Check", "Explore", "B2",
+  ] {
+    tab.click(step)
+    expect not tab.overflows_horizontally(css("html"))
+  }
+}
+
+test "no run of random steps breaks the page" {
+  set_time_limit(2m)
+  open_tab("/").run_random_steps(150)
+}
