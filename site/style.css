@@ -8,11 +8,11 @@
   --font-size: 15px;
   --radius: 10px;
 
-  --desk: light-dark(#f4f0e7, #131218);
-  --sheet: light-dark(#fbf9f4, #1a1922);
-  --grid: light-dark(#e6e0d2, #2a2835);
-  --lane: light-dark(#c5bdab, #4b485c);
-  --ink: light-dark(#26232e, #e9e6f2);
+  --desk: light-dark(#f4f0e7, #100f0d);
+  --sheet: light-dark(#fbf9f4, #22201c);
+  --grid: light-dark(#e6e0d2, #35312a);
+  --lane: light-dark(#c5bdab, #5c554a);
+  --ink: light-dark(#26232e, #efebe3);
   --asked: light-dark(#4338ca, #a9b1ff);
   --on-asked: light-dark(#fff, #15132b);
   --right: light-dark(#0b7f50, #4ade9b);
@@ -59,10 +59,12 @@ html, body { background: var(--desk); }
 .notes { display: grid; grid-template-columns: repeat(auto-fit, minmax(min(300px, 100%), 1fr)); gap: 12px 24px; }
 .note { display: grid; grid-template-columns: minmax(0, 1fr); align-content: start; gap: 8px; margin: 0; }
 .note p { margin: 0; }
-.hint { margin: 0; color: var(--muted-foreground); text-align: center; }
+.hint { margin: 0; text-wrap: balance; color: var(--muted-foreground); text-align: center; }
 p.note { gap: 2px; }
 
+.primer p { margin-block: 8px; }
 dialog.primer { width: min(660px, 100% - 16px); max-width: none; }
+.primer .shortcuts { columns: 2; display: block; gap: 32px; font-size: 0.85rem; }
 .primer h2 { outline: none; font: 600 1.5rem var(--font-heading); }
 
 @media (max-width: 1020px) {
@@ -75,6 +77,7 @@ dialog.primer { width: min(660px, 100% - 16px); max-width: none; }
   .page { gap: 12px; padding: 12px 6px 24px; }
   .masthead { padding-inline: 6px; }
   .masthead h1 { font-size: 1.45rem; }
+  .masthead p { font-size: 0.85rem; }
   .sheet { padding: 12px 8px; }
 }
 

@@ -1,5 +1,5 @@
 .clock-form { display: flex; flex-flow: row wrap; align-items: center; justify-content: center; gap: 12px 20px; max-width: none; }
-.clock-form button { height: 44px; padding-inline: 24px; }
+.clock-form button { align-self: end; height: 44px; margin-bottom: 8px; padding-inline: 24px; }
 
 /* The two sides of this box are the vector's brackets. */
 .vector { position: relative; display: flex; gap: 8px; padding: 4px 16px 8px; }
@@ -15,13 +15,13 @@
 .reason { display: flex; align-items: center; gap: 10px; min-height: 28px; }
 
 .count {
-  --tone: var(--right);
   flex: none;
   padding: 2px 8px;
   border-radius: 6px;
-  background: color-mix(in oklab, var(--tone) 12%, var(--card));
-  color: var(--tone);
+  background: color-mix(in oklab, var(--right) 12%, var(--card));
+  color: var(--right);
   font: 700 0.85rem var(--font-mono);
 }
 
-.missed .count { --tone: var(--wrong); box-shadow: 0 0 0 1.5px var(--tone); }
+.missed .count { background: color-mix(in oklab, var(--wrong) 10%, var(--card)); color: var(--ink); }
+.count em { color: var(--wrong); font: 600 0.8rem var(--font-sans); }

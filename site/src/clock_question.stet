@@ -46,8 +46,8 @@ pub view ClockForm(puzzle: Puzzle) {
   </form>
   <p class="hint danger" role="alert">{@complaint}</p>
   <p class="hint">
-    "On each process, count the events that have a chain to {@history.name(puzzle.second)}, which counts itself too. "
-    "Type each count, or press the last event to be counted."
+    "Count {@history.name(puzzle.second)} itself, and each event with a chain to it. "
+    "Type the counts, or press each process’s last such event."
   </p>
 }
 
@@ -56,10 +56,13 @@ pub view ClockEvidence(puzzle: Puzzle, given: [Int]) {
   clock = clocks(history)[puzzle.second]
 
   <div class="note">
-    <p class="fact"><b>"{history.name(puzzle.second)}’s clock is {clock_text(clock)}."</b></p>
+    <p class="fact">"{history.name(puzzle.second)}’s clock is {clock_text(clock)}."</p>
     for process, counter in clock key process {
       <div class="reason" class.missed={counter != given[process]}>
-        <span class="count">"{process_name(process)}: {counter}"</span>
+        <span class="count">
+          "{process_name(process)}: {counter}"
+          if counter != given[process] { <em>", not {given[process]}"</em> }
+        </span>
         <Reason history={history} event={puzzle.second} process={process} counter={counter}/>
       </div>
     }

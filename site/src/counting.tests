@@ -64,7 +64,7 @@ test "counting all that's to the left is spotted, and the wrong counters are mar
   wrong = [0, 1, 2].filter(lane => given[lane] != right[lane])
   expect tab.is_visible("You said {written(given)}.")
   expect tab.texts(css(".missed .count"))
-    == wrong.map(lane => "{["A", "B", "C"][lane]}: {right[lane]}")
+    == wrong.map(lane => "{["A", "B", "C"][lane]}: {right[lane]}, not {given[lane]}")
   expect tab.screen().contains("Looks like reading by position")
   expect tab.screen().contains("You counted {["A", "B", "C"][wrong[0]]}{given[wrong[0]]}.")
 }

@@ -7,6 +7,7 @@
   position: relative;
   height: calc(var(--lanes) * var(--lane-height));
   overflow: hidden;
+  container-type: inline-size;
   border-radius: 12px;
   background: radial-gradient(var(--grid) 1px, transparent 1.2px) 0 0 / 16px 16px, var(--sheet);
   user-select: none;
@@ -51,7 +52,13 @@ marker path { fill: var(--ink); }
   animation: appear 0.5s;
 }
 
-.stroke.chain { stroke: color-mix(in oklab, var(--tone) 62%, var(--sheet)); stroke-width: 12; }
+/* A chain is drawn one link at a time, in the direction that news travels. */
+.stroke.chain {
+  stroke: color-mix(in oklab, var(--tone) 58%, var(--sheet));
+  stroke-width: 12;
+  animation: travel 0.22s calc(var(--order) * 0.22s) linear backwards;
+}
+
 .stroke.trail, .stroke.against { stroke: var(--tone); stroke-width: 5; stroke-dasharray: 0 10; }
 .stroke.against { stroke-width: 8; stroke-dasharray: 0 12; }
 
@@ -97,20 +104,26 @@ marker path { fill: var(--ink); }
   position: absolute;
   bottom: var(--lift);
   display: flex;
-  gap: 4px;
-  padding: 2px 4px;
+  gap: 3px;
+  padding: 2px 3px;
   translate: -50%;
   border-radius: 5px;
   background: color-mix(in oklab, var(--card) 82%, transparent);
   box-shadow: 0 0 0 1px var(--border);
   color: var(--muted-foreground);
-  font: 600 0.72rem / 1.1 var(--font-mono);
+  font: 600 10px / 1.15 var(--font-mono);
   pointer-events: none;
   animation: appear 0.5s;
 }
 
 .stamp.below { top: var(--lift); bottom: auto; }
 .stamp.asked { box-shadow: 0 0 0 1.5px var(--asked); color: var(--asked); }
+
+/* There's only room for commas when the events can't come closer than a clock's width. */
+@container (min-width: 860px) {
+  .stamp { gap: 0; font-size: 11.5px; }
+  .stamp span + span::before { content: ","; margin-inline: -1px; font-weight: 400; }
+}
 
 .thumbnail { --size: 22px; --label: 22px; --lane-height: 48px; }
 .thumbnail .lane b { font-size: 0.95rem; }
@@ -119,6 +132,12 @@ marker path { fill: var(--ink); }
 .thumbnail .stroke { stroke-width: 6; }
 
 @keyframes appear { from { opacity: 0; } }
+
+@keyframes travel {
+  from { opacity: 0; stroke-dasharray: 0 1; }
+  5% { opacity: 1; }
+  to { stroke-dasharray: 1 1; }
+}
 
 /* Events can be 22 pixels apart here, so the clocks stand upright. */
 @media (max-width: 640px) {

@@ -50,6 +50,8 @@ pub view Diagram(
             from={stroke.from}
             to={stroke.to}
             class="stroke {stroke.tone.name}"
+            pathLength={if stroke.tone == :chain { some(1) } else { none }}
+            style.--order={at}
           />
         }
         for message in @history.messages() {

@@ -4,7 +4,7 @@ import ./drawing { Drawing }
 import ./history { History, Message }
 
 pub table Habit | title: Str                  | advice: Str {
-  position      | "Reading by position"       | "Left and right are the artist's choice. Only a chain puts two events in order."
+  position      | "Reading by position"       | "Left and right are the artist’s choice. Only a chain puts two events in order."
   backward      | "Following arrows backward" | "News travels one way. A sender learns nothing from the message it sends."
   indirect      | "Missing indirect chains"   | "A process passes on all that it has heard. Keep going after the first arrow."
 }

@@ -1,11 +1,11 @@
 // The rules in a minute, on a worked example.
+import widgets/dialog
 import ./chains { find_chain }
 import ./clocks { clock_text, clocks }
 import ./diagram { Diagram }
 import ./drawing { Drawing }
 import ./highlights { Highlight }
 import ./history { Event, History }
-import widgets/dialog
 
 const example = draw_example()
 const a1 = 0
@@ -30,6 +30,7 @@ fn draw_example() -> Drawing {
 
 pub view Primer(on.close, children: view()) {
   history = example.history
+
   <dialog.Dialog class="primer" aria-label="How it works" on.close={on.close()}>
     <h2 tabindex="-1" autofocus>"How it works"</h2>
     <p>"Each line is a process, each circle is an event, and each arrow is a message."</p>

@@ -12,10 +12,14 @@ button {
   font-size: 0.75rem;
   font-weight: 700;
   text-align: center;
+  white-space: nowrap;
   transition: background 0.3s;
 }
 
 .right { --tone: var(--right); }
-.wrong { --tone: var(--wrong); text-decoration: line-through; }
+.wrong { --tone: var(--wrong); }
+.right::after { content: " ✓"; }
+.wrong::after { content: " ✕"; }
 .waiting { --tone: var(--asked); }
+button:disabled { opacity: 0.75; }
 [aria-current="step"] { background: var(--tone); color: var(--card); }

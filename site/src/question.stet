@@ -41,7 +41,7 @@ pub view Question(drill: Drill, at: Int) {
     <h2 tabindex="-1" autofocus={at > 0 and not @is_answered}>
       if @is_clock { <ClockPrompt puzzle={@puzzle}/> } else { <RelationPrompt puzzle={@puzzle}/> }
     </h2>
-    <p class="muted">"Question {at + 1} of {question_count}"</p>
+    <p class="muted wide-only">"Question {at + 1} of {question_count}"</p>
   </header>
   <Stretchy
     drawing={edit @drawing}

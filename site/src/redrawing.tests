@@ -14,6 +14,14 @@ fn trust_pictures(tab: BrowserTab, count: Int) -> List<Asked> {
   })
 }
 
+fn solution(asked: Asked) -> Text {
+  if asked.truth() == "concurrent" {
+    return "Both times, {asked.first} and {asked.second} are concurrent."
+  }
+
+  "Both times, {asked.first} is {asked.truth()} {asked.second}."
+}
+
 test "a redraw gives no sign of itself, and then catches an answer that followed the picture" {
   set_time_limit(2m)
   tab = open_tab("/")
@@ -65,6 +73,7 @@ test "the report adds up a drill that went by the pictures" {
     expect all[pair[0] - 1].picture.arrows == all[pair[1] - 1].picture.arrows
   }
 
+  expect tab.texts(css(".twins > p")) == [3, 6, 9].map(at => solution(all[at]))
   expect tab.texts(css("figcaption span")).map(text => text.ends_with("rightly."))
     == numbers.map(number => all[number - 1].looks() == all[number - 1].truth())
 }

@@ -34,7 +34,7 @@ test "trusting the picture is spotted, and a stretch has the two events change s
 
   expect tab.is_visible("Looks like reading by position")
   expect tab.is_visible("{left} was drawn to the left of {right}, but no news of it gets there.")
-  expect tab.is_visible("The gold chains are all that lead to {right}, and {left} is on none.")
+  expect tab.is_visible("Gold marks what leads to {right}, and {left} isn’t part of it.")
   past = asked.picture.dots.filter(dot => asked.picture.leads_to(dot.name, right))
   expect_lit(tab, asked.picture, ".past", past.map(dot => (copy dot.name, copy right)))
 

@@ -52,7 +52,7 @@ pub view RelationEvidence(puzzle: Puzzle, mistakes: [Mistake]) {
       later = seemingly_later(puzzle, mistakes)
       other = if later == puzzle.first { puzzle.second } else { puzzle.first }
       <p>
-        "The gold chains are all that lead to {history.name(later)}, and {history.name(other)} is on none."
+        "Gold marks what leads to {history.name(later)}, and {history.name(other)} isn’t part of it."
       </p>
     }
     <ClockComparison history={history} first={puzzle.first} second={puzzle.second}/>

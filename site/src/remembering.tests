@@ -13,9 +13,9 @@ fn slip(tab: BrowserTab) {
 
 test "a slip is recorded, tempted again, and remembered after a reload" {
   tab = open_tab("/")
-  expect standings(tab) == ["Not tested yet", "Not tested yet", "Not tested yet"]
+  expect standings(tab) == ["No sign yet", "No sign yet", "No sign yet"]
   slip(tab)
-  expect standings(tab) == ["Catches you", "Not tested yet", "Not tested yet"]
+  expect standings(tab) == ["Catches you", "No sign yet", "No sign yet"]
   choose(tab, "concurrent")
   expect tab.is_visible("This diagram was stretched to tempt you into reading by position.")
   tab.reload()

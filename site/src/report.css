@@ -8,7 +8,8 @@
 .divider { margin: 0; padding-top: 14px; border-top: 1px solid var(--border); font: 600 1.2rem var(--font-heading); }
 
 .twins { display: grid; grid-template-columns: repeat(2, minmax(0, 1fr)); gap: 6px 14px; }
-.twins h4 { grid-column: 1 / -1; margin: 0; font: 600 1em var(--font-sans); }
+.twins h4 { margin: 0; font: 600 1em / 1.4 var(--font-sans); }
+.twins > p { justify-self: end; margin: 0; color: var(--muted-foreground); line-height: 1.4; }
 figure { margin: 0; }
 
 figcaption { display: flex; align-items: center; gap: 6px; margin-top: 4px; font-size: 0.85rem; }
@@ -17,4 +18,5 @@ figcaption.right > :global(svg) { color: var(--right); }
 
 @media (max-width: 760px) {
   .twins { grid-template-columns: minmax(0, 1fr); }
+  .twins > p { justify-self: start; }
 }

@@ -1,10 +1,13 @@
 // The end of a drill: the score, the habits that showed, and each redraw beside its original.
 import icons { Icon }
+import ./clocks { clock_text, clocks }
 import ./diagram { Diagram }
-import ./drill { Drill, question_count }
+import ./drill { Drill, Kind, question_count }
 import ./feedback { asked_events, highlight_for }
 import ./habits { Habit }
+import ./highlights { Highlight }
 import ./marking { reply_text }
+import ./puzzles { Puzzle }
 import ./session
 
 pub view Report(drill: Drill) {
@@ -33,19 +36,33 @@ pub view Report(drill: Drill) {
     original = question.original else continue
     <section class="twins">
       <h4>{drill.change(original, redraw).headline}</h4>
-      <Thumbnail drill={drill} at={original}/>
-      <Thumbnail drill={drill} at={redraw}/>
+      <p>"Both times, {solution(drill.kind, question.puzzle)}."</p>
+      // The two share their highlights, so that only the stretching differs.
+      highlight = highlight_for(drill.kind, drill.questions[original].puzzle, [])
+      <Thumbnail drill={drill} at={original} highlight={highlight}/>
+      <Thumbnail drill={drill} at={redraw} highlight={highlight}/>
     </section>
   }
 }
 
-view Thumbnail(drill: Drill, at: Int) {
+fn solution(kind: Kind, puzzle: Puzzle) -> Text {
+  history = puzzle.drawing.history
+  (first, second) = (history.name(puzzle.first), history.name(puzzle.second))
+  if kind == :clocks {
+    return "{second}’s clock is {clock_text(clocks(history)[puzzle.second])}"
+  }
+
+  if puzzle.answer() == :concurrent { return "{first} and {second} are concurrent" }
+  "{first} is {puzzle.answer().name} {second}"
+}
+
+view Thumbnail(drill: Drill, at: Int, highlight: Highlight) {
   puzzle = drill.questions[at].puzzle
 
   <figure>
     <Diagram
       drawing={puzzle.drawing}
-      highlight={highlight_for(drill.kind, puzzle, [])}
+      highlight={highlight}
       asked={asked_events(drill.kind, puzzle)}
       is_small
     />

@@ -62,9 +62,9 @@ view Glyph(habit: Habit) {
       }
       :backward => {
         <path class="lanes" d="M2 10H46M2 30H46"/>
-        <path d="M12 10L22 25M22 25l-5.5-2M22 25l0-6"/>
-        <path class="misread" d="M33 26L24 13M24 13l5.5 2M24 13l0 6"/>
-        <path class="dots" d="M12 10h0M25 30h0"/>
+        <path d="M13 10L27 26M21 25L27 26L27 20"/>
+        <path class="misread" d="M38 24L27 12"/>
+        <path class="dots" d="M13 10h0M31 30h0"/>
       }
       :indirect => {
         <path class="lanes" d="M2 7H46M2 20H46M2 33H46"/>
