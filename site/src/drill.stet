@@ -85,7 +85,7 @@ pub fn Drill.advance(edit self, edit rng: Rng, level: Level, record: Record) {
 
   if @is_waiting() or @questions.size == question_count { return }
   if @due_for_redraw() is some(original) {
-    @questions.push(Question { puzzle: @questions[original].puzzle.redrawn(edit rng), original })
+    @questions.push(Question { puzzle: @questions[original].puzzle.redrawn(), original })
   } else {
     @questions.push(Question {
       puzzle: puzzle_for(edit rng, @kind, level, @next_trap(edit rng, record)),

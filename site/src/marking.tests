@@ -4,7 +4,13 @@ import ./samples { named, relay }
 // The relay's events are listed as A1 B1 C1 A2 B2 B3 C2 A3 B4 C3.
 fn asking(first: Str, second: Str) -> Puzzle {
   drawing = Drawing(relay(), [100, 50, 20, 200, 300, 400, 800, 500, 900, 950])
-  Puzzle { drawing, first: named(relay(), first), second: named(relay(), second), trap: none }
+  Puzzle {
+    drawing,
+    disguise: drawing,
+    first: named(relay(), first),
+    second: named(relay(), second),
+    trap: none,
+  }
 }
 
 fn marked(event: Str, clock: Clock) -> List<Text> {

@@ -10,8 +10,9 @@ import ./levels { Level, random_history }
 import ./stretch { clutter, posed }
 
 // A puzzle with no trap is a decoy. Its picture tells the truth, so that distrusting every picture
-// is no way to pass.
-pub data Puzzle { drawing: Drawing, first: Int, second: Int, trap: Habit? }
+// is no way to pass. `disguise` is kept back, for when the same question is asked again.
+pub data Puzzle { drawing: Drawing, disguise: Drawing, first: Int, second: Int, trap: Habit? }
+  where disguise.history == drawing.history
 
 // Two events that are this far apart clearly seem to be in order.
 const clear_distance = 400
@@ -27,8 +28,11 @@ pub fn new_puzzle(edit rng: Rng, level: Level, trap: Habit?) -> Puzzle {
   loop {
     history = random_history(edit rng, level)
     (first, second) = rng.choice(suitable_pairs(history, trap)) else continue
-    puzzle = Puzzle { drawing: bait(edit rng, history, first, second, trap), first, second, trap }
-    if clutter(history, puzzle.drawing.places) == 0 and puzzle.is_tempting() { return puzzle }
+    drawing = bait(edit rng, history, first, second, trap)
+    if clutter(history, drawing.places) > 0 { continue }
+    disguise = opposite(edit rng, drawing, first, second)
+    puzzle = Puzzle { drawing, disguise, first, second, trap }
+    if clutter(history, disguise.places) == 0 and puzzle.is_tempting() { return puzzle }
   }
 }
 
@@ -74,6 +78,8 @@ fn has_short_trail(history: History, from: Int, to: Int) -> Bool {
 }
 
 fn bait(edit rng: Rng, history: History, first: Int, second: Int, trap: Habit?) -> Drawing {
+  claim result.history == history
+
   match trap {
     none | some(:position) => posed(edit rng, history, first, second, rng.between(450, 600))
 
@@ -120,25 +126,22 @@ pub fn Puzzle.answer(self) -> Answer { right_answer(@drawing.history, @first, @s
 // The same puzzle, with its events named in the other order.
 pub fn Puzzle.swapped(self) -> Puzzle { Puzzle { ..self, first: @second, second: @first } }
 
-// The same history and the same question, looking as different as they can. Concurrent events
-// change sides, and a chain that was squeezed is pulled long, or the other way round.
-pub fn Puzzle.redrawn(self, edit rng: Rng) -> Puzzle {
-  claim result.drawing.history == @drawing.history
-  claim result.first == @first and result.second == @second
+// The same question about the same history, in its other drawing.
+pub fn Puzzle.redrawn(self) -> Puzzle {
+  Puzzle { ..self, drawing: @disguise, disguise: @drawing, trap: none }
+}
 
-  history = @drawing.history
-  (left, right) = if @distance() >= 0 { (@first, @second) } else { (@second, @first) }
-  drawing = if @answer() == :concurrent {
-    posed(edit rng, history, right, left, 400)
-  } else {
-    posed(
-      edit rng,
-      history,
-      left,
-      right,
-      if @distance().abs() <= squeezed_distance { 750 } else { 0 },
-    )
+// A drawing in which two events look as different as they can. Concurrent ones change sides, and a
+// chain that was squeezed is pulled long, or the other way round.
+pub fn opposite(edit rng: Rng, drawing: Drawing, first: Int, second: Int) -> Drawing {
+  claim result.history == drawing.history
+
+  history = drawing.history
+  distance = drawing.places[second] - drawing.places[first]
+  (left, right) = if distance >= 0 { (first, second) } else { (second, first) }
+  if right_answer(history, first, second) == :concurrent {
+    return posed(edit rng, history, right, left, 400)
   }
 
-  Puzzle { drawing, first: @first, second: @second, trap: none }
+  posed(edit rng, history, left, right, if distance.abs() <= squeezed_distance { 750 } else { 0 })
 }

@@ -36,13 +36,13 @@ test "a decoy's picture tells the truth" {
   expect puzzle.swapped().answer() == :after
 }
 
-test "a redraw keeps the answer, and has concurrent events change sides" {
+test "a redraw is tidy, keeps the answer, and has concurrent events change sides" {
   seed = each(0..40)
   puzzle =
     made(seed, each(Level.all), each(none, some(:position), some(:backward), some(:indirect)))
-  var rng = random.new(seed)
-  redrawn = puzzle.redrawn(edit rng)
+  redrawn = puzzle.redrawn()
   expect redrawn.answer() == puzzle.answer()
+  expect [puzzle, redrawn].all(it => clutter(it.drawing.history, it.drawing.places) == 0)
   expect (redrawn.distance() - puzzle.distance()).abs() >= 100
   if puzzle.answer() == :concurrent { expect looks(redrawn) == :after }
 }

@@ -6,6 +6,7 @@ import ./drill { Drill, question_count }
 import ./feedback { Lessons, asked_events, highlight_for }
 import ./highlights { Highlight }
 import ./marking { reply_text }
+import ./puzzles { opposite }
 import ./relation_question { RelationChoices, RelationEvidence, RelationPrompt }
 import ./session
 import ./stretchy { Stretchy }
@@ -25,15 +26,16 @@ pub view Question(drill: Drill, at: Int) {
   var drawing = @puzzle.drawing
   live is_stretched = @drawing.places != @puzzle.drawing.places
 
-  // A redraw goes back to how its history was first drawn.
+  // A redraw goes back to how its history was first drawn. A new question doesn't give away its
+  // disguise.
   fn stretch() {
     var rng = new_rng()
     @drawing = if @is_stretched {
       @puzzle.drawing
-    } else if drill.questions[at].original is some(earlier) {
-      drill.questions[earlier].puzzle.drawing
+    } else if drill.questions[at].original is not none {
+      @puzzle.disguise
     } else {
-      @puzzle.redrawn(edit rng).drawing
+      opposite(edit rng, @puzzle.drawing, @puzzle.first, @puzzle.second)
     }
   }
 
