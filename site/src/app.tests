@@ -29,6 +29,17 @@ test "a number key answers no question that isn't on the screen" {
   expect tab.is_visible("Question 2, waiting")
 }
 
+test "the focus follows a drill, but stays on the tabs while they're being changed" {
+  tab = open_tab("/")
+  tab.click("Concurrent")
+  expect tab.is_focused("Next")
+  tab.click("Fill in clocks")
+  tab.press("left")
+  expect tab.is_visible("Right.") and tab.is_focused("Relate events")
+  tab.click("Next")
+  expect tab.is_focused(css("#prompt"))
+}
+
 test "the primer's words match its diagram" {
   tab = open_tab("/")
   tab.press("?")

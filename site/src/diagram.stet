@@ -74,6 +74,8 @@ pub view Diagram(
             aria-label={@history.name(id)}
             aria-description={describe(@history, id)}
             disabled={not is_enabled}
+            // While a clock is being filled in, Tab goes straight to its fields.
+            tabindex={if can_drag { 0 } else { -1 }}
             on.click={on.pick((id, event.click_count > 0))}
             on.pointerdown={
               if event.button == 0 {

@@ -40,7 +40,7 @@ pub view Question(drill: Drill, at: Int) {
   }
 
   <header class="prompt">
-    <h2 tabindex="-1" autofocus={at > 0 and not @is_answered}>
+    <h2 id="prompt" tabindex="-1">
       if @is_clock { <ClockPrompt puzzle={@puzzle}/> } else { <RelationPrompt puzzle={@puzzle}/> }
     </h2>
     <p class="muted wide-only">"Question {at + 1} of {question_count}"</p>
@@ -97,7 +97,7 @@ view Outcome(drill: Drill, at: Int, children: view()) {
       children()
       <button
         class="primary"
-        autofocus
+        id="next"
         aria-describedby="outcome"
         on.keydown.enter={if event.repeat { event.prevent_default() }}
         on.click={session.next(drill.kind)}

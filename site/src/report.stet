@@ -14,18 +14,9 @@ pub view Report(drill: Drill) {
   <header class="summary">
     <p class="score"><b>"{drill.score()}"</b>" of {question_count}"</p>
     <div class="finding">
-      if drill.worst_habit() is some(habit) {
-        <h2 tabindex="-1" autofocus>"Watch for {habit.title.lower_ascii()}"</h2>
-        <p>
-          "It explains {drill.slips(habit).with_noun("wrong answer", "wrong answers")}. {habit.advice}"
-        </p>
-      } else if drill.score() == question_count {
-        <h2 tabindex="-1" autofocus>"No picture fooled you"</h2>
-        <p>"You followed the chains every time."</p>
-      } else {
-        <h2 tabindex="-1" autofocus>"No one habit stands out"</h2>
-        <p>"Go back over the questions that you missed, and trace each chain."</p>
-      }
+      (headline, detail) = finding(drill)
+      <h2 id="prompt" tabindex="-1">{headline}</h2>
+      <p>{detail}</p>
     </div>
     <button class="primary" on.click={session.start_again(drill.kind)}>
       <Icon name={icons.rotate_ccw}/>"Ten more"
@@ -43,6 +34,16 @@ pub view Report(drill: Drill) {
       <Thumbnail drill={drill} at={redraw} highlight={highlight}/>
     </section>
   }
+}
+
+fn finding(drill: Drill) -> (Text, Text) {
+  if drill.worst_habit() is some(habit) {
+    count = drill.slips(habit).with_noun("wrong answer", "wrong answers")
+    return ("Watch for {habit.title.lower_ascii()}", "It explains {count}. {habit.advice}")
+  }
+
+  if drill.score() == question_count { return ("No picture fooled you", "You followed the chains every time.") }
+  ("No one habit stands out", "Go back over the questions that you missed, and trace each chain.")
 }
 
 fn solution(kind: Kind, puzzle: Puzzle) -> Text {

@@ -31,6 +31,11 @@ fn new_sitting(kind: Kind, number: Int) -> Sitting {
 pub fn sitting(kind: Kind) -> Sitting { @sittings[Int(kind)] }
 
 pub fn start_again(kind: Kind) {
+  replace_drill(kind)
+  Window.focus("prompt")
+}
+
+fn replace_drill(kind: Kind) {
   if kind == :clocks { @draft = Draft {} }
   @sittings[Int(kind)] = new_sitting(kind, @sittings[Int(kind)].number + 1)
 }
@@ -39,7 +44,7 @@ pub fn start_again(kind: Kind) {
 pub fn set_level(level: Level) {
   @saved_level.set(level)
   for kind in Kind.all {
-    if sitting(kind).drill.replies.is_empty() { start_again(kind) }
+    if sitting(kind).drill.replies.is_empty() { replace_drill(kind) }
   }
 }
 
@@ -52,12 +57,16 @@ pub fn reply(kind: Kind, given: Reply) {
   if kind == :clocks { @draft = Draft {} }
   meetings = current.drill.reply(given)
   @saved_record.change(it => for meeting in meetings { it.add(meeting) })
+  Window.focus("next")
 }
 
 pub fn type_counter(process: Int, text: Str) { @draft.fields[process] = text }
 pub fn count_up_to(history: History, event: Int) { @draft.toggle(history, event) }
 
-pub fn show(kind: Kind, at: Int) { @sittings[Int(kind)].shown = at }
+pub fn show(kind: Kind, at: Int) {
+  @sittings[Int(kind)].shown = at
+  Window.focus("prompt")
+}
 
 // Goes on from any answered question to where the drill has got to.
 pub fn next(kind: Kind) {
@@ -65,4 +74,5 @@ pub fn next(kind: Kind) {
   current.drill.advance(edit rng, @level, @record)
   current.shown = if current.drill.is_over() { none } else { current.drill.latest() }
   @sittings[Int(kind)] = current
+  Window.focus("prompt")
 }
