@@ -41,6 +41,13 @@ test "a wrong count of the event's own process, or a missed arrow, is no habit" 
   expect marked("C2", [2, 0, 3]) == ["B3 concurrent: ", "C3 before: "]
 }
 
+test "each wrong counter of any possible clock is one mistake" {
+  given = [each(0..=3), each(0..=4), each(0..=3)]
+  for (event, right) in [("A1", [1, 0, 0]), ("B3", [2, 3, 0]), ("C3", [2, 3, 3])] {
+    expect marked(event, given).size == [0, 1, 2].count(at => given[at] != right[at])
+  }
+}
+
 test "a clock can't count events that don't exist" {
   expect is_possible_clock(relay(), [3, 4, 0])
   expect not is_possible_clock(relay(), each<List<Int>>([4, 4, 0], [0, -1, 0], [0, 0]))
