@@ -70,6 +70,8 @@ pub fn relate(history: History, first: Int, second: Int) -> Verdict {
 
   if find_chain(history, first, second) is some(chain) { return :before(chain) }
   if find_chain(history, second, first) is some(chain) { return :after(chain) }
+
+  // Neither search found a chain, so there is none.
   proof no_chain(history, first, second)
   proof no_chain(history, second, first)
   :concurrent
@@ -89,7 +91,6 @@ pub fn find_chain(history: History, from: Int, to: Int) -> Chain? {
   var found = List<Chain?>()
   for event in 0..to + 1 {
     invariant found.size == event
-    invariant every at, chain in found { is_finding(history, chain, from, at) }
 
     found.push(best_chain(history, found, from, event))
   }

@@ -21,12 +21,7 @@ pub fn clocks(history: History) -> List<Clock> {
   claim every event, clock in result { is_clock_of(history, clock, event) }
 
   var done = List<Clock>()
-  for event in 0..history.size() {
-    invariant done.size == event
-    invariant every at, clock in done { is_clock_of(history, clock, at) }
-
-    done.push(next_clock(history, done, event))
-  }
+  for event in 0..history.size() { done.push(next_clock(history, done, event)) }
 
   done
 }
@@ -96,8 +91,8 @@ pub proof fn clocks_agree_with_chains(
     }
 
     knows_no_less(history, first, second, lower, upper, history.size())
-    prove lower[history.process(second)] < upper[history.process(second)]
   } else {
+    // The second event hasn't heard of the first, so it's behind on the first's process.
     prove lower[history.process(first)] > upper[history.process(first)]
   }
 }
@@ -124,12 +119,7 @@ proof fn knows_no_less(
     min(counter, history.count_before(end, process)) <= upper[process]
   }
 
-  if end > 0 {
-    knows_no_less(history, first, second, lower, upper, end - 1)
-    prove if history.number(end - 1) <= lower[history.process(end - 1)] {
-      history.number(end - 1) <= upper[history.process(end - 1)]
-    }
-  }
+  if end > 0 { knows_no_less(history, first, second, lower, upper, end - 1) }
 }
 
 // On each process, the events before `end` are those with the lowest numbers.

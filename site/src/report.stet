@@ -42,7 +42,10 @@ fn finding(drill: Drill) -> (Text, Text) {
     return ("Watch for {habit.title.lower_ascii()}", "It explains {count}. {habit.advice}")
   }
 
-  if drill.score() == question_count { return ("No picture fooled you", "You followed the chains every time.") }
+  if drill.score() == question_count {
+    return ("No picture fooled you", "You followed the chains every time.")
+  }
+
   ("No one habit stands out", "Go back over the questions that you missed, and trace each chain.")
 }
 
