@@ -1,5 +1,5 @@
 import test_tabs { BrowserTab, css, open_tab, wait }
-import ./reader { expect_lit, expect_relation, read_picture, read_stamp }
+import ./reader { expect_lit, expect_relation, read_picture, read_shaded, read_stamp, written }
 
 with test_tabs
 
@@ -14,6 +14,7 @@ test "each clock on the diagram counts the events that its arrows lead from" {
   tab = exploring()
   picture = read_picture(tab)
   expect picture.dots.size == 12 and picture.arrows.size == 5
+  expect tab.count(css(".message[marker-end]")) == 5
   for dot in picture.dots { expect read_stamp(tab, dot.name) == picture.clock(dot.name) }
 }
 
@@ -81,6 +82,9 @@ test "picking an event lists its past and its future, and lights a chain for eac
     expect tab.texts(css(".horizons .past .name")) == past
     expect tab.texts(css(".horizons .future .name")) == future
     expect tab.count(css(".horizons .rest .name")) == 11 - past.size - future.size
+    expect read_shaded(tab, picture, ".past") == past
+    expect read_shaded(tab, picture, ".future") == future
+    expect tab.is_visible("{name}’s clock is {written(picture.clock(name))}.")
     expect_lit(tab, picture, ".past", past.map(other => (copy other, "{name}")))
     expect_lit(tab, picture, ".future", future.map(other => ("{name}", copy other)))
     tab.click(name)

@@ -112,6 +112,20 @@ fn joins(lines: [(Text, Text)], from: Str, to: Str) -> Bool {
   lines.any(line => line.0 == from and (line.1 == to or joins(lines, line.1, to)))
 }
 
+// The events that are inside a shaded area, going by where its outline crosses their lanes.
+pub fn read_shaded(tab: BrowserTab, picture: Picture, selector: Str) -> List<Text> {
+  points = tab.attribute(css("polygon{selector}"), "points") else panic("nothing is shaded")
+  corners =
+    points.words().list().map(word => word.split(',').list().map(it => it.to_float() else 0.0))
+  side = corners[0][0] / 10.0
+  inside = picture.dots.filter(dot => corners.any(corner => {
+    edge = corner[0] / 10.0
+    (corner[1] - dot.y).abs() < 0.01 and min(side, edge) + 0.01 < dot.x < max(side, edge) - 0.01
+  }))
+
+  inside.map(dot => copy dot.name)
+}
+
 pub fn written(clock: [Int]) -> Text { "[{clock.map(counter => "{counter}").join(", ")}]" }
 
 pub fn read_stamp(tab: BrowserTab, name: Str) -> List<Int> {

@@ -24,11 +24,11 @@ pub fn Record.add(edit self, meeting: Meeting) {
 }
 
 // `weight` is how often a trap is set for a habit, against the others.
-pub table Standing | label: Str    | weight: Int {
-  untested         | "No sign yet" | 3
-  catching         | "Catches you" | 6
-  fading           | "Improving"   | 3
-  clear            | "Not fooled"  | 1
+pub table Standing | label: Str        | weight: Int {
+  untested         | "No sign yet"     | 3
+  catching         | "Catches you"     | 6
+  fading           | "Improving"       | 3
+  clear            | "Not fooling you" | 1
 }
 
 // A slip is behind the student once they've seen through three traps in a row.

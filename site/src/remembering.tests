@@ -26,7 +26,7 @@ test "a slip is recorded, tempted again, and remembered after a reload" {
 test "three right answers meet the three habits" {
   tab = open_tab("/")
   pass(tab, 3)
-  expect standings(tab) == ["Not fooled", "Not fooled", "Not fooled"]
+  expect standings(tab) == ["Not fooling you", "Not fooling you", "Not fooling you"]
   expect tallies(tab) == ["Fooled 0 of 1", "Fooled 0 of 1", "Fooled 0 of 1"]
 }
 
