@@ -28,11 +28,13 @@ fn by_position(picture: Picture, name: Str) -> List<Int> {
 test "ten right clocks are each borne out by chains" {
   set_time_limit(2m)
   tab = counting()
+  var solutions = List<Text>()
   for _ in 0..10 {
     (picture, name) = (read_picture(tab), asked(tab))
     expect tab.count(css(".stamp, .stroke, .counted")) == 0 and tab.value("A") == ""
     expect tab.texts(css(".event.asked")) == [name]
     clock = picture.clock(name)
+    solutions.push("Both times, {name}’s clock is {written(clock)}.")
     fill_in(tab, clock)
     expect tab.is_visible("Right.") and tab.is_visible("{name}’s clock is {written(clock)}.")
     for dot in picture.dots { expect read_stamp(tab, dot.name) == picture.clock(dot.name) }
@@ -54,6 +56,7 @@ test "ten right clocks are each borne out by chains" {
   }
 
   expect tab.texts(css(".score")) == ["10 of 10"]
+  expect tab.texts(css(".twins > p")) == [solutions[3], solutions[6], solutions[9]]
 }
 
 test "counting all that's to the left is spotted, and the wrong counters are marked" {

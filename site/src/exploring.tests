@@ -18,6 +18,14 @@ test "each clock on the diagram counts the events that its arrows lead from" {
   for dot in picture.dots { expect read_stamp(tab, dot.name) == picture.clock(dot.name) }
 }
 
+test "a screen reader is told where each arrow goes" {
+  tab = exploring()
+  for (send, receive) in read_picture(tab).arrows {
+    expect tab.attribute(send, "aria-description") == "sends to {receive}"
+    expect tab.attribute(receive, "aria-description") == "receives from {send}"
+  }
+}
+
 test "no message arrives before it's sent at any point in a stretch, even an interrupted one" {
   set_time_limit(2m)
   tab = exploring()

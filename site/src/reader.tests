@@ -6,13 +6,15 @@ import test_tabs { BrowserTab, css }
 pub data Dot { name: Text, x: F64, y: F64 }
 pub data Picture { dots: List<Dot>, arrows: List<(Text, Text)> }
 
-pub fn read_picture(tab: BrowserTab) -> Picture {
-  dots = tab.texts(css(".event")).map(name => {
-    style = tab.attribute(css(".spot:has([aria-label={name}])"), "style") else panic("no style")
+// `within` selects one diagram, if the page has several.
+pub fn read_picture(tab: BrowserTab, within: Str = "") -> Picture {
+  dots = tab.texts(css("{within} .event")).map(name => {
+    style =
+      tab.attribute(css("{within} .spot:has([aria-label={name}])"), "style") else panic("no style")
     Dot { name, x: percent_after(style, "left:"), y: percent_after(style, "top:") }
   })
 
-  Picture { dots, arrows: read_lines(tab, dots, ".message") }
+  Picture { dots, arrows: read_lines(tab, dots, ".message", within: within) }
 }
 
 fn percent_after(text: Str, label: Str) -> F64 {
@@ -21,10 +23,15 @@ fn percent_after(text: Str, label: Str) -> F64 {
 }
 
 // The events at the start and the end of each line that matches a selector.
-pub fn read_lines(tab: BrowserTab, dots: [Dot], selector: Str) -> List<(Text, Text)> {
+pub fn read_lines(
+  tab: BrowserTab,
+  dots: [Dot],
+  selector: Str,
+  within: Str = "",
+) -> List<(Text, Text)> {
   var lines = List<(Text, Text)>()
-  for at in 1..=tab.count(css(".lines line")) {
-    line = css(".lines line{selector}:nth-of-type({at})")
+  for at in 1..=tab.count(css("{within} .lines line")) {
+    line = css("{within} .lines line{selector}:nth-of-type({at})")
     if tab.count(line) == 0 { continue }
     lines.push((dot_at(tab, dots, line, 1), dot_at(tab, dots, line, 2)))
   }
@@ -87,6 +94,8 @@ pub fn expect_chain(tab: BrowserTab, picture: Picture, from: Str, to: Str) {
 pub fn expect_relation(tab: BrowserTab, picture: Picture, first: Str, second: Str) {
   answer = picture.answer(first, second)
   expect tab.texts(css(".counters")) == [first, second].map(name => written(picture.clock(name)))
+  (one, other) = (picture.clock(first), picture.clock(second))
+  expect tab.texts(css(".ahead")) == ahead(one, other) + ahead(other, one)
   if answer == "concurrent" {
     expect tab.has_text(css(".fact"), "{first} and {second} are concurrent.")
     expect tab.is_visible("The clocks agree: each is ahead somewhere.")
@@ -108,7 +117,11 @@ pub fn expect_lit(tab: BrowserTab, picture: Picture, selector: Str, pairs: [(Tex
   expect lines.all(line => pairs.any(pair => pair.0 == line.0 or pair.1 == line.1))
 }
 
-fn joins(lines: [(Text, Text)], from: Str, to: Str) -> Bool {
+fn ahead(clock: [Int], rival: [Int]) -> List<Text> {
+  List.filled_by(clock.size, at => at).filter(at => clock[at] > rival[at]).map(at => "{clock[at]}")
+}
+
+pub fn joins(lines: [(Text, Text)], from: Str, to: Str) -> Bool {
   lines.any(line => line.0 == from and (line.1 == to or joins(lines, line.1, to)))
 }
 

@@ -1,5 +1,5 @@
 import test_tabs { BrowserTab, css, open_tab, wait }
-import ./reader { read_picture }
+import ./reader { joins, read_lines, read_picture }
 import ./student { Asked, choose, pass, read_question }
 
 with test_tabs
@@ -76,6 +76,29 @@ test "the report adds up a drill that went by the pictures" {
   expect tab.texts(css(".twins > p")) == [3, 6, 9].map(at => solution(all[at]))
   expect tab.texts(css("figcaption span")).map(text => text.ends_with("rightly."))
     == numbers.map(number => all[number - 1].looks() == all[number - 1].truth())
+}
+
+test "the report shows each twin as it was asked, with a chain if it says that there's an order" {
+  set_time_limit(2m)
+  tab = open_tab("/")
+
+  // Always saying "concurrent" misses the ordered pairs, so some of those are redrawn.
+  all = List.filled_by(10, _ => {
+    asked = read_question(tab)
+    choose(tab, "concurrent")
+    tab.click(css(".outcome .primary"))
+    asked
+  })
+
+  expect tab.count(css(".twins line.chain")) > 0
+  for at, label in tab.texts(css(".twins .link")) {
+    asked = all[(label.cut(' ').1?.to_int() else 0) - 1]
+    within = ".twins:nth-of-type({at / 2 + 1}) figure:nth-of-type({at % 2 + 1})"
+    expect read_picture(tab, within: within) == asked.picture
+    chain = read_lines(tab, asked.picture.dots, ".chain", within: within)
+    expect joins(chain, asked.first, asked.second) == (asked.truth() == "before")
+    expect joins(chain, asked.second, asked.first) == (asked.truth() == "after")
+  }
 }
 
 test "a perfect drill says so, and ten more start from nothing" {

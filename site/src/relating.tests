@@ -13,6 +13,10 @@ test "every question is marked as its arrows say, and nothing is lit until it's 
     expect tab.texts(css(".event.asked")).sorted() == [asked.first, asked.second].sorted()
     expect tab.count(css(".stroke, .stamp, polygon")) == 0
 
+    (one, other) = (asked.first, asked.second)
+    expect tab.texts(css(".choices small"))
+      == ["{one} → {other}", "{other} → {one}", "{one} ∥ {other}"]
+
     given = ["before", "after", "concurrent"][number % 3]
     choose(tab, given)
     expect tab.is_visible(if given == asked.truth() { "Right." } else { "Not quite." })
