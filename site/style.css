@@ -59,13 +59,17 @@ html, body { background: var(--desk); }
 .notes { display: grid; grid-template-columns: repeat(auto-fit, minmax(min(300px, 100%), 1fr)); gap: 12px 24px; }
 .note { display: grid; grid-template-columns: minmax(0, 1fr); align-content: start; gap: 8px; margin: 0; }
 .note p { margin: 0; }
+.fact { font-weight: 600; }
 .hint { margin: 0; text-wrap: balance; color: var(--muted-foreground); text-align: center; }
 p.note { gap: 2px; }
 
 .primer p { margin-block: 8px; }
 dialog.primer { width: min(660px, 100% - 16px); max-width: none; }
-.primer .shortcuts { columns: 2; display: block; gap: 32px; font-size: 0.85rem; }
 .primer h2 { outline: none; font: 600 1.5rem var(--font-heading); }
+
+@media (min-width: 761px) {
+  .primer .shortcuts { display: block; columns: 2; gap: 32px; font-size: 0.85rem; }
+}
 
 @media (max-width: 1020px) {
   .page { grid-template-columns: minmax(0, 1fr); }

@@ -26,7 +26,7 @@ const commands: List<Command<Shortcut>> = [
   Command { id: :answer(:before), label: "Answer “before”", keys: "1" },
   Command { id: :answer(:after), label: "Answer “after”", keys: "2" },
   Command { id: :answer(:concurrent), label: "Answer “concurrent”", keys: "3" },
-  Command { id: :help, label: "Show this page", keys: "?" },
+  Command { id: :help, label: "Show this help", keys: "?" },
 ]
 
 var mode = Mode.relate

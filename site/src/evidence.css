@@ -13,8 +13,6 @@
 
 .name.asked { border-color: var(--asked); background: var(--asked); color: var(--on-asked); font-size: 0.66em; vertical-align: 0.2em; }
 
-.fact { margin: 0; font-weight: 600; }
-
 .route { --tone: var(--right); display: flex; flex-wrap: wrap; row-gap: 6px; margin: 0; padding: 0; list-style: none; }
 .route.past { --tone: var(--past); }
 .route.trail { --tone: var(--wrong); }

@@ -1,10 +1,10 @@
 // A puzzle is a drawing and two of its events, stretched so that one habit gives the wrong answer.
+import random { Rng }
 import ./chains { chains_to, find_chain, message_count }
 import ./drawing { Drawing, width }
 import ./habits {
   Answer, Habit, diagnose, false_trail, picture_answer, reversed_message, right_answer, short_trail,
 }
-import random { Rng }
 import ./history { History, Message }
 import ./levels { Level, random_history }
 import ./stretch { clutter, posed }
