@@ -1,6 +1,6 @@
 // Vector clocks, worked out as the processes would do it, and proved to agree with the chains.
 import ./chains { precedes, precedes_is_transitive }
-import ./history { History }
+import ./history { History, numbers_follow_order }
 
 // One counter for each process.
 pub type Clock = List<Int>
@@ -120,14 +120,6 @@ proof fn knows_no_less(
   }
 
   if end > 0 { knows_no_less(history, first, second, lower, upper, end - 1) }
-}
-
-// On each process, the events before `end` are those with the lowest numbers.
-proof fn numbers_follow_order(history: History, end: Int) {
-  require 0 <= end <= history.size()
-  claim every other in 0..history.size() {
-    (history.number(other) <= history.count_before(end, history.process(other))) == (other < end)
-  }
 }
 
 pub fn clock_text(clock: [Int]) -> Text { "[{clock.map(counter => "{counter}").join(", ")}]" }

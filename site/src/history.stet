@@ -17,15 +17,35 @@ pub type History { pub readonly process_count: Int, pub readonly events: List<Ev
   claim every at, event in @events {
     if event.sender is some(send) { 0 <= send < at and @events[send].process != event.process }
   }
+  // No message is received twice.
+  claim every at, event in @events {
+    every earlier in 0..at {
+      event.sender is none or @events[earlier].sender != event.sender
+    }
+  }
 
 pub fn History.new(process_count: Int) -> History {
   require 1 <= process_count <= max_processes
+  claim result.process_count == process_count and result.events.is_empty()
 
   History { process_count, events: [] }
 }
 
+// There's room for the event, and any message that it receives is in flight from another process.
+spec fn can_come_next(history: History, event: Event) -> Bool {
+  history.events.size < max_events
+    and 0 <= event.process < history.process_count
+    and if event.sender is some(send) {
+      0 <= send < history.events.size
+        and history.events[send].process != event.process
+        and every other in history.events { other.sender != send }
+    }
+}
+
 // Returns false if the event can't come next.
 pub fn History.add(edit self, event: Event) -> Bool {
+  claim result == can_come_next(old self, event)
+  claim @process_count == old @process_count
   claim @events == if result { old @events + [event] } else { old @events }
 
   if @events.size == max_events or not 0 <= event.process < @process_count { return false }
@@ -41,13 +61,33 @@ pub fn History.add(edit self, event: Event) -> Bool {
 pub fn History.size(self) -> Int { @events.size }
 pub fn History.has(self, event: Int) -> Bool { 0 <= event < @events.size }
 pub fn History.process(self, event: Int) -> Int { @events[event].process }
-pub fn History.all(self) -> List<Int> { List.filled_by(@events.size, event => event) }
+
+pub fn History.all(self) -> List<Int> {
+  claim result.size == @events.size and every at, event in result { event == at }
+
+  List.filled_by(@events.size, event => event)
+}
 
 pub fn History.receiver(self, send: Int) -> Int? {
+  claim every receive, event in @events { (result == receive) == (event.sender == send) }
+
   @events.find_where(event => event.sender == send)
 }
 
+// The arrows of a diagram. They are just the steps that lead from one process to another.
 pub fn History.messages(self) -> List<Message> {
+  claim every arrow in result { @is_crossing(arrow.send, arrow.receive) }
+  claim every receive in 0..@size() {
+    every send in 0..@size() {
+      if @is_crossing(send, receive) { result.has(Message { send, receive }) }
+    }
+  }
+
+  // The page tells arrows apart by their sends, so two with the same one couldn't both be drawn.
+  claim every at, arrow in result {
+    every earlier in 0..at { result[earlier].send != arrow.send }
+  }
+
   @all().filter_map(receive => Message { send: try @events[receive].sender, receive })
 }
 
@@ -57,9 +97,28 @@ pub fn History.is_step(self, from: Int, to: Int) -> Bool {
     and (@events[from].process == @events[to].process or @events[to].sender == from)
 }
 
+pub spec fn History.is_crossing(self, from: Int, to: Int) -> Bool {
+  @is_step(from, to) and @process(from) != @process(to)
+}
+
 // The events of one process, in order.
 pub fn History.lane(self, process: Int) -> List<Int> {
-  @all().filter(event => @process(event) == process)
+  claim result.size == @count_before(@size(), process)
+  claim every at, event in result {
+    @has(event) and @process(event) == process and @number(event) == at + 1
+  }
+
+  var lane = List<Int>()
+  for at, event in @events {
+    invariant lane.size == @count_before(at, process)
+    invariant every place, other in lane {
+      @has(other) and @process(other) == process and @number(other) == place + 1
+    }
+
+    if event.process == process { lane.push(at) }
+  }
+
+  lane
 }
 
 // How many events of this process are listed before `end`.
@@ -74,3 +133,21 @@ pub fn process_name(process: Int) -> Str { ["A", "B", "C", "D"][process] }
 
 // The second event of the first process is "A2".
 pub fn History.name(self, event: Int) -> Text { "{process_name(@process(event))}{@number(event)}" }
+
+// On each process, the events before `end` are those with the lowest numbers.
+pub proof fn numbers_follow_order(history: History, end: Int) {
+  require 0 <= end <= history.size()
+  claim every other in 0..history.size() {
+    (history.number(other) <= history.count_before(end, history.process(other))) == (other < end)
+  }
+}
+
+// Numbers go up along a process, so no two of its events share one.
+pub proof fn numbers_follow_steps(history: History, one: Int, other: Int) {
+  require history.has(one) and history.has(other)
+  require history.process(one) == history.process(other)
+  claim (history.number(one) < history.number(other)) == history.is_step(one, other)
+  claim 1 <= history.number(one) <= history.count_before(history.size(), history.process(one))
+
+  numbers_follow_order(history, other)
+}
