@@ -25,6 +25,10 @@ pub spec fn precedes(history: History, from: Int, to: Int) -> Bool {
   }
 }
 
+pub spec fn are_concurrent(history: History, one: Int, other: Int) -> Bool {
+  not precedes(history, one, other) and not precedes(history, other, one)
+}
+
 pub proof fn chains_precede(history: History, chain: [Int], from: Int, to: Int) {
   require is_chain(history, chain, from, to)
   claim precedes(history, from, to)
@@ -130,15 +134,61 @@ pub fn message_count(history: History, chain: [Int]) -> Int {
 }
 
 pub fn steps(chain: [Int]) -> List<(Int, Int)> {
+  claim result.size == max(chain.size - 1, 0)
+  claim every at, step in result { step == (chain[at], chain[at + 1]) }
+
   List.filled_by(max(chain.size - 1, 0), at => (chain[at], chain[at + 1]))
 }
 
 // A chain from each event that precedes this one.
 pub fn chains_to(history: History, event: Int) -> List<Chain> {
+  require history.has(event)
+  claim every chain in result { chain.size > 0 and is_chain(history, chain, chain[0], event) }
+  claim every from in 0..history.size() {
+    if precedes(history, from, event) {
+      any chain in result { chain[0] == from }
+    }
+  }
+
   history.all().filter_map(from => find_chain(history, from, event))
 }
 
 // A chain to each event that this one precedes.
 pub fn chains_from(history: History, event: Int) -> List<Chain> {
+  require history.has(event)
+  claim every chain in result {
+    chain.size > 0 and is_chain(history, chain, event, chain[chain.size - 1])
+  }
+
+  claim every to in 0..history.size() {
+    if precedes(history, event, to) {
+      any chain in result { chain[chain.size - 1] == to }
+    }
+  }
+
   history.all().filter_map(to => find_chain(history, event, to))
+}
+
+pub fn past(history: History, event: Int) -> List<Int> {
+  require history.has(event)
+  claim every other: Int { result.has(other) == precedes(history, other, event) }
+
+  history.all().filter(other => find_chain(history, other, event) is not none)
+}
+
+pub fn future(history: History, event: Int) -> List<Int> {
+  require history.has(event)
+  claim every other: Int { result.has(other) == precedes(history, event, other) }
+
+  history.all().filter(other => find_chain(history, event, other) is not none)
+}
+
+pub fn concurrent_with(history: History, event: Int) -> List<Int> {
+  require history.has(event)
+  claim every other: Int {
+    result.has(other)
+      == (history.has(other) and other != event and are_concurrent(history, event, other))
+  }
+
+  history.all().filter(other => other != event and relate(history, event, other) is :concurrent)
 }

@@ -1,6 +1,6 @@
 // A diagram with no questions, to poke at.
 import icons { Icon }
-import ./chains { chains_from, chains_to, find_chain }
+import ./chains { concurrent_with, find_chain, future, past }
 import ./clocks { clock_text, clocks }
 import ./dice { new_rng }
 import ./drawing { Drawing }
@@ -88,14 +88,16 @@ pub view Explore() {
 
 view Horizons(history: History, event: Int) {
   name = history.name(event)
-  past = chains_to(history, event).map(chain => chain[0])
-  future = chains_from(history, event).map(chain => chain[chain.size - 1])
-  rest = history.all().filter(it => it != event and not past.has(it) and not future.has(it))
 
   <dl class="note horizons">
-    <Group title="Before {name}" history={history} events={past} class="past"/>
-    <Group title="After {name}" history={history} events={future} class="future"/>
-    <Group title="Concurrent" history={history} events={rest} class="rest"/>
+    <Group title="Before {name}" history={history} events={past(history, event)} class="past"/>
+    <Group title="After {name}" history={history} events={future(history, event)} class="future"/>
+    <Group
+      title="Concurrent"
+      history={history}
+      events={concurrent_with(history, event)}
+      class="rest"
+    />
   </dl>
   <p class="note">
     <b>"{name}’s clock is {clock_text(clocks(history)[event])}."</b>

@@ -89,7 +89,8 @@ test "picking an event lists its past and its future, and lights a chain for eac
     future = names.filter(other => picture.leads_to(name, other))
     expect tab.texts(css(".horizons .past .name")) == past
     expect tab.texts(css(".horizons .future .name")) == future
-    expect tab.count(css(".horizons .rest .name")) == 11 - past.size - future.size
+    expect tab.texts(css(".horizons .rest .name"))
+      == names.filter(other => other != name and picture.answer(name, other) == "concurrent")
     expect read_shaded(tab, picture, ".past") == past
     expect read_shaded(tab, picture, ".future") == future
     expect tab.is_visible("{name}’s clock is {written(picture.clock(name))}.")

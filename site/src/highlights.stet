@@ -1,5 +1,7 @@
 // What to pick out on a diagram, and the strokes and shading that show it.
-import ./chains { Chain, chains_from, chains_to, steps }
+import ./chains {
+  Chain, chains_from, chains_to, future, past, precedes, precedes_is_transitive, steps,
+}
 import ./drawing { Drawing, lane_gap, width }
 import ./habits { Trail }
 import ./history { History }
@@ -18,13 +20,13 @@ pub type Tone = past | future | trail | against | chain
 pub data Stroke { from: Int, to: Int, tone: Tone }
 
 pub fn Highlight.strokes(self, history: History) -> List<Stroke> {
-  past = @past_of.map(event => chains_to(history, event)) else []
-  future = @future_of.map(event => chains_from(history, event)) else []
+  causes = @past_of.map(event => chains_to(history, event)) else []
+  effects = @future_of.map(event => chains_from(history, event)) else []
   wrong = steps(@trail).map(((from, to)) => {
     Stroke { from, to, tone: if history.is_step(from, to) { :trail } else { :against } }
   })
 
-  along(past, :past) + along(future, :future) + wrong + along([@chain], :chain)
+  along(causes, :past) + along(effects, :future) + wrong + along([@chain], :chain)
 }
 
 // A stroke for each step of these chains, without repeats.
@@ -51,19 +53,41 @@ const off_paper = 150
 
 // For each process, the place where an event's past ends.
 pub fn past_edge(drawing: Drawing, event: Int) -> List<Int> {
-  past = chains_to(drawing.history, event).map(chain => chain[0])
+  require drawing.history.has(event)
+  claim result.size == drawing.history.process_count
+  claim every other, place in drawing.places {
+    (place < result[drawing.history.process(other)]) == precedes(drawing.history, other, event)
+  }
+
+  causes = past(drawing.history, event)
+
+  // Whatever is earlier on a cause's process is a cause too.
+  prove every cause in causes {
+    every other in 0..cause {
+      if drawing.history.is_step(other, cause) { precedes(drawing.history, other, event) }
+    }
+  } by {
+    precedes_is_transitive(drawing.history, other, cause, event)
+  }
+
   List.filled_by(drawing.history.process_count, process => {
     if process == drawing.history.process(event) { return drawing.places[event] }
-    (places_on(drawing, past, process).max() else -off_paper) + margin
+    (places_on(drawing, causes, process).max() else -off_paper) + margin
   })
 }
 
 // For each process, the place where an event's future begins.
 pub fn future_edge(drawing: Drawing, event: Int) -> List<Int> {
-  future = chains_from(drawing.history, event).map(chain => chain[chain.size - 1])
+  require drawing.history.has(event)
+  claim result.size == drawing.history.process_count
+  claim every other, place in drawing.places {
+    (place > result[drawing.history.process(other)]) == precedes(drawing.history, event, other)
+  }
+
+  effects = future(drawing.history, event)
   List.filled_by(drawing.history.process_count, process => {
     if process == drawing.history.process(event) { return drawing.places[event] }
-    (places_on(drawing, future, process).min() else width + off_paper) - margin
+    (places_on(drawing, effects, process).min() else width + off_paper) - margin
   })
 }
 
