@@ -7,6 +7,14 @@ pub type Chain = List<Int>
 // There's no way to say that one event precedes another without giving the chain.
 pub type Verdict = before(Chain) | after(Chain) | concurrent
 
+// The chain that a verdict gives, which is empty for concurrent events.
+pub fn Verdict.chain(self) -> Chain {
+  match self {
+    :before(chain) | :after(chain) => chain
+    :concurrent => []
+  }
+}
+
 pub fn is_chain(history: History, chain: [Int], from: Int, to: Int) -> Bool {
   chain.size >= 2
     and chain[0] == from
@@ -36,6 +44,15 @@ pub proof fn chains_precede(history: History, chain: [Int], from: Int, to: Int) 
   if chain.size > 2 {
     chains_precede(history, chain[..chain.size - 1], from, chain[chain.size - 2])
   }
+}
+
+// Each event on a chain precedes all those after it.
+pub proof fn links_are_in_order(history: History, chain: [Int], earlier: Int, later: Int) {
+  require 0 <= earlier < later < chain.size
+  require is_chain(history, chain, chain[0], chain[chain.size - 1])
+  claim precedes(history, chain[earlier], chain[later])
+
+  chains_precede(history, chain[earlier..later + 1], chain[earlier], chain[later])
 }
 
 pub proof fn precedes_is_transitive(history: History, first: Int, second: Int, third: Int) {

@@ -1,6 +1,6 @@
 // A diagram with no questions, to poke at.
 import icons { Icon }
-import ./chains { concurrent_with, find_chain, future, past }
+import ./chains { concurrent_with, future, past }
 import ./clocks { clock_text, clocks }
 import ./dice { new_rng }
 import ./drawing { Drawing }
@@ -43,9 +43,7 @@ fn pick(event: Int) {
 
 live highlight = match @picked {
   [event] => Highlight { past_of: event, future_of: event }
-  [first, second] => Highlight {
-    chain: find_chain(@history, min(first, second), max(first, second)) else [],
-  }
+  [first, second] => Highlight { pair: (first, second) }
   else => Highlight {}
 }
 

@@ -1,9 +1,7 @@
 // What a reply shows about how the student reads a diagram.
-import ./chains { find_chain }
 import ./drill { Drill, Kind }
 import ./evidence { Route }
-import ./habits { Habit, Trail, false_trail }
-import ./highlights { Highlight }
+import ./habits { Habit }
 import ./history { History }
 import ./marking { Mistake, reply_text }
 import ./puzzles { Puzzle }
@@ -11,37 +9,6 @@ import ./puzzles { Puzzle }
 // A question about a clock doesn't give away which other event it was built round.
 pub fn asked_events(kind: Kind, puzzle: Puzzle) -> List<Int> {
   if kind == :clocks { [puzzle.second] } else { [puzzle.first, puzzle.second] }
-}
-
-// Ordered events get their chain. Concurrent ones get the past of the one that seemed later, and a
-// clock gets the past that it counts.
-pub fn highlight_for(kind: Kind, puzzle: Puzzle, mistakes: [Mistake]) -> Highlight {
-  history = puzzle.drawing.history
-  trail = mistakes.filter_map(it => trail_of(history, it)).first() else []
-  if kind == :clocks { return Highlight { past_of: puzzle.second, trail } }
-  (earlier, later) = (min(puzzle.first, puzzle.second), max(puzzle.first, puzzle.second))
-  if find_chain(history, earlier, later) is some(chain) { return Highlight { chain, trail } }
-  Highlight { past_of: seemingly_later(puzzle, mistakes), trail }
-}
-
-// The event that the student put second, or else the one that the picture did.
-pub fn seemingly_later(puzzle: Puzzle, mistakes: [Mistake]) -> Int {
-  if mistakes is [mistake] { return believed_order(mistake).1 }
-  if puzzle.distance() >= 0 { puzzle.second } else { puzzle.first }
-}
-
-fn believed_order(mistake: Mistake) -> (Int, Int) {
-  if mistake.given == :after {
-    (mistake.second, mistake.first)
-  } else {
-    (mistake.first, mistake.second)
-  }
-}
-
-fn trail_of(history: History, mistake: Mistake) -> Trail? {
-  if not mistake.habits.has(:backward) { return none }
-  (from, to) = believed_order(mistake)
-  false_trail(history, from, to)
 }
 
 pub view Lessons(drill: Drill, at: Int) {
@@ -92,7 +59,7 @@ view Diagnosis(history: History, mistake: Mistake, kind: Kind) {
       }
       {explanation(history, mistake)}
     </p>
-    if trail_of(history, mistake) is some(trail) {
+    if mistake.trail(history) is some(trail) {
       <Route history={history} events={trail} class="trail"/>
     }
     if mistake.habits.size > 1 {
@@ -107,7 +74,7 @@ fn verdict_on(mistake: Mistake) -> Text {
 }
 
 fn explanation(history: History, mistake: Mistake) -> Text {
-  (from, to) = believed_order(mistake)
+  (from, to) = mistake.believed_order()
   (one, other) = (history.name(from), history.name(to))
   if from == to { return "An event’s own clock always counts it." }
   if mistake.habits.is_empty() {

@@ -1,13 +1,18 @@
 // What to pick out on a diagram, and the strokes and shading that show it.
 import ./chains {
-  Chain, chains_from, chains_to, future, past, precedes, precedes_is_transitive, steps,
+  Chain, chains_from, chains_to, future, past, precedes, precedes_is_transitive, relate,
+  links_are_in_order, are_concurrent, steps,
 }
 import ./drawing { Drawing, lane_gap, width }
+import ./drill { Kind }
 import ./habits { Trail }
 import ./history { History }
+import ./marking { Mistake }
+import ./puzzles { Puzzle }
 
 pub data Highlight {
-  chain: Chain = [],
+  // Two events to relate. The only chain that can be lit is the one in their verdict.
+  pair: (Int, Int)? = none,
   trail: Trail = [],
   past_of: Int? = none,
   future_of: Int? = none,
@@ -15,26 +20,152 @@ pub data Highlight {
   counted: List<Int> = [],
 }
 
+// What to show once a question is answered. Ordered events get their chain. Concurrent ones get the
+// past of the one that seemed later, and a clock gets the past that it counts.
+pub fn highlight_for(kind: Kind, puzzle: Puzzle, mistakes: [Mistake]) -> Highlight {
+  claim match kind {
+    :clocks => result.past_of == puzzle.second and result.pair is none
+    :relations => result.pair == (puzzle.first, puzzle.second)
+      and (result.past_of is not none)
+        == are_concurrent(puzzle.drawing.history, puzzle.first, puzzle.second)
+  }
+
+  trail = mistakes.filter_map(it => it.trail(puzzle.drawing.history)).first() else []
+  if kind == :clocks { return Highlight { past_of: puzzle.second, trail } }
+  pair = (puzzle.first, puzzle.second)
+  if puzzle.answer() != :concurrent { return Highlight { pair, trail } }
+  Highlight { pair, past_of: seemingly_later(puzzle, mistakes), trail }
+}
+
+// The event that the student put second, or else the one that the picture did.
+pub fn seemingly_later(puzzle: Puzzle, mistakes: [Mistake]) -> Int {
+  if mistakes is [mistake] { return mistake.believed_order().1 }
+  if puzzle.distance() >= 0 { puzzle.second } else { puzzle.first }
+}
+
 // They're listed from the bottom layer to the top one.
 pub type Tone = past | future | trail | against | chain
 pub data Stroke { from: Int, to: Int, tone: Tone }
 
+// Every link of the chain has a stroke of this tone.
+spec fn is_lit(strokes: [Stroke], chain: [Int], tone: Tone) -> Bool {
+  every at in 1..chain.size {
+    strokes.has(Stroke { from: chain[at - 1], to: chain[at], tone })
+  }
+}
+
+spec fn is_link(chain: [Int], stroke: Stroke) -> Bool {
+  any at in 1..chain.size { chain[at - 1] == stroke.from and chain[at] == stroke.to }
+}
+
+spec fn leads_up_to(history: History, stroke: Stroke, event: Int) -> Bool {
+  history.is_step(stroke.from, stroke.to)
+    and (stroke.to == event or precedes(history, stroke.to, event))
+}
+
+spec fn leads_on_from(history: History, stroke: Stroke, event: Int) -> Bool {
+  history.is_step(stroke.from, stroke.to)
+    and (stroke.from == event or precedes(history, event, stroke.from))
+}
+
 pub fn Highlight.strokes(self, history: History) -> List<Stroke> {
-  causes = @past_of.map(event => chains_to(history, event)) else []
-  effects = @future_of.map(event => chains_from(history, event)) else []
-  wrong = steps(@trail).map(((from, to)) => {
+  // A pair's verdict has all of its chain lit.
+  claim if @pair is some((first, second)) {
+    is_lit(result, relate(history, first, second).chain(), :chain)
+  }
+
+  // Each event of a past or a future has a whole chain lit.
+  claim if @past_of is some(event) {
+    every chain in chains_to(history, event) { is_lit(result, chain, :past) }
+  }
+
+  claim if @future_of is some(event) {
+    every chain in chains_from(history, event) { is_lit(result, chain, :future) }
+  }
+
+  // Nothing else is lit in those tones.
+  claim every stroke in result {
+    match stroke.tone {
+      :chain =>
+        @pair is some((first, second)) and is_link(relate(history, first, second).chain(), stroke)
+      :past => @past_of is some(event) and leads_up_to(history, stroke, event)
+      :future => @future_of is some(event) and leads_on_from(history, stroke, event)
+      :trail | :against => is_link(@trail, stroke)
+    }
+  }
+
+  // A student is never shown a step that doesn't exist, unless it's marked as a wrong one.
+  claim every stroke in result {
+    history.is_step(stroke.from, stroke.to) == (stroke.tone != :against)
+  }
+
+  causes = @past_of.map(event => past_strokes(history, event)) else []
+  effects = @future_of.map(event => future_strokes(history, event)) else []
+  chain = @pair.map(((first, second)) => relate(history, first, second).chain()) else []
+  causes + effects + trail_strokes(history, @trail) + along([chain], :chain)
+}
+
+fn past_strokes(history: History, event: Int) -> List<Stroke> {
+  claim every chain in chains_to(history, event) { is_lit(result, chain, :past) }
+  claim every stroke in result { stroke.tone == :past and leads_up_to(history, stroke, event) }
+
+  chains = chains_to(history, event)
+  prove every chain in chains {
+    every at in 0..chain.size - 1 { precedes(history, chain[at], event) }
+  } by {
+    links_are_in_order(history, chain, at, chain.size - 1)
+  }
+
+  along(chains, :past)
+}
+
+fn future_strokes(history: History, event: Int) -> List<Stroke> {
+  claim every chain in chains_from(history, event) { is_lit(result, chain, :future) }
+  claim every stroke in result {
+    stroke.tone == :future and leads_on_from(history, stroke, event)
+  }
+
+  chains = chains_from(history, event)
+  prove every chain in chains {
+    every at in 1..chain.size { precedes(history, event, chain[at]) }
+  } by {
+    links_are_in_order(history, chain, 0, at)
+  }
+
+  along(chains, :future)
+}
+
+fn trail_strokes(history: History, trail: [Int]) -> List<Stroke> {
+  claim every stroke in result {
+    is_link(trail, stroke)
+      and stroke.tone == if history.is_step(stroke.from, stroke.to) { :trail } else { :against }
+  }
+
+  steps(trail).map(((from, to)) => {
     Stroke { from, to, tone: if history.is_step(from, to) { :trail } else { :against } }
   })
-
-  along(causes, :past) + along(effects, :future) + wrong + along([@chain], :chain)
 }
 
 // A stroke for each step of these chains, without repeats.
 fn along(chains: [Chain], tone: Tone) -> List<Stroke> {
+  claim every chain in chains { is_lit(result, chain, tone) }
+  claim every stroke in result {
+    stroke.tone == tone and any chain in chains { is_link(chain, stroke) }
+  }
+
   var strokes = List<Stroke>()
-  for (from, to) in chains.flat_map(chain => steps(chain)) {
-    stroke = Stroke { from, to, tone }
-    if not strokes.has(stroke) { strokes.push(stroke) }
+  for done, chain in chains {
+    invariant every earlier in 0..done { is_lit(strokes, chains[earlier], tone) }
+
+    for at in 1..chain.size {
+      invariant every earlier in 0..done { is_lit(strokes, chains[earlier], tone) }
+      invariant every link in 1..at {
+        strokes.has(Stroke { from: chain[link - 1], to: chain[link], tone })
+      }
+
+      stroke = Stroke { from: chain[at - 1], to: chain[at], tone }
+      if not strokes.has(stroke) { strokes.push(stroke) }
+    }
   }
 
   strokes

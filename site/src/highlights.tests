@@ -10,6 +10,17 @@ test "a past is drawn as its chains, with each step once" {
     == ["past A1 A2", "past A2 B2", "past B1 B2"]
 }
 
+test "a pair gets the chain of its verdict, whichever event is named first" {
+  (a2, a3, b3) = (named(relay(), "A2"), named(relay(), "A3"), named(relay(), "B3"))
+  expect listed(Highlight { pair: each((a2, b3), (b3, a2)) }) == ["chain A2 B2", "chain B2 B3"]
+  expect listed(Highlight { pair: (a3, b3) }).is_empty()
+}
+
+test "a chain is drawn over a trail that runs back along it" {
+  (a2, b2) = (named(relay(), "A2"), named(relay(), "B2"))
+  expect listed(Highlight { pair: (a2, b2), trail: [b2, a2] }) == ["against B2 A2", "chain A2 B2"]
+}
+
 test "a trail's wrong step stands out" {
   trail = ["B1", "B2", "A2"].map(name => named(relay(), name))
   expect listed(Highlight { trail }) == ["trail B1 B2", "against B2 A2"]

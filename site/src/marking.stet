@@ -1,7 +1,7 @@
 // Marks a reply. A wrong counter in a clock is a wrong belief about two events, so both kinds of
 // question are diagnosed in the same way.
 import ./clocks { Clock, clock_text, clocks }
-import ./habits { Answer, Habit, diagnose, picture_answer }
+import ./habits { Answer, Habit, Trail, diagnose, false_trail, picture_answer }
 import ./history { History }
 import ./puzzles { Puzzle }
 
@@ -19,6 +19,18 @@ pub fn reply_text(puzzle: Puzzle, reply: Reply) -> Text {
 
 // The student took the first event to stand to the second as `given` says, and it doesn't.
 pub data Mistake { first: Int, second: Int, given: Answer, habits: List<Habit> }
+
+// The event that the student put first, and the one that they put second.
+pub fn Mistake.believed_order(self) -> (Int, Int) {
+  if @given == :after { (@second, @first) } else { (@first, @second) }
+}
+
+// The route that the student seems to have taken, if they followed an arrow backward.
+pub fn Mistake.trail(self, history: History) -> Trail? {
+  if not @habits.has(:backward) { return none }
+  (from, to) = @believed_order()
+  false_trail(history, from, to)
+}
 
 pub fn mistakes(puzzle: Puzzle, reply: Reply) -> List<Mistake> {
   claim result.is_empty() == match reply {

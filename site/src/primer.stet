@@ -1,6 +1,5 @@
 // The rules in a minute, on a worked example.
 import widgets/dialog
-import ./chains { find_chain }
 import ./clocks { clock_text, clocks }
 import ./diagram { Diagram }
 import ./drawing { Drawing }
@@ -36,7 +35,7 @@ pub view Primer(on.close, children: view()) {
     <p>"Each line is a process, each circle is an event, and each arrow is a message."</p>
     <Diagram
       drawing={example}
-      highlight={Highlight { chain: find_chain(history, a1, c2) else [] }}
+      highlight={Highlight { pair: (a1, c2) }}
       asked={[a1, c2]}
       shows_clocks
     />

@@ -3,8 +3,8 @@ import icons { Icon }
 import ./clock_question { ClockEvidence, ClockForm, ClockPrompt }
 import ./dice { new_rng }
 import ./drill { Drill, question_count }
-import ./feedback { Lessons, asked_events, highlight_for }
-import ./highlights { Highlight }
+import ./feedback { Lessons, asked_events }
+import ./highlights { Highlight, highlight_for }
 import ./marking { reply_text }
 import ./puzzles { opposite }
 import ./relation_question { RelationChoices, RelationEvidence, RelationPrompt }

@@ -1,7 +1,7 @@
 // The parts of a question that asks how two events stand.
 import ./evidence { ClockComparison, Name, Relation }
-import ./feedback { seemingly_later }
 import ./habits { Answer }
+import ./highlights { seemingly_later }
 import ./marking { Mistake }
 import ./puzzles { Puzzle }
 

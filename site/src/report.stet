@@ -3,9 +3,9 @@ import icons { Icon }
 import ./clocks { clock_text, clocks }
 import ./diagram { Diagram }
 import ./drill { Drill, Kind, question_count }
-import ./feedback { asked_events, highlight_for }
+import ./feedback { asked_events }
 import ./habits { Habit }
-import ./highlights { Highlight }
+import ./highlights { Highlight, highlight_for }
 import ./marking { reply_text }
 import ./puzzles { Puzzle }
 import ./session
