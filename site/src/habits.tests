@@ -15,6 +15,12 @@ test "an order that only the picture suggests is reading by position" {
   expect blamed("A3", "C1", :before).is_empty()
 }
 
+test "events that are all but level suggest no order" {
+  history = written(2, "A B")
+  expect diagnose(Drawing(history, [500, 511]), 0, 1, :before).is_empty()
+  expect diagnose(Drawing(history, [500, 512]), 0, 1, :before) == [:position]
+}
+
 test "an order that needs a reversed arrow is following arrows backward" {
   expect blamed("C2", "A2", :before) == [:backward]
   expect blamed("A2", "B2", :after) == [:backward]
@@ -47,4 +53,11 @@ test "a false trail may follow one arrow and go against the next" {
   expect names(history, trail) == "A1 B1 B2 C1"
   expect reversed_message(history, trail) == Message { send: 1, receive: 3 }
   expect false_trail(history, named(history, "C1"), named(history, "A1")) is none
+}
+
+test "the shortest false trail is the one shown" {
+  // Going against the first arrow would take B1 B2 A1 A3.
+  history = written(2, "A A A B B<A1 B<A3")
+  trail = false_trail(history, named(history, "B1"), named(history, "A3")) else panic("no trail")
+  expect names(history, trail) == "B1 B3 A3"
 }
