@@ -1,8 +1,10 @@
 // A drawing gives each event of a history a place from left to right. Every drawing that the page
 // shows, even for one frame, is of this type.
-import ./chains { precedes, relate }
+import ./chains { precedes, precedes_is_transitive, relate }
 import ./clocks { clocks }
 import ./history { History }
+
+part proofs/drawing
 
 pub const width = 1000
 
@@ -34,6 +36,11 @@ pub spec fn is_on_paper(places: [Int]) -> Bool {
   every place in places { 0 <= place <= width }
 }
 
+// No event is further right in the first list than in the second.
+spec fn is_left_of(places: [Int], bounds: [Int]) -> Bool {
+  places.size == bounds.size and every event, place in places { place <= bounds[event] }
+}
+
 // Puts each event where it's wished, and moves those that would break a rule.
 pub fn Drawing.new(history: History, wishes: [Int]) -> Drawing {
   require wishes.size == history.size()
@@ -43,11 +50,37 @@ pub fn Drawing.new(history: History, wishes: [Int]) -> Drawing {
   Drawing { history: copy history, places: pulled_earlier(history, pushed_later(history, wishes)) }
 }
 
+// An event is where it was wished, or else further right and hard up against a cause.
+spec fn is_pushed(history: History, wishes: [Int], places: [Int], to: Int) -> Bool {
+  wish = wishes[to].clamp(0, width)
+  places[to] == wish
+    or (places[to] > wish and any from in 0..to {
+      history.is_step(from, to) and places[to] == places[from] + gap(history, from, to)
+    })
+}
+
+// An event is where it was wished, or else further left and hard up against an effect.
+spec fn is_pulled(history: History, wishes: [Int], places: [Int], from: Int) -> Bool {
+  wish = min(wishes[from], width)
+  places[from] == wish
+    or (places[from] < wish and any to in from + 1..places.size {
+      history.is_step(from, to) and places[from] == places[to] - gap(history, from, to)
+    })
+}
+
 // Moves each event right until it's on the paper, and clear of its causes.
 fn pushed_later(history: History, wishes: [Int]) -> List<Int> {
   require wishes.size == history.size()
   claim is_spaced(history, result) and every place in result { place >= 0 }
   claim if is_spaced(history, wishes) and is_on_paper(wishes) { result == wishes }
+  claim every event in 0..wishes.size { is_pushed(history, wishes, result, event) }
+  claim every bound: Drawing {
+    if bound.history == history and is_left_of(wishes, bound.places) {
+      is_left_of(result, bound.places)
+    }
+  } by {
+    pushed_no_further(history, wishes, result, bound.places, wishes.size)
+  }
 
   var places = List<Int>()
   for to, wish in wishes {
@@ -72,10 +105,24 @@ fn pulled_earlier(history: History, wishes: [Int]) -> List<Int> {
   }
 
   claim if is_spaced(history, wishes) and is_on_paper(wishes) { result == wishes }
+  claim every event in 0..wishes.size { is_pulled(history, wishes, result, event) }
+  claim every bound: Drawing {
+    if bound.history == history and is_left_of(bound.places, wishes) {
+      is_left_of(bound.places, result)
+    }
+  } by {
+    pulled_no_further(history, wishes, result, bound.places, 0)
+  }
 
   var places = wishes.map(wish => min(wish, width))
   for from in reverse 0..wishes.size {
+    invariant every event in 0..from { places[event] == min(wishes[event], width) }
+    invariant every event in from..wishes.size { is_pulled(history, wishes, places, event) }
+
     for to in from + 1..wishes.size {
+      invariant every event in 0..from { places[event] == min(wishes[event], width) }
+      invariant every event in from..wishes.size { is_pulled(history, wishes, places, event) }
+
       if history.is_step(from, to) {
         places[from] = min(places[from], places[to] - gap(history, from, to))
       }
@@ -92,28 +139,71 @@ spec fn safe_place(history: History, event: Int) -> Int {
 
 // The nearest that an event can come to the left edge and to the right.
 pub fn Drawing.reach(self, event: Int) -> (Int, Int) {
-  size = @history.size()
-  leftmost = Drawing(@history, List.filled(size, 0))
-  rightmost = Drawing(@history, List.filled(size, width))
-  (leftmost.places[event], rightmost.places[event])
+  (leftmost(@history).places[event], rightmost(@history).places[event])
+}
+
+fn leftmost(history: History) -> Drawing {
+  claim result.history == history
+  claim every other: Drawing {
+    if other.history == history { is_left_of(result.places, other.places) }
+  }
+
+  Drawing(history, List.filled(history.size(), 0))
+}
+
+fn rightmost(history: History) -> Drawing {
+  claim result.history == history
+  claim every other: Drawing {
+    if other.history == history { is_left_of(other.places, result.places) }
+  }
+
+  Drawing(history, List.filled(history.size(), width))
 }
 
 // Drags one event as near to a place as it can go. It pushes along only the events that are in
 // its way, which are those that it has a chain to or from.
 pub fn Drawing.dragged(self, event: Int, place: Int) -> Drawing {
+  require @history.has(event)
   claim result.history == @history
 
-  (leftmost, rightmost) = @reach(event)
+  // No drawing of this history has the event nearer to that place.
+  claim every other: Drawing {
+    if other.history == @history {
+      (result.places[event] - place).abs() <= (other.places[event] - place).abs()
+    }
+  }
+
+  // Only its effects go right with it, and only its causes go left.
+  claim every other, was in @places {
+    other == event
+      or result.places[other] == was
+      or if place < @places[event] {
+        result.places[other] < was and precedes(@history, other, event)
+      } else {
+        result.places[other] > was and precedes(@history, event, other)
+      }
+  }
+
+  (low, high) = @reach(event)
   var wishes = copy @places
-  wishes[event] = place.clamp(leftmost, rightmost)
-  if place < @places[event] { wishes = pulled_earlier(@history, wishes) }
-  Drawing(@history, wishes)
+  wishes[event] = place.clamp(low, high)
+  if place < @places[event] {
+    pulled = pulled_earlier(@history, wishes)
+    proof pulls_only_causes(self, event, wishes, pulled, 0)
+    return Drawing(@history, pulled)
+  }
+
+  pushed = pushed_later(@history, wishes)
+  proof pushes_only_effects(self, event, wishes, pushed, wishes.size)
+  Drawing(@history, pushed)
 }
 
 // One frame of the move to another drawing of the same history.
 pub fn Drawing.toward(self, goal: Drawing, per_mille: Int) -> Drawing {
   require goal.places.size == @places.size
   claim result.history == @history
+  claim if per_mille == 0 { result.places == @places }
+  claim if per_mille == 1000 and goal.history == @history { result.places == goal.places }
 
   Drawing(@history, List.filled_by(@places.size, event => {
     (@places[event] * (1000 - per_mille) + goal.places[event] * per_mille) / 1000

@@ -30,6 +30,12 @@ test "a move starts at one drawing and ends at the other" {
   expect start.toward(goal, 1000).places == goal.places
 }
 
+test "a drag beyond either edge stops where the event's chains fill the paper" {
+  drawing = Drawing(written(2, "A B B<A1 A"), [300, 200, 400, 800])
+  expect drawing.dragged(0, Int.max_value()).places == [925, 200, 955, 1000]
+  expect drawing.dragged(3, Int.min_value()).places == [0, 200, 400, 75]
+}
+
 test "a drag never moves a concurrent event" (moves: List<Move>, pick: Small, place: i16) {
   history = played(moves)
   if history.size() == 0 { return }
