@@ -1,9 +1,10 @@
 // A puzzle is a drawing and two of its events, stretched so that one habit gives the wrong answer.
 import random { Rng }
-import ./chains { chains_to, find_chain, message_count }
-import ./drawing { Drawing, width }
+import ./chains { are_concurrent, chains_to, find_chain, message_count, precedes }
+import ./drawing { Drawing, causes_are_to_the_left, width }
 import ./habits {
-  Answer, Habit, diagnose, false_trail, picture_answer, reversed_message, right_answer, short_trail,
+  Answer, Habit, diagnose, false_trail, fits, is_true, looks_earlier, picture_answer,
+  reversed_message, right_answer, short_trail,
 }
 import ./history { History, Message }
 import ./levels { Level, random_history }
@@ -13,6 +14,8 @@ import ./stretch { clutter, posed }
 // is no way to pass. `disguise` is kept back, for when the same question is asked again.
 pub data Puzzle { drawing: Drawing, disguise: Drawing, first: Int, second: Int, trap: Habit? }
   where disguise.history == drawing.history
+    and drawing.history.has(first)
+    and drawing.history.has(second)
 
 // Two events that are this far apart clearly seem to be in order.
 const clear_distance = 400
@@ -23,8 +26,56 @@ const squeezed_distance = 300
 // An arrow that runs no further right than this looks steep.
 const steep_run = 150
 
-// Makes a puzzle whose first event precedes the second, or else is meant to seem to.
+// A disguise changes the distance between the two events by at least this much.
+const visible_change = 100
+
+// This answer is wrong, and fits this habit and no other.
+spec fn tempts(drawing: Drawing, first: Int, second: Int, given: Answer, habit: Habit) -> Bool {
+  every other: Habit {
+    fits(other, drawing, first, second, given) == (other == habit)
+  }
+}
+
+// The picture is as its trap says, whichever event is named first.
+pub spec fn is_baited(puzzle: Puzzle) -> Bool {
+  is_baited_in_order(puzzle.drawing, puzzle.first, puzzle.second, puzzle.trap)
+    or is_baited_in_order(puzzle.drawing, puzzle.second, puzzle.first, puzzle.trap)
+}
+
+spec fn is_baited_in_order(drawing: Drawing, one: Int, other: Int, trap: Habit?) -> Bool {
+  history = drawing.history
+  distance = drawing.places[other] - drawing.places[one]
+  match trap {
+    none => precedes(history, one, other) and distance >= clear_distance
+    some(:position) => are_concurrent(history, one, other)
+      and distance >= clear_distance
+      and tempts(drawing, one, other, :before, :position)
+    some(:backward) => are_concurrent(history, one, other)
+      and distance == 0
+      and tempts(drawing, one, other, :before, :backward)
+    some(:indirect) => precedes(history, one, other)
+      and distance <= squeezed_distance
+      and tempts(drawing, one, other, :concurrent, :indirect)
+  }
+}
+
+// The disguise looks different, and if the events are concurrent it suggests a new order.
+pub spec fn is_disguised(puzzle: Puzzle) -> Bool {
+  Puzzle { drawing, disguise, first, second, .. } = puzzle
+  before = drawing.places[second] - drawing.places[first]
+  after = disguise.places[second] - disguise.places[first]
+  (after - before).abs() >= visible_change
+    and if are_concurrent(drawing.history, first, second) {
+      (looks_earlier(disguise, first, second) and before <= 0)
+        or (looks_earlier(disguise, second, first) and before >= 0)
+    }
+}
+
+// Makes a puzzle whose first event precedes the second, or else is meant to seem to. It draws lots
+// until one passes its checks, so the claims don't say that it ever finds one.
 pub fn new_puzzle(edit rng: Rng, level: Level, trap: Habit?) -> Puzzle {
+  claim result.trap == trap and is_baited(result) and is_disguised(result)
+
   loop {
     history = random_history(edit rng, level)
     (first, second) = rng.choice(suitable_pairs(history, trap)) else continue
@@ -32,7 +83,11 @@ pub fn new_puzzle(edit rng: Rng, level: Level, trap: Habit?) -> Puzzle {
     if clutter(history, drawing.places) > 0 { continue }
     disguise = opposite(edit rng, drawing, first, second)
     puzzle = Puzzle { drawing, disguise, first, second, trap }
-    if clutter(history, disguise.places) == 0 and puzzle.is_tempting() { return puzzle }
+    if clutter(history, disguise.places) == 0
+        and puzzle.is_tempting()
+        and puzzle.is_well_disguised() {
+      return puzzle
+    }
   }
 }
 
@@ -102,29 +157,57 @@ fn tempting_arrow(history: History, first: Int, second: Int) -> Message {
 
 // Whether the trap's habit gives a wrong answer that no other habit would.
 fn Puzzle.is_tempting(self) -> Bool {
+  claim if result { is_baited(self) }
+
+  // An event that's level with another, or to the right of it, can't precede it.
+  prove if precedes(@drawing.history, @second, @first) { @distance() < 0 } by {
+    causes_are_to_the_left(@drawing, @second, @first)
+  }
+
   match @trap {
-    none => @distance() >= clear_distance
+    none => @answer() == :before and @distance() >= clear_distance
     some(:position) => @distance() >= clear_distance and @blames(:before, :position)
     some(:backward) => {
       arrow = tempting_arrow(@drawing.history, @first, @second)
       is_steep = @drawing.places[arrow.receive] - @drawing.places[arrow.send] <= steep_run
       is_steep and @distance() == 0 and @blames(:before, :backward)
     }
-    some(:indirect) => @blames(:concurrent, :indirect)
+    some(:indirect) => 0 < @distance() <= squeezed_distance and @blames(:concurrent, :indirect)
   }
 }
 
+fn Puzzle.is_well_disguised(self) -> Bool {
+  claim if result { is_disguised(self) }
+
+  has_changed_sides = picture_answer(@disguise, @first, @second) == :after and @distance() >= 0
+  (@redrawn().distance() - @distance()).abs() >= visible_change
+    and (has_changed_sides or @answer() != :concurrent)
+}
+
 fn Puzzle.blames(self, given: Answer, habit: Habit) -> Bool {
+  claim if result { tempts(@drawing, @first, @second, given, habit) }
+
   diagnose(@drawing, @first, @second, given) == [habit]
 }
 
 // How far right of the first event the second is drawn.
 pub fn Puzzle.distance(self) -> Int { @drawing.places[@second] - @drawing.places[@first] }
 
-pub fn Puzzle.answer(self) -> Answer { right_answer(@drawing.history, @first, @second) }
+pub fn Puzzle.answer(self) -> Answer {
+  claim every answer: Answer {
+    (result == answer) == is_true(@drawing.history, @first, @second, answer)
+  }
+
+  right_answer(@drawing.history, @first, @second)
+}
 
 // The same puzzle, with its events named in the other order.
-pub fn Puzzle.swapped(self) -> Puzzle { Puzzle { ..self, first: @second, second: @first } }
+pub fn Puzzle.swapped(self) -> Puzzle {
+  claim result.first == @second and result.second == @first and result.trap == @trap
+  claim is_baited(result) == is_baited(self) and is_disguised(result) == is_disguised(self)
+
+  Puzzle { ..self, first: @second, second: @first }
+}
 
 // The same question about the same history, in its other drawing.
 pub fn Puzzle.redrawn(self) -> Puzzle {

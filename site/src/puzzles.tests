@@ -23,11 +23,12 @@ test "a trap for backward arrows has level events, and a steep arrow that seems 
   expect puzzle.drawing.places[arrow.receive] - puzzle.drawing.places[arrow.send] <= 150
 }
 
-test "a trap for indirect chains needs two messages" {
+test "a trap for indirect chains needs two messages, and is squeezed until it's redrawn" {
   puzzle = made(each(0..40), each(Level.all), :indirect)
   history = puzzle.drawing.history
   chain = find_chain(history, puzzle.first, puzzle.second) else panic("no chain")
   expect message_count(history, chain) >= 2
+  expect puzzle.distance() <= 300 and puzzle.redrawn().distance() >= 400
 }
 
 test "a decoy's picture tells the truth" {
