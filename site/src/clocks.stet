@@ -97,6 +97,17 @@ pub proof fn clocks_agree_with_chains(
   }
 }
 
+// An event has only one clock, so a student who counts rightly gives the page's own.
+pub proof fn clock_is_unique(history: History, event: Int, one: [Int], other: [Int]) {
+  require history.has(event)
+    and is_clock_of(history, one, event)
+    and is_clock_of(history, other, event)
+  claim one == other
+
+  knows_no_less(history, event, event, one, other, history.size())
+  knows_no_less(history, event, event, other, one, history.size())
+}
+
 // A clock that counts every event that another does has no smaller counter. The induction is over
 // the events before `end`.
 proof fn knows_no_less(

@@ -1,6 +1,7 @@
 // A clock that's being filled in. It has the text of one field for each process.
 import ./clocks { Clock }
 import ./history { History, max_processes, process_name }
+import ./marking { is_possible_clock }
 
 pub data Draft { fields: List<Text> = List.filled(max_processes, "") }
 
@@ -11,6 +12,14 @@ pub fn Draft.counter(self, history: History, process: Int) -> Int? {
 
 // The whole clock, or none if a field is blank or makes no sense.
 pub fn Draft.clock(self, history: History) -> Clock? {
+  // What's typed is what's marked, and it's always a clock that can be marked.
+  claim (result is none)
+    == any process in 0..history.process_count { @counter(history, process) is none }
+  claim if result is some(clock) {
+    is_possible_clock(history, clock)
+      and every process, counter in clock { @counter(history, process) == counter }
+  }
+
   var clock = Clock()
   for process in 0..history.process_count { clock.push(try @counter(history, process)) }
 

@@ -3,7 +3,7 @@
 import random { Rng }
 import ./habits { Answer, Habit }
 import ./levels { Level }
-import ./marking { Mistake, Reply, mistakes, sure_habits }
+import ./marking { Mistake, Reply, is_right_reply, mistakes, sure_habits }
 import ./puzzles { Puzzle, new_puzzle }
 import ./record { Meeting, Record }
 
@@ -47,14 +47,35 @@ pub fn Drill.mistakes(self, at: Int) -> List<Mistake> {
   mistakes(@questions[at].puzzle, @replies[at])
 }
 
-pub fn Drill.is_right(self, at: Int) -> Bool { @mistakes(at).is_empty() }
+spec fn Drill.deserves_mark(self, at: Int) -> Bool {
+  0 <= at < @replies.size and is_right_reply(@questions[at].puzzle, @replies[at])
+}
+
+// Some mistake in this reply fits the habit, and no other.
+spec fn Drill.is_slip(self, at: Int, habit: Habit) -> Bool {
+  0 <= at < @replies.size
+    and any wrong in mistakes(@questions[at].puzzle, @replies[at]) { wrong.habits == [habit] }
+}
+
+pub fn Drill.is_right(self, at: Int) -> Bool {
+  claim result == @deserves_mark(at)
+
+  @mistakes(at).is_empty()
+}
+
 pub fn Drill.answered(self) -> List<Int> { List.filled_by(@replies.size, at => at) }
-pub fn Drill.score(self) -> Int { @answered().count(at => @is_right(at)) }
+
+pub fn Drill.score(self) -> Int {
+  claim result == range_list(0, @replies.size).count(at => @deserves_mark(at))
+
+  @answered().count(at => @is_right(at))
+}
 
 // Returns what the reply shows of the student's habits. Only the first reply to a question counts.
 pub fn Drill.reply(edit self, reply: Reply) -> List<Meeting> {
   claim @replies == if old @is_waiting() { old @replies + [reply] } else { old @replies }
-  claim if not old @is_waiting() { result.is_empty() }
+  claim if old @is_waiting() { result == @meetings(old @latest()) } else { result.is_empty() }
+  claim @questions == old @questions and @kind == old @kind
 
   if not @is_waiting() { return [] }
   @replies.push(reply)
@@ -62,6 +83,19 @@ pub fn Drill.reply(edit self, reply: Reply) -> List<Meeting> {
 }
 
 pub fn Drill.meetings(self, at: Int) -> List<Meeting> {
+  // A right reply is held against no habit, and a wrong one clears none.
+  claim every meeting in result { meeting.is_slip != @deserves_mark(at) }
+  claim every habit: Habit {
+    result.has(Meeting { habit, is_slip: true }) == @is_slip(at, habit)
+      and result.has(Meeting { habit, is_slip: false })
+        == (@deserves_mark(at) and @questions[at].puzzle.trap == habit)
+  }
+
+  // One reply meets a habit once at most.
+  claim every later, meeting in result {
+    every earlier in 0..later { result[earlier].habit != meeting.habit }
+  }
+
   found = @mistakes(at)
   if found.is_empty() and @questions[at].puzzle.trap is some(habit) {
     return [Meeting { habit, is_slip: false }]
@@ -72,10 +106,17 @@ pub fn Drill.meetings(self, at: Int) -> List<Meeting> {
 
 // How many wrong replies this habit, and no other, explains.
 pub fn Drill.slips(self, habit: Habit) -> Int {
+  claim result == range_list(0, @replies.size).count(at => @is_slip(at, habit))
+
   @answered().count(at => sure_habits(@mistakes(at)).has(habit))
 }
 
 pub fn Drill.worst_habit(self) -> Habit? {
+  claim match result {
+    some(worst) => @slips(worst) > 0 and every habit: Habit { @slips(habit) <= @slips(worst) }
+    none => every habit: Habit { @slips(habit) == 0 }
+  }
+
   Habit.all.filter(habit => @slips(habit) > 0).max_by(habit => @slips(habit))
 }
 
@@ -153,6 +194,13 @@ pub table Change | headline: Str {
 }
 
 pub fn Drill.change(self, original: Int, redraw: Int) -> Change {
+  claim match result {
+    :steady => @deserves_mark(original) and @deserves_mark(redraw)
+    :mended => not @deserves_mark(original) and @deserves_mark(redraw)
+    :stuck => not @deserves_mark(redraw) and @replies[original] == @replies[redraw]
+    :swayed => not @deserves_mark(redraw) and @replies[original] != @replies[redraw]
+  }
+
   if @is_right(redraw) {
     return if @is_right(original) { :steady } else { :mended }
   }

@@ -1,12 +1,21 @@
 // Marks a reply. A wrong counter in a clock is a wrong belief about two events, so both kinds of
 // question are diagnosed in the same way.
-import ./clocks { Clock, clock_text, clocks }
-import ./habits { Answer, Habit, Trail, diagnose, false_trail, picture_answer }
+import ./clocks { Clock, clock_is_unique, clock_text, clocks, is_clock_of }
+import ./drawing { Drawing }
+import ./habits { Answer, Habit, Trail, diagnose, false_trail, fits, is_true, picture_answer }
 import ./history { History }
 import ./puzzles { Puzzle }
 
 // A puzzle asks how its first event stands to its second, or else for the second's clock.
 pub type Reply = relation(Answer) | clock(Clock)
+
+// A right reply is one that the chains bear out. This leans on none of the code that marks it.
+pub spec fn is_right_reply(puzzle: Puzzle, reply: Reply) -> Bool {
+  match reply {
+    :relation(given) => is_true(puzzle.drawing.history, puzzle.first, puzzle.second, given)
+    :clock(given) => is_clock_of(puzzle.drawing.history, given, puzzle.second)
+  }
+}
 
 pub fn reply_text(puzzle: Puzzle, reply: Reply) -> Text {
   history = puzzle.drawing.history
@@ -32,10 +41,34 @@ pub fn Mistake.trail(self, history: History) -> Trail? {
   false_trail(history, from, to)
 }
 
+// The belief is false, and is blamed on just the habits that fit it, though a clock may be let off
+// position. An event that's left out of its own clock is written as concurrent with itself.
+spec fn is_fair(drawing: Drawing, mistake: Mistake) -> Bool {
+  Mistake { first, second, given, habits } = mistake
+  drawing.history.has(first)
+    and drawing.history.has(second)
+    and (not is_true(drawing.history, first, second, given)
+      or (first == second and given == :concurrent))
+    and every habit in habits { fits(habit, drawing, first, second, given) }
+    and every habit: Habit {
+      if habit != :position and fits(habit, drawing, first, second, given) { habits.has(habit) }
+    }
+}
+
 pub fn mistakes(puzzle: Puzzle, reply: Reply) -> List<Mistake> {
-  claim result.is_empty() == match reply {
-    :relation(given) => given == puzzle.answer()
-    :clock(given) => given == clocks(puzzle.drawing.history)[puzzle.second]
+  claim result.is_empty() == is_right_reply(puzzle, reply)
+  claim every found in result {
+    found.second == puzzle.second and is_fair(puzzle.drawing, found)
+  }
+
+  // A wrong relation is one mistake, with all the habits that fit.
+  claim if reply is :relation(given) and not result.is_empty() {
+    result is [found]
+      and found.first == puzzle.first
+      and found.given == given
+      and every habit: Habit {
+        found.habits.has(habit) == fits(habit, puzzle.drawing, puzzle.first, puzzle.second, given)
+      }
   }
 
   match reply {
@@ -49,11 +82,21 @@ pub fn mistakes(puzzle: Puzzle, reply: Reply) -> List<Mistake> {
 // out an event that does.
 fn miscounts(puzzle: Puzzle, given: [Int]) -> List<Mistake> {
   require is_possible_clock(puzzle.drawing.history, given)
+  claim result.is_empty() == is_clock_of(puzzle.drawing.history, given, puzzle.second)
+  claim every wrong in result {
+    wrong.second == puzzle.second and is_fair(puzzle.drawing, wrong)
+  }
 
   history = puzzle.drawing.history
   right = clocks(history)[puzzle.second]
+  prove if is_clock_of(history, given, puzzle.second) { given == right } by {
+    clock_is_unique(history, puzzle.second, given, right)
+  }
+
   var found = List<Mistake>()
   for process, counter in given {
+    invariant found.is_empty() == (given[..process] == right[..process])
+
     if counter == right[process] { continue }
     event = history.lane(process)[max(counter, right[process]) - 1]
     var wrong = mistake(puzzle, event, if counter > right[process] { :before } else { :concurrent })
@@ -88,5 +131,13 @@ pub fn is_possible_clock(history: History, clock: [Int]) -> Bool {
 
 // The habits that some mistake fits, with no other habit to share the blame.
 pub fn sure_habits(found: [Mistake]) -> List<Habit> {
+  claim every habit: Habit {
+    result.has(habit) == any wrong in found { wrong.habits == [habit] }
+  }
+
+  claim every at, habit in result {
+    every earlier in 0..at { result[earlier] != habit }
+  }
+
   Habit.all.filter(habit => found.any(it => it.habits == [habit]))
 }
