@@ -9,6 +9,9 @@ import ./record { Meeting, Record }
 
 pub const question_count = 10
 
+// From this question on, a drill that has had no honest diagram asks one as soon as it can.
+const honest_due = 6
+
 pub type Kind = relations | clocks
 
 // `original` is the place in the drill of the question that this one redraws.
@@ -150,14 +153,18 @@ fn Drill.due_for_redraw(self) -> Int? {
 }
 
 // A habit that has just shown itself is tempted again, but no trap is set three times running.
+// Once all the habits have been tried, some diagrams are honest.
 fn Drill.next_trap(self, edit rng: Rng, record: Record) -> Habit? {
   traps = @questions.filter(it => it.original is none).map(it => it.puzzle.trap)
   allowed =
     Habit.all.filter(habit => not (traps is [.., one, other] and one == habit and other == habit))
   if @suspect(record, allowed) is some(habit) { return habit }
 
-  is_any_untested = allowed.any(habit => record.standing(habit) == :untested)
-  if not is_any_untested and traps[traps.size - 1] is not none and rng.below(3) == 0 { return none }
+  if allowed.all(habit => record.standing(habit) != :untested) {
+    is_overdue = @questions.size + 1 >= honest_due and not traps.has(none)
+    if is_overdue or (traps[traps.size - 1] is not none and rng.below(3) == 0) { return none }
+  }
+
   weakest(edit rng, record, allowed)
 }
 

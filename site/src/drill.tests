@@ -34,11 +34,15 @@ fn reply_of(habit: Habit?, drill: Drill) -> Reply {
 }
 
 fn sat_by(habit: Habit?, kind: Kind, seed: Int) -> (Drill, Record) {
+  sat(kind, seed, drill => reply_of(habit, drill))
+}
+
+fn sat(kind: Kind, seed: Int, student: fn(Drill) -> Reply) -> (Drill, Record) {
   var rng = random.new(seed), record = Record {}
   level = Level.all[seed % 3]
   var drill = Drill(edit rng, kind, level, record)
   while not drill.is_over() {
-    for meeting in drill.reply(reply_of(habit, drill)) { record.add(meeting) }
+    for meeting in drill.reply(student(drill)) { record.add(meeting) }
 
     drill.advance(edit rng, level, record)
   }
@@ -90,4 +94,41 @@ test "a second reply, or a skipped one, changes nothing" {
   expect drill.questions.size == 1
   expect drill.reply(:relation(:concurrent)) == [Meeting { habit: :position, is_slip: false }]
   expect drill.reply(:relation(:before)).is_empty() and drill.score() == 1
+}
+
+fn honest_ones(drill: Drill) -> List<Int> {
+  drill.answered()
+    .filter(at => drill.questions[at].original is none and drill.questions[at].puzzle.trap is none)
+}
+
+test "a student who follows the chains meets an honest diagram, but never two running" {
+  (drill, _) = sat_by(none, each(Kind.all), each(0..24))
+  honest = honest_ones(drill)
+  expect 1 <= honest.size <= 2
+  for at in honest {
+    Puzzle { drawing, first, second, .. } = drill.questions[at].puzzle
+    expect picture_answer(drawing, first, second) == drill.questions[at].puzzle.answer()
+    expect not honest.has(at + 1)
+  }
+}
+
+test "a student who always says concurrent gets three at most, and misses an honest diagram" {
+  (drill, _) = sat(:relations, each(0..24), _ => :relation(:concurrent))
+  expect drill.score() <= 3 and drill.worst_habit() == :indirect
+  expect honest_ones(drill).any(at => not drill.is_right(at))
+}
+
+test "a student who takes every wide gap for a trap is caught out" {
+  (drill, _) = sat(:relations, each(0..24), drill => {
+    is_wide = drill.questions[drill.latest()].puzzle.distance().abs() >= 400
+    if is_wide { :relation(:concurrent) } else { reply_of(none, drill) }
+  })
+
+  expect drill.score() < 10
+}
+
+test "a student who always gives one order fails" {
+  order = each(Answer.before, :after)
+  (drill, _) = sat(:relations, each(0..12), _ => :relation(order))
+  expect drill.score() < 5
 }
