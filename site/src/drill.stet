@@ -4,7 +4,7 @@ import random { Rng }
 import ./habits { Answer, Habit }
 import ./levels { Level }
 import ./marking { Mistake, Reply, is_right_reply, mistakes, sure_habits }
-import ./puzzles { Puzzle, new_puzzle }
+import ./puzzles { Puzzle, is_baited, is_disguised, new_puzzle }
 import ./record { Meeting, Record }
 
 pub const question_count = 10
@@ -30,6 +30,41 @@ pub type Drill {
       0 <= earlier < at and asks_the_same(question.puzzle, @questions[earlier].puzzle)
     }
   }
+  // Questions 4, 7 and 10 are the redraws. Each is the disguise of a different new question, and
+  // never of the one just before.
+  claim every at, question in @questions {
+    (question.original is not none) == is_redraw(at)
+      and if question.original is some(earlier) {
+        0 <= earlier < at - 1
+          and not is_redraw(earlier)
+          and question.puzzle.drawing == @questions[earlier].puzzle.disguise
+          and question.puzzle.disguise == @questions[earlier].puzzle.drawing
+          and question.puzzle.trap is none
+          and every other in 0..at { @questions[other].original != earlier }
+      }
+  }
+  // The others are stretched as their traps say, and no trap is set three times running.
+  claim every at, question in @questions {
+    if not is_redraw(at) {
+      is_baited(question.puzzle)
+        and is_disguised(question.puzzle)
+        and if question.puzzle.trap is some(habit) { not is_set_twice(@questions, at, habit) }
+    }
+  }
+
+// Places count from 0.
+spec fn is_redraw(at: Int) -> Bool { at == 3 or at == 6 or at == 9 }
+
+spec fn new_one_before(at: Int) -> Int {
+  if is_redraw(at - 1) { at - 2 } else { at - 1 }
+}
+
+// The last two new questions before this place both had this trap.
+spec fn is_set_twice(questions: [Question], at: Int, habit: Habit) -> Bool {
+  2 <= at <= questions.size
+    and questions[new_one_before(at)].puzzle.trap == habit
+    and questions[new_one_before(new_one_before(at))].puzzle.trap == habit
+}
 
 spec fn asks_the_same(one: Puzzle, other: Puzzle) -> Bool {
   one.drawing.history == other.drawing.history
@@ -38,6 +73,8 @@ spec fn asks_the_same(one: Puzzle, other: Puzzle) -> Bool {
 }
 
 pub fn Drill.new(edit rng: Rng, kind: Kind, level: Level, record: Record) -> Drill {
+  claim result.kind == kind and result.questions.size == 1 and result.replies.is_empty()
+
   puzzle = puzzle_for(edit rng, kind, level, weakest(edit rng, record, Habit.all))
   Drill { kind, questions: [Question { puzzle }], replies: [] }
 }
@@ -123,9 +160,44 @@ pub fn Drill.worst_habit(self) -> Habit? {
   Habit.all.filter(habit => @slips(habit) > 0).max_by(habit => @slips(habit))
 }
 
+// The habit fits a mistake in the latest new question, or in the redraw that followed it.
+spec fn Drill.has_just_shown(self, habit: Habit) -> Bool {
+  any at in new_one_before(@questions.size)..@replies.size { @shows(at, habit) }
+}
+
+spec fn Drill.shows(self, at: Int, habit: Habit) -> Bool {
+  0 <= at < @replies.size
+    and any wrong in mistakes(@questions[at].puzzle, @replies[at]) { wrong.habits.has(habit) }
+}
+
+// What the next new diagram has to be aimed at.
+spec fn Drill.is_good_aim(self, record: Record, trap: Habit?) -> Bool {
+  if any habit: Habit { @has_just_shown(habit) and @may_set(habit) } {
+    return trap is some(habit) and @has_just_shown(habit)
+  }
+
+  if any habit: Habit { record.standing(habit) == :untested and @may_set(habit) } {
+    return trap is some(habit) and record.standing(habit) == :untested
+  }
+
+  has_been_honest = any it in @questions { it.original is none and it.puzzle.trap is none }
+  trap is none or has_been_honest or @questions.size + 1 < honest_due
+}
+
+spec fn Drill.may_set(self, habit: Habit) -> Bool {
+  not is_set_twice(@questions, @questions.size, habit)
+}
+
 // Asks the next question, unless one is waiting or the drill is over.
 pub fn Drill.advance(edit self, edit rng: Rng, level: Level, record: Record) {
-  claim @replies == old @replies
+  spec asked = old @questions.size
+  spec is_due = old @replies.size == asked and asked < question_count
+  claim @replies == old @replies and @kind == old @kind
+  claim @questions.size == if is_due { asked + 1 } else { asked }
+  claim @questions[..asked] == old @questions
+  claim if is_due and not is_redraw(asked) {
+    (old self).is_good_aim(record, @questions[asked].puzzle.trap)
+  }
 
   if @is_waiting() or @questions.size == question_count { return }
   if @due_for_redraw() is some(original) {
@@ -140,7 +212,13 @@ pub fn Drill.advance(edit self, edit rng: Rng, level: Level, record: Record) {
 // Questions 4, 7 and 10 are redraws, though never of the question just before. One that was missed
 // is the best to ask again, and then one whose events can change sides.
 fn Drill.due_for_redraw(self) -> Int? {
-  claim if result is some(at) { 0 <= at < @replies.size }
+  proved require @replies.size == @questions.size < question_count
+  claim (result is not none) == is_redraw(@questions.size)
+  claim if result is some(at) {
+    0 <= at < @replies.size - 1
+      and not is_redraw(at)
+      and every it in @questions { it.original != at }
+  }
 
   if @replies.size % 3 != 0 { return none }
   unused = @answered().filter(at => {
@@ -155,6 +233,10 @@ fn Drill.due_for_redraw(self) -> Int? {
 // A habit that has just shown itself is tempted again, but no trap is set three times running.
 // Once all the habits have been tried, some diagrams are honest.
 fn Drill.next_trap(self, edit rng: Rng, record: Record) -> Habit? {
+  proved require @replies.size == @questions.size < question_count
+    and not is_redraw(@questions.size)
+  claim @is_good_aim(record, result) and if result is some(habit) { @may_set(habit) }
+
   traps = @questions.filter(it => it.original is none).map(it => it.puzzle.trap)
   allowed =
     Habit.all.filter(habit => not (traps is [.., one, other] and one == habit and other == habit))
@@ -171,16 +253,46 @@ fn Drill.next_trap(self, edit rng: Rng, record: Record) -> Habit? {
 // The habit that best explains the mistakes since the latest new history. If two are as good, the
 // one whose trap wasn't just set is tried, to tell them apart.
 fn Drill.suspect(self, record: Record, habits: [Habit]) -> Habit? {
+  proved require @replies.size == @questions.size
+  claim match result {
+    some(habit) => habits.has(habit) and @has_just_shown(habit)
+    none => every habit in habits { not @has_just_shown(habit) }
+  }
+
   since = try @questions.find_last_where(it => it.original is none)
-  fits = @answered()[since..].flat_map(at => @mistakes(at)).flat_map(it => it.habits)
+  fits = @habits_since(since)
   habits.filter(habit => fits.has(habit)).max_by(habit => {
     slips = record.recent(habit).count(is_slip => is_slip)
     (fits.count(it => it == habit), slips, @questions[since].puzzle.trap != habit)
   })
 }
 
+// The habits of each mistake from this reply on, with repeats.
+fn Drill.habits_since(self, since: Int) -> List<Habit> {
+  require since >= 0
+  claim every habit: Habit {
+    result.has(habit) == any at in since..@replies.size { @shows(at, habit) }
+  }
+
+  var habits = List<Habit>()
+  for at in since..@replies.size { habits.extend(@habits_in(at)) }
+
+  habits
+}
+
+fn Drill.habits_in(self, at: Int) -> List<Habit> {
+  claim every habit: Habit { result.has(habit) == @shows(at, habit) }
+
+  @mistakes(at).flat_map(it => it.habits)
+}
+
 // Each habit is tested once, and after that the weaker ones come up more often.
 fn weakest(edit rng: Rng, record: Record, habits: [Habit]) -> Habit {
+  claim habits.has(result)
+  claim every habit in habits {
+    if record.standing(habit) == :untested { record.standing(result) == :untested }
+  }
+
   if habits.first_where(it => record.standing(it) == :untested) is some(habit) { return habit }
   weights = habits.map(habit => F64(record.standing(habit).weight))
   habits[rng.weighted(weights) else panic("every standing has a weight")]
@@ -188,6 +300,8 @@ fn weakest(edit rng: Rng, record: Record, habits: [Habit]) -> Habit {
 
 // Half of the relations are asked the other way round, so that "after" is as likely as "before".
 fn puzzle_for(edit rng: Rng, kind: Kind, level: Level, trap: Habit?) -> Puzzle {
+  claim result.trap == trap and is_baited(result) and is_disguised(result)
+
   puzzle = new_puzzle(edit rng, level, trap)
   if kind == :relations and rng.below(2) == 0 { puzzle.swapped() } else { puzzle }
 }
