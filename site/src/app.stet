@@ -14,6 +14,9 @@ import ./question { Question }
 import ./report { Report }
 import ./session
 
+// A student's habits are only forgotten once they've said that they're sure.
+claim before session.forget_habits() { dialog.confirm returned true }
+
 table Mode | title: Str       | kind: Kind? {
   relate   | "Relate events"  | :relations
   clocks   | "Fill in clocks" | :clocks

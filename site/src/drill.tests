@@ -132,3 +132,28 @@ test "a student who always gives one order fails" {
   (drill, _) = sat(:relations, each(0..12), _ => :relation(order))
   expect drill.score() < 5
 }
+
+test "with no fresh slip to go by, the weaker habits are tempted more often" {
+  record = Record {
+    meetings: [
+      Meeting { habit: :position, is_slip: false },
+      Meeting { habit: :backward, is_slip: true },
+      Meeting { habit: :indirect, is_slip: true },
+      Meeting { habit: :indirect, is_slip: false },
+    ],
+  }
+
+  var rng = random.new(1)
+  traps =
+    List.filled_by(100, _ => Drill(edit rng, :relations, :small, record).questions[0].puzzle.trap)
+  [clear, catching, fading] =
+    Habit.all.map(habit => traps.count(it => it == habit)) else panic("not three habits")
+  expect 0 < clear < fading < catching
+}
+
+test "an ordered pair is asked either way round" {
+  drills = List.filled_by(12, seed => sat_by(none, :relations, seed).0)
+  answers = drills.flat_map(drill => drill.questions.map(it => it.puzzle.answer()))
+  (before, after) = (answers.count(it => it == :before), answers.count(it => it == :after))
+  expect before < 2 * after and after < 2 * before
+}

@@ -33,6 +33,8 @@ pub table Standing | label: Str        | weight: Int {
 
 // A slip is behind the student once they've seen through three traps in a row.
 pub fn Record.standing(self, habit: Habit) -> Standing {
+  claim (result == :untested) == every meeting in @meetings { meeting.habit != habit }
+
   recent = @recent(habit)
   if recent.is_empty() { return :untested }
   match recent.reversed().find(true) {

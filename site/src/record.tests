@@ -26,3 +26,23 @@ test "only the oldest meeting with the same habit is forgotten" {
   expect record.recent(:position) == after("ooooooxo").recent(:position)
   expect record.recent(:indirect) == [true] and record.meetings.size == 9
 }
+
+// `saved` is what a record held when it was loaded, which may be more than the page would keep.
+test "a record has the last eight meetings with each habit" (
+  saved: List<Meeting>,
+  added: List<Meeting>,
+) {
+  var record = Record { meetings: copy saved }
+  for meeting in added + added + added { record.add(meeting) }
+
+  for habit in Habit.all {
+    var latest = List<Bool>()
+    for meeting in saved + added + added + added {
+      if meeting.habit == habit { latest.push(meeting.is_slip) }
+      if latest.size > 8 { _ = latest.remove(0) }
+    }
+
+    expect record.recent(habit) == latest
+    expect record.meetings.count(it => it.habit == habit) <= max(8, saved.size)
+  }
+}
