@@ -9,6 +9,11 @@ pub type Verdict = before(Chain) | after(Chain) | concurrent
 
 // The chain that a verdict gives, which is empty for concurrent events.
 pub fn Verdict.chain(self) -> Chain {
+  claim match self {
+    :before(chain) | :after(chain) => result == chain
+    :concurrent => result.is_empty()
+  }
+
   match self {
     :before(chain) | :after(chain) => chain
     :concurrent => []

@@ -1,6 +1,6 @@
 // What to pick out on a diagram, and the strokes and shading that show it.
 import ./chains {
-  Chain, chains_from, chains_to, future, past, precedes, precedes_is_transitive, relate,
+  Chain, chains_from, chains_to, future, past, precedes, precedes_is_transitive, relate, is_chain,
   links_are_in_order, are_concurrent, steps,
 }
 import ./drawing { Drawing, lane_gap, width }
@@ -144,6 +144,19 @@ fn trail_strokes(history: History, trail: [Int]) -> List<Stroke> {
   steps(trail).map(((from, to)) => {
     Stroke { from, to, tone: if history.is_step(from, to) { :trail } else { :against } }
   })
+}
+
+// From a question to its strokes: if one event precedes the other, a real chain between them is
+// lit.
+pub proof fn every_order_is_lit(puzzle: Puzzle, mistakes: [Mistake], from: Int, to: Int) {
+  require (from, to) == (puzzle.first, puzzle.second) or (to, from) == (puzzle.first, puzzle.second)
+  require precedes(puzzle.drawing.history, from, to)
+  claim if highlight_for(:relations, puzzle, mistakes)
+      .strokes(puzzle.drawing.history) returns strokes {
+    any chain: Chain {
+      is_chain(puzzle.drawing.history, chain, from, to) and is_lit(strokes, chain, :chain)
+    }
+  }
 }
 
 // A stroke for each step of these chains, without repeats.
