@@ -1,0 +1,67 @@
+#!/usr/bin/env node
+// Photographs the built page, and checks that what a diagram's markup says is what a student sees:
+// each arrow has a head that points at its receive, and each lit line has its color. A page test
+// can't read pixels, so it would miss a style that hid either.
+import assert from "node:assert/strict";
+import { withSite } from "./support/chromium.mjs";
+import { checkLines } from "./support/lines.mjs";
+import { count, describeDiagram, press } from "./support/page.mjs";
+
+const devices = [
+  { width: 1280, scheme: "light", motion: "no-preference", seed: 1 },
+  { width: 1280, scheme: "dark", motion: "reduce", seed: 2 },
+  { width: 390, scheme: "light", motion: "reduce", seed: 3 },
+  { width: 390, scheme: "dark", motion: "no-preference", seed: 4 },
+];
+
+// Goes through every screen that has a diagram.
+async function tour(page, device) {
+  const click = (label) => page.run(press, label);
+
+  // Checks each diagram on the screen. These kinds of line have to have been in plain view.
+  async function expectToSee(kinds, screen, selector = "main .diagram") {
+    const where = `${JSON.stringify(device)}, ${screen}`, seen = [];
+    const diagramCount = await page.run(count, selector);
+    for (let index = 0; index < diagramCount; index++) {
+      const diagram = await page.run(describeDiagram, selector, index);
+      const colorAt = await page.photograph(diagram.box);
+      seen.push(...checkLines({ ...diagram, colorAt, scheme: device.scheme }, where));
+    }
+
+    for (const kind of kinds) assert.ok(seen.includes(kind), `${where}: no ${kind} line was seen`);
+  }
+
+  // The first question is about concurrent events, and the third about a squeezed chain.
+  await click("Large");
+  await expectToSee(["message"], "a question");
+  for (let number = 1; number <= 10; number++) {
+    await click("Concurrent");
+    if (number === 1) await expectToSee(["message", "past"], "concurrent events");
+    if (number === 3) await expectToSee(["message", "chain"], "a chain");
+    await click(number < 10 ? "Next" : "See how you did");
+  }
+  await expectToSee(["message", "chain"], "the report");
+
+  // Pressing a first event twice counts none, and a clock of zeros has no false trail on its past.
+  await click("Fill in clocks");
+  for (const label of ["A1", "A1", "B1", "B1", "C1", "C1", "D1", "D1", "Check"]) await click(label);
+  await expectToSee(["message", "past"], "a clock");
+
+  await click("Explore");
+  const { lines: [arrow] } = await page.run(describeDiagram, "main .diagram", 0);
+  await click(arrow.from.name);
+  await expectToSee(["message", "future"], "a picked event");
+  await click(arrow.to.name);
+  await expectToSee(["message", "chain"], "two picked events");
+
+  await click("How it works");
+  await expectToSee(["message", "chain"], "the primer", "dialog .diagram");
+}
+
+await withSite(process.env.SITE, async (open) => {
+  for (const device of devices) {
+    const page = await open(device);
+    await tour(page, device);
+    await page.close();
+  }
+});

@@ -1,0 +1,137 @@
+// Serves the built site on the loopback address, and drives Chromium through its debugging pipe.
+import { spawn } from "node:child_process";
+import { once } from "node:events";
+import { mkdtemp, readFile, rm } from "node:fs/promises";
+import { createServer } from "node:http";
+import { tmpdir } from "node:os";
+import { extname, join } from "node:path";
+import { decodePng } from "./png.mjs";
+
+const types = { ".html": "text/html", ".js": "text/javascript", ".css": "text/css" };
+const timeLimitMs = 300_000;
+
+// A picture has this many pixels to each of the page's, so that thin lines come out solid.
+const scale = 3;
+
+// Calls `use` with a function that opens the page, and then stops all that it started.
+export async function withSite(folder, use) {
+  const server = await serve(folder);
+  const profile = await mkdtemp(join(tmpdir(), "pixels-"));
+  const browser = launch(profile);
+  const send = connect(browser);
+  const closed = new Promise((resolve) => browser.on("close", resolve));
+  try {
+    await use((device) => open(send, `http://127.0.0.1:${server.address().port}/`, device));
+  } finally {
+    send("Browser.close").catch(() => {});
+    await closed;
+    server.close();
+    await rm(profile, { recursive: true, force: true, maxRetries: 5 });
+  }
+}
+
+async function serve(folder) {
+  const server = createServer(async (request, response) => {
+    const { pathname } = new URL(request.url, "http://127.0.0.1");
+    const file = join(folder, pathname === "/" ? "index.html" : pathname);
+    const body = await readFile(file).catch(() => null);
+    response.writeHead(body ? 200 : 404, { "content-type": types[extname(file)] ?? "text/plain" });
+    response.end(body);
+  });
+  await once(server.listen(0, "127.0.0.1"), "listening");
+  return server;
+}
+
+// Chromium is found, and sandboxed or not, by the settings that Stet's page tests go by.
+function launch(profile) {
+  const { CHROME, CHROME_PATH, STET_NO_BROWSER_SANDBOX } = process.env;
+  const flags = ["--headless", "--remote-debugging-pipe", "--force-color-profile=srgb"];
+  flags.push("--hide-scrollbars", "--disable-background-networking", `--user-data-dir=${profile}`);
+  if (STET_NO_BROWSER_SANDBOX) flags.push("--no-sandbox");
+  return spawn(CHROME ?? CHROME_PATH ?? "chromium", flags, {
+    stdio: ["ignore", "ignore", "ignore", "pipe", "pipe"],
+    timeout: timeLimitMs,
+  });
+}
+
+// Each message on the pipe is JSON, and ends with a zero byte.
+function connect(browser) {
+  const [requests, replies] = browser.stdio.slice(3);
+  const waiting = new Map();
+  let lastId = 0, unread = "", stopped = null;
+  const stop = (error) => {
+    stopped ??= error;
+    for (const { reject } of waiting.values()) reject(stopped);
+  };
+  browser.on("error", stop).on("exit", () => stop(new Error("Chromium has stopped")));
+  requests.on("error", stop);
+  replies.on("error", stop).setEncoding("utf8").on("data", (chunk) => {
+    const messages = (unread + chunk).split("\0");
+    unread = messages.pop();
+    for (const { id, result, error } of messages.map((text) => JSON.parse(text))) {
+      if (error) waiting.get(id)?.reject(new Error(error.message));
+      else waiting.get(id)?.resolve(result);
+      waiting.delete(id);
+    }
+  });
+
+  return (method, params, sessionId) => new Promise((resolve, reject) => {
+    if (stopped) return reject(stopped);
+    waiting.set(++lastId, { resolve, reject });
+    requests.write(JSON.stringify({ id: lastId, method, params, sessionId }) + "\0");
+  });
+}
+
+// Opens the page with empty storage. The same seed gives the same diagrams.
+async function open(sendToBrowser, url, { width, scheme, motion, seed }) {
+  const context = await sendToBrowser("Target.createBrowserContext");
+  const target = await sendToBrowser("Target.createTarget", { url: "about:blank", ...context });
+  const { sessionId } = await sendToBrowser("Target.attachToTarget", { ...target, flatten: true });
+  const send = (method, params) => sendToBrowser(method, params, sessionId);
+
+  await send("Page.enable");
+  await send("Emulation.setDeviceMetricsOverride", {
+    width, height: 900, deviceScaleFactor: scale, mobile: false,
+  });
+  await send("Emulation.setEmulatedMedia", {
+    features: [
+      { name: "prefers-color-scheme", value: scheme },
+      { name: "prefers-reduced-motion", value: motion },
+    ],
+  });
+  await send("Page.addScriptToEvaluateOnNewDocument", { source: `(${seedRandom})(${seed})` });
+  await send("Page.navigate", { url });
+
+  return {
+    // Calls a function in the page, where it sees nothing of this script but its arguments.
+    async run(inPage, ...args) {
+      const { result, exceptionDetails } = await send("Runtime.evaluate", {
+        expression: `(${inPage})(...${JSON.stringify(args)})`, awaitPromise: true, returnByValue: true,
+      });
+      if (exceptionDetails) throw new Error(exceptionDetails.exception?.description ?? exceptionDetails.text);
+      return result.value;
+    },
+
+    // Returns the color at each place in a box, measured from its top left corner.
+    async photograph(box) {
+      const { data } = await send("Page.captureScreenshot", {
+        clip: { ...box, scale: 1 }, optimizeForSpeed: true,
+      });
+      const pixel = decodePng(Buffer.from(data, "base64"));
+      return ({ x, y }) => pixel(Math.floor(x * scale), Math.floor(y * scale));
+    },
+
+    close: () => sendToBrowser("Target.disposeBrowserContext", context),
+  };
+}
+
+function seedRandom(state) {
+  crypto.getRandomValues = (array) => {
+    const bytes = new Uint8Array(array.buffer, array.byteOffset, array.byteLength);
+    for (const at of bytes.keys()) {
+      state = (Math.imul(state, 1664525) + 1013904223) >>> 0;
+      bytes[at] = state >>> 24;
+    }
+    return array;
+  };
+}

@@ -1,0 +1,58 @@
+// These run inside the page, so each has to stand alone.
+
+// Waits for a button, and presses it.
+export async function press(label) {
+  const matches = (button) => (button.ariaLabel ?? button.textContent.trim()) === label;
+  for (let frame = 0; frame < 600; frame++) {
+    await new Promise(requestAnimationFrame);
+    const button = [...document.querySelectorAll("button:enabled")].find(matches);
+    if (button) return button.click();
+  }
+  throw new Error(`there's no button called ${label}`);
+}
+
+export async function count(selector) {
+  await new Promise(requestAnimationFrame);
+  return document.querySelectorAll(selector).length;
+}
+
+// Scrolls to a diagram, skips to the end of its animations, and says what its markup promises. The
+// page tests check those promises against the answers.
+export async function describeDiagram(selector, index) {
+  const diagram = document.querySelectorAll(selector)[index];
+  diagram.scrollIntoView({ block: "center", behavior: "instant" });
+  await new Promise(requestAnimationFrame);
+  for (const animation of document.getAnimations()) {
+    if (animation.effect.getComputedTiming().endTime > 5000) throw new Error("an animation is too slow");
+    animation.finish();
+  }
+
+  const outer = diagram.getBoundingClientRect();
+  const [left, top] = [Math.round(outer.x), Math.round(outer.y)];
+  const boxOf = (element) => {
+    const { x, y, width, height } = element.getBoundingClientRect();
+    return { x: x - left, y: y - top, width, height };
+  };
+
+  const spots = [...diagram.querySelectorAll(".spot")];
+  const events = spots.map((spot) => {
+    const button = spot.querySelector(".event"), { x, y, width } = boxOf(button);
+    return { name: button.ariaLabel, x: x + width / 2, y: y + width / 2, radius: width / 2 };
+  });
+
+  const isAt = (style, length) => Math.abs(parseFloat(style) - parseFloat(length)) < 0.01;
+  const eventAt = (line, end) => events[spots.findIndex(({ style }) =>
+    isAt(style.left, line.getAttribute(`x${end}`)) && isAt(style.top, line.getAttribute(`y${end}`))
+  )];
+
+  return {
+    box: { x: left + scrollX, y: top + scrollY, width: Math.floor(outer.width), height: Math.floor(outer.height) },
+    events,
+    stamps: [...diagram.querySelectorAll(".stamp")].map(boxOf),
+    lines: [...diagram.querySelectorAll(".lines line")].map((line) => ({
+      from: eventAt(line, 1),
+      to: eventAt(line, 2),
+      kind: [...line.classList].find((name) => name !== "stroke"),
+    })),
+  };
+}
