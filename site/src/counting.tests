@@ -25,16 +25,29 @@ fn by_position(picture: Picture, name: Str) -> List<Int> {
   )
 }
 
+// In the report, both pictures of each twin light the chains that its clock counts.
+fn expect_twins(tab: BrowserTab, questions: [(Picture, Text)]) {
+  for at in 0..6 {
+    (picture, name) = questions[3 + at / 2 * 3]
+    within = ".twins:nth-of-type({at / 2 + 1}) figure:nth-of-type({at % 2 + 1})"
+    expect tab.texts(css("{within} .event.asked")) == [name]
+    past = picture.dots.filter(dot => picture.leads_to(dot.name, name))
+    pairs = past.map(dot => (copy dot.name, copy name))
+    expect_lit(tab, read_picture(tab, within: within), ".past", pairs, within: within)
+  }
+}
+
 test "ten right clocks are each borne out by chains" {
   set_time_limit(2m)
   tab = counting()
-  var solutions = List<Text>()
+  var solutions = List<Text>(), questions = List<(Picture, Text)>()
   for _ in 0..10 {
     (picture, name) = (read_picture(tab), asked(tab))
     expect tab.count(css(".stamp, .stroke, .counted")) == 0 and tab.value("A") == ""
     expect tab.texts(css(".event.asked")) == [name]
     clock = picture.clock(name)
     solutions.push("Both times, {name}’s clock is {written(clock)}.")
+    questions.push((picture, name))
     fill_in(tab, clock)
     expect tab.is_visible("Right.") and tab.is_visible("{name}’s clock is {written(clock)}.")
     for dot in picture.dots { expect read_stamp(tab, dot.name) == picture.clock(dot.name) }
@@ -45,6 +58,7 @@ test "ten right clocks are each borne out by chains" {
       route = tab.texts(css(".reason:nth-of-type({lane + 1}) .name"))
       if clock[lane] == 0 or name.starts_with(letter) {
         expect route.is_empty()
+        expect tab.is_visible("No chain leads from {letter} to {name}.") == (clock[lane] == 0)
         continue
       }
 
@@ -57,6 +71,75 @@ test "ten right clocks are each borne out by chains" {
 
   expect tab.texts(css(".score")) == ["10 of 10"]
   expect tab.texts(css(".twins > p")) == [solutions[3], solutions[6], solutions[9]]
+  expect_twins(tab, questions)
+}
+
+test "each event that's left out of a clock is explained by the diagram's own lines" {
+  set_time_limit(2m)
+  tab = counting()
+  var step_count = 0
+  for _ in 0..10 {
+    (picture, name) = (read_picture(tab), asked(tab))
+    fill_in(tab, [0, 0, 0])
+    var expected = List<Text>()
+    for lane, counter in picture.clock(name) {
+      if counter == 0 { continue }
+      last = "{["A", "B", "C"][lane]}{counter}"
+      if picture.is_step(last, name) { step_count += 1 }
+      reason = if last == name {
+        "An event’s own clock always counts it."
+      } else if picture.is_step(last, name) {
+        "A single step joins {last} and {name}."
+      } else {
+        "No one arrow joins {last} and {name}, but other events pass the news along."
+      }
+
+      expected.push("You left out {last}. {reason}")
+    }
+
+    expect tab.texts(css(".lesson.bad > p")) == expected
+    tab.click(css(".outcome .primary"))
+  }
+
+  expect step_count > 0
+}
+
+// A perfect drill only redraws questions that were built round concurrent events.
+test "the report lights a whole past for a clock that was built round a chain" {
+  set_time_limit(2m)
+  tab = counting()
+  questions = List.filled_by(10, at => {
+    (picture, name) = (read_picture(tab), asked(tab))
+    fill_in(tab, if at == 2 { [0, 0, 0] } else { picture.clock(name) })
+    tab.click(css(".outcome .primary"))
+    (picture, name)
+  })
+
+  expect tab.texts(css(".twins .link")).has("Question 3")
+  expect_twins(tab, questions)
+}
+
+test "counting a later event of the same process is a slip, and no habit" {
+  set_time_limit(2m)
+  tab = counting()
+  for _ in 0..10 {
+    (picture, name) = (read_picture(tab), asked(tab))
+    var clock = picture.clock(name)
+    lane = Int(name[0] - 'A')
+    later = "{name[..1]}{clock[lane] + 1}"
+    has_later = picture.dots.any(dot => dot.name == later)
+    if has_later { clock[lane] += 1 }
+    fill_in(tab, clock)
+    if has_later {
+      expect tab.is_visible("A slip, but not a habit")
+      expect tab.is_visible("You counted {later}. No chain leads from {later} to {name}.")
+      return
+    }
+
+    tab.click(css(".outcome .primary"))
+  }
+
+  panic("every question was about a process's last event")
 }
 
 test "counting all that's to the left is spotted, and the wrong counters are marked" {

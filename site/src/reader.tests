@@ -17,6 +17,15 @@ pub fn read_picture(tab: BrowserTab, within: Str = "") -> Picture {
   Picture { dots, arrows: read_lines(tab, dots, ".message", within: within) }
 }
 
+// Each process's line runs through its own events.
+pub fn expect_lanes(tab: BrowserTab, picture: Picture) {
+  for at, letter in tab.texts(css(".lane b")) {
+    style = tab.attribute(css(".lane:nth-of-type({at + 1})"), "style") else panic("no style")
+    y = percent_after(style, "top:")
+    expect picture.dots.all(dot => (dot.y == y) == dot.name.starts_with(letter))
+  }
+}
+
 fn percent_after(text: Str, label: Str) -> F64 {
   (_, some(rest)) = text.cut_text(label) else panic("no {label} in {text}")
   rest.cut('%').0.trim().to_float() else panic("no number in {text}")
@@ -110,8 +119,14 @@ pub fn expect_relation(tab: BrowserTab, picture: Picture, first: Str, second: St
 }
 
 // Checks that lines of this tone are all real steps, and make a chain for each of these pairs.
-pub fn expect_lit(tab: BrowserTab, picture: Picture, selector: Str, pairs: [(Text, Text)]) {
-  lines = read_lines(tab, picture.dots, selector)
+pub fn expect_lit(
+  tab: BrowserTab,
+  picture: Picture,
+  selector: Str,
+  pairs: [(Text, Text)],
+  within: Str = "",
+) {
+  lines = read_lines(tab, picture.dots, selector, within: within)
   expect lines.all(line => picture.is_step(line.0, line.1))
   expect pairs.all(pair => joins(lines, pair.0, pair.1))
   expect lines.all(line => pairs.any(pair => pair.0 == line.0 or pair.1 == line.1))

@@ -1,5 +1,5 @@
 import test_tabs { css, open_tab, wait }
-import ./reader { expect_lit, expect_relation, read_lines, read_picture }
+import ./reader { expect_lanes, expect_lit, expect_relation, read_lines, read_picture }
 import ./student { choose, pass, read_question }
 
 with test_tabs
@@ -10,12 +10,14 @@ test "every question is marked as its arrows say, and nothing is lit until it's 
     expect tab.is_visible("Question {number} of 10")
     asked = read_question(tab)
     expect asked.picture.is_lawful()
+    expect_lanes(tab, asked.picture)
     expect tab.texts(css(".event.asked")).sorted() == [asked.first, asked.second].sorted()
     expect tab.count(css(".stroke, .stamp, polygon")) == 0
 
     (one, other) = (asked.first, asked.second)
     expect tab.texts(css(".choices small"))
       == ["{one} → {other}", "{other} → {one}", "{one} ∥ {other}"]
+    expect tab.texts(css(".choices kbd")) == ["1", "2", "3"]
 
     given = ["before", "after", "concurrent"][number % 3]
     choose(tab, given)
@@ -66,6 +68,7 @@ test "following an arrow backward is spotted, and the arrow is shown" {
       (asked.second, asked.first)
     }
 
+    expect tab.is_visible("This route from {from} to {to} goes against an arrow:")
     trail = tab.texts(css(".route.trail .name"))
     expect trail.first() == from and trail.last() == to
     [(receive, send)] = read_lines(tab, asked.picture.dots, ".against") else panic("not one arrow")
@@ -87,8 +90,43 @@ test "missing an indirect chain is spotted" {
 
 test "a right answer is told what the trap was" {
   tab = open_tab("/")
+  asked = read_question(tab)
   choose(tab, "concurrent")
   expect tab.is_visible("This diagram was stretched to tempt you into reading by position.")
+  [left, right] =
+    [asked.first, asked.second].sorted_by(name => asked.picture.x(name)) else panic("not two")
+  expect tab.is_visible("Gold marks what leads to {right}, and {left} isn’t part of it.")
+}
+
+test "by question 6 a diagram has told the truth, and says so" {
+  tab = open_tab("/")
+  var honest_count = 0
+  for _ in 1..=6 {
+    asked = read_question(tab)
+    choose(tab, asked.truth())
+    if tab.is_visible("No trap this time") {
+      honest_count += 1
+      expect asked.looks() == asked.truth() and asked.truth() != "concurrent"
+      expect (asked.picture.x(asked.first) - asked.picture.x(asked.second)).abs() >= 40.0
+    }
+
+    tab.click("Next")
+  }
+
+  expect honest_count == 1
+}
+
+test "an answered diagram can be moved about, and keeps its answer and its chain" {
+  tab = open_tab("/")
+  pass(tab, 2)
+  asked = read_question(tab)
+  choose(tab, asked.truth())
+  for name in [asked.first, asked.second] { tab.press_in(name, "left") }
+
+  moved = read_picture(tab)
+  expect moved != asked.picture and moved.is_lawful() and tab.is_visible("Right.")
+  expect moved.answer(asked.first, asked.second) == asked.truth()
+  expect_relation(tab, moved, asked.first, asked.second)
 }
 
 test "a drill waits while its student explores" {

@@ -30,6 +30,14 @@ test "three right answers meet the three habits" {
   expect tallies(tab) == ["Fooled 0 of 1", "Fooled 0 of 1", "Fooled 0 of 1"]
 }
 
+test "a new drill starts from what's remembered" {
+  tab = open_tab("/")
+  pass(tab, 1)
+  tab.reload()
+  choose(tab, "concurrent")
+  expect tab.is_visible("This diagram was stretched to tempt you into following arrows backward.")
+}
+
 test "two tabs add to one record" {
   (one, other) = (open_tab("/"), open_tab("/"))
   slip(one)
