@@ -115,11 +115,7 @@ pub fn find_chain(history: History, from: Int, to: Int) -> Chain? {
   claim is_finding(history, result, from, to)
 
   var found = List<Chain?>()
-  for event in 0..to + 1 {
-    invariant found.size == event
-
-    found.push(best_chain(history, found, from, event))
-  }
+  for event in 0..to + 1 { found.push(best_chain(history, found, from, event)) }
 
   found[to]
 }

@@ -111,18 +111,15 @@ fn pulled_earlier(history: History, wishes: [Int]) -> List<Int> {
       is_left_of(bound.places, result)
     }
   } by {
+    // An event is only pulled by an effect, which has kept to the bound itself.
     pulled_no_further(history, wishes, result, bound.places, 0)
   }
 
   var places = wishes.map(wish => min(wish, width))
   for from in reverse 0..wishes.size {
     invariant every event in 0..from { places[event] == min(wishes[event], width) }
-    invariant every event in from..wishes.size { is_pulled(history, wishes, places, event) }
 
     for to in from + 1..wishes.size {
-      invariant every event in 0..from { places[event] == min(wishes[event], width) }
-      invariant every event in from..wishes.size { is_pulled(history, wishes, places, event) }
-
       if history.is_step(from, to) {
         places[from] = min(places[from], places[to] - gap(history, from, to))
       }

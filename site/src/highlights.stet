@@ -167,15 +167,8 @@ fn along(chains: [Chain], tone: Tone) -> List<Stroke> {
   }
 
   var strokes = List<Stroke>()
-  for done, chain in chains {
-    invariant every earlier in 0..done { is_lit(strokes, chains[earlier], tone) }
-
+  for chain in chains {
     for at in 1..chain.size {
-      invariant every earlier in 0..done { is_lit(strokes, chains[earlier], tone) }
-      invariant every link in 1..at {
-        strokes.has(Stroke { from: chain[link - 1], to: chain[link], tone })
-      }
-
       stroke = Stroke { from: chain[at - 1], to: chain[at], tone }
       if not strokes.has(stroke) { strokes.push(stroke) }
     }

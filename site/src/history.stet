@@ -110,11 +110,6 @@ pub fn History.lane(self, process: Int) -> List<Int> {
 
   var lane = List<Int>()
   for at, event in @events {
-    invariant lane.size == @count_before(at, process)
-    invariant every place, other in lane {
-      @has(other) and @process(other) == process and @number(other) == place + 1
-    }
-
     if event.process == process { lane.push(at) }
   }
 
