@@ -2,10 +2,11 @@
 
 A drill on message diagrams for a distributed systems course. It catches you trusting the picture's timing over causality, and redraws the same history to test you. It runs in the browser, with no server. It's written in Stet, whose pages are experimental, and has only been tried in Chromium.
 
-    stet run --watch    # serves it at http://127.0.0.1:8080
-    stet prove          # proves the claims
-    stet test           # runs the tests, some of them in Chromium
-    stet release        # writes the site to site/dist
+    stet run --watch       # serves it at http://127.0.0.1:8080
+    stet prove             # proves the claims
+    stet test              # runs the tests, some of them in Chromium
+    stet test --scripts    # also checks the built page's pixels, with Node and Chromium
+    stet release           # writes the site to site/dist
 
 ## How to use it
 
@@ -25,32 +26,47 @@ A drill has ten questions. Questions 4, 7 and 10 are earlier ones redrawn, which
 | Following arrows backward | there's a route that goes against an arrow | standing that arrow nearly upright, with the two events level so that position can't be the cause |
 | Missing indirect chains | it overlooks a chain of more than one step | squeezing a chain of two or more messages until its ends look nearly simultaneous |
 
-After a wrong answer that fits a habit, the next new diagram is aimed at it, though no trap is set three times running. Otherwise each habit is tried once, and then the weaker ones come up more often. Some diagrams are honest, so always answering "concurrent" doesn't work. An answer that fits two habits counts against neither. A diagnosis is a guess from an answer, so the page says "looks like".
+After a wrong answer that fits a habit, the next new diagram is aimed at it, though no trap is set three times running. Otherwise each habit is tried once, and then the weaker ones come up more often. An answer that fits two habits counts against neither. A diagnosis is a guess from an answer, so the page says "looks like".
+
+Some diagrams are honest: the two events look ordered, and they are. From question 6 on, a drill that hasn't had one asks one as soon as no habit is waiting to be tempted. A student who keeps slipping may therefore see none. Always answering "concurrent" doesn't work, because it misses both these and the squeezed chains.
 
 The browser keeps your last eight meetings with each habit, and the size of diagram that you chose. A reload starts a new drill.
 
 ## The rules that it keeps
 
-The proofs are about calls that return. They take `History.is_step` as the definition of a step: on to a later event of the same process, or from a send to its receive. They take `History.number` as an event's place on its process.
+### Proved
 
-| Rule | What's proved | Where |
-|-|-|-|
-| No message arrives before it's sent | In every `Drawing`, each receive is to the right of its send, and each event is to the right of all that precede it. The page draws nothing but `Drawing`s, even in the middle of a drag or an animation. | drawing.stet |
-| Stretching never changes an answer | Stretching, dragging and animating keep the history, from which alone relations and clocks are worked out. A redraw asks about the same events of the same history. | drawing.stet, drill.stet |
-| Every claim that one event precedes another comes with a chain | A verdict of "before" or "after" holds a real chain between the two events. The verdict is "concurrent" only if there's no chain either way. | chains.stet |
-| The clocks agree with the chains | An event's clock counts just that event and those with a chain to it. One clock is below another just when there's a chain. | clocks.stet |
-| Marking is fair | A reply is marked right just when it agrees with the chains or the clocks. A right one is blamed on no habit, and only the first reply to a question counts. | marking.stet, habits.stet, drill.stet |
+| Rule | What's proved | Where it stops | Files |
+|-|-|-|-|
+| No message arrives before it's sent | In every `Drawing`, each receive is to the right of its send, and each event is to the right of all that precede it. | A diagram is always given a `Drawing`, even in the middle of a drag or an animation. Turning its places into pixels is only tested. | drawing |
+| The arrows are the messages | There's one arrow for each step from one process to another, and no other. A history takes an event just when it can come next, and no message is received twice. | Drawing the arrows is only tested. | history |
+| Stretching never changes an answer | Stretching, dragging and animating keep the history, from which alone relations and clocks are worked out. A redraw asks about the same events of the same history. | That **Stretch it** changes the picture at all is only tested. | drawing, stretch, puzzles, drill |
+| A drag moves what it should | The event goes as near to the place asked for as any drawing allows. Only its effects go right with it, and only its causes go left. | Reading the pointer and the keys is only tested. | drawing |
+| Every claim that one event precedes another comes with a chain | A verdict of "before" or "after" holds a real chain between the two events. The verdict is "concurrent" only if there's no chain either way. | That it's the chain with the fewest messages is only tested. | chains |
+| The chain is highlighted | A highlighted pair has all of its verdict's chain lit, and nothing else in that color. So the highlight for a question about ordered events has a real chain between them. Each event of a lit past or future has a whole chain lit, and the shading's edges take in just those events. No lit step is false, unless it's marked as a wrong one. | The proof ends at a list of strokes and edges. That each screen asks for the right highlight, draws it, and has words to match is only tested. | highlights, chains |
+| The clocks agree with the chains | An event's clock counts just that event and those with a chain to it. One clock is below another just when there's a chain. | Writing each clock beside its event is only tested. | clocks |
+| Marking is fair | A reply is marked right just when the chains bear it out, and the score counts those replies. Only the first reply to a question counts. A right one is held against no habit, and a wrong one clears none. The report's slips, worst habit and comparison of a redraw follow from the same marks. | Reading a typed number, and passing a button's answer to the drill, are only tested. | marking, drill, draft |
+| A habit is blamed only if it fits | A wrong relation gets just the habits that fit it, by the table above. A wrong clock's mistakes get only habits that fit. A reply is a slip for a habit just when some mistake fits that habit and no other. A backward route keeps to the diagram's lines and goes against an arrow. | Where the picture suggests the same answer, a backward route only counts if it's short, and finding the shortest is only tested. So are which event a wrong counter is blamed on, and when a clock is let off position. | habits, marking, drill |
+| A drill goes on as described | After a reply it asks one more question, up to ten. Questions 4, 7 and 10 redraw three different earlier ones, never the one just before. A new diagram is aimed at a habit that has just shown itself, or else at an untried one, and no trap is set three times running. Failing those, an honest diagram is asked when it's due. | Which question is redrawn, which of several habits is picked, and how often the weaker ones come up are only tested. | drill |
+| Habits aren't forgotten by accident | **Forget my habits** only clears the record after its dialog is confirmed. | This rests on Stet's experimental model of a page. | app |
 
-These are only tested:
+The proofs are about calls that return. They take `History.is_step` as the definition of a step: on to a later event of the same process, or from a send to its receive. They take `History.number` as an event's place on its process. Distances such as "level" and "far apart" are the code's own constants, so the proofs don't say that those are well chosen.
 
-- **What's on the screen,** including that the chain is highlighted. The page tests read the circles and arrows back off the page, work out the answers with code of their own, and compare those with the page's words, clocks, highlights and shading.
-- **That the right habit is found and tempted.** Simulated students, each with one habit, sit both drills. It hasn't been tried on real ones.
-- **That a puzzle is always found,** that its arrows keep clear of other events, and that a redraw has concurrent events change sides.
-- **That a drag moves an event,** and pushes only those that it's chained to.
-- **The score, the record of habits, saving, the keys and the fit on a phone.**
+### Checked at run time
+
+- **Each puzzle is baited as its trap says.** The habit gives a wrong answer that no other habit would, or else the diagram is honest. Its redraw looks different, and has concurrent events suggest a new order. `new_puzzle` checks this on every call, and draws lots until one passes. It's proved that the check lets no other puzzle through. That one is ever found is only tested.
+- **Callers keep to each `require` and `where`,** such as that an event is in its history. One that didn't would panic.
+
+### Only tested
+
+- **What's on the screen.** The page tests read the circles and arrows back off the page, work out the answers with code of their own, and compare those with the page's words, clocks, highlights, shading and score.
+- **That it can be seen.** test/pixels.mjs photographs each screen that has a diagram, on a desktop and a phone, in light and dark. Each arrow needs a shaft, and a head that points at its receive. Each lit chain, past and future needs its color. It skips a head that another arrow crosses and a line that's wholly covered, and doesn't look at the shading or a backward route's dots.
+- **That the drill finds a habit and can't be gamed simply.** Simulated students, each with one habit, sit both drills. One who always says "concurrent" gets three of ten at most, one who always gives the same order fails, and one who distrusts every wide gap is caught. It hasn't been tried on real ones.
+- **That a puzzle's arrows keep clear of other events,** that a backward trap's arrow is steep, and that an indirect trap needs two messages.
+- **The record of habits, saving, the keys and the fit on a phone.**
 
 ## The code
 
-It's all in site/src. The rules have no vars or views, and read in this order: history, chains, clocks, drawing, habits, levels, stretch, puzzles, marking, record, drill, draft and highlights. The drills' state is in session.stet, and the views start from app.stet.
+The program is in site/src, and so are its tests. The rules have no vars or views, and read in this order: history, chains, clocks, drawing, habits, levels, stretch, puzzles, marking, record, drill, draft and highlights. The drills' state is in session.stet, and the views start from app.stet. The lemmas about dragging are in site/src/proofs, and the pixel check is in test.
 
 The page uses Stet's look, tabs, dialogs, shortcuts and icons. It leaves out extra/zoomable, because a diagram always fits its box and dragging there moves an event, and extra/undo, because **Put it back** is the only step to undo. It has no table of data or list to sort.
