@@ -155,6 +155,23 @@ test "counting all that's to the left is spotted, and the wrong counters are mar
   expect tab.screen().contains("You counted {["A", "B", "C"][wrong[0]]}{given[wrong[0]]}.")
 }
 
+test "where the page says that the picture told the truth, the picture gives the right clock" {
+  set_time_limit(2m)
+  tab = counting()
+  for _ in 1..=6 {
+    (picture, name) = (read_picture(tab), asked(tab))
+    fill_in(tab, picture.clock(name))
+    if tab.is_visible("No trap this time") {
+      expect by_position(picture, name) == picture.clock(name)
+      return
+    }
+
+    tab.click("Next")
+  }
+
+  panic("no diagram was honest")
+}
+
 test "a clock of zeros is told that an event counts itself" {
   tab = counting()
   name = asked(tab)
