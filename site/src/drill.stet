@@ -4,7 +4,7 @@ import random { Rng }
 import ./habits { Answer, Habit }
 import ./levels { Level }
 import ./marking { Mistake, Reply, is_right_reply, mistakes, sure_habits }
-import ./puzzles { Puzzle, is_baited, is_disguised, new_puzzle }
+import ./puzzles { Puzzle, is_baited, is_disguised, new_puzzle, shows_true_clock }
 import ./record { Meeting, Record }
 
 pub const question_count = 10
@@ -49,6 +49,12 @@ pub type Drill {
       is_baited(question.puzzle)
         and is_disguised(question.puzzle)
         and if question.puzzle.trap is some(habit) { not is_set_twice(@questions, at, habit) }
+    }
+  }
+  // A clock that's said to have no trap can be read straight off its picture.
+  claim every question in @questions {
+    if @kind == :clocks and question.original is none and question.puzzle.trap is none {
+      shows_true_clock(question.puzzle.drawing, question.puzzle.second)
     }
   }
 

@@ -21,8 +21,12 @@ fn believes(habit: Habit?, drawing: Drawing, from: Int, to: Int) -> Bool {
 }
 
 fn reply_of(habit: Habit?, drill: Drill) -> Reply {
-  Puzzle { drawing, first, second, .. } = drill.questions[drill.latest()].puzzle
-  if drill.kind == :clocks {
+  reply_to(habit, drill.kind, drill.questions[drill.latest()].puzzle)
+}
+
+fn reply_to(habit: Habit?, kind: Kind, puzzle: Puzzle) -> Reply {
+  Puzzle { drawing, first, second, .. } = puzzle
+  if kind == :clocks {
     return :clock(List.filled_by(drawing.history.process_count, process => {
       lane = drawing.history.lane(process)
       (lane.find_last_where(it => it == second or believes(habit, drawing, it, second)) else -1) + 1
@@ -64,6 +68,19 @@ test "a student with one habit is found to have it, and is tempted by it most" {
     expect record.recent(other).count(it => it) < record.recent(habit).count(it => it)
     expect drill.questions.count(it => it.puzzle.trap == other)
       < drill.questions.count(it => it.puzzle.trap == habit)
+  }
+}
+
+test "in either drill, a trap catches its habit and an honest picture can be trusted" (seed: u32) {
+  var rng = random.new(seed)
+  for kind in Kind.all {
+    level = Level.all[seed % 3]
+    honest = puzzle_for(edit rng, kind, level, none)
+    expect mistakes(honest, reply_to(:position, kind, honest)).is_empty()
+    for habit in Habit.all {
+      puzzle = puzzle_for(edit rng, kind, level, habit)
+      expect sure_habits(mistakes(puzzle, reply_to(habit, kind, puzzle))) == [habit]
+    }
   }
 }
 

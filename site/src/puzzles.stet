@@ -59,6 +59,20 @@ spec fn is_baited_in_order(drawing: Drawing, one: Int, other: Int, trap: Habit?)
   }
 }
 
+// A clock is about every event, so its picture only tells the truth if just the causes are on the
+// left, and all the others are on the right.
+pub spec fn shows_true_clock(drawing: Drawing, event: Int) -> Bool {
+  every other in 0..drawing.history.size() {
+    if other != event {
+      if precedes(drawing.history, other, event) {
+        looks_earlier(drawing, other, event)
+      } else {
+        looks_earlier(drawing, event, other)
+      }
+    }
+  }
+}
+
 // The disguise looks different, and if the events are concurrent it suggests a new order.
 pub spec fn is_disguised(puzzle: Puzzle) -> Bool {
   Puzzle { drawing, disguise, first, second, .. } = puzzle
