@@ -4,12 +4,12 @@ import widgets/shortcuts { Command }
 import widgets/tabs
 import ./sidebar { Habits, Sizes }
 import ./diagram { Arrowhead }
-import ./drill { Kind }
 import ./explore { Explore }
 import ./habits { Answer }
 import ./levels { Level }
 import ./primer { Primer }
 import ./progress { Progress }
+import ./puzzles { Kind }
 import ./question { Question }
 import ./report { Report }
 import ./session

@@ -4,15 +4,13 @@ import random { Rng }
 import ./habits { Answer, Habit }
 import ./levels { Level }
 import ./marking { Mistake, Reply, is_right_reply, mistakes, sure_habits }
-import ./puzzles { Puzzle, is_baited, is_disguised, new_puzzle, shows_true_clock }
+import ./puzzles { Kind, Puzzle, is_baited, is_disguised, new_puzzle, shows_true_clock }
 import ./record { Meeting, Record }
 
 pub const question_count = 10
 
 // From this question on, a drill that has had no honest diagram asks one as soon as it can.
 const honest_due = 6
-
-pub type Kind = relations | clocks
 
 // `original` is the place in the drill of the question that this one redraws.
 pub data Question { puzzle: Puzzle, original: Int? = none }
@@ -307,8 +305,9 @@ fn weakest(edit rng: Rng, record: Record, habits: [Habit]) -> Habit {
 // Half of the relations are asked the other way round, so that "after" is as likely as "before".
 fn puzzle_for(edit rng: Rng, kind: Kind, level: Level, trap: Habit?) -> Puzzle {
   claim result.trap == trap and is_baited(result) and is_disguised(result)
+  claim if kind == :clocks and trap is none { shows_true_clock(result.drawing, result.second) }
 
-  puzzle = new_puzzle(edit rng, level, trap)
+  puzzle = new_puzzle(edit rng, kind, level, trap)
   if kind == :relations and rng.below(2) == 0 { puzzle.swapped() } else { puzzle }
 }
 

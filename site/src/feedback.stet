@@ -1,10 +1,10 @@
 // What a reply shows about how the student reads a diagram.
-import ./drill { Drill, Kind }
+import ./drill { Drill }
 import ./evidence { Route }
 import ./habits { Habit }
 import ./history { History }
 import ./marking { Mistake, reply_text }
-import ./puzzles { Puzzle }
+import ./puzzles { Kind, Puzzle }
 
 // A question about a clock doesn't give away which other event it was built round.
 pub fn asked_events(kind: Kind, puzzle: Puzzle) -> List<Int> {

@@ -4,11 +4,10 @@ import ./chains {
   links_are_in_order, are_concurrent, steps,
 }
 import ./drawing { Drawing, lane_gap, width }
-import ./drill { Kind }
 import ./habits { Trail }
 import ./history { History }
 import ./marking { Mistake }
-import ./puzzles { Puzzle }
+import ./puzzles { Kind, Puzzle }
 
 pub data Highlight {
   // Two events to relate. The only chain that can be lit is the one in their verdict.

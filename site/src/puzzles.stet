@@ -1,6 +1,6 @@
 // A puzzle is a drawing and two of its events, stretched so that one habit gives the wrong answer.
 import random { Rng }
-import ./chains { are_concurrent, chains_to, find_chain, message_count, precedes }
+import ./chains { are_concurrent, chains_to, concurrent_with, find_chain, message_count, precedes }
 import ./drawing { Drawing, causes_are_to_the_left, width }
 import ./habits {
   Answer, Habit, diagnose, false_trail, fits, is_true, looks_earlier, picture_answer,
@@ -9,6 +9,9 @@ import ./habits {
 import ./history { History, Message }
 import ./levels { Level, random_history }
 import ./stretch { clutter, posed }
+
+// What's asked: how a puzzle's two events stand, or the second one's clock.
+pub type Kind = relations | clocks
 
 // A puzzle with no trap is a decoy. Its picture tells the truth, so that distrusting every picture
 // is no way to pass. `disguise` is kept back, for when the same question is asked again.
@@ -87,14 +90,16 @@ pub spec fn is_disguised(puzzle: Puzzle) -> Bool {
 
 // Makes a puzzle whose first event precedes the second, or else is meant to seem to. It draws lots
 // until one passes its checks, so the claims don't say that it ever finds one.
-pub fn new_puzzle(edit rng: Rng, level: Level, trap: Habit?) -> Puzzle {
+pub fn new_puzzle(edit rng: Rng, kind: Kind, level: Level, trap: Habit?) -> Puzzle {
   claim result.trap == trap and is_baited(result) and is_disguised(result)
+  claim if kind == :clocks and trap is none { shows_true_clock(result.drawing, result.second) }
 
   loop {
     history = random_history(edit rng, level)
     (first, second) = rng.choice(suitable_pairs(history, trap)) else continue
-    drawing = bait(edit rng, history, first, second, trap)
+    drawing = bait(edit rng, kind, history, first, second, trap)
     if clutter(history, drawing.places) > 0 { continue }
+    if kind == :clocks and trap is none and not is_honest_about(drawing, second) { continue }
     disguise = opposite(edit rng, drawing, first, second)
     puzzle = Puzzle { drawing, disguise, first, second, trap }
     if clutter(history, disguise.places) == 0
@@ -146,10 +151,23 @@ fn has_short_trail(history: History, from: Int, to: Int) -> Bool {
   false_trail(history, from, to) is some(trail) and trail.size <= short_trail
 }
 
-fn bait(edit rng: Rng, history: History, first: Int, second: Int, trap: Habit?) -> Drawing {
+fn bait(
+  edit rng: Rng,
+  kind: Kind,
+  history: History,
+  first: Int,
+  second: Int,
+  trap: Habit?,
+) -> Drawing {
   claim result.history == history
 
   match trap {
+    // All that the clock doesn't count is kept to the right of its event.
+    none if kind == :clocks => {
+      uncounted = concurrent_with(history, second)
+      posed(edit rng, history, first, second, rng.between(450, 600), kept_right: uncounted)
+    }
+
     none | some(:position) => posed(edit rng, history, first, second, rng.between(450, 600))
 
     // The chain is squeezed until its ends look nearly simultaneous.
@@ -187,6 +205,17 @@ fn Puzzle.is_tempting(self) -> Bool {
       is_steep and @distance() == 0 and @blames(:before, :backward)
     }
     some(:indirect) => 0 < @distance() <= squeezed_distance and @blames(:concurrent, :indirect)
+  }
+}
+
+fn is_honest_about(drawing: Drawing, event: Int) -> Bool {
+  require drawing.history.has(event)
+  claim if result { shows_true_clock(drawing, event) }
+
+  every other in 0..drawing.history.size() {
+    is_cause = right_answer(drawing.history, other, event) == :before
+    other == event
+      or picture_answer(drawing, other, event) == if is_cause { :before } else { :after }
   }
 }
 

@@ -3,7 +3,7 @@ import ./habits { picture_answer }
 
 fn made(seed: Int, level: Level, trap: Habit?) -> Puzzle {
   var rng = random.new(seed)
-  new_puzzle(edit rng, level, trap)
+  new_puzzle(edit rng, :relations, level, trap)
 }
 
 fn looks(puzzle: Puzzle) -> Answer { picture_answer(puzzle.drawing, puzzle.first, puzzle.second) }

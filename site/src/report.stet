@@ -2,12 +2,12 @@
 import icons { Icon }
 import ./clocks { clock_text, clocks }
 import ./diagram { Diagram }
-import ./drill { Drill, Kind, question_count }
+import ./drill { Drill, question_count }
 import ./feedback { asked_events }
 import ./habits { Habit }
 import ./highlights { Highlight, highlight_for }
 import ./marking { reply_text }
-import ./puzzles { Puzzle }
+import ./puzzles { Kind, Puzzle }
 import ./session
 
 pub view Report(drill: Drill) {

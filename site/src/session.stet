@@ -2,10 +2,11 @@
 import storage
 import ./dice { new_rng }
 import ./draft { Draft }
-import ./drill { Drill, Kind }
+import ./drill { Drill }
 import ./history { History }
 import ./levels { Level }
 import ./marking { Reply }
+import ./puzzles { Kind }
 import ./record { Record }
 
 live saved_record = storage.slot("record", Record {})

@@ -18,7 +18,8 @@ pub fn scattered(edit rng: Rng, history: History) -> Drawing {
 }
 
 // A tidy drawing with the second event this far right of the first, or as near to that as the
-// history allows. Each event in `drawn_in` is brought as close to them as it can be.
+// history allows. Each event in `drawn_in` is brought as close to them as it can be, and each one
+// in `kept_right` is put beyond the second if there's room.
 pub fn posed(
   edit rng: Rng,
   history: History,
@@ -26,13 +27,21 @@ pub fn posed(
   second: Int,
   distance: Int,
   drawn_in: [Int] = [],
+  kept_right: [Int] = [],
 ) -> Drawing {
   claim result.history == history
 
   (low, high) = room_for_first(history, first, second, distance)
+
+  // The rest of `kept_right` follow from these, so they're left loose to spread out.
+  earliest = kept_right.filter(event => not kept_right.any(other => history.is_step(other, event)))
   tidiest(history, () => {
     place = low + (high - low) * rng.between(20, 80) / 100
     var pins = drawn_in.map(event => Pin { event, place })
+    for event in earliest {
+      pins.push(Pin { event, place: place + distance + rng.between(50, 150) })
+    }
+
     pins.push(Pin { event: first, place })
     pins.push(Pin { event: second, place: place + distance })
     arranged(edit rng, history, pins)
