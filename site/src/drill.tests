@@ -84,6 +84,21 @@ test "in either drill, a trap catches its habit and an honest picture can be tru
   }
 }
 
+// The clock of a student who counts the event itself, and all that's at least so far to its left.
+fn counted_by_eye(drill: Drill, least_distance: Int) -> Reply {
+  Puzzle { drawing, second, .. } = drill.questions[drill.latest()].puzzle
+  :clock(List.filled_by(drawing.history.process_count, process => {
+    drawing.history.lane(process).count(event => {
+      event == second or drawing.places[event] + least_distance <= drawing.places[second]
+    })
+  }))
+}
+
+test "a student who counts all that's to the left, however slightly, isn't blamed for arrows" {
+  (drill, _) = sat(:clocks, each(0..24), it => counted_by_eye(it, 1))
+  expect drill.slips(:backward) == 0
+}
+
 test "a slip is tempted again at once, but not for a third time running" {
   (drill, _) = sat_by(:position, :relations, each(0..12))
   traps = drill.questions.map(it => it.puzzle.trap)
