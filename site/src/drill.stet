@@ -4,7 +4,9 @@ import random { Rng }
 import ./habits { Answer, Habit }
 import ./levels { Level }
 import ./marking { Mistake, Reply, is_right_reply, mistakes, sure_habits }
-import ./puzzles { Kind, Puzzle, is_baited, is_disguised, new_puzzle, shows_true_clock }
+import ./puzzles {
+  Kind, Puzzle, is_baited, is_disguised, is_plain_around, new_puzzle, shows_true_clock,
+}
 import ./record { Meeting, Record }
 
 pub const question_count = 10
@@ -53,6 +55,13 @@ pub type Drill {
   claim every question in @questions {
     if @kind == :clocks and question.original is none and question.puzzle.trap is none {
       shows_true_clock(question.puzzle.drawing, question.puzzle.second)
+    }
+  }
+  // No clock's picture leaves it in doubt which events are to the left, even once it's redrawn.
+  claim every question in @questions {
+    if @kind == :clocks {
+      is_plain_around(question.puzzle.drawing, question.puzzle.second)
+        and is_plain_around(question.puzzle.disguise, question.puzzle.second)
     }
   }
 

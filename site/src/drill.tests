@@ -99,6 +99,14 @@ test "a student who counts all that's to the left, however slightly, isn't blame
   expect drill.slips(:backward) == 0
 }
 
+test "however keen a student's eye, each miscount by position is spotted as that" (seed: u32) {
+  least_distance = 1 + seed % 30
+  (drill, _) = sat(:clocks, seed, it => counted_by_eye(it, least_distance))
+  for at in drill.answered() {
+    expect drill.mistakes(at).all(it => it.habits.has(:position))
+  }
+}
+
 test "a slip is tempted again at once, but not for a third time running" {
   (drill, _) = sat_by(:position, :relations, each(0..12))
   traps = drill.questions.map(it => it.puzzle.trap)

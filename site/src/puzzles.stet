@@ -1,7 +1,7 @@
 // A puzzle is a drawing and two of its events, stretched so that one habit gives the wrong answer.
 import random { Rng }
 import ./chains { are_concurrent, chains_to, concurrent_with, find_chain, message_count, precedes }
-import ./drawing { Drawing, causes_are_to_the_left, width }
+import ./drawing { Drawing, causes_are_to_the_left, message_gap, width }
 import ./habits {
   Answer, Habit, diagnose, false_trail, fits, is_true, looks_earlier, picture_answer,
   reversed_message, right_answer, short_trail,
@@ -74,6 +74,14 @@ pub spec fn shows_true_clock(drawing: Drawing, event: Int) -> Bool {
       }
     }
   }
+}
+
+// Nothing is nearly level with this event, so everyone sees the same events to its left. A cause
+// can come as close as `message_gap`, and nothing else comes closer unless it's exactly level.
+pub fn is_plain_around(drawing: Drawing, event: Int) -> Bool {
+  drawing.places.all(place => {
+    place == drawing.places[event] or (place - drawing.places[event]).abs() >= message_gap
+  })
 }
 
 // The disguise looks different, and if the events are concurrent it suggests a new order.
