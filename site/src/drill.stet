@@ -6,6 +6,7 @@ import ./levels { Level }
 import ./marking { Mistake, Reply, is_right_reply, mistakes, sure_habits }
 import ./puzzles {
   Kind, Puzzle, is_baited, is_disguised, is_plain_around, new_puzzle, shows_true_clock,
+  suits_a_clock,
 }
 import ./record { Meeting, Record }
 
@@ -314,7 +315,7 @@ fn weakest(edit rng: Rng, record: Record, habits: [Habit]) -> Habit {
 // Half of the relations are asked the other way round, so that "after" is as likely as "before".
 fn puzzle_for(edit rng: Rng, kind: Kind, level: Level, trap: Habit?) -> Puzzle {
   claim result.trap == trap and is_baited(result) and is_disguised(result)
-  claim if kind == :clocks and trap is none { shows_true_clock(result.drawing, result.second) }
+  claim if kind == :clocks { suits_a_clock(result) }
 
   puzzle = new_puzzle(edit rng, kind, level, trap)
   if kind == :relations and rng.below(2) == 0 { puzzle.swapped() } else { puzzle }

@@ -84,6 +84,14 @@ pub fn is_plain_around(drawing: Drawing, event: Int) -> Bool {
   })
 }
 
+// What a puzzle needs besides its bait, if it's to ask for a clock.
+pub spec fn suits_a_clock(puzzle: Puzzle) -> Bool {
+  Puzzle { drawing, disguise, second, trap, .. } = puzzle
+  is_plain_around(drawing, second)
+    and is_plain_around(disguise, second)
+    and if trap is none { shows_true_clock(drawing, second) }
+}
+
 // The disguise looks different, and if the events are concurrent it suggests a new order.
 pub spec fn is_disguised(puzzle: Puzzle) -> Bool {
   Puzzle { drawing, disguise, first, second, .. } = puzzle
@@ -100,19 +108,19 @@ pub spec fn is_disguised(puzzle: Puzzle) -> Bool {
 // until one passes its checks, so the claims don't say that it ever finds one.
 pub fn new_puzzle(edit rng: Rng, kind: Kind, level: Level, trap: Habit?) -> Puzzle {
   claim result.trap == trap and is_baited(result) and is_disguised(result)
-  claim if kind == :clocks and trap is none { shows_true_clock(result.drawing, result.second) }
+  claim if kind == :clocks { suits_a_clock(result) }
 
   loop {
     history = random_history(edit rng, level)
     (first, second) = rng.choice(suitable_pairs(history, trap)) else continue
     drawing = bait(edit rng, kind, history, first, second, trap)
     if clutter(history, drawing.places) > 0 { continue }
-    if kind == :clocks and trap is none and not is_honest_about(drawing, second) { continue }
     disguise = opposite(edit rng, drawing, first, second)
     puzzle = Puzzle { drawing, disguise, first, second, trap }
     if clutter(history, disguise.places) == 0
         and puzzle.is_tempting()
-        and puzzle.is_well_disguised() {
+        and puzzle.is_well_disguised()
+        and (kind == :relations or puzzle.is_fair_to_count()) {
       return puzzle
     }
   }
@@ -214,6 +222,14 @@ fn Puzzle.is_tempting(self) -> Bool {
     }
     some(:indirect) => 0 < @distance() <= squeezed_distance and @blames(:concurrent, :indirect)
   }
+}
+
+fn Puzzle.is_fair_to_count(self) -> Bool {
+  claim if result { suits_a_clock(self) }
+
+  is_plain_around(@drawing, @second)
+    and is_plain_around(@disguise, @second)
+    and (@trap is not none or is_honest_about(@drawing, @second))
 }
 
 fn is_honest_about(drawing: Drawing, event: Int) -> Bool {
