@@ -84,6 +84,13 @@ test "in either drill, a trap catches its habit and an honest picture can be tru
   }
 }
 
+test "a clock's trap for position isn't spoiled by an arrow further along the same process" {
+  (seed, level) = each((15, Level.small), (8, Level.medium))
+  var rng = random.new(seed)
+  puzzle = puzzle_for(edit rng, :clocks, level, :position)
+  expect sure_habits(mistakes(puzzle, reply_to(:position, :clocks, puzzle))) == [:position]
+}
+
 // The clock of a student who counts the event itself, and all that's at least so far to its left.
 fn counted_by_eye(drill: Drill, least_distance: Int) -> Reply {
   Puzzle { drawing, second, .. } = drill.questions[drill.latest()].puzzle
