@@ -6,7 +6,7 @@ import ./levels { Level }
 import ./marking { Mistake, Reply, is_right_reply, mistakes, sure_habits }
 import ./puzzles {
   Kind, Puzzle, is_baited, is_disguised, is_plain_around, new_puzzle, shows_true_clock,
-  suits_a_clock,
+  suits_a_clock, tempts_a_miscount,
 }
 import ./record { Meeting, Record }
 
@@ -56,6 +56,12 @@ pub type Drill {
   claim every question in @questions {
     if @kind == :clocks and question.original is none and question.puzzle.trap is none {
       shows_true_clock(question.puzzle.drawing, question.puzzle.second)
+    }
+  }
+  // One that's a trap for position catches that habit by a whole counter, and not just by a pair.
+  claim every question in @questions {
+    if @kind == :clocks and question.puzzle.trap == :position {
+      tempts_a_miscount(question.puzzle.drawing, question.puzzle.second)
     }
   }
   // No clock's picture leaves it in doubt which events are to the left, even once it's redrawn.

@@ -76,6 +76,19 @@ pub spec fn shows_true_clock(drawing: Drawing, event: Int) -> Bool {
   }
 }
 
+// Counting all that's to the left gives a wrong counter that only position explains. A counter is
+// judged by the last event that it takes in.
+pub spec fn tempts_a_miscount(drawing: Drawing, event: Int) -> Bool {
+  history = drawing.history
+  any last in 0..history.size() {
+    tempts(drawing, last, event, :before, :position) and every later in last + 1..history.size() {
+      if history.process(later) == history.process(last) {
+        not looks_earlier(drawing, later, event)
+      }
+    }
+  }
+}
+
 // Nothing is nearly level with this event, so everyone sees the same events to its left. A cause
 // can come as close as `message_gap`, and nothing else comes closer unless it's exactly level.
 pub fn is_plain_around(drawing: Drawing, event: Int) -> Bool {
