@@ -102,7 +102,8 @@ pub spec fn suits_a_clock(puzzle: Puzzle) -> Bool {
   Puzzle { drawing, disguise, second, trap, .. } = puzzle
   is_plain_around(drawing, second)
     and is_plain_around(disguise, second)
-    and if trap is none { shows_true_clock(drawing, second) }
+    and (if trap is none { shows_true_clock(drawing, second) })
+    and (if trap == :position { tempts_a_miscount(drawing, second) })
 }
 
 // The disguise looks different, and if the events are concurrent it suggests a new order.
@@ -243,6 +244,20 @@ fn Puzzle.is_fair_to_count(self) -> Bool {
   is_plain_around(@drawing, @second)
     and is_plain_around(@disguise, @second)
     and (@trap is not none or is_honest_about(@drawing, @second))
+    and (@trap != :position or @blames_count_on_position())
+}
+
+// Someone who counts the first event by position goes on to the last that's left of the second.
+fn Puzzle.blames_count_on_position(self) -> Bool {
+  claim if result { tempts_a_miscount(@drawing, @second) }
+
+  history = @drawing.history
+  last = history.all().find_last_where(event => {
+    history.process(event) == history.process(@first)
+      and picture_answer(@drawing, event, @second) == :before
+  })
+
+  last is some(event) and diagnose(@drawing, event, @second, :before) == [:position]
 }
 
 fn is_honest_about(drawing: Drawing, event: Int) -> Bool {
