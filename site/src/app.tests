@@ -13,6 +13,15 @@ test "the number keys answer once, and Enter goes on" {
   expect tab.is_visible("You said {first} after {second}.")
 }
 
+test "a number key that's still held down doesn't answer the next question" {
+  tab = open_tab("/")
+  tab.key_down("3")
+  tab.click("Next")
+  tab.key_repeat("3")
+  tab.key_up("3")
+  expect tab.is_visible("Question 2, waiting")
+}
+
 test "a number key answers no question that isn't on the screen" {
   tab = open_tab("/")
   tab.press("3")
