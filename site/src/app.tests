@@ -22,6 +22,43 @@ test "a number key that's still held down doesn't answer the next question" {
   expect tab.is_visible("Question 2, waiting")
 }
 
+type Key = one | two | three | enter
+type Step = press(Key) | repeat | release | click_next
+type Steps = List<Step> where it.size <= 12
+
+table key_name(key: Key) -> Str {
+  :one   => "1"
+  :two   => "2"
+  :three => "3"
+  :enter => "enter"
+}
+
+test "however keys are held, each reply and each Next takes a press of its own" (steps: Steps) {
+  set_time_limit(2m)
+  tab = open_tab("/")
+  var held: Key? = none
+  var asked = 1, answered = 0
+  for step in steps {
+    match step {
+      :press(key) => {
+        if held is some(other) { tab.key_up(key_name(other)) }
+        held = key
+        tab.key_down(key_name(key))
+        if key == :enter { asked = answered + 1 } else { answered = asked }
+      }
+      :repeat => if held is some(key) { tab.key_repeat(key_name(key)) }
+      :release => if held.take() is some(key) { tab.key_up(key_name(key)) }
+      :click_next => if answered == asked {
+        tab.click("Next")
+        asked += 1
+      }
+    }
+
+    expect tab.is_visible("Question {asked} of 10")
+    expect tab.count(css(".progress .right, .progress .wrong")) == answered
+  }
+}
+
 test "a number key answers no question that isn't on the screen" {
   tab = open_tab("/")
   tab.press("3")
