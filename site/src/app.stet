@@ -51,7 +51,11 @@ fn resize(level: Level) {
 view Page() {
   <div
     class="page"
-    on.keydown={if @listener.press(event, commands) is some(shortcut) { run(shortcut) }}
+    on.keydown={
+      // A key that's still held down from one question mustn't answer the next.
+      if event.repeat { return }
+      if @listener.press(event, commands) is some(shortcut) { run(shortcut) }
+    }
   >
     <header class="masthead">
       <hgroup>
