@@ -205,6 +205,15 @@ test "pressing events fills in the clock, which is kept while the student is on 
   expect tab.value("A") == "1"
 }
 
+test "a first clock that's half filled in outlasts a change of size on another tab" {
+  tab = counting()
+  tab.type("A", "2")
+  tab.click("Explore")
+  tab.click("Large")
+  tab.click("Fill in clocks")
+  expect tab.value("A") == "2" and tab.count(css(".event")) == 9
+}
+
 test "an Enter key that's held down doesn't skip the feedback" {
   tab = counting()
   for name in ["A1", "B1", "C1"] { tab.click(name) }
