@@ -1,4 +1,5 @@
 import test_tabs { BrowserTab, css, open_tab, role }
+import ./levels { Level }
 import ./reader { Picture, expect_lit, read_picture, read_stamp, written }
 
 with test_tabs
@@ -212,6 +213,43 @@ test "a first clock that's half filled in outlasts a change of size on another t
   tab.click("Large")
   tab.click("Fill in clocks")
   expect tab.value("A") == "2" and tab.count(css(".event")) == 9
+}
+
+type Detour = resize(Level) | help | relate | new_history | look_back
+type Detours = List<Detour> where it.size <= 4
+
+fn take_detour(tab: BrowserTab, detour: Detour) {
+  labels: List<Str> = match detour {
+    :resize(level) => [level.title]
+    :help => ["How it works", "Got it"]
+    :relate => ["Relate events", "Concurrent", "Next"]
+    :new_history => ["Explore", "New history"]
+    :look_back => if tab.is_visible("Question 1, wrong") {
+      ["Question 1, wrong", "Next"]
+    } else {
+      []
+    }
+  }
+
+  for label in labels { tab.click(label) }
+
+  tab.click("Fill in clocks")
+}
+
+test "no detour loses a half-filled clock or its diagram" (is_first: Bool, detours: Detours) {
+  set_time_limit(2m)
+  tab = counting()
+  if not is_first {
+    fill_in(tab, [0, 0, 0])
+    tab.click("Next")
+  }
+
+  tab.type("B", "1")
+  (name, events) = (asked(tab), tab.texts(css(".event")))
+  for detour in detours {
+    take_detour(tab, detour)
+    expect tab.value("B") == "1" and asked(tab) == name and tab.texts(css(".event")) == events
+  }
 }
 
 test "an Enter key that's held down doesn't skip the feedback" {
