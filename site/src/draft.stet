@@ -5,6 +5,8 @@ import ./marking { is_possible_clock }
 
 pub data Draft { fields: List<Text> = List.filled(max_processes, "") }
 
+pub fn Draft.is_blank(self) -> Bool { @fields.all(field => field.is_blank()) }
+
 pub fn Draft.counter(self, history: History, process: Int) -> Int? {
   counter = try @fields[process].trim().parse_digits(10)
   if counter <= history.lane(process).size { counter } else { none }

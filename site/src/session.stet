@@ -45,8 +45,12 @@ fn replace_drill(kind: Kind) {
 pub fn set_level(level: Level) {
   @saved_level.set(level)
   for kind in Kind.all {
-    if sitting(kind).drill.replies.is_empty() { replace_drill(kind) }
+    if not is_under_way(kind) { replace_drill(kind) }
   }
+}
+
+fn is_under_way(kind: Kind) -> Bool {
+  not sitting(kind).drill.replies.is_empty() or (kind == :clocks and not @draft.is_blank())
 }
 
 pub fn forget_habits() { @saved_record.set(Record {}) }
