@@ -95,6 +95,11 @@ spec fn asks_the_same(one: Puzzle, other: Puzzle) -> Bool {
 pub fn Drill.new(edit rng: Rng, kind: Kind, level: Level, record: Record) -> Drill {
   claim result.kind == kind and result.questions.size == 1 and result.replies.is_empty()
 
+  // It opens with a trap, which is for an untried habit if there is one.
+  claim result.questions[0].puzzle.trap is some(aim) and every habit: Habit {
+    if record.standing(habit) == :untested { record.standing(aim) == :untested }
+  }
+
   puzzle = puzzle_for(edit rng, kind, level, weakest(edit rng, record, Habit.all))
   Drill { kind, questions: [Question { puzzle }], replies: [] }
 }

@@ -53,6 +53,18 @@ spec fn is_lit(strokes: [Stroke], chain: [Int], tone: Tone) -> Bool {
   }
 }
 
+// Every link of the trail has a stroke, which is marked as wrong if it isn't a step.
+spec fn is_traced(history: History, strokes: [Stroke], trail: [Int]) -> Bool {
+  every at in 1..trail.size {
+    (from, to) = (trail[at - 1], trail[at])
+    strokes.has(Stroke {
+      from,
+      to,
+      tone: if history.is_step(from, to) { :trail } else { :against },
+    })
+  }
+}
+
 spec fn is_link(chain: [Int], stroke: Stroke) -> Bool {
   any at in 1..chain.size { chain[at - 1] == stroke.from and chain[at] == stroke.to }
 }
@@ -81,6 +93,9 @@ pub fn Highlight.strokes(self, history: History) -> List<Stroke> {
   claim if @future_of is some(event) {
     every chain in chains_from(history, event) { is_lit(result, chain, :future) }
   }
+
+  // A backward route is drawn from end to end.
+  claim is_traced(history, result, @trail)
 
   // Nothing else is lit in those tones.
   claim every stroke in result {
@@ -135,6 +150,7 @@ fn future_strokes(history: History, event: Int) -> List<Stroke> {
 }
 
 fn trail_strokes(history: History, trail: [Int]) -> List<Stroke> {
+  claim is_traced(history, result, trail)
   claim every stroke in result {
     is_link(trail, stroke)
       and stroke.tone == if history.is_step(stroke.from, stroke.to) { :trail } else { :against }
