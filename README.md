@@ -8,6 +8,16 @@ A drill on message diagrams for a distributed systems course. It catches you tru
     stet test --scripts    # also checks the built page's pixels, with Node and Chromium
     stet release           # writes the site to site/dist
 
+## Open questions for the owner
+
+The spec doesn't settle these, so the page is as described until someone does.
+
+1. **Should the gap between two events give away less?** In **Relate events**, a student who ignores the arrows, and says "concurrent" for a wide gap and the picture's order for a narrow one, gets 8 or 9 of 10 on a first drill. Concurrent events are never drawn a little apart, and ordered ones seldom far apart. Mixing the gaps would stop that, but leave fewer questions for the traps.
+2. **Should a first drill be harder to learn?** One that's answered rightly always sets the three traps in the same order, and has its first honest diagram at question 5 or 6. A student who keeps slipping may see no honest one. The order could be shuffled, and an honest diagram forced.
+3. **Should a drill survive a reload?** Its answers, its report and a half-filled clock are lost, and only the habits and the size are kept. It could be saved too, but then two tabs would have to share it or choose.
+4. **Should a new drill open on the latest slip?** It goes by the record alone, which makes that habit likelier and no more. The other tab's first question is drawn before the slip is made.
+5. **Is some overlap acceptable where clocks are shown or a diagram is stretched?** In a fifth to a half of diagrams, by size, a clock's label lies over part of an arrow's shaft. In about one medium or large diagram in a hundred in Explore, and fewer after a question's **Stretch it**, an arrow runs under an event that it doesn't touch. Dragging clears both. Ruling them out would take a layout that places labels and bends arrows.
+
 ## How to use it
 
 - **Relate events.** Say whether one event is before, after or concurrent with another, by the buttons or the keys 1, 2 and 3.
@@ -24,13 +34,13 @@ A drill has ten questions. Questions 4, 7 and 10 are earlier ones redrawn, which
 |-|-|-|
 | Reading by position | it's the order, or the count, that left and right suggest | drawing two concurrent events far apart |
 | Following arrows backward | there's a route that goes against an arrow | standing that arrow nearly upright, with the two events level so that position can't be the cause |
-| Missing indirect chains | it overlooks a chain of more than one step | squeezing a chain of two or more messages until its ends look nearly simultaneous |
+| Missing indirect chains | it overlooks a chain of more than one step | squeezing a chain of two or more messages into less than a third of the width |
 
-After a wrong answer that fits a habit, the next new diagram is aimed at it, though no trap is set three times running. Otherwise each habit is tried once, and then the weaker ones come up more often. An answer that fits two habits counts against neither. A diagnosis is a guess from an answer, so the page says "looks like".
+After a wrong answer that fits a habit, the drill's next new diagram is aimed at it, though no trap is set three times running. Otherwise each habit is tried once, and then the weaker ones come up more often. A mistake that fits two habits counts against neither, and each wrong counter of a clock is a mistake of its own. A diagnosis is a guess from an answer, so the page says "looks like".
 
-Some diagrams are honest: the two events look ordered, and they are. From question 6 on, a drill that hasn't had one asks one as soon as no habit is waiting to be tempted. A student who keeps slipping may therefore see none. Always answering "concurrent" doesn't work, because it misses both these and the squeezed chains.
+Some diagrams are honest: the two events look ordered, and they are, or a clock counts just the events to its left. From question 6 on, a drill that hasn't had one asks one as soon as no habit is waiting to be tempted. A student who keeps slipping may therefore see none. Always answering "concurrent" doesn't work, because it misses both these and the squeezed chains.
 
-The browser keeps your last eight meetings with each habit, and the size of diagram that you chose. A reload starts a new drill.
+The browser keeps your last eight meetings with each habit, and the size of diagram that you chose. A reload starts a new drill. A new size replaces the history in Explore, and any drill that you haven't begun to answer. Other drills take it up at their next new diagram.
 
 ## The rules that it keeps
 
@@ -43,11 +53,11 @@ The browser keeps your last eight meetings with each habit, and the size of diag
 | Stretching never changes an answer | Stretching, dragging and animating keep the history, from which alone relations and clocks are worked out. A redraw asks about the same events of the same history. | That **Stretch it** changes the picture at all is only tested. | drawing, stretch, puzzles, drill |
 | A drag moves what it should | The event goes as near to the place asked for as any drawing allows. Only its effects go right with it, and only its causes go left. | Reading the pointer and the keys is only tested. | drawing |
 | Every claim that one event precedes another comes with a chain | A verdict of "before" or "after" holds a real chain between the two events. The verdict is "concurrent" only if there's no chain either way. | That it's the chain with the fewest messages is only tested. | chains |
-| The chain is highlighted | A highlighted pair has all of its verdict's chain lit, and nothing else in that color. So the highlight for a question about ordered events has a real chain between them. Each event of a lit past or future has a whole chain lit, and the shading's edges take in just those events. No lit step is false, unless it's marked as a wrong one. | The proof ends at a list of strokes and edges. That each screen asks for the right highlight, draws it, and has words to match is only tested. | highlights, chains |
+| The chain is highlighted | A highlighted pair has all of its verdict's chain lit, and nothing else in that color. So the highlight for a question about ordered events has a real chain between them. Each event of a lit past or future has a whole chain lit, and the shading's edges take in just those events. A highlighted backward route is drawn from end to end. No lit step is false, unless it's marked as a wrong one. | The proof ends at a list of strokes and edges. That each screen asks for the right highlight, draws it, and has words to match is only tested. | highlights, chains |
 | The clocks agree with the chains | An event's clock counts just that event and those with a chain to it. One clock is below another just when there's a chain. | Writing each clock beside its event is only tested. | clocks |
 | Marking is fair | A reply is marked right just when the chains bear it out, and the score counts those replies. Only the first reply to a question counts. A right one is held against no habit, and a wrong one clears none. The report's slips, worst habit and comparison of a redraw follow from the same marks. | Reading a typed number, and passing a button's answer to the drill, are only tested. | marking, drill, draft |
 | A habit is blamed only if it fits | A wrong relation gets just the habits that fit it, by the table above. A wrong clock's mistakes get only habits that fit. A reply is a slip for a habit just when some mistake fits that habit and no other. A backward route keeps to the diagram's lines and goes against an arrow. | Where the picture suggests the same answer, a backward route only counts if it's short, and finding the shortest is only tested. So are which event a wrong counter is blamed on, and when a clock is let off position. | habits, marking, drill |
-| A drill goes on as described | After a reply it asks one more question, up to ten. Questions 4, 7 and 10 redraw three different earlier ones, never the one just before. A new diagram is aimed at a habit that has just shown itself, or else at an untried one, and no trap is set three times running. Failing those, an honest diagram is asked when it's due. | Which question is redrawn, which of several habits is picked, and how often the weaker ones come up are only tested. | drill |
+| A drill goes on as described | After a reply it asks one more question, up to ten. Questions 4, 7 and 10 redraw three different earlier ones, never the one just before. A new diagram is aimed at a habit that has just shown itself in that drill, or else at an untried one, and no drill sets a trap three times running. Failing those, an honest diagram is asked when it's due. | Which question is redrawn, which of several habits is picked, and how often the weaker ones come up are only tested. | drill |
 | Habits aren't forgotten by accident | **Forget my habits** only clears the record after its dialog is confirmed. | This rests on Stet's experimental model of a page. | app |
 
 The proofs are about calls that return. They take `History.is_step` as the definition of a step: on to a later event of the same process, or from a send to its receive. They take `History.number` as an event's place on its process. Distances such as "level" and "far apart" are the code's own constants, so the proofs don't say that those are well chosen.
@@ -55,15 +65,16 @@ The proofs are about calls that return. They take `History.is_step` as the defin
 ### Checked at run time
 
 - **Each puzzle is baited as its trap says.** The habit gives a wrong answer that no other habit would, or else the diagram is honest. Its redraw looks different, and has concurrent events suggest a new order. `new_puzzle` checks this on every call, and draws lots until one passes. It's proved that the check lets no other puzzle through. That one is ever found is only tested.
+- **A clock's picture is fair to count,** which is checked and proved in the same way. An honest one has just the event's causes on its left. A trap for position has a process whose last event on the left fits that habit alone. No event is nearly level with the asked one, even in the redraw, unless it's exactly level. That the other two traps catch their habits by a whole counter is only tested.
 - **Callers keep to each `require` and `where`,** such as that an event is in its history. One that didn't would panic.
 
 ### Only tested
 
 - **What's on the screen.** The page tests read the circles and arrows back off the page, work out the answers with code of their own, and compare those with the page's words, clocks, highlights, shading and score.
 - **That it can be seen.** test/pixels.mjs photographs each screen that has a diagram, on a desktop and a phone, in light and dark. Each arrow needs a shaft, and a head that points at its receive. Each lit chain, past and future needs its color. It skips a head that another arrow crosses and a line that's wholly covered, and doesn't look at the shading or a backward route's dots.
-- **That the drill finds a habit and can't be gamed simply.** Simulated students, each with one habit, sit both drills. One who always says "concurrent" gets three of ten at most, one who always gives the same order fails, and one who distrusts every wide gap is caught. It hasn't been tried on real ones.
+- **That the drill finds a habit.** Simulated students, each with one habit, sit both drills, and others count clocks by eye. On a first visit, one who always says "concurrent" gets three of ten at most, one who always gives the same order fails, and one who distrusts every wide gap misses at least one. With a good record behind them, the first may get as many as six. It hasn't been tried on real ones.
 - **That a puzzle's arrows keep clear of other events,** that a backward trap's arrow is steep, and that an indirect trap needs two messages.
-- **The record of habits, saving, the keys and the fit on a phone.**
+- **The record of habits, saving, keeping a half-filled clock, the keys and the fit on a phone.**
 
 ## The code
 
