@@ -14,9 +14,7 @@ The spec doesn't settle these, so the page is as described until someone does.
 
 1. **Should the gap between two events give away less?** In **Relate events**, a student who ignores the arrows, and says "concurrent" for a wide gap and the picture's order for a narrow one, gets 8 or 9 of 10 on a first drill. Concurrent events are never drawn a little apart, and ordered ones seldom far apart. Mixing the gaps would stop that, but leave fewer questions for the traps.
 2. **Should a first drill be harder to learn?** One that's answered rightly always sets the three traps in the same order, and has its first honest diagram at question 5 or 6. A student who keeps slipping may see no honest one. The order could be shuffled, and an honest diagram forced.
-3. **Should a drill survive a reload?** Its answers, its report and a half-filled clock are lost, and only the habits and the size are kept. It could be saved too, but then two tabs would have to share it or choose.
-4. **Should a new drill open on the latest slip?** It goes by the record alone, which makes that habit likelier and no more. The other tab's first question is drawn before the slip is made.
-5. **Is some overlap acceptable where clocks are shown or a diagram is stretched?** In a fifth to a half of diagrams, by size, a clock's label lies over part of an arrow's shaft. In about one medium or large diagram in a hundred in Explore, and fewer after a question's **Stretch it**, an arrow runs under an event that it doesn't touch. Dragging clears both. Ruling them out would take a layout that places labels and bends arrows.
+3. **May an arrow run under an event that it doesn't touch?** It does in about one medium or large diagram in a hundred in Explore, and fewer after a question's **Stretch it**.
 
 ## How to use it
 
@@ -40,9 +38,16 @@ After a wrong answer that fits a habit, the drill's next new diagram is aimed at
 
 Some diagrams are honest: the two events look ordered, and they are, or a clock counts just the events to its left. From question 6 on, a drill that hasn't had one asks one as soon as no habit is waiting to be tempted. A student who keeps slipping may therefore see none. Always answering "concurrent" doesn't work, because it misses both these and the squeezed chains.
 
-The browser keeps your last eight meetings with each habit, and the size of diagram that you chose. A reload starts a new drill. A new size replaces the history in Explore, and any drill that you haven't begun to answer. Other drills take it up at their next new diagram.
+The browser keeps your last eight meetings with each habit, and the size of diagram that you chose. A new size replaces the history in Explore, and any drill that you haven't begun to answer. Other drills take it up at their next new diagram.
 
 ## The rules that it keeps
+
+### Settled by the owner
+
+- A reload starts a new drill. The old one's answers, its report and a half-filled clock are lost.
+- A new drill goes by the record alone, so it needn't open on the latest slip.
+- A clock's label may lie over an arrow's shaft.
+- The narrowest screen that the page is made for is 360 pixels.
 
 ### Proved
 
