@@ -31,15 +31,17 @@ async function tour(page, device) {
     for (const kind of kinds) assert.ok(seen.includes(kind), `${where}: no ${kind} line was seen`);
   }
 
-  // The first question is about concurrent events, and the third about a squeezed chain.
+  // A first drill has both concurrent and ordered events, and only the ordered ones are missed here.
   await click("Large");
   await expectToSee(["message"], "a question");
+  const unseen = new Set(["past", "chain"]);
   for (let number = 1; number <= 10; number++) {
     await click("Concurrent");
-    if (number === 1) await expectToSee(["message", "past"], "concurrent events");
-    if (number === 3) await expectToSee(["message", "chain"], "a chain");
+    const kind = await page.run(count, ".outcome.right") ? "past" : "chain";
+    if (unseen.delete(kind)) await expectToSee(["message", kind], `an answer with a ${kind}`);
     await click(number < 10 ? "Next" : "See how you did");
   }
+  assert.deepEqual([...unseen], []);
   await expectToSee(["message", "chain"], "the report");
 
   // Pressing a first event twice counts none, and a clock of zeros has no false trail on its past.

@@ -1,9 +1,10 @@
 import test_tabs { css, open_tab, role }
+import ./student { first_visit_on_position }
 
 with test_tabs
 
 test "the number keys answer once, and Enter goes on" {
-  tab = open_tab("/")
+  tab = first_visit_on_position()
   tab.press("3")
   tab.press("1")
   expect tab.is_visible("You said concurrent.") and tab.texts(css(".tally")) == ["Fooled 0 of 1"]
@@ -60,7 +61,7 @@ test "however keys are held, each reply and each Next takes a press of its own" 
 }
 
 test "a number key answers no question that isn't on the screen" {
-  tab = open_tab("/")
+  tab = first_visit_on_position()
   tab.press("3")
   tab.click("Next")
   tab.click("Question 1, right")
@@ -76,7 +77,7 @@ test "a number key answers no question that isn't on the screen" {
 }
 
 test "the focus follows a drill, but stays on the tabs while they're being changed" {
-  tab = open_tab("/")
+  tab = first_visit_on_position()
   tab.click("Concurrent")
   expect tab.is_focused("Next")
   tab.click("Fill in clocks")

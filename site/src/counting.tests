@@ -1,11 +1,19 @@
 import test_tabs { BrowserTab, css, open_tab, role }
+import ./habits { Habit }
 import ./levels { Level }
 import ./reader { Picture, expect_lit, read_picture, read_stamp, written }
+import ./student { opened_on }
 
 with test_tabs
 
 fn counting() -> BrowserTab {
   tab = open_tab("/")
+  tab.click("Fill in clocks")
+  tab
+}
+
+fn counting_from(habit: Habit) -> BrowserTab {
+  tab = opened_on(habit)
   tab.click("Fill in clocks")
   tab
 }
@@ -105,18 +113,18 @@ test "each event that's left out of a clock is explained by the diagram's own li
   expect step_count > 0
 }
 
-// A perfect drill only redraws questions that were built round concurrent events.
+// A perfect drill mostly redraws questions that were built round concurrent events.
 test "the report lights a whole past for a clock that was built round a chain" {
   set_time_limit(2m)
-  tab = counting()
+  tab = counting_from(:indirect)
   questions = List.filled_by(10, at => {
     (picture, name) = (read_picture(tab), asked(tab))
-    fill_in(tab, if at == 2 { [0, 0, 0] } else { picture.clock(name) })
+    fill_in(tab, if at == 0 { [0, 0, 0] } else { picture.clock(name) })
     tab.click(css(".outcome .primary"))
     (picture, name)
   })
 
-  expect tab.texts(css(".twins .link")).has("Question 3")
+  expect tab.texts(css(".twins .link")).has("Question 1")
   expect_twins(tab, questions)
 }
 
@@ -144,7 +152,7 @@ test "counting a later event of the same process is a slip, and no habit" {
 }
 
 test "counting all that's to the left is spotted, and the wrong counters are marked" {
-  tab = counting()
+  tab = counting_from(:position)
   (picture, name) = (read_picture(tab), asked(tab))
   (given, right) = (by_position(picture, name), picture.clock(name))
   fill_in(tab, given)

@@ -70,6 +70,12 @@ pub fn Picture.leads_to(self, from: Str, to: Str) -> Bool {
   @dots.any(dot => @is_step(from, dot.name) and (dot.name == to or @leads_to(dot.name, to)))
 }
 
+pub fn Picture.leads_against_an_arrow(self, from: Str, to: Str) -> Bool {
+  @arrows.any(((send, receive)) => {
+    (from == receive or @leads_to(from, receive)) and (send == to or @leads_to(send, to))
+  })
+}
+
 pub fn Picture.answer(self, first: Str, second: Str) -> Text {
   if @leads_to(first, second) { return "before" }
   if @leads_to(second, first) { "after" } else { "concurrent" }

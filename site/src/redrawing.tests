@@ -1,6 +1,6 @@
 import test_tabs { BrowserTab, css, open_tab, wait }
 import ./reader { joins, read_lines, read_picture }
-import ./student { Asked, choose, pass, read_question }
+import ./student { Asked, choose, opened_on, pass, read_question }
 
 with test_tabs
 
@@ -24,7 +24,7 @@ fn solution(asked: Asked) -> Text {
 
 test "a redraw gives no sign of itself, and then catches an answer that followed the picture" {
   set_time_limit(2m)
-  tab = open_tab("/")
+  tab = opened_on(:position)
   first = trust_pictures(tab, 3)[0]
   again = read_question(tab)
   expect (again.first, again.second) == (first.first, first.second)
@@ -42,7 +42,7 @@ test "a redraw gives no sign of itself, and then catches an answer that followed
 
 test "a redraw tells a mended answer from a repeated one" {
   set_time_limit(2m)
-  tab = open_tab("/")
+  tab = opened_on(:position)
   first = trust_pictures(tab, 3)[0]
   (given, headline) = each(
     ("concurrent", "You got it the second time"),

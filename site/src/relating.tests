@@ -1,6 +1,6 @@
 import test_tabs { css, open_tab, wait }
 import ./reader { expect_lanes, expect_lit, expect_relation, read_lines, read_picture }
-import ./student { choose, pass, read_question }
+import ./student { choose, opened_on, pass, read_question }
 
 with test_tabs
 
@@ -29,7 +29,7 @@ test "every question is marked as its arrows say, and nothing is lit until it's 
 
 test "trusting the picture is spotted, and a stretch has the two events change sides" {
   set_time_limit(2m)
-  tab = open_tab("/")
+  tab = opened_on(:position)
   asked = read_question(tab)
   choose(tab, asked.looks())
   (left, right) = if asked.looks() == "before" {
@@ -56,40 +56,33 @@ test "trusting the picture is spotted, and a stretch has the two events change s
 
 test "following an arrow backward is spotted, and the arrow is shown" {
   set_time_limit(2m)
-  for given in ["before", "after"] {
-    tab = open_tab("/", browser: given)
-    pass(tab, 1)
-    asked = read_question(tab)
-    choose(tab, given)
-    if not tab.is_visible("Looks like following arrows backward") { continue }
-    (from, to) = if given == "before" {
-      (asked.first, asked.second)
-    } else {
-      (asked.second, asked.first)
-    }
-
-    expect tab.is_visible("This route from {from} to {to} goes against an arrow:")
-    trail = tab.texts(css(".route.trail .name"))
-    expect trail.first() == from and trail.last() == to
-    [(receive, send)] = read_lines(tab, asked.picture.dots, ".against") else panic("not one arrow")
-    expect asked.picture.arrows.has((send, receive))
-    expect tab.texts(css(".broken")) == ["backward"]
-    return
+  tab = opened_on(:backward)
+  asked = read_question(tab)
+  (given, from, to) = if asked.picture.leads_against_an_arrow(asked.first, asked.second) {
+    ("before", asked.first, asked.second)
+  } else {
+    ("after", asked.second, asked.first)
   }
 
-  panic("neither order was put down to the arrow")
+  choose(tab, given)
+  expect tab.is_visible("Looks like following arrows backward")
+  expect tab.is_visible("This route from {from} to {to} goes against an arrow:")
+  trail = tab.texts(css(".route.trail .name"))
+  expect trail.first() == from and trail.last() == to
+  [(receive, send)] = read_lines(tab, asked.picture.dots, ".against") else panic("not one arrow")
+  expect asked.picture.arrows.has((send, receive))
+  expect tab.texts(css(".broken")) == ["backward"]
 }
 
 test "missing an indirect chain is spotted" {
-  tab = open_tab("/")
-  pass(tab, 2)
+  tab = opened_on(:indirect)
   choose(tab, "concurrent")
   expect tab.is_visible("Looks like missing indirect chains")
   expect tab.texts(css(".route.chain .via")).count(word => word == "sends") >= 2
 }
 
 test "a right answer is told what the trap was" {
-  tab = open_tab("/")
+  tab = opened_on(:position)
   asked = read_question(tab)
   choose(tab, "concurrent")
   expect tab.is_visible("This diagram was stretched to tempt you into reading by position.")
@@ -117,8 +110,7 @@ test "by question 6 a diagram has told the truth, and says so" {
 }
 
 test "an answered diagram can be moved about, and keeps its answer and its chain" {
-  tab = open_tab("/")
-  pass(tab, 2)
+  tab = opened_on(:indirect)
   asked = read_question(tab)
   choose(tab, asked.truth())
   for name in [asked.first, asked.second] { tab.press_in(name, "left") }
@@ -139,7 +131,7 @@ test "a drill waits while its student explores" {
 }
 
 test "a double click neither skips the feedback nor answers the next question" {
-  tab = open_tab("/")
+  tab = opened_on(:position)
   tab.double_click("Concurrent")
   expect tab.is_visible("Right.") and tab.is_visible("Question 1 of 10")
   tab.double_click("Next")

@@ -1,5 +1,5 @@
 import test_tabs { BrowserTab, css, open_tab }
-import ./student { choose, pass, read_question }
+import ./student { choose, first_visit_on_position, pass, read_question }
 
 with test_tabs
 
@@ -12,7 +12,7 @@ fn slip(tab: BrowserTab) {
 }
 
 test "a slip is recorded, tempted again, and remembered after a reload" {
-  tab = open_tab("/")
+  tab = first_visit_on_position()
   expect standings(tab) == ["No sign yet", "No sign yet", "No sign yet"]
   slip(tab)
   expect standings(tab) == ["Catches you", "No sign yet", "No sign yet"]
@@ -39,7 +39,7 @@ test "a new drill starts from what's remembered" {
 }
 
 test "two tabs add to one record" {
-  (one, other) = (open_tab("/"), open_tab("/"))
+  (one, other) = (first_visit_on_position(), first_visit_on_position())
   slip(one)
   choose(other, "concurrent")
   slip(one)
@@ -47,7 +47,7 @@ test "two tabs add to one record" {
 }
 
 test "habits are only forgotten when that's confirmed" {
-  tab = open_tab("/")
+  tab = first_visit_on_position()
   slip(tab)
   tab.click("Forget my habits")
   tab.press("escape")

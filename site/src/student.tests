@@ -1,6 +1,9 @@
 // Ways to sit a drill on the page, going only by what it shows.
-import test_tabs { BrowserTab, css }
+import json
+import test_tabs { BrowserTab, css, open_tab }
+import ./habits { Habit }
 import ./reader { Picture, read_picture }
+import ./record { Meeting, Record }
 
 pub data Asked { picture: Picture, first: Text, second: Text }
 
@@ -26,4 +29,30 @@ pub fn pass(tab: BrowserTab, count: Int) {
     choose(tab, read_question(tab).truth())
     tab.click(css(".outcome .primary"))
   }
+}
+
+// A visit whose drills open on the trap for this habit, since the others have been tried.
+pub fn opened_on(habit: Habit) -> BrowserTab {
+  meetings = Habit.all.filter(it => it != habit).map(it => Meeting { habit: it, is_slip: false })
+  tab = open_tab("/")
+  tab.store(:local, "record", json.encode(Record { meetings }))
+  tab.reload()
+  tab
+}
+
+// Reloads until the drill opens on a question that's wanted.
+pub fn reload_until(tab: BrowserTab, is_wanted: fn(Asked) -> Bool) {
+  for _ in 0..50 {
+    if is_wanted(read_question(tab)) { return }
+    tab.reload()
+  }
+
+  panic("no drill opened on such a question")
+}
+
+// A visit with no record, whose drill opens on the trap for position.
+pub fn first_visit_on_position() -> BrowserTab {
+  tab = open_tab("/")
+  reload_until(tab, asked => asked.truth() == "concurrent" and asked.looks() != "concurrent")
+  tab
 }
