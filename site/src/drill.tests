@@ -204,3 +204,50 @@ test "an ordered pair is asked either way round" {
   (before, after) = (answers.count(it => it == :before), answers.count(it => it == :after))
   expect before < 2 * after and after < 2 * before
 }
+
+test "first drills that are answered rightly have no order to learn, and set all three traps" {
+  set_time_limit(2m)
+  kind = each(Kind.all)
+  drills = List.filled_by(300, seed => sat_by(none, kind, seed).0)
+  for habit in Habit.all {
+    expect drills.count(drill => drill.questions[0].puzzle.trap == habit) >= 50
+    expect drills.all(drill => drill.questions.any(it => it.puzzle.trap == habit))
+  }
+
+  for at in 0..10 {
+    expect drills.count(drill => honest_ones(drill).first() == at) <= 150
+    expect drills.all(drill => (drill.questions[at].original is not none) == [4, 7, 10].has(at + 1))
+  }
+}
+
+// The reply of a student who has every habit, and otherwise sees no chain at all.
+fn slip(drill: Drill) -> Reply {
+  puzzle = drill.questions[drill.latest()].puzzle
+  for habit in Habit.all {
+    reply = reply_of(habit, drill)
+    if not mistakes(puzzle, reply).is_empty() { return reply }
+  }
+
+  if drill.kind == :relations { return :relation(:concurrent) }
+  :clock(List.filled(puzzle.drawing.history.process_count, 0))
+}
+
+test "after eight slips, question 9 is honest if no other was, and else is aimed at the last slip" {
+  kind = each(Kind.all)
+  var honest_count = 0, aimed_count = 0
+  for seed in 0..60 {
+    (drill, _) = sat(kind, seed, it => slip(it))
+    expect drill.score() == 0
+    traps = drill.questions.map(it => it.puzzle.trap)
+    waiting = drill.habits_in(7).filter(habit => traps[5] != habit or traps[7] != habit)
+    if honest_ones(drill).all(at => at >= 8) {
+      expect traps[8] is none
+      if not waiting.is_empty() { honest_count += 1 }
+    } else if not waiting.is_empty() {
+      expect traps[8] is some(habit) and waiting.has(habit)
+      aimed_count += 1
+    }
+  }
+
+  expect honest_count > 0 and aimed_count > 0
+}
