@@ -52,9 +52,13 @@ pub type Drill {
         and if question.puzzle.trap is some(habit) { not is_set_twice(@questions, at, habit) }
     }
   }
+  // However the student replies, an honest diagram has come by question 9.
+  claim if @questions.size >= 9 {
+    any question in @questions { is_honest(question) }
+  }
   // A clock that's said to have no trap can be read straight off its picture.
   claim every question in @questions {
-    if @kind == :clocks and question.original is none and question.puzzle.trap is none {
+    if @kind == :clocks and is_honest(question) {
       shows_true_clock(question.puzzle.drawing, question.puzzle.second)
     }
   }
@@ -71,6 +75,10 @@ pub type Drill {
         and is_plain_around(question.puzzle.disguise, question.puzzle.second)
     }
   }
+
+spec fn is_honest(question: Question) -> Bool {
+  question.original is none and question.puzzle.trap is none
+}
 
 // Places count from 0.
 spec fn is_redraw(at: Int) -> Bool { at == 3 or at == 6 or at == 9 }
@@ -205,7 +213,7 @@ spec fn Drill.is_good_aim(self, record: Record, trap: Habit?) -> Bool {
     return trap is some(habit) and record.standing(habit) == :untested
   }
 
-  has_been_honest = any it in @questions { it.original is none and it.puzzle.trap is none }
+  has_been_honest = any it in @questions { is_honest(it) }
   trap is none or has_been_honest or @questions.size + 1 < honest_due
 }
 

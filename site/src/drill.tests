@@ -251,3 +251,23 @@ test "after eight slips, question 9 is honest if no other was, and else is aimed
 
   expect honest_count > 0 and aimed_count > 0
 }
+
+test "whichever habits have been tried, any other may open a drill or follow a right answer" {
+  tried = Habit.all.filter(_ => each(false, true))
+  record = Record { meetings: tried.map(habit => Meeting { habit, is_slip: false }) }
+  var rng = random.new(1)
+  openings = List.filled_by(100, _ => {
+    var drill = Drill(edit rng, :relations, :small, record)
+    meetings = drill.reply(reply_of(none, drill))
+    drill.advance(edit rng, :small, Record { meetings: record.meetings + meetings })
+    (drill.questions[0].puzzle.trap, drill.questions[1].puzzle.trap)
+  })
+
+  untried = Habit.all.filter(habit => not tried.has(habit))
+  for first in untried {
+    expect openings.has((some(first), none))
+    for second in untried {
+      expect openings.has((some(first), some(second))) == (first != second)
+    }
+  }
+}
