@@ -167,7 +167,7 @@ test "counting all that's to the left is spotted, and the wrong counters are mar
 test "where the page says that the picture told the truth, the picture gives the right clock" {
   set_time_limit(2m)
   tab = counting()
-  for _ in 1..=6 {
+  for _ in 1..=9 {
     (picture, name) = (read_picture(tab), asked(tab))
     fill_in(tab, picture.clock(name))
     if tab.is_visible("No trap this time") {

@@ -12,8 +12,8 @@ import ./record { Meeting, Record }
 
 pub const question_count = 10
 
-// From this question on, a drill that has had no honest diagram asks one as soon as it can.
-const honest_due = 6
+// This question is honest, if none before it was.
+const honest_due = 9
 
 // `original` is the place in the drill of the question that this one redraws.
 pub data Question { puzzle: Puzzle, original: Int? = none }
@@ -205,16 +205,20 @@ spec fn Drill.shows(self, at: Int, habit: Habit) -> Bool {
 
 // What the next new diagram has to be aimed at.
 spec fn Drill.is_good_aim(self, record: Record, trap: Habit?) -> Bool {
+  has_been_honest = any it in @questions { is_honest(it) }
+  if @questions.size + 1 == honest_due and not has_been_honest { return trap is none }
   if any habit: Habit { @has_just_shown(habit) and @may_set(habit) } {
     return trap is some(habit) and @has_just_shown(habit)
   }
 
   if any habit: Habit { record.standing(habit) == :untested and @may_set(habit) } {
-    return trap is some(habit) and record.standing(habit) == :untested
+    return match trap {
+      some(habit) => record.standing(habit) == :untested
+      none => not has_been_honest
+    }
   }
 
-  has_been_honest = any it in @questions { is_honest(it) }
-  trap is none or has_been_honest or @questions.size + 1 < honest_due
+  true
 }
 
 spec fn Drill.may_set(self, habit: Habit) -> Bool {
@@ -264,22 +268,23 @@ fn Drill.due_for_redraw(self) -> Int? {
 }
 
 // A habit that has just shown itself is tempted again, but no trap is set three times running.
-// Once all the habits have been tried, some diagrams are honest.
+// Some diagrams are honest, though only one while a habit is untried, so that a drill has time to
+// find that habit and tempt it again.
 fn Drill.next_trap(self, edit rng: Rng, record: Record) -> Habit? {
   proved require @replies.size == @questions.size < question_count
     and not is_redraw(@questions.size)
   claim @is_good_aim(record, result) and if result is some(habit) { @may_set(habit) }
 
   traps = @questions.filter(it => it.original is none).map(it => it.puzzle.trap)
+  if @questions.size + 1 == honest_due and not traps.has(none) { return none }
+
   allowed =
     Habit.all.filter(habit => not (traps is [.., one, other] and one == habit and other == habit))
   if @suspect(record, allowed) is some(habit) { return habit }
 
-  if allowed.all(habit => record.standing(habit) != :untested) {
-    is_overdue = @questions.size + 1 >= honest_due and not traps.has(none)
-    if is_overdue or (traps[traps.size - 1] is not none and rng.below(3) == 0) { return none }
-  }
-
+  may_be_honest = traps[traps.size - 1] is not none
+    and (not traps.has(none) or allowed.all(habit => record.standing(habit) != :untested))
+  if may_be_honest and rng.below(3) == 0 { return none }
   weakest(edit rng, record, allowed)
 }
 
@@ -319,14 +324,15 @@ fn Drill.habits_in(self, at: Int) -> List<Habit> {
   @mistakes(at).flat_map(it => it.habits)
 }
 
-// Each habit is tested once, and after that the weaker ones come up more often.
+// Each habit is tested once, in a drawn order, and after that the weaker ones come up more often.
 fn weakest(edit rng: Rng, record: Record, habits: [Habit]) -> Habit {
   claim habits.has(result)
   claim every habit in habits {
     if record.standing(habit) == :untested { record.standing(result) == :untested }
   }
 
-  if habits.first_where(it => record.standing(it) == :untested) is some(habit) { return habit }
+  untried = habits.filter(it => record.standing(it) == :untested)
+  if not untried.is_empty() { return untried[rng.below(untried.size)] }
   weights = habits.map(habit => F64(record.standing(habit).weight))
   habits[rng.weighted(weights) else panic("every standing has a weight")]
 }

@@ -64,10 +64,16 @@ test "a student with one habit is found to have it, and is tempted by it most" {
   habit = each(Habit.all)
   (drill, record) = sat_by(habit, each(Kind.all), each(0..12))
   expect record.standing(habit) == :catching and drill.worst_habit() == habit
+  traps = drill.questions.map(it => it.puzzle.trap)
+
+  // An early honest diagram can put a trap off until question 5, which leaves it less room.
+  is_met_early = traps[..3].has(habit)
+  expect is_met_early or (traps[4] == habit and traps[5] == habit)
   for other in Habit.all.filter(it => it != habit) {
     expect record.recent(other).count(it => it) < record.recent(habit).count(it => it)
-    expect drill.questions.count(it => it.puzzle.trap == other)
-      < drill.questions.count(it => it.puzzle.trap == habit)
+    if is_met_early {
+      expect traps.count(it => it == other) < traps.count(it => it == habit)
+    }
   }
 }
 
@@ -116,8 +122,9 @@ test "however keen a student's eye, each miscount by position is spotted as that
 
 test "a slip is tempted again at once, but not for a third time running" {
   (drill, _) = sat_by(:position, :relations, each(0..12))
-  traps = drill.questions.map(it => it.puzzle.trap)
-  expect traps[0] == :position and traps[1] == :position and traps[2] != :position
+  traps = drill.questions.filter(it => it.original is none).map(it => it.puzzle.trap)
+  first = traps.find(:position) else panic("position wasn't tempted")
+  expect traps[first + 1] == :position and traps[first + 2] != :position
 }
 
 test "questions 4, 7 and 10 redraw three different earlier ones" {
@@ -131,16 +138,19 @@ test "questions 4, 7 and 10 redraw three different earlier ones" {
 
 test "a redraw catches a student who reads by position changing their answer" {
   (drill, _) = sat_by(:position, :relations, each(0..12))
-  expect drill.questions[3].original == 0 and drill.change(0, 3) == :swayed
+  missed = drill.questions.find_where(it => it.puzzle.trap == :position) else panic("no such trap")
+  redraw = if missed < 2 { 3 } else { 6 }
+  expect drill.questions[redraw].original == missed and drill.change(missed, redraw) == :swayed
 }
 
 test "a second reply, or a skipped one, changes nothing" {
   var rng = random.new(1)
   var drill = Drill(edit rng, :relations, :small, Record {})
+  habit = drill.questions[0].puzzle.trap else panic("it opens with no trap")
   drill.advance(edit rng, :small, Record {})
   expect drill.questions.size == 1
-  expect drill.reply(:relation(:concurrent)) == [Meeting { habit: :position, is_slip: false }]
-  expect drill.reply(:relation(:before)).is_empty() and drill.score() == 1
+  expect drill.reply(reply_of(none, drill)) == [Meeting { habit, is_slip: false }]
+  expect drill.reply(reply_of(habit, drill)).is_empty() and drill.score() == 1
 }
 
 fn honest_ones(drill: Drill) -> List<Int> {
@@ -151,18 +161,23 @@ fn honest_ones(drill: Drill) -> List<Int> {
 test "a student who follows the chains meets an honest diagram, but never two running" {
   (drill, _) = sat_by(none, each(Kind.all), each(0..24))
   honest = honest_ones(drill)
-  expect 1 <= honest.size <= 2
+  expect 1 <= honest.size <= 3
   for at in honest {
     Puzzle { drawing, first, second, .. } = drill.questions[at].puzzle
     expect picture_answer(drawing, first, second) == drill.questions[at].puzzle.answer()
-    expect not honest.has(at + 1)
+    expect not honest.has(if at % 3 == 2 { at + 2 } else { at + 1 })
   }
 }
 
-test "a student who always says concurrent gets three at most, and misses an honest diagram" {
-  (drill, _) = sat(:relations, each(0..24), _ => :relation(:concurrent))
-  expect drill.score() <= 3 and drill.worst_habit() == :indirect
-  expect honest_ones(drill).any(at => not drill.is_right(at))
+test "a student who always says concurrent averages under four, and misses an honest diagram" {
+  set_time_limit(2m)
+  size = each(0..3)
+  drills = List.filled_by(100, at => sat(:relations, 3 * at + size, _ => :relation(:concurrent)).0)
+  expect drills.sum(drill => drill.score()) < 4 * drills.size
+  for drill in drills {
+    expect drill.worst_habit() == :indirect
+    expect honest_ones(drill).any(at => not drill.is_right(at))
+  }
 }
 
 test "a student who takes every wide gap for a trap is caught out" {
@@ -266,8 +281,8 @@ test "whichever habits have been tried, any other may open a drill or follow a r
   untried = Habit.all.filter(habit => not tried.has(habit))
   for first in untried {
     expect openings.has((some(first), none))
-    for second in untried {
-      expect openings.has((some(first), some(second))) == (first != second)
+    for second in untried.filter(it => it != first) {
+      expect openings.has((some(first), some(second)))
     }
   }
 }

@@ -114,7 +114,7 @@ test "a perfect drill says so, and ten more start from nothing" {
 }
 
 test "an earlier question can be looked at but not answered again, and the waiting one is kept" {
-  tab = open_tab("/")
+  tab = opened_on(:position)
   first = trust_pictures(tab, 2)[0]
   waiting = read_question(tab)
   expect tab.is_disabled("Question 4, unasked")

@@ -91,22 +91,22 @@ test "a right answer is told what the trap was" {
   expect tab.is_visible("Gold marks what leads to {right}, and {left} isn’t part of it.")
 }
 
-test "by question 6 a diagram has told the truth, and says so" {
+test "by question 9 a diagram has told the truth, and says so" {
   tab = open_tab("/")
   var honest_count = 0
-  for _ in 1..=6 {
+  for _ in 1..=9 {
     asked = read_question(tab)
     choose(tab, asked.truth())
     if tab.is_visible("No trap this time") {
       honest_count += 1
       expect asked.looks() == asked.truth() and asked.truth() != "concurrent"
-      expect (asked.picture.x(asked.first) - asked.picture.x(asked.second)).abs() >= 40.0
+      expect asked.gap() >= 40.0
     }
 
     tab.click("Next")
   }
 
-  expect honest_count == 1
+  expect 1 <= honest_count <= 3
 }
 
 test "an answered diagram can be moved about, and keeps its answer and its chain" {
@@ -136,4 +136,30 @@ test "a double click neither skips the feedback nor answers the next question" {
   expect tab.is_visible("Right.") and tab.is_visible("Question 1 of 10")
   tab.double_click("Next")
   expect tab.is_visible("Question 2 of 10") and tab.is_visible("Before")
+}
+
+test "after eight slips and no honest diagram, a right answer to question 9 is told of no trap" {
+  set_time_limit(2m)
+  tab = open_tab("/")
+  for _ in 0..20 {
+    var has_been_honest = false
+    for number in 1..=8 {
+      asked = read_question(tab)
+      is_ordered = asked.truth() != "concurrent"
+      if is_ordered and asked.gap() >= 40.0 and number % 3 != 1 { has_been_honest = true }
+      choose(tab, asked.slip())
+      expect tab.screen().contains("Looks like")
+      tab.click("Next")
+    }
+
+    if not has_been_honest {
+      choose(tab, read_question(tab).truth())
+      expect tab.is_visible("Question 9 of 10") and tab.is_visible("No trap this time")
+      return
+    }
+
+    tab.reload()
+  }
+
+  panic("every drill had an early honest diagram")
 }

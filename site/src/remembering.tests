@@ -23,19 +23,26 @@ test "a slip is recorded, tempted again, and remembered after a reload" {
   expect tab.count(css(".pips i")) == 2 and tab.count(css(".pips .slip:first-child")) == 1
 }
 
-test "three right answers meet the three habits" {
+test "three traps that are seen through meet the three habits" {
   tab = open_tab("/")
-  pass(tab, 3)
+  var count = 0
+  while count < 3 {
+    choose(tab, read_question(tab).truth())
+    if tab.is_visible("You saw through it") { count += 1 }
+    tab.click("Next")
+  }
+
   expect standings(tab) == ["Not fooling you", "Not fooling you", "Not fooling you"]
   expect tallies(tab) == ["Fooled 0 of 1", "Fooled 0 of 1", "Fooled 0 of 1"]
 }
 
 test "a new drill starts from what's remembered" {
   tab = open_tab("/")
-  pass(tab, 1)
-  tab.reload()
-  choose(tab, "concurrent")
-  expect tab.is_visible("This diagram was stretched to tempt you into following arrows backward.")
+  for count in 1..=3 {
+    pass(tab, 1)
+    expect tallies(tab) == List.filled(count, "Fooled 0 of 1")
+    tab.reload()
+  }
 }
 
 test "two tabs add to one record" {

@@ -19,6 +19,16 @@ pub fn Asked.looks(self) -> Text {
   if first < second { "before" } else if first > second { "after" } else { "concurrent" }
 }
 
+// How far apart the two events are, as a percentage of the width.
+pub fn Asked.gap(self) -> F64 { (@picture.x(@first) - @picture.x(@second)).abs() }
+
+// A wrong answer that one of the habits would give.
+pub fn Asked.slip(self) -> Text {
+  if @truth() != "concurrent" { return "concurrent" }
+  if @looks() != "concurrent" { return @looks() }
+  if @picture.leads_against_an_arrow(@first, @second) { "before" } else { "after" }
+}
+
 pub fn choose(tab: BrowserTab, answer: Str) {
   tab.click("{answer[..1].upper_ascii()}{answer[1..]}")
 }
