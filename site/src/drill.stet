@@ -1,6 +1,7 @@
 // A drill is ten questions. Each new one is aimed at the student's habits, and three are earlier
 // ones in disguise.
 import random { Rng }
+import ./chains { are_concurrent }
 import ./habits { Answer, Habit }
 import ./levels { Level }
 import ./marking { Mistake, Reply, is_right_reply, mistakes, sure_habits }
@@ -55,6 +56,11 @@ pub type Drill {
   // However the student replies, an honest diagram has come by question 9.
   claim if @questions.size >= 9 {
     any question in @questions { is_honest(question) }
+  }
+  // No diagram of two concurrent events counts as honest, however near they're drawn.
+  claim every question in @questions {
+    Puzzle { drawing, first, second, .. } = question.puzzle
+    if is_honest(question) { not are_concurrent(drawing.history, first, second) }
   }
   // A clock that's said to have no trap can be read straight off its picture.
   claim every question in @questions {
