@@ -12,8 +12,7 @@ A drill on message diagrams for a distributed systems course. It catches you tru
 
 The spec doesn't settle these, so the page is as described until someone does.
 
-1. **Should the gap between two events give away less?** In **Relate events**, a student who ignores the arrows, and says "concurrent" for a wide gap and the picture's order for a narrow one, gets 8 or 9 of 10 on a first drill. Concurrent events are never drawn a little apart, and ordered ones seldom far apart. Mixing the gaps would stop that, but leave fewer questions for the traps.
-2. **May an arrow run under an event that it doesn't touch?** It does in about one medium or large diagram in a hundred in Explore, and fewer after a question's **Stretch it**.
+1. **May an arrow run under an event that it doesn't touch?** It does in about one medium or large diagram in a hundred in Explore, and fewer after a question's **Stretch it**.
 
 ## How to use it
 
@@ -29,13 +28,15 @@ A drill has ten questions. Questions 4, 7 and 10 are earlier ones redrawn, which
 
 | Habit | A wrong answer fits it when | A diagram tempts it by |
 |-|-|-|
-| Reading by position | it's the order, or the count, that left and right suggest | drawing two concurrent events far apart |
+| Reading by position | it's the order, or the count, that left and right suggest | drawing two concurrent events at least a tenth of the width apart, or far apart for a clock |
 | Following arrows backward | there's a route that goes against an arrow | standing that arrow nearly upright, with the two events level so that position can't be the cause |
 | Missing indirect chains | it overlooks a chain of more than one step | squeezing a chain of two or more messages into less than a third of the width |
 
 After a wrong answer that fits a habit, the drill's next new diagram is aimed at it, though no trap is set three times running. Otherwise each habit is tried once, in a drawn order, and then the weaker ones come up more often. A mistake that fits two habits counts against neither, and each wrong counter of a clock is a mistake of its own. A diagnosis is a guess from an answer, so the page says "looks like".
 
 Some diagrams are honest: the two events look ordered, and they are, or a clock counts just the events to its left. A drill opens on a trap. After any trap, if no slip is waiting to be tempted, one new diagram in three is honest, though a second one waits until every habit has been tried. Every drill has an honest diagram: if none has come before question 9, that one is honest, even after a slip. Always answering "concurrent" doesn't work, because it misses both these and the squeezed chains.
+
+The gap between two events doesn't give the answer away. In **Relate events**, concurrent and ordered pairs both come a little apart and far apart, in new questions and in redraws. A *gap rule* picks one cut-off, says "concurrent" on one side of it and for level events, and gives the picture's order on the other side. Every gap rule has to average under 7 of 10, at each size, on first drills and on later ones.
 
 The browser keeps your last eight meetings with each habit, and the size of diagram that you chose. A new size replaces the history in Explore, and any drill that you haven't begun to answer. Other drills take it up at their next new diagram.
 
@@ -61,7 +62,7 @@ The browser keeps your last eight meetings with each habit, and the size of diag
 | The clocks agree with the chains | An event's clock counts just that event and those with a chain to it. One clock is below another just when there's a chain. | Writing each clock beside its event is only tested. | clocks |
 | Marking is fair | A reply is marked right just when the chains bear it out, and the score counts those replies. Only the first reply to a question counts. A right one is held against no habit, and a wrong one clears none. The report's slips, worst habit and comparison of a redraw follow from the same marks. | Reading a typed number, and passing a button's answer to the drill, are only tested. | marking, drill, draft |
 | A habit is blamed only if it fits | A wrong relation gets just the habits that fit it, by the table above. A wrong clock's mistakes get only habits that fit. A reply is a slip for a habit just when some mistake fits that habit and no other. A backward route keeps to the diagram's lines and goes against an arrow. | Where the picture suggests the same answer, a backward route only counts if it's short, and finding the shortest is only tested. So are which event a wrong counter is blamed on, and when a clock is let off position. | habits, marking, drill |
-| A drill goes on as described | After a reply it asks one more question, up to ten. Questions 4, 7 and 10 redraw three different earlier ones, never the one just before. If no honest diagram has come before question 9, that one is honest, so every drill has one. Any other new diagram is aimed at a habit that has just shown itself in that drill. Failing that, while a habit is untried, it's aimed at one that is, or is the drill's first honest one. No drill sets a trap three times running. | Which question is redrawn, which of several habits is picked, how often the weaker ones and honest diagrams come up, and that a first drill that's answered rightly sets all three traps are only tested. | drill |
+| A drill goes on as described | After a reply it asks one more question, up to ten. Questions 4, 7 and 10 redraw three different earlier ones, never the one just before. If no honest diagram has come before question 9, that one is honest, so every drill has one, and its two events are never concurrent. Any other new diagram is aimed at a habit that has just shown itself in that drill. Failing that, while a habit is untried, it's aimed at one that is, or is the drill's first honest one. No drill sets a trap three times running. | Which question is redrawn, which of several habits is picked, how often the weaker ones and honest diagrams come up, and that a first drill that's answered rightly sets all three traps are only tested. | drill |
 | Habits aren't forgotten by accident | **Forget my habits** only clears the record after its dialog is confirmed. | This rests on Stet's experimental model of a page. | app |
 
 The proofs are about calls that return. They take `History.is_step` as the definition of a step: on to a later event of the same process, or from a send to its receive. They take `History.number` as an event's place on its process. Distances such as "level" and "far apart" are the code's own constants, so the proofs don't say that those are well chosen.
@@ -77,6 +78,7 @@ The proofs are about calls that return. They take `History.is_step` as the defin
 - **What's on the screen.** The page tests read the circles and arrows back off the page, work out the answers with code of their own, and compare those with the page's words, clocks, highlights, shading and score.
 - **That it can be seen.** test/pixels.mjs photographs each screen that has a diagram, on a desktop and a phone, in light and dark. Each arrow needs a shaft, and a head that points at its receive. Each lit chain, past and future needs its color. It skips a head that another arrow crosses and a line that's wholly covered, and doesn't look at the shading or a backward route's dots.
 - **That the drill finds a habit.** Simulated students, each with one habit, sit both drills, and others count clocks by eye. On a first visit, one who always says "concurrent" averages under four of ten, one who always gives the same order fails, and one who distrusts every wide gap misses at least one. It hasn't been tried on real ones.
+- **That no gap rule averages 7.** Five cut-offs, each way round, sit 200 first drills and 200 later ones at each size, and others are drawn at random.
 - **That a puzzle's arrows keep clear of other events,** that a backward trap's arrow is steep, and that an indirect trap needs two messages.
 - **The record of habits, saving, keeping a half-filled clock, the keys and the fit on a phone.**
 

@@ -243,7 +243,7 @@ pub fn Drill.advance(edit self, edit rng: Rng, level: Level, record: Record) {
   }
 
   if @is_waiting() or @questions.size == question_count { return }
-  if @due_for_redraw() is some(original) {
+  if @due_for_redraw(edit rng) is some(original) {
     @questions.push(Question { puzzle: @questions[original].puzzle.redrawn(), original })
   } else {
     @questions.push(Question {
@@ -253,8 +253,9 @@ pub fn Drill.advance(edit self, edit rng: Rng, level: Level, record: Record) {
 }
 
 // Questions 4, 7 and 10 are redraws, though never of the question just before. One that was missed
-// is the best to ask again, and then one whose events can change sides.
-fn Drill.due_for_redraw(self) -> Int? {
+// is the best to ask again, and then one whose events can change sides. A toss decides between an
+// honest diagram and a squeezed chain, so that ordered pairs are redrawn both near and far apart.
+fn Drill.due_for_redraw(self, edit rng: Rng) -> Int? {
   proved require @replies.size == @questions.size < question_count
   claim (result is not none) == is_redraw(@questions.size)
   claim if result is some(at) {
@@ -270,7 +271,11 @@ fn Drill.due_for_redraw(self) -> Int? {
       and not @questions.any(it => it.original == at)
   })
 
-  unused.min_by(at => (@is_right(at), @questions[at].puzzle.answer() != :concurrent))
+  prefers_honest = rng.below(2) == 0
+  unused.min_by(at => {
+    puzzle = @questions[at].puzzle
+    (@is_right(at), puzzle.answer() != :concurrent, (puzzle.trap is none) != prefers_honest)
+  })
 }
 
 // A habit that has just shown itself is tempted again, but no trap is set three times running.

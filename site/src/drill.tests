@@ -61,20 +61,34 @@ test "a student who follows the chains meets every trap, and is blamed for nothi
 }
 
 test "a student with one habit is found to have it, and is tempted by it most" {
-  habit = each(Habit.all)
-  (drill, record) = sat_by(habit, each(Kind.all), each(0..12))
-  expect record.standing(habit) == :catching and drill.worst_habit() == habit
-  traps = drill.questions.map(it => it.puzzle.trap)
+  (habit, kind) = (each(Habit.all), each(Kind.all))
+  var all_traps = List<Habit?>()
+  for seed in 0..24 {
+    (drill, record) = sat_by(habit, kind, seed)
+    expect record.standing(habit) == :catching and drill.worst_habit() == habit
+    for other in Habit.all.filter(it => it != habit) {
+      expect record.recent(other).count(it => it) < record.recent(habit).count(it => it)
+    }
 
-  // An early honest diagram can put a trap off until question 5, which leaves it less room.
-  is_met_early = traps[..3].has(habit)
-  expect is_met_early or (traps[4] == habit and traps[5] == habit)
-  for other in Habit.all.filter(it => it != habit) {
-    expect record.recent(other).count(it => it) < record.recent(habit).count(it => it)
-    if is_met_early {
-      expect traps.count(it => it == other) < traps.count(it => it == habit)
+    traps = drill.questions.map(it => it.puzzle.trap)
+    all_traps.extend(traps)
+
+    // A third trap is left to chance if an honest diagram puts off the first until question 5, or
+    // if the redraws don't catch her, as happens when a clock can be counted rightly by position.
+    if not traps[..3].has(habit) {
+      expect traps[4] == habit and traps[5] == habit
+    } else if (habit, kind) != (:position, :clocks) {
+      expect is_commonest(habit, traps)
     }
   }
+
+  expect is_commonest(habit, all_traps)
+}
+
+fn is_commonest(habit: Habit, traps: [Habit?]) -> Bool {
+  Habit.all.all(
+    other => other == habit or traps.count(it => it == other) < traps.count(it => it == habit)
+  )
 }
 
 test "in either drill, a trap catches its habit and an honest picture can be trusted" (seed: u32) {

@@ -58,6 +58,13 @@ test "calling a gap concurrent under each of those cut-offs averages under 7" {
   expect course.average(200, rule) < 7.0
 }
 
+test "a cut-off on either side of a squeezed chain's length averages under 7" {
+  set_time_limit(10m)
+  course = Course { level: each(Level.all), keeps_record: false }
+  rule = GapRule { cut_off: each(210, 211, 285, 286), is_wide_concurrent: each(false, true) }
+  expect course.average(100, rule) < 7.0
+}
+
 test "no gap rule averages 7" (rule: GapRule, course: Course) {
   set_time_limit(10m)
   expect course.average(60, rule) < 7.0

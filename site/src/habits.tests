@@ -21,6 +21,12 @@ test "events that are all but level suggest no order" {
   expect diagnose(Drawing(history, [500, 512]), 0, 1, :before) == [:position]
 }
 
+test "giving the picture's order for concurrent events 15% apart is reading by position" {
+  drawing = Drawing(written(2, "A B"), [400, 550])
+  expect diagnose(drawing, 0, 1, :before) == [:position]
+  expect right_answer(drawing.history, 0, 1) == :concurrent
+}
+
 test "an order that needs a reversed arrow is following arrows backward" {
   expect blamed("C2", "A2", :before) == [:backward]
   expect blamed("A2", "B2", :after) == [:backward]

@@ -1,7 +1,7 @@
 // A puzzle is a drawing and two of its events, stretched so that one habit gives the wrong answer.
 import random { Rng }
 import ./chains { are_concurrent, chains_to, concurrent_with, find_chain, message_count, precedes }
-import ./drawing { Drawing, causes_are_to_the_left, message_gap, width }
+import ./drawing { Drawing, causes_are_to_the_left, lane_gap, message_gap, width }
 import ./habits {
   Answer, Habit, diagnose, false_trail, fits, is_true, looks_earlier, picture_answer,
   reversed_message, right_answer, short_trail,
@@ -22,6 +22,9 @@ pub data Puzzle { drawing: Drawing, disguise: Drawing, first: Int, second: Int, 
 
 // Two events that are this far apart clearly seem to be in order.
 const clear_distance = 400
+
+// A trap for position draws its two events at least this far apart.
+const least_distance = width / 10
 
 // A chain that's no longer than this looks squeezed.
 const squeezed_distance = 300
@@ -51,7 +54,7 @@ spec fn is_baited_in_order(drawing: Drawing, one: Int, other: Int, trap: Habit?)
   match trap {
     none => precedes(history, one, other) and distance >= clear_distance
     some(:position) => are_concurrent(history, one, other)
-      and distance >= clear_distance
+      and distance >= least_distance
       and tempts(drawing, one, other, :before, :position)
     some(:backward) => are_concurrent(history, one, other)
       and distance == 0
@@ -103,7 +106,9 @@ pub spec fn suits_a_clock(puzzle: Puzzle) -> Bool {
   is_plain_around(drawing, second)
     and is_plain_around(disguise, second)
     and (if trap is none { shows_true_clock(drawing, second) })
-    and (if trap == :position { tempts_a_miscount(drawing, second) })
+    and (if trap == :position {
+      puzzle.distance() >= clear_distance and tempts_a_miscount(drawing, second)
+    })
 }
 
 // The disguise looks different, and if the events are concurrent it suggests a new order.
@@ -129,7 +134,8 @@ pub fn new_puzzle(edit rng: Rng, kind: Kind, level: Level, trap: Habit?) -> Puzz
     (first, second) = rng.choice(suitable_pairs(history, trap)) else continue
     drawing = bait(edit rng, kind, history, first, second, trap)
     if clutter(history, drawing.places) > 0 { continue }
-    disguise = opposite(edit rng, drawing, first, second)
+    apart = if kind == :relations { near_or_far(edit rng) } else { clear_distance }
+    disguise = opposite(edit rng, drawing, first, second, apart: apart)
     puzzle = Puzzle { drawing, disguise, first, second, trap }
     if clutter(history, disguise.places) == 0
         and puzzle.is_tempting()
@@ -195,10 +201,12 @@ fn bait(
     // All that the clock doesn't count is kept to the right of its event.
     none if kind == :clocks => {
       uncounted = concurrent_with(history, second)
-      posed(edit rng, history, first, second, rng.between(450, 600), kept_right: uncounted)
+      posed(edit rng, history, first, second, far_apart(edit rng), kept_right: uncounted)
     }
 
-    none | some(:position) => posed(edit rng, history, first, second, rng.between(450, 600))
+    some(:position) if kind == :relations =>
+      posed(edit rng, history, first, second, near_or_far(edit rng))
+    none | some(:position) => posed(edit rng, history, first, second, far_apart(edit rng))
 
     // The chain is squeezed until its ends look nearly simultaneous.
     some(:indirect) => posed(edit rng, history, first, second, 0)
@@ -211,6 +219,22 @@ fn bait(
     }
   }
 }
+
+// A distance for two concurrent events. Ordered ones come both squeezed and far apart, so these do
+// too, or else the gap would give the answer away.
+fn near_or_far(edit rng: Rng) -> Int {
+  if rng.below(2) == 0 { return far_apart(edit rng) }
+
+  // A squeezed chain is two messages and one, two or three steps along a process. These match those
+  // lengths and how often they come, since an even spread lets a cut-off beside one score nearly 7.
+  match rng.below(6) {
+    0..=2 => 2 * message_gap + lane_gap + rng.between(-30, 30)
+    3..=4 => 2 * message_gap + 2 * lane_gap
+    else => 2 * message_gap + 3 * lane_gap
+  }
+}
+
+fn far_apart(edit rng: Rng) -> Int { rng.between(450, 600) }
 
 fn tempting_arrow(history: History, first: Int, second: Int) -> Message {
   trail = false_trail(history, first, second) else panic("the pair has no trail")
@@ -228,7 +252,7 @@ fn Puzzle.is_tempting(self) -> Bool {
 
   match @trap {
     none => @answer() == :before and @distance() >= clear_distance
-    some(:position) => @distance() >= clear_distance and @blames(:before, :position)
+    some(:position) => @distance() >= least_distance and @blames(:before, :position)
     some(:backward) => {
       arrow = tempting_arrow(@drawing.history, @first, @second)
       is_steep = @drawing.places[arrow.receive] - @drawing.places[arrow.send] <= steep_run
@@ -244,7 +268,7 @@ fn Puzzle.is_fair_to_count(self) -> Bool {
   is_plain_around(@drawing, @second)
     and is_plain_around(@disguise, @second)
     and (@trap is not none or is_honest_about(@drawing, @second))
-    and (@trap != :position or @blames_count_on_position())
+    and (@trap != :position or (@distance() >= clear_distance and @blames_count_on_position()))
 }
 
 // Someone who counts the first event by position goes on to the last that's left of the second.
@@ -309,16 +333,22 @@ pub fn Puzzle.redrawn(self) -> Puzzle {
   Puzzle { ..self, drawing: @disguise, disguise: @drawing, trap: none }
 }
 
-// A drawing in which two events look as different as they can. Concurrent ones change sides, and a
-// chain that was squeezed is pulled long, or the other way round.
-pub fn opposite(edit rng: Rng, drawing: Drawing, first: Int, second: Int) -> Drawing {
+// A drawing in which two events look as different as they can. Concurrent ones change sides, to
+// end so far apart, and a chain that was squeezed is pulled long, or the other way round.
+pub fn opposite(
+  edit rng: Rng,
+  drawing: Drawing,
+  first: Int,
+  second: Int,
+  apart: Int = clear_distance,
+) -> Drawing {
   claim result.history == drawing.history
 
   history = drawing.history
   distance = drawing.places[second] - drawing.places[first]
   (left, right) = if distance >= 0 { (first, second) } else { (second, first) }
   if right_answer(history, first, second) == :concurrent {
-    return posed(edit rng, history, right, left, 400)
+    return posed(edit rng, history, right, left, apart)
   }
 
   posed(edit rng, history, left, right, if distance.abs() <= squeezed_distance { 750 } else { 0 })

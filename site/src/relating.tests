@@ -1,6 +1,6 @@
 import test_tabs { css, open_tab, wait }
 import ./reader { expect_lanes, expect_lit, expect_relation, read_lines, read_picture }
-import ./student { choose, opened_on, pass, read_question }
+import ./student { choose, opened_on, pass, read_question, reload_until }
 
 with test_tabs
 
@@ -91,6 +91,18 @@ test "a right answer is told what the trap was" {
   expect tab.is_visible("Gold marks what leads to {right}, and {left} isn’t part of it.")
 }
 
+test "concurrent events that are only a little apart are a trap for position, and not the truth" {
+  set_time_limit(2m)
+  tab = opened_on(:position)
+  reload_until(tab, asked => asked.gap() <= 20.0)
+  asked = read_question(tab)
+  is_right = each(false, true)
+  choose(tab, if is_right { "concurrent" } else { asked.looks() })
+  expect tab.is_visible("Right.") == is_right and tab.is_visible("You saw through it") == is_right
+  expect tab.is_visible("Looks like reading by position") != is_right
+  expect not tab.screen().contains("the picture tells the truth")
+}
+
 test "by question 9 a diagram has told the truth, and says so" {
   tab = open_tab("/")
   var honest_count = 0
@@ -99,6 +111,7 @@ test "by question 9 a diagram has told the truth, and says so" {
     choose(tab, asked.truth())
     if tab.is_visible("No trap this time") {
       honest_count += 1
+      expect tab.screen().contains("the picture tells the truth")
       expect asked.looks() == asked.truth() and asked.truth() != "concurrent"
       expect asked.gap() >= 40.0
     }
