@@ -99,7 +99,7 @@ function beside({ from, to }, along, aside) {
   return { x: from.x + along * dx - aside * dy, y: from.y + along * dy + aside * dx };
 }
 
-function distanceToLine(place, line) {
+export function distanceToLine(place, line) {
   const { from, to } = line, length = distance(from, to);
   const along = ((place.x - from.x) * (to.x - from.x) + (place.y - from.y) * (to.y - from.y)) / length;
   return distance(place, beside(line, Math.min(Math.max(along, 0), length), 0));

@@ -56,3 +56,27 @@ export async function describeDiagram(selector, index) {
     })),
   };
 }
+
+// Presses the button whose text starts so, and measures the diagram's circles. It waits for no
+// frame, so it's quick, and needs motion to be reduced.
+export async function pressAndMeasure(label) {
+  const buttons = [...document.querySelectorAll("main button")];
+  buttons.find((button) => button.textContent.trim().startsWith(label)).click();
+  await new Promise((resolve) => setTimeout(resolve));
+
+  const diagram = document.querySelector("main .diagram"), outer = diagram.getBoundingClientRect();
+  const events = [...diagram.querySelectorAll(".event")].map((button) => {
+    const { x, y, width } = button.getBoundingClientRect();
+    return {
+      name: button.ariaLabel,
+      x: x - outer.x + width / 2,
+      y: y - outer.y + width / 2,
+      radius: width / 2,
+      clock: button.nextElementSibling?.textContent,
+      receiver: button.getAttribute("aria-description").match(/^sends to (.+)/)?.[1],
+    };
+  });
+  const arrows = events.filter((event) => event.receiver)
+    .map((from) => ({ from, to: events.find(({ name }) => name === from.receiver) }));
+  return { events, arrows };
+}

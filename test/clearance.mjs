@@ -1,0 +1,51 @@
+#!/usr/bin/env node
+// Presses the buttons that lay out a diagram, thousands of times, and measures each picture at rest.
+// No arrow may pass through an event other than its own two. The layout only has a rough idea of
+// the style sheet's sizes, so this goes by the browser's.
+import assert from "node:assert/strict";
+import { withSite } from "./support/chromium.mjs";
+import { distanceToLine } from "./support/lines.mjs";
+import { press, pressAndMeasure } from "./support/page.mjs";
+
+const shaftWidth = 2;
+
+// In a stretch that can be seen, some event moves at least this many pixels.
+const visibleMove = 10;
+
+function expectClear({ events, arrows }, where) {
+  assert.ok(arrows.length > 0, `${where}: there are no arrows`);
+  for (const arrow of arrows) {
+    const ends = [arrow.from.name, arrow.to.name];
+    for (const event of events.filter(({ name }) => !ends.includes(name))) {
+      const isClear = distanceToLine(event, arrow) > event.radius + shaftWidth / 2;
+      assert.ok(isClear, `${where}: the arrow from ${ends.join(" to ")} runs under ${event.name}`);
+    }
+  }
+}
+
+function expectStretch(before, after, where) {
+  for (const picture of [before, after]) expectClear(picture, where);
+  const history = ({ events, arrows }) => ({
+    clocks: events.map(({ name, clock }) => [name, clock]),
+    arrows: arrows.map(({ from, to }) => [from.name, to.name]),
+  });
+  assert.deepEqual(history(after), history(before), `${where}: the stretch changed the history`);
+  const hasMoved = after.events.some(({ x }, at) => Math.abs(x - before.events[at].x) >= visibleMove);
+  assert.ok(hasMoved, `${where}: the stretch can't be seen`);
+}
+
+async function explore(page, width) {
+  await page.run(press, "Explore");
+  for (let round = 1; round <= 1000; round++) {
+    const fresh = await page.run(pressAndMeasure, "New history");
+    const stretched = await page.run(pressAndMeasure, "Stretch it");
+    expectStretch(fresh, stretched, `${width} pixels, history ${round}`);
+  }
+}
+
+await withSite(process.env.SITE, (open) => Promise.all([1280, 360].map(async (width) => {
+  const page = await open({ width, scheme: "light", motion: "reduce", seed: width });
+  await page.run(press, "Large");
+  await explore(page, width);
+  await page.close();
+})));
