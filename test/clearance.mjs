@@ -34,18 +34,31 @@ function expectStretch(before, after, where) {
   assert.ok(hasMoved, `${where}: the stretch can't be seen`);
 }
 
-async function explore(page, width) {
-  await page.run(press, "Explore");
-  for (let round = 1; round <= 1000; round++) {
-    const fresh = await page.run(pressAndMeasure, "New history");
-    const stretched = await page.run(pressAndMeasure, "Stretch it");
-    expectStretch(fresh, stretched, `${width} pixels, history ${round}`);
+async function sitDrills(page, where) {
+  for (let count = 1; count <= 200; count++) {
+    const asked = await page.run(pressAndMeasure, "Concurrent");
+    const stretched = await page.run(pressAndMeasure, "Stretch");
+    expectStretch(asked, stretched, `${where}, question ${count}`);
+    for (const label of count % 10 ? ["Next"] : ["See how you did", "Ten more"]) await page.run(press, label);
   }
 }
 
-await withSite(process.env.SITE, (open) => Promise.all([1280, 360].map(async (width) => {
-  const page = await open({ width, scheme: "light", motion: "reduce", seed: width });
-  await page.run(press, "Large");
-  await explore(page, width);
+async function explore(page, where) {
+  await page.run(press, "Explore");
+  for (let count = 1; count <= 1000; count++) {
+    const fresh = await page.run(pressAndMeasure, "New history");
+    const stretched = await page.run(pressAndMeasure, "Stretch it");
+    expectStretch(fresh, stretched, `${where}, history ${count}`);
+  }
+}
+
+// A picture is tightest at 360 pixels, where three lanes are closer than four, and at 641, where the
+// circles grow to their full size.
+const screens = [[1280, "Large"], [641, "Large"], [360, "Large"], [360, "Medium"]];
+
+await withSite(process.env.SITE, (open) => Promise.all(screens.map(async ([width, size], seed) => {
+  const page = await open({ width, scheme: "light", motion: "reduce", seed });
+  await page.run(press, size);
+  for (const visit of [sitDrills, explore]) await visit(page, `${size} at ${width} pixels`);
   await page.close();
 })));

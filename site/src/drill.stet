@@ -10,6 +10,7 @@ import ./puzzles {
   suits_a_clock, tempts_a_miscount,
 }
 import ./record { Meeting, Record }
+import ./stretch { is_clear }
 
 pub const question_count = 10
 
@@ -52,6 +53,10 @@ pub type Drill {
         and is_disguised(question.puzzle)
         and if question.puzzle.trap is some(habit) { not is_set_twice(@questions, at, habit) }
     }
+  }
+  // No question has an arrow that runs under another event, in either of its pictures.
+  claim every question in @questions {
+    is_clear(question.puzzle.drawing) and is_clear(question.puzzle.disguise)
   }
   // However the student replies, an honest diagram has come by question 9.
   claim if @questions.size >= 9 {
@@ -351,6 +356,7 @@ fn weakest(edit rng: Rng, record: Record, habits: [Habit]) -> Habit {
 // Half of the relations are asked the other way round, so that "after" is as likely as "before".
 fn puzzle_for(edit rng: Rng, kind: Kind, level: Level, trap: Habit?) -> Puzzle {
   claim result.trap == trap and is_baited(result) and is_disguised(result)
+  claim is_clear(result.drawing) and is_clear(result.disguise)
   claim if kind == :clocks { suits_a_clock(result) }
 
   puzzle = new_puzzle(edit rng, kind, level, trap)

@@ -9,7 +9,7 @@ import ./highlights { Highlight }
 import ./history { History }
 import ./levels { Level, random_history }
 import ./session
-import ./stretch { scattered }
+import ./stretch { is_clear, scattered }
 import ./stretchy { Stretchy }
 
 var drawing = fresh(session.level)
@@ -19,6 +19,8 @@ var picked: List<Int> = []
 live history = @drawing.history
 
 fn fresh(level: Level) -> Drawing {
+  claim is_clear(result)
+
   var rng = new_rng()
   scattered(edit rng, random_history(edit rng, level))
 }

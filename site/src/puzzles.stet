@@ -8,7 +8,7 @@ import ./habits {
 }
 import ./history { History, Message }
 import ./levels { Level, random_history }
-import ./stretch { clutter, posed }
+import ./stretch { is_clear, posed }
 
 // What's asked: how a puzzle's two events stand, or the second one's clock.
 pub type Kind = relations | clocks
@@ -127,17 +127,18 @@ pub spec fn is_disguised(puzzle: Puzzle) -> Bool {
 // until one passes its checks, so the claims don't say that it ever finds one.
 pub fn new_puzzle(edit rng: Rng, kind: Kind, level: Level, trap: Habit?) -> Puzzle {
   claim result.trap == trap and is_baited(result) and is_disguised(result)
+  claim is_clear(result.drawing) and is_clear(result.disguise)
   claim if kind == :clocks { suits_a_clock(result) }
 
   loop {
     history = random_history(edit rng, level)
     (first, second) = rng.choice(suitable_pairs(history, trap)) else continue
     drawing = bait(edit rng, kind, history, first, second, trap)
-    if clutter(history, drawing.places) > 0 { continue }
+    if not is_clear(drawing) { continue }
     apart = if kind == :relations { near_or_far(edit rng) } else { clear_distance }
     disguise = opposite(edit rng, drawing, first, second, apart: apart)
     puzzle = Puzzle { drawing, disguise, first, second, trap }
-    if clutter(history, disguise.places) == 0
+    if is_clear(disguise)
         and puzzle.is_tempting()
         and puzzle.is_well_disguised()
         and (kind == :relations or puzzle.is_fair_to_count()) {

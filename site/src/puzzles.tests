@@ -1,5 +1,6 @@
 import random
 import ./habits { picture_answer }
+import ./stretch { clutter }
 
 fn made(seed: Int, level: Level, trap: Habit?) -> Puzzle {
   var rng = random.new(seed)

@@ -8,6 +8,9 @@ pub data Pin { event: Int, place: Int }
 
 const attempts = 12
 
+// No arrow comes near an event other than its own two, on a desktop or a phone.
+pub fn is_clear(drawing: Drawing) -> Bool { clutter(drawing.history, drawing.places) == 0 }
+
 // Any tidy drawing of a history.
 pub fn scattered(edit rng: Rng, history: History) -> Drawing {
   claim result.history == history
