@@ -5,14 +5,8 @@ A drill on message diagrams for a distributed systems course. It catches you tru
     stet run --watch       # serves it at http://127.0.0.1:8080
     stet prove             # proves the claims
     stet test              # runs the tests, some of them in Chromium
-    stet test --scripts    # also checks the built page's pixels, with Node and Chromium
+    stet test --scripts    # also checks the built page's pixels and layout, with Node and Chromium
     stet release           # writes the site to site/dist
-
-## Open questions for the owner
-
-The spec doesn't settle these, so the page is as described until someone does.
-
-1. **May an arrow run under an event that it doesn't touch?** It does in about one medium or large diagram in a hundred in Explore, and fewer after a question's **Stretch it**.
 
 ## How to use it
 
@@ -20,7 +14,7 @@ The spec doesn't settle these, so the page is as described until someone does.
 - **Fill in clocks.** Type an event's vector clock, or press the last event that it counts on each process. Every event ticks its own counter, starting from 1.
 - **Explore.** Pick an event to see its past and its future, or two to relate them.
 
-After an answer, and in Explore, drag an event or press **Stretch it**. The picture changes and the answer doesn't. The arrow keys move an event too.
+After an answer, and in Explore, drag an event or press **Stretch it**. The picture changes and the answer doesn't. The arrow keys move an event too. **Stretch it** and **New history** never come to rest with an arrow under an event that it doesn't touch, though dragging is free to put one there. A stretch is milder where it has to be. After a question, its last resort is the picture that's kept for the redraw.
 
 A drill has ten questions. Questions 4, 7 and 10 are earlier ones redrawn, which you're only told once you've answered. The report at the end shows each beside its original.
 
@@ -55,7 +49,7 @@ The browser keeps your last eight meetings with each habit, and the size of diag
 |-|-|-|-|
 | No message arrives before it's sent | In every `Drawing`, each receive is to the right of its send, and each event is to the right of all that precede it. | A diagram is always given a `Drawing`, even in the middle of a drag or an animation. Turning its places into pixels is only tested. | drawing |
 | The arrows are the messages | There's one arrow for each step from one process to another, and no other. A history takes an event just when it can come next, and no message is received twice. | Drawing the arrows is only tested. | history |
-| Stretching never changes an answer | Stretching, dragging and animating keep the history, from which alone relations and clocks are worked out. A redraw asks about the same events of the same history. | That **Stretch it** changes the picture at all is only tested. | drawing, stretch, puzzles, drill |
+| Stretching never changes an answer | Stretching, dragging and animating keep the history, from which alone relations and clocks are worked out. A redraw asks about the same events of the same history. | That the page shows the stretched drawing is only tested. | drawing, stretch, puzzles, drill |
 | A drag moves what it should | The event goes as near to the place asked for as any drawing allows. Only its effects go right with it, and only its causes go left. | Reading the pointer and the keys is only tested. | drawing |
 | Every claim that one event precedes another comes with a chain | A verdict of "before" or "after" holds a real chain between the two events. The verdict is "concurrent" only if there's no chain either way. | That it's the chain with the fewest messages is only tested. | chains |
 | The chain is highlighted | A highlighted pair has all of its verdict's chain lit, and nothing else in that color. So the highlight for a question about ordered events has a real chain between them. Each event of a lit past or future has a whole chain lit, and the shading's edges take in just those events. A highlighted backward route is drawn from end to end. No lit step is false, unless it's marked as a wrong one. | The proof ends at a list of strokes and edges. That each screen asks for the right highlight, draws it, and has words to match is only tested. | highlights, chains |
@@ -71,6 +65,7 @@ The proofs are about calls that return. They take `History.is_step` as the defin
 
 - **Each puzzle is baited as its trap says.** The habit gives a wrong answer that no other habit would, or else the diagram is honest. Its redraw looks different, and has concurrent events suggest a new order. `new_puzzle` checks this on every call, and draws lots until one passes. It's proved that the check lets no other puzzle through. That one is ever found is only tested.
 - **A clock's picture is fair to count,** which is checked and proved in the same way. An honest one has just the event's causes on its left. A trap for position has a process whose last event on the left fits that habit alone. No event is nearly level with the asked one, even in the redraw, unless it's exactly level. That the other two traps catch their habits by a whole counter is only tested.
+- **Arrows keep clear of other events, and a stretch can be seen.** Every picture for a question, for **New history** and for **Stretch it** is checked as it's made, and it's proved that no other gets through. A stretch changes the distance between some two events by a tenth of the width, and has a checked picture to fall back on. The check goes by rough sizes for a desktop and a phone. That those suit the style sheet, and that **New history** ever finds a history, are only tested.
 - **Callers keep to each `require` and `where`,** such as that an event is in its history. One that didn't would panic.
 
 ### Only tested
@@ -79,7 +74,8 @@ The proofs are about calls that return. They take `History.is_step` as the defin
 - **That it can be seen.** test/pixels.mjs photographs each screen that has a diagram, on a desktop and a phone, in light and dark. Each arrow needs a shaft, and a head that points at its receive. Each lit chain, past and future needs its color. It skips a head that another arrow crosses and a line that's wholly covered, and doesn't look at the shading or a backward route's dots.
 - **That the drill finds a habit.** Simulated students, each with one habit, sit both drills, and others count clocks by eye. On a first visit, one who always says "concurrent" averages under four of ten, one who always gives the same order fails, and one who distrusts every wide gap misses at least one. It hasn't been tried on real ones.
 - **That no gap rule averages 7.** Five cut-offs, each way round, sit 200 first drills and 200 later ones at each size, and others are drawn at random.
-- **That a puzzle's arrows keep clear of other events,** that a backward trap's arrow is steep, and that an indirect trap needs two messages.
+- **That arrows keep clear on a real screen.** test/clearance.mjs stretches 200 questions and 1,000 new histories on each of four screens, from 360 to 1280 pixels wide, and measures every picture.
+- **That a backward trap's arrow is steep,** and that an indirect trap needs two messages.
 - **The record of habits, saving, keeping a half-filled clock, the keys and the fit on a phone.**
 
 ## The code

@@ -3,37 +3,36 @@ import icons { Icon }
 import ./chains { concurrent_with, future, past }
 import ./clocks { clock_text, clocks }
 import ./dice { new_rng }
-import ./drawing { Drawing }
 import ./evidence { ClockComparison, Name, Relation }
 import ./highlights { Highlight }
 import ./history { History }
-import ./levels { Level, random_history }
+import ./levels { Level }
 import ./session
-import ./stretch { is_clear, scattered }
+import ./stretch { Poses }
 import ./stretchy { Stretchy }
 
-var drawing = fresh(session.level)
+var poses = fresh(session.level)
+var drawing = @poses.first
 var history_count = 1
 var picked: List<Int> = []
 
 live history = @drawing.history
 
-fn fresh(level: Level) -> Drawing {
-  claim is_clear(result)
-
+fn fresh(level: Level) -> Poses {
   var rng = new_rng()
-  scattered(edit rng, random_history(edit rng, level))
+  Poses(edit rng, level)
 }
 
 pub fn start_again() {
-  @drawing = fresh(session.level)
+  @poses = fresh(session.level)
+  @drawing = @poses.first
   @history_count += 1
   @picked = []
 }
 
 fn stretch() {
   var rng = new_rng()
-  @drawing = scattered(edit rng, @history)
+  @drawing = @poses.stretched(edit rng, @drawing)
 }
 
 // A second press lets go of an event, and a third event starts a new pair.

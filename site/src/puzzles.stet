@@ -8,7 +8,7 @@ import ./habits {
 }
 import ./history { History, Message }
 import ./levels { Level, random_history }
-import ./stretch { is_clear, posed }
+import ./stretch { clear_stretch, differs, is_clear, posed, visible_change }
 
 // What's asked: how a puzzle's two events stand, or the second one's clock.
 pub type Kind = relations | clocks
@@ -31,9 +31,6 @@ const squeezed_distance = 300
 
 // An arrow that runs no further right than this looks steep.
 const steep_run = 150
-
-// A disguise changes the distance between the two events by at least this much.
-const visible_change = 100
 
 // This answer is wrong, and fits this habit and no other.
 spec fn tempts(drawing: Drawing, first: Int, second: Int, given: Answer, habit: Habit) -> Bool {
@@ -136,7 +133,7 @@ pub fn new_puzzle(edit rng: Rng, kind: Kind, level: Level, trap: Habit?) -> Puzz
     drawing = bait(edit rng, kind, history, first, second, trap)
     if not is_clear(drawing) { continue }
     apart = if kind == :relations { near_or_far(edit rng) } else { clear_distance }
-    disguise = opposite(edit rng, drawing, first, second, apart: apart)
+    disguise = opposite(edit rng, drawing, first, second, apart)
     puzzle = Puzzle { drawing, disguise, first, second, trap }
     if is_clear(disguise)
         and puzzle.is_tempting()
@@ -334,15 +331,24 @@ pub fn Puzzle.redrawn(self) -> Puzzle {
   Puzzle { ..self, drawing: @disguise, disguise: @drawing, trap: none }
 }
 
+// Another picture of an answered puzzle. The disguise is given away only if no other is found.
+pub fn Puzzle.stretched(self, edit rng: Rng) -> Drawing {
+  claim result.history == @drawing.history
+  claim if is_clear(@disguise) { is_clear(result) }
+  claim if is_disguised(self) { differs(@drawing, result, visible_change) }
+
+  // If concurrent events have no room to change sides by much, the disguise shows what does fit.
+  for apart in [clear_distance, @redrawn().distance().abs()] {
+    found = clear_stretch(@drawing, () => opposite(edit rng, @drawing, @first, @second, apart))
+    if found is some(drawing) { return drawing }
+  }
+
+  @disguise
+}
+
 // A drawing in which two events look as different as they can. Concurrent ones change sides, to
 // end so far apart, and a chain that was squeezed is pulled long, or the other way round.
-pub fn opposite(
-  edit rng: Rng,
-  drawing: Drawing,
-  first: Int,
-  second: Int,
-  apart: Int = clear_distance,
-) -> Drawing {
+fn opposite(edit rng: Rng, drawing: Drawing, first: Int, second: Int, apart: Int) -> Drawing {
   claim result.history == drawing.history
 
   history = drawing.history

@@ -48,3 +48,16 @@ test "a redraw is tidy, keeps the answer, and has concurrent events change sides
   expect (redrawn.distance() - puzzle.distance()).abs() >= 100
   if puzzle.answer() == :concurrent { expect looks(redrawn) == :after }
 }
+
+test "a stretch seldom gives away the disguise, and mostly has concurrent events change sides" {
+  trap = each(Habit.position, :backward)
+  var rng = random.new(1), given_away = 0, turned = 0
+  for _ in 0..200 {
+    puzzle = new_puzzle(edit rng, :relations, :large, trap)
+    stretched = puzzle.stretched(edit rng)
+    if stretched == puzzle.disguise { given_away += 1 }
+    if picture_answer(stretched, puzzle.first, puzzle.second) == :after { turned += 1 }
+  }
+
+  expect given_away <= 2 and turned >= 190
+}

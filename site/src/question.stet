@@ -6,7 +6,6 @@ import ./drill { Drill, question_count }
 import ./feedback { Lessons, asked_events }
 import ./highlights { Highlight, highlight_for }
 import ./marking { reply_text }
-import ./puzzles { opposite }
 import ./relation_question { RelationChoices, RelationEvidence, RelationPrompt }
 import ./session
 import ./stretchy { Stretchy }
@@ -26,8 +25,7 @@ pub view Question(drill: Drill, at: Int) {
   var drawing = @puzzle.drawing
   live is_stretched = @drawing.places != @puzzle.drawing.places
 
-  // A redraw goes back to how its history was first drawn. A new question doesn't give away its
-  // disguise.
+  // A redraw goes back to how its history was first drawn.
   fn stretch() {
     var rng = new_rng()
     @drawing = if @is_stretched {
@@ -35,7 +33,7 @@ pub view Question(drill: Drill, at: Int) {
     } else if drill.questions[at].original is not none {
       @puzzle.disguise
     } else {
-      opposite(edit rng, @puzzle.drawing, @puzzle.first, @puzzle.second)
+      @puzzle.stretched(edit rng)
     }
   }
 

@@ -2,17 +2,74 @@
 import random { Rng }
 import ./drawing { Drawing, gap, width }
 import ./history { History, Message }
+import ./levels { Level, random_history }
 
 // An event to drag to a place, and hold there.
 pub data Pin { event: Int, place: Int }
 
 const attempts = 12
 
+// A picture looks different once the distance between two events has changed by this much.
+pub const visible_change = 100
+
 // No arrow comes near an event other than its own two, on a desktop or a phone.
 pub fn is_clear(drawing: Drawing) -> Bool { clutter(drawing.history, drawing.places) == 0 }
 
-// Any tidy drawing of a history.
-pub fn scattered(edit rng: Rng, history: History) -> Drawing {
+// The distance between some two events differs by at least this much.
+pub fn differs(before: Drawing, after: Drawing, least: Int) -> Bool {
+  any one in 0..before.places.size {
+    any other in 0..before.places.size {
+      (after.places[other] - after.places[one]) - (before.places[other] - before.places[one])
+        >= least
+    }
+  }
+}
+
+// Looks for a clear picture that's visibly different. Each try is milder than the last, and goes
+// less of the way to a new goal.
+pub fn clear_stretch(from: Drawing, goal: fn() -> Drawing) -> Drawing? {
+  claim if result is some(found) {
+    found.history == from.history and is_clear(found) and differs(from, found, visible_change)
+  }
+
+  for tries in 0..30 {
+    drawing = from.toward(goal(), 1000 - 25 * tries)
+    if is_clear(drawing) and differs(from, drawing, visible_change) { return drawing }
+  }
+
+  none
+}
+
+// Two clear drawings of one history. They're so unlike that no picture, however it's been dragged,
+// looks like both, so there's always somewhere to stretch to.
+pub type Poses { pub readonly first: Drawing, spare: Drawing }
+  claim @spare.history == @first.history and is_clear(@first) and is_clear(@spare)
+  claim differs(@first, @spare, 2 * visible_change)
+
+// Draws histories until one has two such drawings.
+pub fn Poses.new(edit rng: Rng, level: Level) -> Poses {
+  loop {
+    history = random_history(edit rng, level)
+    first = scattered(edit rng, history)
+    spare = scattered(edit rng, history)
+    if is_clear(first) and is_clear(spare) and differs(first, spare, 2 * visible_change) {
+      return Poses { first, spare }
+    }
+  }
+}
+
+pub fn Poses.stretched(self, edit rng: Rng, from: Drawing) -> Drawing {
+  require from.history == @first.history
+  claim result.history == from.history
+    and is_clear(result)
+    and differs(from, result, visible_change)
+
+  clear_stretch(from, () => scattered(edit rng, from.history))
+    else if differs(from, @first, visible_change) { @first } else { @spare }
+}
+
+// The tidiest of a few drawings of a history, which may not be clear.
+fn scattered(edit rng: Rng, history: History) -> Drawing {
   claim result.history == history
 
   tidiest(history, () => arranged(edit rng, history, [

@@ -29,3 +29,28 @@ test "a scattered drawing keeps its arrows clear" (seed: u8) {
   history = written(3, "A B B C<A1 B")
   expect clutter(history, scattered(edit rng, history).places) == 0
 }
+
+test "a stretch whose goal isn't clear stops short of it" {
+  history = written(3, "A B C<A1")
+  (from, goal) = (Drawing(history, [100, 900, 300]), Drawing(history, [100, 200, 300]))
+  found = clear_stretch(from, () => copy goal) else panic("there's no milder stretch")
+  expect 250 <= found.places[1] <= 300
+  expect clear_stretch(from, () => copy from) is none
+}
+
+test "a picture that's been dragged anyhow stretches to a clear one" (
+  seed: u32,
+  level: Level,
+  drags: List<(u8, u16)>,
+) {
+  var rng = random.new(seed)
+  poses = Poses(edit rng, level)
+  var from = copy poses.first
+  for (event, place) in drags {
+    from = from.dragged(Int(event) % level.event_count, place % 1001)
+  }
+
+  after = poses.stretched(edit rng, from)
+  expect after.history == from.history and is_clear(after)
+  expect from.history.all().any(event => (after.places[event] - from.places[event]).abs() >= 50)
+}
