@@ -1,11 +1,12 @@
 #!/usr/bin/env node
 // Photographs the built page, and checks that what a diagram's markup says is what a student sees:
-// each arrow has a head that points at its receive, and each lit line has its color. A page test
-// can't read pixels, so it would miss a style that hid either.
+// each arrow has a head that points at its receive, each lit line has its color, and a past or a
+// future is shaded. The page tests go by the markup, so they would miss a style that hid those.
 import assert from "node:assert/strict";
 import { withSite } from "./support/chromium.mjs";
 import { checkLines } from "./support/lines.mjs";
 import { count, describeDiagram, press } from "./support/page.mjs";
+import { checkShading } from "./support/shading.mjs";
 
 const devices = [
   { width: 1280, scheme: "light", motion: "no-preference", seed: 1 },
@@ -18,17 +19,18 @@ const devices = [
 async function tour(page, device) {
   const click = (label) => page.run(press, label);
 
-  // Checks each diagram on the screen. These kinds of line have to have been in plain view.
+  // Checks each diagram on the screen. These kinds of line and shading have to have been in plain view.
   async function expectToSee(kinds, screen, selector = "main .diagram") {
     const where = `${JSON.stringify(device)}, ${screen}`, seen = [];
     const diagramCount = await page.run(count, selector);
     for (let index = 0; index < diagramCount; index++) {
       const diagram = await page.run(describeDiagram, selector, index);
       const colorAt = await page.photograph(diagram.box);
-      seen.push(...checkLines({ ...diagram, colorAt, scheme: device.scheme }, where));
+      const picture = { ...diagram, colorAt, scheme: device.scheme };
+      seen.push(...checkLines(picture, where), ...checkShading(picture, where));
     }
 
-    for (const kind of kinds) assert.ok(seen.includes(kind), `${where}: no ${kind} line was seen`);
+    for (const kind of kinds) assert.ok(seen.includes(kind), `${where}: no ${kind} was seen`);
   }
 
   // A first drill has both concurrent and ordered events, and only the ordered ones are missed here.
@@ -50,7 +52,11 @@ async function tour(page, device) {
   await expectToSee(["message", "past"], "a clock");
 
   await click("Explore");
-  const { lines: [arrow] } = await page.run(describeDiagram, "main .diagram", 0);
+  const { events, lines: [arrow] } = await page.run(describeDiagram, "main .diagram", 0);
+  const middle = events.find(({ name }) => name.endsWith("3")).name.replace("3", "2");
+  await click(middle);
+  await expectToSee(["past shading", "future shading"], "an event with a past and a future");
+  await click(middle);
   await click(arrow.from.name);
   await expectToSee(["message", "future"], "a picked event");
   await click(arrow.to.name);

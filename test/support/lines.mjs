@@ -88,7 +88,7 @@ const nearStart = (line) => range(line.from.radius + 1.5, line.from.radius + hea
 const hasSameEnds = (one, other) => one.from.name === other.from.name && one.to.name === other.to.name;
 const distance = (one, other) => Math.hypot(other.x - one.x, other.y - one.y);
 
-function range(from, to, step) {
+export function range(from, to, step) {
   const size = Math.max(Math.floor((to - from) / step) + 1, 0);
   return Array.from({ length: size }, (_, at) => from + at * step);
 }
@@ -105,6 +105,6 @@ export function distanceToLine(place, line) {
   return distance(place, beside(line, Math.min(Math.max(along, 0), length), 0));
 }
 
-function isNearBox({ x, y }, box) {
+export function isNearBox({ x, y }, box) {
   return x > box.x - 4 && x < box.x + box.width + 4 && y > box.y - 4 && y < box.y + box.height + 4;
 }

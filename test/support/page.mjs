@@ -48,6 +48,14 @@ export async function describeDiagram(selector, index) {
   return {
     box: { x: left + scrollX, y: top + scrollY, width: Math.floor(outer.width), height: Math.floor(outer.height) },
     events,
+    paper: getComputedStyle(diagram).backgroundColor.match(/\d+/g).map(Number),
+    shades: [...diagram.querySelectorAll(".shading polygon")].map((polygon) => ({
+      kind: polygon.classList[0],
+      corners: [...polygon.points].map((point) => {
+        const { x, y } = point.matrixTransform(polygon.getScreenCTM());
+        return { x: x - left, y: y - top };
+      }),
+    })),
     stamps: [...diagram.querySelectorAll(".stamp")].map(boxOf),
     lines: [...diagram.querySelectorAll(".lines line")].map((line) => ({
       from: eventAt(line, 1),
