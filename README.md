@@ -71,7 +71,7 @@ The proofs are about calls that return. They take `History.is_step` as the defin
 ### Only tested
 
 - **What's on the screen.** The page tests read the circles and arrows back off the page, work out the answers with code of their own, and compare those with the page's words, clocks, highlights, shading and score.
-- **That it can be seen.** test/pixels.mjs photographs each screen that has a diagram, on a desktop and a phone, in light and dark. Each arrow needs a shaft, and a head that points at its receive. Each lit chain, past and future needs its color, and the paper has to be tinted just where it's shaded. It skips a head that another arrow crosses and a line that's wholly covered, and doesn't look at a backward route's dots.
+- **That it can be seen.** test/pixels.mjs photographs each screen that has a diagram, on a desktop and a phone, in light and dark. Each arrow needs a shaft, and a head that points at its receive. Each lit chain, past and future needs its color, a backward route needs its dots, and the paper has to be tinted just where it's shaded. It skips a head that another arrow crosses, a line that's all but covered and a sliver of shading.
 - **That the drill finds a habit.** Simulated students, each with one habit, sit both drills, and others count clocks by eye. On a first visit, one who always says "concurrent" averages under four of ten, one who always gives the same order fails, and one who distrusts every wide gap misses at least one. It hasn't been tried on real ones.
 - **That no gap rule averages 7.** Five cut-offs, each way round, sit 200 first drills and 200 later ones at each size, and others are drawn at random.
 - **That arrows keep clear on a real screen.** test/clearance.mjs stretches 200 questions and 1,000 new histories on each of four screens, from 360 to 1280 pixels wide, and measures every picture.

@@ -1,12 +1,14 @@
 #!/usr/bin/env node
 // Photographs the built page, and checks that what a diagram's markup says is what a student sees:
-// each arrow has a head that points at its receive, each lit line has its color, and a past or a
-// future is shaded. The page tests go by the markup, so they would miss a style that hid those.
+// each arrow has a head that points at its receive, each lit line has its color, a past or a
+// future is shaded, and a backward route is dotted. The page tests go by the markup, so they would
+// miss a style that hid those.
 import assert from "node:assert/strict";
 import { withSite } from "./support/chromium.mjs";
 import { checkLines } from "./support/lines.mjs";
-import { count, describeDiagram, press } from "./support/page.mjs";
+import { askedNames, count, describeDiagram, press } from "./support/page.mjs";
 import { checkShading } from "./support/shading.mjs";
+import { backwardAnswer } from "./support/student.mjs";
 
 const devices = [
   { width: 1280, scheme: "light", motion: "no-preference", seed: 1 },
@@ -31,6 +33,7 @@ async function tour(page, device) {
     }
 
     for (const kind of kinds) assert.ok(seen.includes(kind), `${where}: no ${kind} was seen`);
+    return seen;
   }
 
   // A first drill has both concurrent and ordered events, and only the ordered ones are missed here.
@@ -45,6 +48,19 @@ async function tour(page, device) {
   }
   assert.deepEqual([...unseen], []);
   await expectToSee(["message", "chain"], "the report");
+
+  // A route's step can be too short to show between its events, so this may take a few routes.
+  await click("Ten more");
+  const undotted = new Set(["against", "trail"]);
+  for (let number = 1; undotted.size > 0; number++) {
+    assert.ok(number <= 30, `${JSON.stringify(device)}: no ${[...undotted]} line was seen`);
+    const diagram = await page.run(describeDiagram, "main .diagram", 0);
+    await click(backwardAnswer(diagram, await page.run(askedNames)));
+    if (await page.run(count, "main .against")) {
+      for (const kind of await expectToSee(["message"], "a backward route")) undotted.delete(kind);
+    }
+    for (const label of number % 10 ? ["Next"] : ["See how you did", "Ten more"]) await click(label);
+  }
 
   // Pressing a first event twice counts none, and a clock of zeros has no false trail on its past.
   await click("Fill in clocks");

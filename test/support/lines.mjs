@@ -8,6 +8,10 @@ const tones = {
   future: ([red, green, blue]) => blue > red + 40 && green > red + 20,
 };
 
+// The lines of a backward route are drawn in red dots.
+const dottedKinds = ["trail", "against"];
+const isRed = ([red, green, blue]) => red > green + 60 && red > blue + 40 && blue > green - 20;
+
 const inks = {
   light: (color) => Math.max(...color) < 120,
   dark: (color) => Math.min(...color) > 160,
@@ -19,11 +23,15 @@ const headRoom = 14;
 // A place this far from an event's edge has none of its halo on it, or beside it.
 const haloRoom = 8;
 
+// Any part of a dotted line that's this long has some of a dot, and some of a gap.
+const dotRoom = 12;
+
 // Fails if a line looks wrong. Returns the kind of each line that was clear enough to judge.
 export function checkLines(picture, where) {
   return picture.lines.flatMap((line) => {
     const name = `${where}: the ${line.kind} line from ${line.from.name} to ${line.to.name}`;
     if (line.kind === "message") return checkArrow(line, picture, name) ? [line.kind] : [];
+    if (dottedKinds.includes(line.kind)) return checkDotted(line, picture, name) ? [line.kind] : [];
     return line.kind in tones && checkLit(line, picture, name) ? [line.kind] : [];
   });
 }
@@ -32,10 +40,32 @@ function checkLit(line, picture, name) {
   // Other arrows may cross it. A false trail's dots may lie on a past, but never on a chain.
   const over = picture.lines.filter((other) => other.kind === "message"
     ? !hasSameEnds(other, line)
-    : line.kind !== "chain" && ["trail", "against"].includes(other.kind));
+    : line.kind !== "chain" && dottedKinds.includes(other.kind));
   const share = shareWith(tones[line.kind], line, picture, over);
   assert.ok(share === null || share > 0.9, `${name} isn't lit`);
   return share !== null;
+}
+
+// The dots lie under an arrow's shaft and head, so they're looked for beside the shaft.
+function checkDotted(line, { events, stamps, lines, colorAt }, name) {
+  const isAlong = (other) => hasSameEnds(other, line) || hasSameEnds(other, { from: line.to, to: line.from });
+  const over = lines.filter((other) => other.kind === "chain" || !(other.kind in tones || isAlong(other)));
+  const receive = lines.find((other) => other.kind === "message" && isAlong(other))?.to;
+  const isCovered = (place) =>
+    events.some((event) => distance(event, place) < event.radius + (event.name === receive?.name ? headRoom : 1))
+    || stamps.some((box) => isNearBox(place, box))
+    || over.some((other) => distanceToLine(place, other) < 9);
+
+  const parts = range(0, distance(line.from, line.to) - dotRoom, 1)
+    .map((start) => range(start, start + dotRoom, 0.5))
+    .filter((part) => !part.some((along) => isCovered(beside(line, along, 0))));
+  const hasDot = (along) => [-1.5, 1.5].every((aside) => isRed(colorAt(beside(line, along, aside))));
+  for (const part of parts) {
+    assert.ok(part.some(hasDot), `${name} has no dots`);
+    assert.ok(!part.every(hasDot), `${name} is solid`);
+  }
+
+  return parts.length > 0;
 }
 
 function checkArrow(line, picture, name) {

@@ -88,3 +88,7 @@ export async function pressAndMeasure(label) {
     .map((from) => ({ from, to: events.find(({ name }) => name === from.receiver) }));
   return { events, arrows };
 }
+
+export function askedNames() {
+  return [...document.querySelectorAll("h2 .name")].map((name) => name.textContent);
+}
