@@ -26,7 +26,7 @@ A drill has ten questions. Questions 4, 7 and 10 are earlier ones redrawn, which
 | Following arrows backward | there's a route that goes against an arrow | standing that arrow nearly upright, with the two events level so that position can't be the cause |
 | Missing indirect chains | it overlooks a chain of more than one step | squeezing a chain of two or more messages into less than a third of the width |
 
-After a wrong answer that fits a habit, the drill's next new diagram is aimed at it, though no trap is set three times running. Otherwise each habit is tried once, in a drawn order, and then the weaker ones come up more often. A mistake that fits two habits counts against neither, and each wrong counter of a clock is a mistake of its own. A diagnosis is a guess from an answer, so the page says "looks like".
+After a wrong answer that fits a habit, the drill's next new diagram is aimed at it, unless that would set a trap three times running or question 9 has to be honest. Otherwise each habit is tried once, in a drawn order, and then the weaker ones come up more often. A mistake that fits two habits counts against neither, and each wrong counter of a clock is a mistake of its own. A diagnosis is a guess from an answer, so the page says "looks like".
 
 Some diagrams are honest: the two events look ordered, and they are, or a clock counts just the events to its left. A drill opens on a trap. After any trap, if no slip is waiting to be tempted, one new diagram in three is honest, though a second one waits until every habit has been tried. Every drill has an honest diagram: if none has come before question 9, that one is honest, even after a slip. Always answering "concurrent" doesn't work, because it misses both these and the squeezed chains.
 
@@ -65,7 +65,7 @@ The proofs are about calls that return. They take `History.is_step` as the defin
 
 - **Each puzzle is baited as its trap says.** The habit gives a wrong answer that no other habit would, or else the diagram is honest. Its redraw looks different, and has concurrent events suggest a new order. `new_puzzle` checks this on every call, and draws lots until one passes. It's proved that the check lets no other puzzle through. That one is ever found is only tested.
 - **A clock's picture is fair to count,** which is checked and proved in the same way. An honest one has just the event's causes on its left. A trap for position has a process whose last event on the left fits that habit alone. No event is nearly level with the asked one, even in the redraw, unless it's exactly level. That the other two traps catch their habits by a whole counter is only tested.
-- **Arrows keep clear of other events, and a stretch can be seen.** Every picture for a question, for **New history** and for **Stretch it** is checked as it's made, and it's proved that no other gets through. A stretch changes the distance between some two events by a tenth of the width, and has a checked picture to fall back on. The check goes by rough sizes for a desktop and a phone. That those suit the style sheet, and that **New history** ever finds a history, are only tested.
+- **Arrows keep clear of other events, and a stretch can be seen.** Every picture for a question, for **New history** and for **Stretch it** is checked as it's made, and it's proved that no other gets through. A stretch changes the distance between some two events by a tenth of the width, and has a checked picture to fall back on. The check goes by rough sizes for a desktop and a phone. That those suit the style sheet, that each button shows a checked picture, and that **New history** ever finds a history, are only tested.
 - **Callers keep to each `require` and `where`,** such as that an event is in its history. One that didn't would panic.
 
 ### Only tested
@@ -80,6 +80,6 @@ The proofs are about calls that return. They take `History.is_step` as the defin
 
 ## The code
 
-The program is in site/src, and so are its tests. The rules have no vars or views, and read in this order: history, chains, clocks, drawing, habits, levels, stretch, puzzles, marking, record, drill, draft and highlights. The drills' state is in session.stet, and the views start from app.stet. The lemmas about dragging are in site/src/proofs, and the pixel check is in test.
+The program is in site/src, and so are its tests. The rules have no vars or views, and read in this order: history, chains, clocks, drawing, habits, levels, stretch, puzzles, marking, record, drill, draft and highlights. The drills' state is in session.stet, and the views start from app.stet. The lemmas about dragging are in site/src/proofs, and the checks of the built page are in test.
 
 The page uses Stet's look, tabs, dialogs, shortcuts and icons. It leaves out extra/zoomable, because a diagram always fits its box and dragging there moves an event, and extra/undo, because **Put it back** is the only step to undo. It has no table of data or list to sort.
