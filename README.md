@@ -14,9 +14,31 @@ A drill on message diagrams for a distributed systems course. It catches you tru
 - **Fill in clocks.** Type an event's vector clock, or press the last event that it counts on each process. Every event ticks its own counter, starting from 1.
 - **Explore.** Pick an event to see its past and its future, or two to relate them.
 
-After an answer, and in Explore, drag an event or press **Stretch it**. The picture changes and the answer doesn't. The arrow keys move an event too. **Stretch it** and **New history** never come to rest with an arrow under an event that it doesn't touch, though dragging is free to put one there. A stretch is milder where it has to be. After a question, its last resort is the picture that's kept for the redraw.
+After an answer, and in Explore, drag an event or press **Stretch it**. The picture changes and the answer doesn't. The arrow keys move an event too. In a drill or on a generated history, **Stretch it** and **New history** never come to rest with an arrow under an event that it doesn't touch, though dragging is free to put one there. A stretch is milder where it has to be. After a question, its last resort is the picture that's kept for the redraw.
 
 A drill has ten questions. Questions 4, 7 and 10 are earlier ones redrawn, which you're only told once you've answered. The report at the end shows each beside its original.
+
+## Your own diagram
+
+**Edit history,** in Explore, holds the history as text. `A: 4` gives process A four events, and `A1 -> B2` is a message. Items come in any order, parted by commas or line breaks. Case, spaces and empty items are ignored. A history is accepted just when:
+
+- it lists two to four processes, once each, from A with none skipped;
+- each has 1 to 8 events, with at most 16 in all;
+- each message joins listed events on different processes, and no event is an end of two messages;
+- no chain leads from an event back to itself.
+
+A refusal gives the first fault that it finds, quotes the item to blame or lists the loop, and keeps the text and the old diagram. A typed or linked history stays, whatever the size or the tab, until **New history**. With 15 or 16 events, the circles are a little smaller and can come a little closer.
+
+**Quiz me** asks eight questions about Explore's history, and marks them as **Relate events** does.
+
+- Six are different pairs across two processes, in a drawn order, with both concurrent and ordered ones if there are both. A history with fewer than six such pairs is too small.
+- Each trap is set once, if the page finds a clear picture that baits it. The other questions are plain, and are called neither traps nor honest. The report names the habits that got no trap.
+- Questions 7 and 8 redraw two of the first five, missed ones first.
+- **Leave quiz** goes back to Explore's picture as it was, so a new size doesn't replace that during a quiz. A quiz waits while you're on another tab. It changes neither your habits nor a drill, and the bounds on guessing don't apply to it.
+
+**Share** gives a link to exactly this picture and, unless the history is too small, one to a newly drawn quiz. All that they need is after the `#`, and nothing is saved. A link that's cut short, altered or impossible gets a notice, and the page opens on **Relate events**. The address keeps a link until you replace its history, leave its quiz or dismiss that notice.
+
+A typed or linked history, or any quiz, may leave no room for a clear picture or a visible stretch. Within a second the page shows its best, and says which it couldn't manage. If it can have only one, it keeps the arrows clear.
 
 ## The habits that it spots
 
@@ -32,7 +54,7 @@ Some diagrams are honest: the two events look ordered, and they are, or a clock 
 
 The gap between two events doesn't give the answer away. In **Relate events**, concurrent and ordered pairs both come a little apart and far apart, in new questions and in redraws. A *gap rule* picks one cut-off, says "concurrent" on one side of it and for level events, and gives the picture's order on the other side. Every gap rule has to average under 7 of 10, at each size, on first drills and on later ones.
 
-The browser keeps your last eight meetings with each habit, and the size of diagram that you chose. A new size replaces the history in Explore, and any drill that you haven't begun to answer. Other drills take it up at their next new diagram.
+The browser keeps your last eight meetings with each habit, and the size of diagram that you chose. A new size replaces a generated history in Explore, and any drill that you haven't begun to answer. Other drills take it up at their next new diagram.
 
 ## The rules that it keeps
 
