@@ -125,6 +125,11 @@ marker path { fill: var(--ink); }
   .stamp span + span::before { content: ","; margin-inline: -1px; font-weight: 400; }
 }
 
+/* A crowded history's events come closer together, and mustn't cover each other. */
+.crowded { --size: 30px; }
+.crowded.thumbnail { --size: 18px; }
+.crowded.thumbnail .event { font-size: 9px; }
+
 .thumbnail { --size: 22px; --label: 22px; --lane-height: 48px; }
 .thumbnail .lane b { font-size: 0.95rem; }
 .thumbnail .event { border-width: 1.5px; font-size: 10px; }
@@ -141,7 +146,9 @@ marker path { fill: var(--ink); }
 
 /* Events can be 22 pixels apart here, so the clocks stand upright. */
 @media (max-width: 640px) {
-  .diagram:not(.thumbnail) { --size: 22px; --lift: 14px; --lane-height: calc(var(--lanes) * 22px + 30px); --label: 18px; }
+  .diagram:not(.thumbnail) { --size: 22px; --lift: 14px; --lane-height: max(96px, var(--lanes) * 22px + 30px); --label: 18px; }
+  .diagram.crowded { --size: 19px; }
+  .crowded .event { font-size: 9px; }
   .lane b { font-size: 0.95rem; }
   .event { border-width: 1.5px; font-size: 10px; }
   .message { stroke-width: 1.5; }

@@ -1,7 +1,7 @@
 // The message diagram. Places are percentages of its width, so that it fits any screen while the
 // events stay large enough to read and press.
 import ./clocks { clocks }
-import ./drawing { Drawing, width }
+import ./drawing { Drawing, is_crowded, width }
 import ./highlights { Highlight, future_edge, past_edge, tone_at }
 import ./history { History, process_name }
 
@@ -32,6 +32,7 @@ pub view Diagram(
   <div
     class="diagram"
     class.thumbnail={is_small}
+    class.crowded={is_crowded(@history)}
     role="group"
     aria-label="Message diagram"
     style.--lanes={@history.process_count}

@@ -2,16 +2,18 @@
 // shows, even for one frame, is of this type.
 import ./chains { precedes, precedes_is_transitive, relate }
 import ./clocks { clocks }
-import ./history { History }
+import ./history { History, max_events }
 
 part proofs/drawing
 
 pub const width = 1000
 
-// The least distances between two events of one process, and between the ends of a message. The
-// longest chain just fits in the width.
+// The least distances between two events of one process, and between the ends of a message.
 pub const lane_gap = 75
 pub const message_gap = 30
+
+// This takes the place of `lane_gap` in a crowded history, so that the longest chain still fits.
+const crowded_gap = width / (max_events - 1)
 
 pub type Drawing { pub readonly history: History, pub readonly places: List<Int> }
   claim is_spaced(@history, @places) and is_on_paper(@places)
@@ -20,8 +22,15 @@ pub type Drawing { pub readonly history: History, pub readonly places: List<Int>
     if event.sender is some(send) { @places[send] < @places[receive] }
   }
 
+// Its events wouldn't all fit in a row. No generated history has so many.
+pub fn is_crowded(history: History) -> Bool { (history.size() - 1) * lane_gap > width }
+
+fn gap_along_lane(history: History) -> Int {
+  if is_crowded(history) { crowded_gap } else { lane_gap }
+}
+
 pub fn gap(history: History, from: Int, to: Int) -> Int {
-  if history.process(from) == history.process(to) { lane_gap } else { message_gap }
+  if history.process(from) == history.process(to) { gap_along_lane(history) } else { message_gap }
 }
 
 pub spec fn is_spaced(history: History, places: [Int]) -> Bool {
@@ -131,7 +140,7 @@ fn pulled_earlier(history: History, wishes: [Int]) -> List<Int> {
 
 // An event that's this far left leaves room for all those that are listed after it.
 spec fn safe_place(history: History, event: Int) -> Int {
-  width - (history.size() - 1 - event) * lane_gap
+  width - (history.size() - 1 - event) * gap_along_lane(history)
 }
 
 // The nearest that an event can come to the left edge and to the right.

@@ -1,5 +1,4 @@
 import ./chains { find_chain }
-import ./history { max_events }
 import ./samples { Move, Small, named, played, relay, written }
 
 fn evenly(history: History) -> Drawing { Drawing(history, history.all().map(it => it * lane_gap)) }
@@ -10,8 +9,9 @@ test "a message that's wished to arrive too early waits for its send" {
 }
 
 test "the longest chain fits" {
-  history = written(1, "A ".repeat(max_events))
-  expect Drawing(history, List.filled(max_events, width)).places[0] == 25
+  (count, first_place) = each((14, 25), (15, 76), (max_events, 10))
+  history = written(1, "A ".repeat(count))
+  expect Drawing(history, List.filled(count, width)).places[0] == first_place
 }
 
 test "a dragged event pushes its effects right, and its causes left" {

@@ -26,7 +26,7 @@ test "a trail's wrong step stands out" {
   expect listed(Highlight { trail }) == ["trail B1 B2", "against B2 A2"]
 }
 
-test "shading covers just the events that have a chain" (moves: List<Move>, wishes: [u16; 14]) {
+test "shading covers just the events that have a chain" (moves: List<Move>, wishes: [u16; 16]) {
   history = played(moves)
   drawing = Drawing(history, history.all().map(event => wishes[event] % 1000))
   for event in history.all() {

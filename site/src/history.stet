@@ -2,7 +2,7 @@
 // from it can depend on how it's drawn.
 
 pub const max_processes = 4
-pub const max_events = 14
+pub const max_events = 16
 
 // An event that receives a message names the event that sent it.
 pub data Event { process: Int, sender: Int? = none }

@@ -30,7 +30,7 @@ pub fn names(history: History, events: [Int]) -> Text {
 //     C1            C2  C3
 pub fn relay() -> History { written(3, "A B C A B<A2 B C<B3 A B C") }
 
-pub type Small = Int where 0 <= it <= 13
+pub type Small = Int where 0 <= it <= 15
 pub data Move { process: Small, sender: Small? }
 
 // Makes a history of generated moves. A message that can't be received is left out.
