@@ -44,3 +44,5 @@ pub fn played(moves: [Move]) -> History {
 
   history
 }
+
+pub const textbook = "A: 4, B: 7, C: 4, A1 -> B2, B1 -> A2, B4 -> C3, B5 -> A4, C2 -> B7"
