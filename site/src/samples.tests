@@ -1,5 +1,7 @@
 // Histories for the other tests to share.
+import random { Rng }
 import ./history { Event, History }
+import ./outline { Arrow, Label, Lane, Outline }
 
 // Reads events such as "A A B<A1", where the third is on B and receives a message from A1.
 pub fn written(process_count: Int, text: Str) -> History {
@@ -46,3 +48,27 @@ pub fn played(moves: [Move]) -> History {
 }
 
 pub const textbook = "A: 4, B: 7, C: 4, A1 -> B2, B1 -> A2, B4 -> C3, B5 -> A4, C2 -> B7"
+
+// One chain through all 16 events, which all but fills the paper.
+pub const long_chain = "A: 8, B: 8, A8 -> B1"
+
+// Three arrows have to cross B, and there's no clear way for them all to get past its events.
+pub const tangle = "A: 4, B: 8, C: 4, A1 -> C4, A2 -> B1, B8 -> C3, A3 -> C1, C2 -> A4"
+
+// Any history that could be typed, from the smallest to the most crowded.
+pub fn typed_at_random(edit rng: Rng) -> History {
+  loop {
+    lanes = List.filled_by(rng.between(2, 4), process => Lane { process, count: rng.between(1, 8) })
+    var ends = lanes.flat_map(lane => {
+      List.filled_by(lane.count, at => Label { process: lane.process, number: at + 1 })
+    })
+
+    rng.shuffle(edit ends)
+    arrows = List.filled_by(rng.between(0, ends.size / 2), at => {
+      Arrow { from: ends[2 * at], to: ends[2 * at + 1] }
+    })
+
+    outline = Outline { lanes, arrows: arrows.filter(it => it.from.process != it.to.process) }
+    return outline.history() catch _ { continue }
+  }
+}

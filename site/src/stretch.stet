@@ -69,7 +69,7 @@ pub fn Poses.stretched(self, edit rng: Rng, from: Drawing) -> Drawing {
 }
 
 // The tidiest of a few drawings of a history, which may not be clear.
-fn scattered(edit rng: Rng, history: History) -> Drawing {
+pub fn scattered(edit rng: Rng, history: History) -> Drawing {
   claim result.history == history
 
   tidiest(history, () => arranged(edit rng, history, [
