@@ -62,6 +62,7 @@ html, body { background: var(--desk); }
 .fact { font-weight: 600; }
 .hint { margin: 0; text-wrap: balance; color: var(--muted-foreground); text-align: center; }
 p.note { gap: 2px; }
+.sheet > .alert { margin: 0; }
 
 .primer p { margin-block: 8px; }
 dialog.primer { width: min(660px, 100% - 16px); max-width: none; }

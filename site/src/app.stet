@@ -45,7 +45,7 @@ fn run(shortcut: Shortcut) {
 
 fn resize(level: Level) {
   session.set_level(level)
-  explore.start_again()
+  explore.follow_size()
 }
 
 view Page() {

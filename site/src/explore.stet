@@ -3,18 +3,31 @@ import icons { Icon }
 import ./chains { concurrent_with, future, past }
 import ./clocks { clock_text, clocks }
 import ./dice { new_rng }
+import ./drawing { Drawing }
+import ./editor { Editor }
 import ./evidence { ClockComparison, Name, Relation }
 import ./highlights { Highlight }
 import ./history { History }
 import ./levels { Level }
+import ./notation { write_history }
+import ./notices { Apology }
+import ./search { Shortfall, best_picture, best_stretch, shortfall }
 import ./session
-import ./stretch { Poses }
+import ./stretch { Poses, is_clear }
 import ./stretchy { Stretchy }
 
-var poses = fresh(session.level)
-var drawing = @poses.first
+// A student's own history comes with the best picture that was found of it, which may not be clear.
+type Source = generated(Poses) | own(Drawing)
+
+var source = Source.generated(fresh(session.level))
+var drawing = first_picture(@source)
+var lacking = Shortfall {}
 var history_count = 1
 var picked: List<Int> = []
+
+// What's in the box, while the history is being edited.
+var typed = ""
+var is_editing = false
 
 live history = @drawing.history
 
@@ -23,16 +36,53 @@ fn fresh(level: Level) -> Poses {
   Poses(edit rng, level)
 }
 
-pub fn start_again() {
-  @poses = fresh(session.level)
-  @drawing = @poses.first
+fn first_picture(source: Source) -> Drawing {
+  match source {
+    :generated(poses) => poses.first
+    :own(best) => best
+  }
+}
+
+fn show(next: Source) {
+  @drawing = first_picture(next)
+  @source = next
+  @lacking = Shortfall { is_cluttered: not is_clear(@drawing) }
   @history_count += 1
   @picked = []
 }
 
+fn start_again() { show(:generated(fresh(session.level))) }
+
+pub fn follow_size() {
+  if @source is :generated(_) and not @is_editing { start_again() }
+}
+
+fn begin_editing() {
+  @typed = write_history(@history)
+  @is_editing = true
+  Window.focus("typed")
+}
+
+fn end_editing() {
+  @is_editing = false
+  Window.focus("edit")
+}
+
+fn draw(own: History) {
+  var rng = new_rng()
+  show(:own(best_picture(edit rng, own)))
+  end_editing()
+}
+
 fn stretch() {
   var rng = new_rng()
-  @drawing = @poses.stretched(edit rng, @drawing)
+  after = match @source {
+    :generated(poses) => poses.stretched(edit rng, @drawing)
+    :own(best) => best_stretch(edit rng, @drawing, best)
+  }
+
+  @lacking = shortfall(@drawing, after)
+  @drawing = after
 }
 
 // A second press lets go of an event, and a third event starts a new pair.
@@ -51,11 +101,17 @@ live highlight = match @picked {
 pub view Explore() {
   <header class="prompt">
     <h2>"Pull a history around"</h2>
-    <div class="row">
-      <button on.click={stretch()}><Icon name={icons.move_horizontal}/>"Stretch it"</button>
-      <button on.click={start_again()}><Icon name={icons.dices}/>"New history"</button>
-    </div>
+    if not @is_editing {
+      <div class="row">
+        <button on.click={stretch()}><Icon name={icons.move_horizontal}/>"Stretch it"</button>
+        <button on.click={start_again()}><Icon name={icons.dices}/>"New history"</button>
+        <button id="edit" on.click={begin_editing()}><Icon name={icons.pencil}/>"Edit history"</button>
+      </div>
+    }
   </header>
+  if @is_editing {
+    <Editor text={edit @typed} on.draw={draw(value)} on.cancel={end_editing()}/>
+  }
   <Stretchy
     key={@history_count}
     drawing={edit @drawing}
@@ -64,6 +120,7 @@ pub view Explore() {
     shows_clocks
     on.pick={pick(value)}
   />
+  <Apology shortfall={@lacking}/>
   <div class="notes" role="status">
     match @picked {
       [event] => <Horizons history={@history} event={event}/>

@@ -66,3 +66,24 @@ pub fn first_visit_on_position() -> BrowserTab {
   reload_until(tab, asked => asked.truth() == "concurrent" and asked.looks() != "concurrent")
   tab
 }
+
+pub fn draw(tab: BrowserTab, text: Str) {
+  tab.click("Edit history")
+  tab.type("History", text)
+  tab.click("Draw it")
+}
+
+// A visit that has typed this history into Explore.
+pub fn opened_with(text: Str) -> BrowserTab {
+  tab = open_tab("/")
+  tab.set_reduced_motion(true)
+  tab.click("Explore")
+  draw(tab, text)
+  tab
+}
+
+// What the page says that it couldn't manage.
+pub fn apologies(tab: BrowserTab) -> List<Text> {
+  all: List<Text> = ["a clear picture", "room to stretch"]
+  all.filter(it => tab.screen().contains("couldn’t find {it}"))
+}
