@@ -98,11 +98,22 @@ view Page() {
 
 view Sitting(kind: Kind) {
   sitting = session.sitting(kind)
+  round = sitting.drill.round
 
-  <Progress drill={sitting.drill} shown={sitting.shown}/>
+  <Progress round={round} shown={sitting.shown} on.show={session.show(kind, value)}/>
   if sitting.shown is some(at) {
-    <Question key="{kind.name} {sitting.number} {at}" drill={sitting.drill} at={at}/>
+    <Question
+      key="{kind.name} {sitting.number} {at}"
+      round={round}
+      at={at}
+      on.answer={session.reply(kind, :relation(value))}
+      on.next={session.next(kind)}
+    />
   } else {
-    <Report drill={sitting.drill}/>
+    <Report round={round} on.show={session.show(kind, value)}>
+      <button class="primary" on.click={session.start_again(kind)}>
+        <Icon name={icons.rotate_ccw}/>"Ten more"
+      </button>
+    </Report>
   }
 }

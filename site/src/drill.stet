@@ -4,84 +4,80 @@ import random { Rng }
 import ./chains { are_concurrent }
 import ./habits { Answer, Habit }
 import ./levels { Level }
-import ./marking { Mistake, Reply, is_right_reply, mistakes, sure_habits }
+import ./marking { Reply, mistakes, sure_habits }
 import ./puzzles {
   Kind, Puzzle, is_baited, is_disguised, is_plain_around, new_puzzle, shows_true_clock,
   suits_a_clock, tempts_a_miscount,
 }
 import ./record { Meeting, Record }
+import ./round { Format, Question, Round, asks_the_same }
 import ./stretch { is_clear }
 
-pub const question_count = 10
+const question_count = Format.drill.size
 
 // This question is honest, if none before it was.
 const honest_due = 9
 
-// `original` is the place in the drill of the question that this one redraws.
-pub data Question { puzzle: Puzzle, original: Int? = none }
-
-pub type Drill {
-  pub readonly kind: Kind,
-  pub readonly questions: List<Question>,
-  pub readonly replies: List<Reply>,
-}
+pub type Drill { pub readonly round: Round }
+  claim @round.format == :drill
   // Only the latest question can be waiting for its reply.
-  claim 1 <= @questions.size <= question_count and 0 <= @questions.size - @replies.size <= 1
+  claim 1 <= @round.questions.size <= question_count
+    and 0 <= @round.questions.size - @round.replies.size <= 1
   // A redraw asks about the same events of the same history as an earlier question.
-  claim every at, question in @questions {
+  claim every at, question in @round.questions {
     if question.original is some(earlier) {
-      0 <= earlier < at and asks_the_same(question.puzzle, @questions[earlier].puzzle)
+      0 <= earlier < at and asks_the_same(question.puzzle, @round.questions[earlier].puzzle)
     }
   }
   // Questions 4, 7 and 10 are the redraws. Each is the disguise of a different new question, and
   // never of the one just before.
-  claim every at, question in @questions {
+  claim every at, question in @round.questions {
     (question.original is not none) == is_redraw(at)
       and if question.original is some(earlier) {
         0 <= earlier < at - 1
           and not is_redraw(earlier)
-          and question.puzzle.drawing == @questions[earlier].puzzle.disguise
-          and question.puzzle.disguise == @questions[earlier].puzzle.drawing
+          and question.puzzle.drawing == @round.questions[earlier].puzzle.disguise
+          and question.puzzle.disguise == @round.questions[earlier].puzzle.drawing
           and question.puzzle.trap is none
-          and every other in 0..at { @questions[other].original != earlier }
+          and every other in 0..at { @round.questions[other].original != earlier }
       }
   }
   // The others are stretched as their traps say, and no trap is set three times running.
-  claim every at, question in @questions {
+  claim every at, question in @round.questions {
     if not is_redraw(at) {
       is_baited(question.puzzle)
         and is_disguised(question.puzzle)
-        and if question.puzzle.trap is some(habit) { not is_set_twice(@questions, at, habit) }
+        and if question.puzzle.trap is some(habit) { not is_set_twice(@round.questions, at, habit) }
     }
   }
   // No question has an arrow that runs under another event, in either of its pictures.
-  claim every question in @questions {
+  claim every question in @round.questions {
     is_clear(question.puzzle.drawing) and is_clear(question.puzzle.disguise)
   }
   // However the student replies, an honest diagram has come by question 9.
-  claim if @questions.size >= 9 {
-    any question in @questions { is_honest(question) }
+  claim if @round.questions.size >= 9 {
+    any question in @round.questions { is_honest(question) }
   }
   // No diagram of two concurrent events counts as honest, however near they're drawn.
-  claim every question in @questions {
+  claim every question in @round.questions {
     Puzzle { drawing, first, second, .. } = question.puzzle
     if is_honest(question) { not are_concurrent(drawing.history, first, second) }
   }
   // A clock that's said to have no trap can be read straight off its picture.
-  claim every question in @questions {
-    if @kind == :clocks and is_honest(question) {
+  claim every question in @round.questions {
+    if @round.kind == :clocks and is_honest(question) {
       shows_true_clock(question.puzzle.drawing, question.puzzle.second)
     }
   }
   // One that's a trap for position catches that habit by a whole counter, and not just by a pair.
-  claim every question in @questions {
-    if @kind == :clocks and question.puzzle.trap == :position {
+  claim every question in @round.questions {
+    if @round.kind == :clocks and question.puzzle.trap == :position {
       tempts_a_miscount(question.puzzle.drawing, question.puzzle.second)
     }
   }
   // No clock's picture leaves it in doubt which events are to the left, even once it's redrawn.
-  claim every question in @questions {
-    if @kind == :clocks {
+  claim every question in @round.questions {
+    if @round.kind == :clocks {
       is_plain_around(question.puzzle.drawing, question.puzzle.second)
         and is_plain_around(question.puzzle.disguise, question.puzzle.second)
     }
@@ -105,74 +101,44 @@ spec fn is_set_twice(questions: [Question], at: Int, habit: Habit) -> Bool {
     and questions[new_one_before(new_one_before(at))].puzzle.trap == habit
 }
 
-spec fn asks_the_same(one: Puzzle, other: Puzzle) -> Bool {
-  one.drawing.history == other.drawing.history
-    and one.first == other.first
-    and one.second == other.second
-}
-
 pub fn Drill.new(edit rng: Rng, kind: Kind, level: Level, record: Record) -> Drill {
-  claim result.kind == kind and result.questions.size == 1 and result.replies.is_empty()
+  claim result.round.kind == kind
+    and result.round.questions.size == 1
+    and result.round.replies.is_empty()
 
   // It opens with a trap, which is for an untried habit if there is one.
-  claim result.questions[0].puzzle.trap is some(aim) and every habit: Habit {
+  claim result.round.questions[0].puzzle.trap is some(aim) and every habit: Habit {
     if record.standing(habit) == :untested { record.standing(aim) == :untested }
   }
 
   puzzle = puzzle_for(edit rng, kind, level, weakest(edit rng, record, Habit.all))
-  Drill { kind, questions: [Question { puzzle }], replies: [] }
-}
-
-pub fn Drill.latest(self) -> Int { @questions.size - 1 }
-pub fn Drill.is_waiting(self) -> Bool { @replies.size < @questions.size }
-pub fn Drill.is_over(self) -> Bool { @replies.size == question_count }
-
-pub fn Drill.mistakes(self, at: Int) -> List<Mistake> {
-  mistakes(@questions[at].puzzle, @replies[at])
-}
-
-spec fn Drill.deserves_mark(self, at: Int) -> Bool {
-  0 <= at < @replies.size and is_right_reply(@questions[at].puzzle, @replies[at])
-}
-
-// Some mistake in this reply fits the habit, and no other.
-spec fn Drill.is_slip(self, at: Int, habit: Habit) -> Bool {
-  0 <= at < @replies.size
-    and any wrong in mistakes(@questions[at].puzzle, @replies[at]) { wrong.habits == [habit] }
-}
-
-pub fn Drill.is_right(self, at: Int) -> Bool {
-  claim result == @deserves_mark(at)
-
-  @mistakes(at).is_empty()
-}
-
-pub fn Drill.answered(self) -> List<Int> { List.filled_by(@replies.size, at => at) }
-
-pub fn Drill.score(self) -> Int {
-  claim result == range_list(0, @replies.size).count(at => @deserves_mark(at))
-
-  @answered().count(at => @is_right(at))
+  Drill { round: Round { format: :drill, kind, questions: [Question { puzzle }] } }
 }
 
 // Returns what the reply shows of the student's habits. Only the first reply to a question counts.
 pub fn Drill.reply(edit self, reply: Reply) -> List<Meeting> {
-  claim @replies == if old @is_waiting() { old @replies + [reply] } else { old @replies }
-  claim if old @is_waiting() { result == @meetings(old @latest()) } else { result.is_empty() }
-  claim @questions == old @questions and @kind == old @kind
+  claim @round.replies
+    == if old @round.is_waiting() { old @round.replies + [reply] } else { old @round.replies }
+  claim if old @round.is_waiting() {
+    result == @meetings(old @round.latest())
+  } else {
+    result.is_empty()
+  }
 
-  if not @is_waiting() { return [] }
-  @replies.push(reply)
-  @meetings(@latest())
+  claim @round.questions == old @round.questions and @round.kind == old @round.kind
+
+  if not @round.is_waiting() { return [] }
+  @round.replies.push(reply)
+  @meetings(@round.latest())
 }
 
 pub fn Drill.meetings(self, at: Int) -> List<Meeting> {
   // A right reply is held against no habit, and a wrong one clears none.
-  claim every meeting in result { meeting.is_slip != @deserves_mark(at) }
+  claim every meeting in result { meeting.is_slip != @round.deserves_mark(at) }
   claim every habit: Habit {
-    result.has(Meeting { habit, is_slip: true }) == @is_slip(at, habit)
+    result.has(Meeting { habit, is_slip: true }) == @round.is_slip(at, habit)
       and result.has(Meeting { habit, is_slip: false })
-        == (@deserves_mark(at) and @questions[at].puzzle.trap == habit)
+        == (@round.deserves_mark(at) and @round.questions[at].puzzle.trap == habit)
   }
 
   // One reply meets a habit once at most.
@@ -180,44 +146,30 @@ pub fn Drill.meetings(self, at: Int) -> List<Meeting> {
     every earlier in 0..later { result[earlier].habit != meeting.habit }
   }
 
-  found = @mistakes(at)
-  if found.is_empty() and @questions[at].puzzle.trap is some(habit) {
+  found = @round.mistakes(at)
+  if found.is_empty() and @round.questions[at].puzzle.trap is some(habit) {
     return [Meeting { habit, is_slip: false }]
   }
 
   sure_habits(found).map(habit => Meeting { habit, is_slip: true })
 }
 
-// How many wrong replies this habit, and no other, explains.
-pub fn Drill.slips(self, habit: Habit) -> Int {
-  claim result == range_list(0, @replies.size).count(at => @is_slip(at, habit))
-
-  @answered().count(at => sure_habits(@mistakes(at)).has(habit))
-}
-
-pub fn Drill.worst_habit(self) -> Habit? {
-  claim match result {
-    some(worst) => @slips(worst) > 0 and every habit: Habit { @slips(habit) <= @slips(worst) }
-    none => every habit: Habit { @slips(habit) == 0 }
-  }
-
-  Habit.all.filter(habit => @slips(habit) > 0).max_by(habit => @slips(habit))
-}
-
 // The habit fits a mistake in the latest new question, or in the redraw that followed it.
 spec fn Drill.has_just_shown(self, habit: Habit) -> Bool {
-  any at in new_one_before(@questions.size)..@replies.size { @shows(at, habit) }
+  any at in new_one_before(@round.questions.size)..@round.replies.size { @shows(at, habit) }
 }
 
 spec fn Drill.shows(self, at: Int, habit: Habit) -> Bool {
-  0 <= at < @replies.size
-    and any wrong in mistakes(@questions[at].puzzle, @replies[at]) { wrong.habits.has(habit) }
+  0 <= at < @round.replies.size
+    and any wrong in mistakes(@round.questions[at].puzzle, @round.replies[at]) {
+      wrong.habits.has(habit)
+    }
 }
 
 // What the next new diagram has to be aimed at.
 spec fn Drill.is_good_aim(self, record: Record, trap: Habit?) -> Bool {
-  has_been_honest = any it in @questions { is_honest(it) }
-  if @questions.size + 1 == honest_due and not has_been_honest { return trap is none }
+  has_been_honest = any it in @round.questions { is_honest(it) }
+  if @round.questions.size + 1 == honest_due and not has_been_honest { return trap is none }
   if any habit: Habit { @has_just_shown(habit) and @may_set(habit) } {
     return trap is some(habit) and @has_just_shown(habit)
   }
@@ -233,26 +185,29 @@ spec fn Drill.is_good_aim(self, record: Record, trap: Habit?) -> Bool {
 }
 
 spec fn Drill.may_set(self, habit: Habit) -> Bool {
-  not is_set_twice(@questions, @questions.size, habit)
+  not is_set_twice(@round.questions, @round.questions.size, habit)
 }
 
 // Asks the next question, unless one is waiting or the drill is over.
 pub fn Drill.advance(edit self, edit rng: Rng, level: Level, record: Record) {
-  spec asked = old @questions.size
-  spec is_due = old @replies.size == asked and asked < question_count
-  claim @replies == old @replies and @kind == old @kind
-  claim @questions.size == if is_due { asked + 1 } else { asked }
-  claim @questions[..asked] == old @questions
+  spec asked = old @round.questions.size
+  spec is_due = old @round.replies.size == asked and asked < question_count
+  claim @round.replies == old @round.replies and @round.kind == old @round.kind
+  claim @round.questions.size == if is_due { asked + 1 } else { asked }
+  claim @round.questions[..asked] == old @round.questions
   claim if is_due and not is_redraw(asked) {
-    (old self).is_good_aim(record, @questions[asked].puzzle.trap)
+    (old self).is_good_aim(record, @round.questions[asked].puzzle.trap)
   }
 
-  if @is_waiting() or @questions.size == question_count { return }
+  if @round.is_waiting() or @round.questions.size == question_count { return }
   if @due_for_redraw(edit rng) is some(original) {
-    @questions.push(Question { puzzle: @questions[original].puzzle.redrawn(), original })
+    @round.questions.push(Question {
+      puzzle: @round.questions[original].puzzle.redrawn(),
+      original,
+    })
   } else {
-    @questions.push(Question {
-      puzzle: puzzle_for(edit rng, @kind, level, @next_trap(edit rng, record)),
+    @round.questions.push(Question {
+      puzzle: puzzle_for(edit rng, @round.kind, level, @next_trap(edit rng, record)),
     })
   }
 }
@@ -261,25 +216,25 @@ pub fn Drill.advance(edit self, edit rng: Rng, level: Level, record: Record) {
 // is the best to ask again, and then one whose events can change sides. A toss decides between an
 // honest diagram and a squeezed chain, so that ordered pairs are redrawn both near and far apart.
 fn Drill.due_for_redraw(self, edit rng: Rng) -> Int? {
-  proved require @replies.size == @questions.size < question_count
-  claim (result is not none) == is_redraw(@questions.size)
+  proved require @round.replies.size == @round.questions.size < question_count
+  claim (result is not none) == is_redraw(@round.questions.size)
   claim if result is some(at) {
-    0 <= at < @replies.size - 1
+    0 <= at < @round.replies.size - 1
       and not is_redraw(at)
-      and every it in @questions { it.original != at }
+      and every it in @round.questions { it.original != at }
   }
 
-  if @replies.size % 3 != 0 { return none }
-  unused = @answered().filter(at => {
-    at < @latest()
-      and @questions[at].original is none
-      and not @questions.any(it => it.original == at)
+  if @round.replies.size % 3 != 0 { return none }
+  unused = @round.answered().filter(at => {
+    at < @round.latest()
+      and @round.questions[at].original is none
+      and not @round.questions.any(it => it.original == at)
   })
 
   prefers_honest = rng.below(2) == 0
   unused.min_by(at => {
-    puzzle = @questions[at].puzzle
-    (@is_right(at), puzzle.answer() != :concurrent, (puzzle.trap is none) != prefers_honest)
+    puzzle = @round.questions[at].puzzle
+    (@round.is_right(at), puzzle.answer() != :concurrent, (puzzle.trap is none) != prefers_honest)
   })
 }
 
@@ -287,12 +242,12 @@ fn Drill.due_for_redraw(self, edit rng: Rng) -> Int? {
 // Some diagrams are honest, though only one while a habit is untried, so that a drill has time to
 // find that habit and tempt it again.
 fn Drill.next_trap(self, edit rng: Rng, record: Record) -> Habit? {
-  proved require @replies.size == @questions.size < question_count
-    and not is_redraw(@questions.size)
+  proved require @round.replies.size == @round.questions.size < question_count
+    and not is_redraw(@round.questions.size)
   claim @is_good_aim(record, result) and if result is some(habit) { @may_set(habit) }
 
-  traps = @questions.filter(it => it.original is none).map(it => it.puzzle.trap)
-  if @questions.size + 1 == honest_due and not traps.has(none) { return none }
+  traps = @round.questions.filter(it => it.original is none).map(it => it.puzzle.trap)
+  if @round.questions.size + 1 == honest_due and not traps.has(none) { return none }
 
   allowed =
     Habit.all.filter(habit => not (traps is [.., one, other] and one == habit and other == habit))
@@ -307,17 +262,17 @@ fn Drill.next_trap(self, edit rng: Rng, record: Record) -> Habit? {
 // The habit that best explains the mistakes since the latest new history. If two are as good, the
 // one whose trap wasn't just set is tried, to tell them apart.
 fn Drill.suspect(self, record: Record, habits: [Habit]) -> Habit? {
-  proved require @replies.size == @questions.size
+  proved require @round.replies.size == @round.questions.size
   claim match result {
     some(habit) => habits.has(habit) and @has_just_shown(habit)
     none => every habit in habits { not @has_just_shown(habit) }
   }
 
-  since = try @questions.find_last_where(it => it.original is none)
+  since = try @round.questions.find_last_where(it => it.original is none)
   fits = @habits_since(since)
   habits.filter(habit => fits.has(habit)).max_by(habit => {
     slips = record.recent(habit).count(is_slip => is_slip)
-    (fits.count(it => it == habit), slips, @questions[since].puzzle.trap != habit)
+    (fits.count(it => it == habit), slips, @round.questions[since].puzzle.trap != habit)
   })
 }
 
@@ -325,11 +280,11 @@ fn Drill.suspect(self, record: Record, habits: [Habit]) -> Habit? {
 fn Drill.habits_since(self, since: Int) -> List<Habit> {
   require since >= 0
   claim every habit: Habit {
-    result.has(habit) == any at in since..@replies.size { @shows(at, habit) }
+    result.has(habit) == any at in since..@round.replies.size { @shows(at, habit) }
   }
 
   var habits = List<Habit>()
-  for at in since..@replies.size { habits.extend(@habits_in(at)) }
+  for at in since..@round.replies.size { habits.extend(@habits_in(at)) }
 
   habits
 }
@@ -337,7 +292,7 @@ fn Drill.habits_since(self, since: Int) -> List<Habit> {
 fn Drill.habits_in(self, at: Int) -> List<Habit> {
   claim every habit: Habit { result.has(habit) == @shows(at, habit) }
 
-  @mistakes(at).flat_map(it => it.habits)
+  @round.mistakes(at).flat_map(it => it.habits)
 }
 
 // Each habit is tested once, in a drawn order, and after that the weaker ones come up more often.
@@ -361,27 +316,4 @@ fn puzzle_for(edit rng: Rng, kind: Kind, level: Level, trap: Habit?) -> Puzzle {
 
   puzzle = new_puzzle(edit rng, kind, level, trap)
   if kind == :relations and rng.below(2) == 0 { puzzle.swapped() } else { puzzle }
-}
-
-// How the replies to a question and to its redraw compare.
-pub table Change | headline: Str {
-  steady         | "The picture didn’t move you"
-  mended         | "You got it the second time"
-  stuck          | "The same mistake, in another picture"
-  swayed         | "Your answer changed, but only the picture had"
-}
-
-pub fn Drill.change(self, original: Int, redraw: Int) -> Change {
-  claim match result {
-    :steady => @deserves_mark(original) and @deserves_mark(redraw)
-    :mended => not @deserves_mark(original) and @deserves_mark(redraw)
-    :stuck => not @deserves_mark(redraw) and @replies[original] == @replies[redraw]
-    :swayed => not @deserves_mark(redraw) and @replies[original] != @replies[redraw]
-  }
-
-  if @is_right(redraw) {
-    return if @is_right(original) { :steady } else { :mended }
-  }
-
-  if @replies[original] == @replies[redraw] { :stuck } else { :swayed }
 }

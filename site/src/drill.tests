@@ -21,7 +21,7 @@ fn believes(habit: Habit?, drawing: Drawing, from: Int, to: Int) -> Bool {
 }
 
 fn reply_of(habit: Habit?, drill: Drill) -> Reply {
-  reply_to(habit, drill.kind, drill.questions[drill.latest()].puzzle)
+  reply_to(habit, drill.round.kind, drill.round.questions[drill.round.latest()].puzzle)
 }
 
 fn reply_to(habit: Habit?, kind: Kind, puzzle: Puzzle) -> Reply {
@@ -45,7 +45,7 @@ fn sat(kind: Kind, seed: Int, student: fn(Drill) -> Reply) -> (Drill, Record) {
   var rng = random.new(seed), record = Record {}
   level = Level.all[seed % 3]
   var drill = Drill(edit rng, kind, level, record)
-  while not drill.is_over() {
+  while not drill.round.is_over() {
     for meeting in drill.reply(student(drill)) { record.add(meeting) }
 
     drill.advance(edit rng, level, record)
@@ -56,7 +56,7 @@ fn sat(kind: Kind, seed: Int, student: fn(Drill) -> Reply) -> (Drill, Record) {
 
 test "a student who follows the chains meets every trap, and is blamed for nothing" {
   (drill, record) = sat_by(none, each(Kind.all), each(0..12))
-  expect drill.score() == 10 and drill.worst_habit() is none
+  expect drill.round.score() == 10 and drill.round.worst_habit() is none
   expect Habit.all.all(habit => record.standing(habit) == :clear)
 }
 
@@ -65,12 +65,12 @@ test "a student with one habit is found to have it, and is tempted by it most" {
   var all_traps = List<Habit?>()
   for seed in 0..24 {
     (drill, record) = sat_by(habit, kind, seed)
-    expect record.standing(habit) == :catching and drill.worst_habit() == habit
+    expect record.standing(habit) == :catching and drill.round.worst_habit() == habit
     for other in Habit.all.filter(it => it != habit) {
       expect record.recent(other).count(it => it) < record.recent(habit).count(it => it)
     }
 
-    traps = drill.questions.map(it => it.puzzle.trap)
+    traps = drill.round.questions.map(it => it.puzzle.trap)
     all_traps.extend(traps)
 
     // A third trap is left to chance if an honest diagram puts off the first until question 5, or
@@ -113,7 +113,7 @@ test "a clock's trap for position isn't spoiled by an arrow further along the sa
 
 // The clock of a student who counts the event itself, and all that's at least so far to its left.
 fn counted_by_eye(drill: Drill, least_distance: Int) -> Reply {
-  Puzzle { drawing, second, .. } = drill.questions[drill.latest()].puzzle
+  Puzzle { drawing, second, .. } = drill.round.questions[drill.round.latest()].puzzle
   :clock(List.filled_by(drawing.history.process_count, process => {
     drawing.history.lane(process).count(event => {
       event == second or drawing.places[event] + least_distance <= drawing.places[second]
@@ -123,53 +123,57 @@ fn counted_by_eye(drill: Drill, least_distance: Int) -> Reply {
 
 test "a student who counts all that's to the left, however slightly, isn't blamed for arrows" {
   (drill, _) = sat(:clocks, each(0..24), it => counted_by_eye(it, 1))
-  expect drill.slips(:backward) == 0
+  expect drill.round.slips(:backward) == 0
 }
 
 test "however keen a student's eye, each miscount by position is spotted as that" (seed: u32) {
   least_distance = 1 + seed % 30
   (drill, _) = sat(:clocks, seed, it => counted_by_eye(it, least_distance))
-  for at in drill.answered() {
-    expect drill.mistakes(at).all(it => it.habits.has(:position))
+  for at in drill.round.answered() {
+    expect drill.round.mistakes(at).all(it => it.habits.has(:position))
   }
 }
 
 test "a slip is tempted again at once, but not for a third time running" {
   (drill, _) = sat_by(:position, :relations, each(0..12))
-  traps = drill.questions.filter(it => it.original is none).map(it => it.puzzle.trap)
+  traps = drill.round.questions.filter(it => it.original is none).map(it => it.puzzle.trap)
   first = traps.find(:position) else panic("position wasn't tempted")
   expect traps[first + 1] == :position and traps[first + 2] != :position
 }
 
 test "questions 4, 7 and 10 redraw three different earlier ones" {
   (drill, _) = sat_by(each(none, some(Habit.indirect)), each(Kind.all), each(0..6))
-  redraws = drill.answered().filter(at => drill.questions[at].original is not none)
+  redraws = drill.round.answered().filter(at => drill.round.questions[at].original is not none)
   expect redraws == [3, 6, 9]
-  originals = redraws.filter_map(at => drill.questions[at].original)
+  originals = redraws.filter_map(at => drill.round.questions[at].original)
   expect Set.of(originals).size == 3 and not originals.any(at => redraws.has(at))
   for at, original in originals { expect original < redraws[at] - 1 }
 }
 
 test "a redraw catches a student who reads by position changing their answer" {
   (drill, _) = sat_by(:position, :relations, each(0..12))
-  missed = drill.questions.find_where(it => it.puzzle.trap == :position) else panic("no such trap")
+  missed =
+    drill.round.questions.find_where(it => it.puzzle.trap == :position) else panic("no such trap")
   redraw = if missed < 2 { 3 } else { 6 }
-  expect drill.questions[redraw].original == missed and drill.change(missed, redraw) == :swayed
+  expect drill.round.questions[redraw].original == missed
+    and drill.round.change(missed, redraw) == :swayed
 }
 
 test "a second reply, or a skipped one, changes nothing" {
   var rng = random.new(1)
   var drill = Drill(edit rng, :relations, :small, Record {})
-  habit = drill.questions[0].puzzle.trap else panic("it opens with no trap")
+  habit = drill.round.questions[0].puzzle.trap else panic("it opens with no trap")
   drill.advance(edit rng, :small, Record {})
-  expect drill.questions.size == 1
+  expect drill.round.questions.size == 1
   expect drill.reply(reply_of(none, drill)) == [Meeting { habit, is_slip: false }]
-  expect drill.reply(reply_of(habit, drill)).is_empty() and drill.score() == 1
+  expect drill.reply(reply_of(habit, drill)).is_empty() and drill.round.score() == 1
 }
 
 fn honest_ones(drill: Drill) -> List<Int> {
-  drill.answered()
-    .filter(at => drill.questions[at].original is none and drill.questions[at].puzzle.trap is none)
+  drill.round.answered().filter(
+    at => drill.round.questions[at].original is none
+      and drill.round.questions[at].puzzle.trap is none
+  )
 }
 
 test "a student who follows the chains meets an honest diagram, but never two running" {
@@ -177,8 +181,8 @@ test "a student who follows the chains meets an honest diagram, but never two ru
   honest = honest_ones(drill)
   expect 1 <= honest.size <= 3
   for at in honest {
-    Puzzle { drawing, first, second, .. } = drill.questions[at].puzzle
-    expect picture_answer(drawing, first, second) == drill.questions[at].puzzle.answer()
+    Puzzle { drawing, first, second, .. } = drill.round.questions[at].puzzle
+    expect picture_answer(drawing, first, second) == drill.round.questions[at].puzzle.answer()
     expect not honest.has(if at % 3 == 2 { at + 2 } else { at + 1 })
   }
 }
@@ -187,26 +191,26 @@ test "a student who always says concurrent averages under four, and misses an ho
   set_time_limit(2m)
   size = each(0..3)
   drills = List.filled_by(100, at => sat(:relations, 3 * at + size, _ => :relation(:concurrent)).0)
-  expect drills.sum(drill => drill.score()) < 4 * drills.size
+  expect drills.sum(drill => drill.round.score()) < 4 * drills.size
   for drill in drills {
-    expect drill.worst_habit() == :indirect
-    expect honest_ones(drill).any(at => not drill.is_right(at))
+    expect drill.round.worst_habit() == :indirect
+    expect honest_ones(drill).any(at => not drill.round.is_right(at))
   }
 }
 
 test "a student who takes every wide gap for a trap is caught out" {
   (drill, _) = sat(:relations, each(0..24), drill => {
-    is_wide = drill.questions[drill.latest()].puzzle.distance().abs() >= 400
+    is_wide = drill.round.questions[drill.round.latest()].puzzle.distance().abs() >= 400
     if is_wide { :relation(:concurrent) } else { reply_of(none, drill) }
   })
 
-  expect drill.score() < 10
+  expect drill.round.score() < 10
 }
 
 test "a student who always gives one order fails" {
   order = each(Answer.before, :after)
   (drill, _) = sat(:relations, each(0..12), _ => :relation(order))
-  expect drill.score() < 5
+  expect drill.round.score() < 5
 }
 
 test "with no fresh slip to go by, the weaker habits are tempted more often" {
@@ -220,8 +224,10 @@ test "with no fresh slip to go by, the weaker habits are tempted more often" {
   }
 
   var rng = random.new(1)
-  traps =
-    List.filled_by(100, _ => Drill(edit rng, :relations, :small, record).questions[0].puzzle.trap)
+  traps = List.filled_by(
+    100,
+    _ => Drill(edit rng, :relations, :small, record).round.questions[0].puzzle.trap,
+  )
   [clear, catching, fading] =
     Habit.all.map(habit => traps.count(it => it == habit)) else panic("not three habits")
   expect 0 < clear < fading < catching
@@ -229,7 +235,7 @@ test "with no fresh slip to go by, the weaker habits are tempted more often" {
 
 test "an ordered pair is asked either way round" {
   drills = List.filled_by(12, seed => sat_by(none, :relations, seed).0)
-  answers = drills.flat_map(drill => drill.questions.map(it => it.puzzle.answer()))
+  answers = drills.flat_map(drill => drill.round.questions.map(it => it.puzzle.answer()))
   (before, after) = (answers.count(it => it == :before), answers.count(it => it == :after))
   expect before < 2 * after and after < 2 * before
 }
@@ -239,25 +245,27 @@ test "first drills that are answered rightly have no order to learn, and set all
   kind = each(Kind.all)
   drills = List.filled_by(300, seed => sat_by(none, kind, seed).0)
   for habit in Habit.all {
-    expect drills.count(drill => drill.questions[0].puzzle.trap == habit) >= 50
-    expect drills.all(drill => drill.questions.any(it => it.puzzle.trap == habit))
+    expect drills.count(drill => drill.round.questions[0].puzzle.trap == habit) >= 50
+    expect drills.all(drill => drill.round.questions.any(it => it.puzzle.trap == habit))
   }
 
   for at in 0..10 {
     expect drills.count(drill => honest_ones(drill).first() == at) <= 150
-    expect drills.all(drill => (drill.questions[at].original is not none) == [4, 7, 10].has(at + 1))
+    expect drills.all(
+      drill => (drill.round.questions[at].original is not none) == [4, 7, 10].has(at + 1)
+    )
   }
 }
 
 // The reply of a student who has every habit, and otherwise sees no chain at all.
 fn slip(drill: Drill) -> Reply {
-  puzzle = drill.questions[drill.latest()].puzzle
+  puzzle = drill.round.questions[drill.round.latest()].puzzle
   for habit in Habit.all {
     reply = reply_of(habit, drill)
     if not mistakes(puzzle, reply).is_empty() { return reply }
   }
 
-  if drill.kind == :relations { return :relation(:concurrent) }
+  if drill.round.kind == :relations { return :relation(:concurrent) }
   :clock(List.filled(puzzle.drawing.history.process_count, 0))
 }
 
@@ -266,8 +274,8 @@ test "after eight slips, question 9 is honest if no other was, and else is aimed
   var honest_count = 0, aimed_count = 0
   for seed in 0..60 {
     (drill, _) = sat(kind, seed, it => slip(it))
-    expect drill.score() == 0
-    traps = drill.questions.map(it => it.puzzle.trap)
+    expect drill.round.score() == 0
+    traps = drill.round.questions.map(it => it.puzzle.trap)
     waiting = drill.habits_in(7).filter(habit => traps[5] != habit or traps[7] != habit)
     if honest_ones(drill).all(at => at >= 8) {
       expect traps[8] is none
@@ -289,7 +297,7 @@ test "whichever habits have been tried, any other may open a drill or follow a r
     var drill = Drill(edit rng, :relations, :small, record)
     meetings = drill.reply(reply_of(none, drill))
     drill.advance(edit rng, :small, Record { meetings: record.meetings + meetings })
-    (drill.questions[0].puzzle.trap, drill.questions[1].puzzle.trap)
+    (drill.round.questions[0].puzzle.trap, drill.round.questions[1].puzzle.trap)
   })
 
   untried = Habit.all.filter(habit => not tried.has(habit))

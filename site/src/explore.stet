@@ -105,7 +105,9 @@ pub view Explore() {
       <div class="row">
         <button on.click={stretch()}><Icon name={icons.move_horizontal}/>"Stretch it"</button>
         <button on.click={start_again()}><Icon name={icons.dices}/>"New history"</button>
-        <button id="edit" on.click={begin_editing()}><Icon name={icons.pencil}/>"Edit history"</button>
+        <button id="edit" on.click={begin_editing()}>
+          <Icon name={icons.pencil}/>"Edit history"
+        </button>
       </div>
     }
   </header>

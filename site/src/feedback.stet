@@ -1,26 +1,26 @@
 // What a reply shows about how the student reads a diagram.
-import ./drill { Drill }
 import ./evidence { Route }
 import ./habits { Habit }
 import ./history { History }
 import ./marking { Mistake, reply_text }
 import ./puzzles { Kind, Puzzle }
+import ./round { Round }
 
 // A question about a clock doesn't give away which other event it was built round.
 pub fn asked_events(kind: Kind, puzzle: Puzzle) -> List<Int> {
   if kind == :clocks { [puzzle.second] } else { [puzzle.first, puzzle.second] }
 }
 
-pub view Lessons(drill: Drill, at: Int) {
-  question = drill.questions[at]
-  mistakes = drill.mistakes(at)
+pub view Lessons(round: Round, at: Int) {
+  question = round.questions[at]
+  mistakes = round.mistakes(at)
 
   <div class="note">
     if question.original is some(earlier) {
-      <Unmasking drill={drill} original={earlier} redraw={at}/>
+      <Unmasking round={round} original={earlier} redraw={at}/>
     }
     for index, mistake in mistakes key index {
-      <Diagnosis history={question.puzzle.drawing.history} mistake={mistake} kind={drill.kind}/>
+      <Diagnosis history={question.puzzle.drawing.history} mistake={mistake} kind={round.kind}/>
     }
     if mistakes.is_empty() and question.original is none { <Praise trap={question.puzzle.trap}/> }
     <p class="muted">"Drag any event. The picture will change, and the answer won’t."</p>
@@ -28,11 +28,11 @@ pub view Lessons(drill: Drill, at: Int) {
 }
 
 // A student only learns that a question was a redraw once they've answered it.
-view Unmasking(drill: Drill, original: Int, redraw: Int) {
-  said = reply_text(drill.questions[original].puzzle, drill.replies[original])
+view Unmasking(round: Round, original: Int, redraw: Int) {
+  said = reply_text(round.questions[original].puzzle, round.replies[original])
 
   <section class="lesson redraw">
-    <h3>{drill.change(original, redraw).headline}</h3>
+    <h3>{round.change(original, redraw).headline}</h3>
     <p>"This is question {original + 1} again, redrawn. Last time you said {said}."</p>
   </section>
 }

@@ -23,8 +23,8 @@ fn Course.sat(self, count: Int, student: fn(Puzzle) -> Answer) -> List<Drill> {
   List.filled_by(count, _ => {
     if not @keeps_record { record = Record {} }
     var drill = Drill(edit rng, :relations, @level, record)
-    while not drill.is_over() {
-      given = student(drill.questions[drill.latest()].puzzle)
+    while not drill.round.is_over() {
+      given = student(drill.round.questions[drill.round.latest()].puzzle)
       for meeting in drill.reply(:relation(given)) { record.add(meeting) }
 
       drill.advance(edit rng, @level, record)
@@ -35,7 +35,7 @@ fn Course.sat(self, count: Int, student: fn(Puzzle) -> Answer) -> List<Drill> {
 }
 
 fn Course.average(self, count: Int, rule: GapRule) -> F64 {
-  F64(@sat(count, puzzle => rule.answer(puzzle)).sum(drill => drill.score())) / F64(count)
+  F64(@sat(count, puzzle => rule.answer(puzzle)).sum(drill => drill.round.score())) / F64(count)
 }
 
 test "calling a gap of 35% or more concurrent averages under 7" {
@@ -73,7 +73,7 @@ test "no gap rule averages 7" (rule: GapRule, course: Course) {
 test "concurrent and ordered pairs both come near and far apart, in new questions and in redraws" {
   set_time_limit(2m)
   course = Course { level: each(Level.all), keeps_record: each(false, true) }
-  questions = course.sat(200, puzzle => puzzle.answer()).flat_map(drill => drill.questions)
+  questions = course.sat(200, puzzle => puzzle.answer()).flat_map(drill => drill.round.questions)
   for is_redraw in [false, true] {
     for is_concurrent in [false, true] {
       gaps = questions

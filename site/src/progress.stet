@@ -1,17 +1,16 @@
-// A row of ten marks. Each question that has been asked can be gone back to.
-import ./drill { Drill, question_count }
-import ./session
+// A row of marks. Each question that has been asked can be gone back to.
+import ./round { Round }
 
-pub view Progress(drill: Drill, shown: Int?) {
+pub view Progress(round: Round, shown: Int?, on.show: Int) {
   <nav class="progress" aria-label="Questions">
-    for at in 0..question_count {
-      state = state_of(drill, at)
+    for at in 0..round.format.size {
+      state = state_of(round, at)
       <button
         class="plain {state.name}"
         aria-label="Question {at + 1}, {state.name}"
         aria-current={if shown == at { "step" } else { "false" }}
         disabled={state == :unasked}
-        on.click={session.show(drill.kind, at)}
+        on.click={on.show(at)}
       >
         "{at + 1}"
       </button>
@@ -21,8 +20,8 @@ pub view Progress(drill: Drill, shown: Int?) {
 
 type State = right | wrong | waiting | unasked
 
-fn state_of(drill: Drill, at: Int) -> State {
-  if at > drill.latest() { return :unasked }
-  if at == drill.replies.size { return :waiting }
-  if drill.is_right(at) { :right } else { :wrong }
+fn state_of(round: Round, at: Int) -> State {
+  if at > round.latest() { return :unasked }
+  if at == round.replies.size { return :waiting }
+  if round.is_right(at) { :right } else { :wrong }
 }

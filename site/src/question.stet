@@ -2,22 +2,23 @@
 import icons { Icon }
 import ./clock_question { ClockEvidence, ClockForm, ClockPrompt }
 import ./dice { new_rng }
-import ./drill { Drill, question_count }
 import ./feedback { Lessons, asked_events }
+import ./habits { Answer }
 import ./highlights { Highlight, highlight_for }
 import ./marking { reply_text }
 import ./relation_question { RelationChoices, RelationEvidence, RelationPrompt }
+import ./round { Round }
 import ./session
 import ./stretchy { Stretchy }
 
 // Give it a new `key` for each question.
-pub view Question(drill: Drill, at: Int) {
-  live puzzle = drill.questions[at].puzzle
-  live is_answered = at < drill.replies.size
-  live is_clock = drill.kind == :clocks
+pub view Question(round: Round, at: Int, on.answer: Answer, on.next) {
+  live puzzle = round.questions[at].puzzle
+  live is_answered = at < round.replies.size
+  live is_clock = round.kind == :clocks
   live history = @puzzle.drawing.history
   live highlight = if @is_answered {
-    highlight_for(drill.kind, @puzzle, drill.mistakes(at))
+    highlight_for(round.kind, @puzzle, round.mistakes(at))
   } else {
     Highlight { counted: if @is_clock { session.draft.counted(@history) } else { [] } }
   }
@@ -30,7 +31,7 @@ pub view Question(drill: Drill, at: Int) {
     var rng = new_rng()
     @drawing = if @is_stretched {
       @puzzle.drawing
-    } else if drill.questions[at].original is not none {
+    } else if round.questions[at].original is not none {
       @puzzle.disguise
     } else {
       @puzzle.stretched(edit rng)
@@ -41,24 +42,24 @@ pub view Question(drill: Drill, at: Int) {
     <h2 id="prompt" tabindex="-1">
       if @is_clock { <ClockPrompt puzzle={@puzzle}/> } else { <RelationPrompt puzzle={@puzzle}/> }
     </h2>
-    <p class="muted wide-only">"Question {at + 1} of {question_count}"</p>
+    <p class="muted wide-only">"Question {at + 1} of {round.format.size}"</p>
   </header>
   <Stretchy
     drawing={edit @drawing}
     highlight={@highlight}
-    asked={asked_events(drill.kind, @puzzle)}
+    asked={asked_events(round.kind, @puzzle)}
     shows_clocks={@is_clock and @is_answered}
     is_enabled={@is_clock or @is_answered}
     can_drag={@is_answered}
     on.pick={if not @is_answered { session.count_up_to(@history, value) }}
   />
   if @is_answered {
-    <Outcome drill={drill} at={at}>
+    <Outcome round={round} at={at} on.next={on.next()}>
       <button on.click={stretch()}>
         <Icon name={icons.move_horizontal}/>
         if @is_stretched {
           "Put it back"
-        } else if drill.questions[at].original is some(earlier) {
+        } else if round.questions[at].original is some(earlier) {
           "Stretch to question {earlier + 1}"
         } else {
           "Stretch it"
@@ -66,22 +67,22 @@ pub view Question(drill: Drill, at: Int) {
       </button>
     </Outcome>
     <div class="notes">
-      match drill.replies[at] {
-        :relation(_) => <RelationEvidence puzzle={@puzzle} mistakes={drill.mistakes(at)}/>
+      match round.replies[at] {
+        :relation(_) => <RelationEvidence puzzle={@puzzle} mistakes={round.mistakes(at)}/>
         :clock(given) => <ClockEvidence puzzle={@puzzle} given={given}/>
       }
-      <Lessons drill={drill} at={at}/>
+      <Lessons round={round} at={at}/>
     </div>
   } else if @is_clock {
     <ClockForm puzzle={@puzzle}/>
   } else {
-    <RelationChoices puzzle={@puzzle} on.choose={session.reply(drill.kind, :relation(value))}/>
+    <RelationChoices puzzle={@puzzle} on.choose={on.answer(value)}/>
   }
 }
 
 // Next takes the focus, so it ignores an Enter key that's still held down from the reply.
-view Outcome(drill: Drill, at: Int, children: view()) {
-  is_right = drill.is_right(at)
+view Outcome(round: Round, at: Int, on.next, children: view()) {
+  is_right = round.is_right(at)
 
   <div class="outcome" class.right={is_right}>
     <p id="outcome">
@@ -89,7 +90,7 @@ view Outcome(drill: Drill, at: Int, children: view()) {
       <b>
         if is_right { "Right." } else { "Not quite." }
       </b>
-      <span>"You said {reply_text(drill.questions[at].puzzle, drill.replies[at])}."</span>
+      <span>"You said {reply_text(round.questions[at].puzzle, round.replies[at])}."</span>
     </p>
     <div class="row">
       children()
@@ -98,9 +99,9 @@ view Outcome(drill: Drill, at: Int, children: view()) {
         id="next"
         aria-describedby="outcome"
         on.keydown.enter={if event.repeat { event.prevent_default() }}
-        on.click={session.next(drill.kind)}
+        on.click={on.next()}
       >
-        if drill.is_over() { "See how you did" } else { "Next" }
+        if round.is_over() { "See how you did" } else { "Next" }
         <Icon name={icons.arrow_right}/>
       </button>
     </div>

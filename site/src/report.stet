@@ -2,47 +2,45 @@
 import icons { Icon }
 import ./clocks { clock_text, clocks }
 import ./diagram { Diagram }
-import ./drill { Drill, question_count }
 import ./feedback { asked_events }
 import ./habits { Habit }
 import ./highlights { Highlight, highlight_for }
 import ./marking { reply_text }
 import ./puzzles { Kind, Puzzle }
-import ./session
+import ./round { Round }
 
-pub view Report(drill: Drill) {
+// The children go beside the score.
+pub view Report(round: Round, on.show: Int, children: view()) {
   <header class="summary">
-    <p class="score"><b>"{drill.score()}"</b>" of {question_count}"</p>
+    <p class="score"><b>"{round.score()}"</b>" of {round.format.size}"</p>
     <div class="finding">
-      (headline, detail) = finding(drill)
+      (headline, detail) = finding(round)
       <h2 id="prompt" tabindex="-1">{headline}</h2>
       <p>{detail}</p>
     </div>
-    <button class="primary" on.click={session.start_again(drill.kind)}>
-      <Icon name={icons.rotate_ccw}/>"Ten more"
-    </button>
+    children()
   </header>
   <h3 class="divider">"Three histories came up twice"</h3>
-  for redraw, question in drill.questions key redraw {
+  for redraw, question in round.questions key redraw {
     original = question.original else continue
     <section class="twins">
-      <h4>{drill.change(original, redraw).headline}</h4>
-      <p>"Both times, {solution(drill.kind, question.puzzle)}."</p>
+      <h4>{round.change(original, redraw).headline}</h4>
+      <p>"Both times, {solution(round.kind, question.puzzle)}."</p>
       // The two share their highlights, so that only the stretching differs.
-      highlight = highlight_for(drill.kind, drill.questions[original].puzzle, [])
-      <Thumbnail drill={drill} at={original} highlight={highlight}/>
-      <Thumbnail drill={drill} at={redraw} highlight={highlight}/>
+      highlight = highlight_for(round.kind, round.questions[original].puzzle, [])
+      <Thumbnail round={round} at={original} highlight={highlight} on.show={on.show(value)}/>
+      <Thumbnail round={round} at={redraw} highlight={highlight} on.show={on.show(value)}/>
     </section>
   }
 }
 
-fn finding(drill: Drill) -> (Text, Text) {
-  if drill.worst_habit() is some(habit) {
-    count = drill.slips(habit).with_noun("wrong answer", "wrong answers")
+fn finding(round: Round) -> (Text, Text) {
+  if round.worst_habit() is some(habit) {
+    count = round.slips(habit).with_noun("wrong answer", "wrong answers")
     return ("Watch for {habit.title.lower_ascii()}", "It explains {count}. {habit.advice}")
   }
 
-  if drill.score() == question_count {
+  if round.score() == round.format.size {
     return ("No picture fooled you", "You followed the chains every time.")
   }
 
@@ -60,21 +58,21 @@ fn solution(kind: Kind, puzzle: Puzzle) -> Text {
   "{first} is {puzzle.answer().name} {second}"
 }
 
-view Thumbnail(drill: Drill, at: Int, highlight: Highlight) {
-  puzzle = drill.questions[at].puzzle
+view Thumbnail(round: Round, at: Int, highlight: Highlight, on.show: Int) {
+  puzzle = round.questions[at].puzzle
 
   <figure>
     <Diagram
       drawing={puzzle.drawing}
       highlight={highlight}
-      asked={asked_events(drill.kind, puzzle)}
+      asked={asked_events(round.kind, puzzle)}
       is_small
     />
-    <figcaption class.right={drill.is_right(at)}>
-      <Icon name={if drill.is_right(at) { icons.check } else { icons.x }}/>
-      <button class="link" on.click={session.show(drill.kind, at)}>"Question {at + 1}"</button>
+    <figcaption class.right={round.is_right(at)}>
+      <Icon name={if round.is_right(at) { icons.check } else { icons.x }}/>
+      <button class="link" on.click={on.show(at)}>"Question {at + 1}"</button>
       <span>
-        "You said {reply_text(puzzle, drill.replies[at])}, {if drill.is_right(at) { "rightly" } else { "wrongly" }}."
+        "You said {reply_text(puzzle, round.replies[at])}, {if round.is_right(at) { "rightly" } else { "wrongly" }}."
       </span>
     </figcaption>
   </figure>

@@ -50,7 +50,7 @@ pub fn set_level(level: Level) {
 }
 
 fn is_under_way(kind: Kind) -> Bool {
-  not sitting(kind).drill.replies.is_empty() or (kind == :clocks and not @draft.is_blank())
+  not sitting(kind).drill.round.replies.is_empty() or (kind == :clocks and not @draft.is_blank())
 }
 
 pub fn forget_habits() { @saved_record.set(Record {}) }
@@ -58,7 +58,7 @@ pub fn forget_habits() { @saved_record.set(Record {}) }
 // Replies to the question on the screen, if that's still waiting.
 pub fn reply(kind: Kind, given: Reply) {
   edit current = @sittings[Int(kind)]
-  if current.shown != current.drill.replies.size { return }
+  if current.shown != current.drill.round.replies.size { return }
   if kind == :clocks { @draft = Draft {} }
   meetings = current.drill.reply(given)
   @saved_record.change(it => for meeting in meetings { it.add(meeting) })
@@ -77,7 +77,7 @@ pub fn show(kind: Kind, at: Int) {
 pub fn next(kind: Kind) {
   var rng = new_rng(), current = sitting(kind)
   current.drill.advance(edit rng, @level, @record)
-  current.shown = if current.drill.is_over() { none } else { current.drill.latest() }
+  current.shown = if current.drill.round.is_over() { none } else { current.drill.round.latest() }
   @sittings[Int(kind)] = current
   Window.focus("prompt")
 }
