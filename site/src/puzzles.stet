@@ -158,7 +158,7 @@ fn suitable_pairs(history: History, trap: Habit?) -> List<(Int, Int)> {
   pairs
 }
 
-fn suits(history: History, first: Int, second: Int, trap: Habit?) -> Bool {
+pub fn suits(history: History, first: Int, second: Int, trap: Habit?) -> Bool {
   if find_chain(history, first, second) is some(chain) {
     return can_be_squeezed(history, first, second) and match trap {
       none => chain.size > 2
@@ -185,7 +185,7 @@ fn has_short_trail(history: History, from: Int, to: Int) -> Bool {
   false_trail(history, from, to) is some(trail) and trail.size <= short_trail
 }
 
-fn bait(
+pub fn bait(
   edit rng: Rng,
   kind: Kind,
   history: History,
@@ -220,7 +220,7 @@ fn bait(
 
 // A distance for two concurrent events. Ordered ones come both squeezed and far apart, so these do
 // too, or else the gap would give the answer away.
-fn near_or_far(edit rng: Rng) -> Int {
+pub fn near_or_far(edit rng: Rng) -> Int {
   if rng.below(2) == 0 { return far_apart(edit rng) }
 
   // A squeezed chain is two messages and one, two or three steps along a process. These match those
@@ -240,7 +240,7 @@ fn tempting_arrow(history: History, first: Int, second: Int) -> Message {
 }
 
 // Whether the trap's habit gives a wrong answer that no other habit would.
-fn Puzzle.is_tempting(self) -> Bool {
+pub fn Puzzle.is_tempting(self) -> Bool {
   claim if result { is_baited(self) }
 
   // An event that's level with another, or to the right of it, can't precede it.
@@ -293,7 +293,7 @@ fn is_honest_about(drawing: Drawing, event: Int) -> Bool {
   }
 }
 
-fn Puzzle.is_well_disguised(self) -> Bool {
+pub fn Puzzle.is_well_disguised(self) -> Bool {
   claim if result { is_disguised(self) }
 
   has_changed_sides = picture_answer(@disguise, @first, @second) == :after and @distance() >= 0
@@ -348,7 +348,7 @@ pub fn Puzzle.stretched(self, edit rng: Rng) -> Drawing {
 
 // A drawing in which two events look as different as they can. Concurrent ones change sides, to
 // end so far apart, and a chain that was squeezed is pulled long, or the other way round.
-fn opposite(edit rng: Rng, drawing: Drawing, first: Int, second: Int, apart: Int) -> Drawing {
+pub fn opposite(edit rng: Rng, drawing: Drawing, first: Int, second: Int, apart: Int) -> Drawing {
   claim result.history == drawing.history
 
   history = drawing.history

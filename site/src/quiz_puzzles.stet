@@ -1,0 +1,193 @@
+// The six puzzles of a quiz. A drill draws histories until one suits its trap, but these all have
+// to make do with the same one. `known` is the best picture that has been found of it so far.
+import random { Rng }
+import ./chains { are_concurrent }
+import ./drawing { Drawing, message_gap }
+import ./habits { Habit, level_distance, right_answer }
+import ./history { History }
+import ./puzzles { Puzzle, bait, is_baited, near_or_far, opposite, suits }
+import ./search { change_lacking, cheapest, cost_of, improved }
+import ./stretch { clutter, is_clear, scattered, visible_change }
+
+pub const puzzle_count = 6
+
+// A quiz needs a dozen pictures at once, so each gets a shorter search than Explore's does.
+const short_search = 3
+const trap_attempts = 12
+
+pub type Pair = (Int, Int)
+
+// Each two events that are on different processes, with the one that's listed earlier first.
+pub fn crossing_pairs(history: History) -> List<Pair> {
+  claim every pair: Pair {
+    result.has(pair) == (pair.0 < pair.1 and crosses(history, pair))
+  }
+
+  var pairs = List<Pair>()
+  for second in 0..history.size() {
+    for first in 0..second {
+      if history.process(first) != history.process(second) { pairs.push((first, second)) }
+    }
+  }
+
+  pairs
+}
+
+pub fn is_too_small(history: History) -> Bool { crossing_pairs(history).size < puzzle_count }
+
+spec fn crosses(history: History, pair: Pair) -> Bool {
+  history.has(pair.0) and history.has(pair.1) and history.process(pair.0) != history.process(pair.1)
+}
+
+fn asks(puzzle: Puzzle, pair: Pair) -> Bool {
+  (puzzle.first, puzzle.second) == pair or (puzzle.second, puzzle.first) == pair
+}
+
+fn is_unordered(history: History, pair: Pair) -> Bool {
+  claim result == are_concurrent(history, pair.0, pair.1)
+
+  right_answer(history, pair.0, pair.1) == :concurrent
+}
+
+// It's about two events of this history, on different processes. If it's called a trap, then it's
+// baited just as a drill's would be, in a clear picture.
+pub spec fn is_fit(history: History, puzzle: Puzzle) -> Bool {
+  puzzle.drawing.history == history
+    and crosses(history, (puzzle.first, puzzle.second))
+    and if puzzle.trap is not none { is_baited(puzzle) and is_clear(puzzle.drawing) }
+}
+
+pub spec fn are_different(puzzles: [Puzzle]) -> Bool {
+  every at, puzzle in puzzles {
+    every earlier in 0..at { not asks(puzzles[earlier], (puzzle.first, puzzle.second)) }
+  }
+}
+
+// If the history has concurrent pairs then one is asked about, and likewise for ordered ones.
+pub spec fn have_both_kinds(history: History, puzzles: [Puzzle]) -> Bool {
+  every pair: Pair {
+    if crosses(history, pair) {
+      any puzzle in puzzles {
+        are_concurrent(history, puzzle.first, puzzle.second)
+          == are_concurrent(history, pair.0, pair.1)
+      }
+    }
+  }
+}
+
+pub fn quiz_puzzles(edit rng: Rng, known: Drawing) -> List<Puzzle> {
+  require not is_too_small(known.history)
+  claim result.size == 6 and every puzzle in result { is_fit(known.history, puzzle) }
+  claim are_different(result) and have_both_kinds(known.history, result)
+
+  history = known.history
+  var puzzles = List<Puzzle>()
+  for habit in Habit.all {
+    if trap(edit rng, history, unasked(history, puzzles), habit) is some(puzzle) {
+      mix_in(edit rng, edit puzzles, puzzle)
+    }
+  }
+
+  for kind in [true, false] {
+    if puzzles.any(it => is_unordered(history, (it.first, it.second)) == kind) { continue }
+    pairs = crossing_pairs(history).filter(pair => is_unordered(history, pair) == kind)
+    if not pairs.is_empty() {
+      mix_in(edit rng, edit puzzles, plain(edit rng, known, puzzles, pairs))
+    }
+  }
+
+  while puzzles.size < puzzle_count {
+    mix_in(edit rng, edit puzzles, plain(edit rng, known, puzzles, unasked(history, puzzles)))
+  }
+
+  puzzles
+}
+
+fn unasked(history: History, puzzles: [Puzzle]) -> List<Pair> {
+  crossing_pairs(history).filter(pair => not puzzles.any(puzzle => asks(puzzle, pair)))
+}
+
+// Gives a puzzle a drawn place among the others, and draws which of its events is named first.
+fn mix_in(edit rng: Rng, edit puzzles: List<Puzzle>, puzzle: Puzzle) {
+  at = rng.below(puzzles.size + 1)
+  puzzles.insert(at, if rng.below(2) == 0 { puzzle.swapped() } else { copy puzzle })
+}
+
+// A trap for this habit on one of these pairs, if a clear picture is found that baits it. One whose
+// redraw looks as different as a drill's would is preferred.
+fn trap(edit rng: Rng, history: History, pairs: [Pair], habit: Habit) -> Puzzle? {
+  var suited =
+    pairs.flat_map(it => [it, (it.1, it.0)]).filter(it => suits(history, it.0, it.1, habit))
+  if suited.is_empty() { return none }
+  rng.shuffle(edit suited)
+  var found: Puzzle? = none
+  for attempt in 0..trap_attempts {
+    pair = suited[attempt % suited.size]
+    start = bait(edit rng, :relations, history, pair.0, pair.1, habit)
+    drawing = improved(edit rng, start, it => {
+      (
+        if undisguised(it, pair, habit).is_tempting() { 0 } else { 1 },
+        0,
+        clutter(history, it.places),
+      )
+    })
+
+    puzzle = undisguised(drawing, pair, habit)
+    if not (is_clear(drawing) and puzzle.is_tempting()) { continue }
+    finished = Puzzle { ..puzzle, disguise: best_opposite(edit rng, puzzle, starts: 1) }
+    if finished.is_well_disguised() { return finished }
+    found = finished
+  }
+
+  found
+}
+
+// A question on one of these pairs, in a picture of its own that isn't aimed at anything. It
+// leaves no doubt which event is on the left, so that a reply can be diagnosed.
+fn plain(edit rng: Rng, known: Drawing, others: [Puzzle], pairs: [Pair]) -> Puzzle {
+  pair = pairs[rng.below(pairs.size)]
+  used = others.map(it => it.drawing.places) + [known.places]
+  drawing = cheapest(
+    edit rng,
+    known,
+    (edit dice) => scattered(edit dice, known.history),
+    it => {
+      is_nearly_level = 0 < (it.places[pair.1] - it.places[pair.0]).abs() < message_gap
+      cost_of(it, lack: if used.has(it.places) or is_nearly_level { 1 } else { 0 })
+    },
+    starts: short_search,
+  )
+
+  puzzle = undisguised(drawing, pair, none)
+  Puzzle { ..puzzle, disguise: best_opposite(edit rng, puzzle) }
+}
+
+fn undisguised(drawing: Drawing, pair: Pair, trap: Habit?) -> Puzzle {
+  Puzzle { drawing, disguise: drawing, first: pair.0, second: pair.1, trap }
+}
+
+// A picture in which a puzzle's events look different, as far as there's room. Its last resort is
+// to work from the disguise.
+pub fn best_opposite(edit rng: Rng, puzzle: Puzzle, starts: Int = short_search) -> Drawing {
+  claim result.history == puzzle.drawing.history
+
+  Puzzle { drawing, disguise, first, second, .. } = puzzle
+  can_turn = puzzle.answer() == :concurrent
+  cheapest(
+    edit rng,
+    disguise,
+    (edit dice) => opposite(edit dice, drawing, first, second, near_or_far(edit dice)),
+    it => cost_of(it, lack: likeness(puzzle, it, can_turn)),
+    starts: starts,
+  )
+}
+
+// It's 0 once the gap between the two events has visibly changed, and they've changed sides if
+// they can.
+fn likeness(puzzle: Puzzle, other: Drawing, can_turn: Bool) -> Int {
+  before = puzzle.distance()
+  after = other.places[puzzle.second] - other.places[puzzle.first]
+  unmoved = max(visible_change - (after - before).abs(), 0)
+  unturned = max(level_distance + if before >= 0 { after } else { -after }, 0)
+  change_lacking(puzzle.drawing, other) + unmoved + if can_turn { unturned } else { 0 }
+}
