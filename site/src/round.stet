@@ -5,6 +5,7 @@ import ./puzzles { Kind, Puzzle }
 
 pub table Format | size: Int {
   drill          | 10
+  quiz           | 8
 }
 
 // `original` is the place in the round of the question that this one redraws.
