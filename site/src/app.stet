@@ -11,6 +11,7 @@ import ./primer { Primer }
 import ./progress { Progress }
 import ./puzzles { Kind }
 import ./question { Question }
+import ./quizzing
 import ./report { Report }
 import ./session
 
@@ -38,7 +39,11 @@ var listener = shortcuts.Listener()
 
 fn run(shortcut: Shortcut) {
   match shortcut {
-    :answer(answer) => if @mode == :relate { session.reply(:relations, :relation(answer)) }
+    :answer(answer) => match @mode {
+      :relate => session.reply(:relations, :relation(answer))
+      :clocks => {}
+      :explore => quizzing.reply(answer)
+    }
     :help => @shows_primer = true
   }
 }

@@ -10,7 +10,8 @@ import ./highlights { Highlight }
 import ./history { History }
 import ./levels { Level }
 import ./notation { write_history }
-import ./notices { Apology }
+import ./notices { Apology, TooSmall }
+import ./quizzing { Quizzing }
 import ./search { Shortfall, best_picture, best_stretch, shortfall }
 import ./session
 import ./stretch { Poses, is_clear }
@@ -22,6 +23,7 @@ type Source = generated(Poses) | own(Drawing)
 var source = Source.generated(fresh(session.level))
 var drawing = first_picture(@source)
 var lacking = Shortfall {}
+var is_quiz_refused = false
 var history_count = 1
 var picked: List<Int> = []
 
@@ -47,14 +49,16 @@ fn show(next: Source) {
   @drawing = first_picture(next)
   @source = next
   @lacking = Shortfall { is_cluttered: not is_clear(@drawing) }
+  @is_quiz_refused = false
   @history_count += 1
   @picked = []
 }
 
 fn start_again() { show(:generated(fresh(session.level))) }
 
+// Cancel and Leave quiz both go back to the picture as it was, so it's kept for them.
 pub fn follow_size() {
-  if @source is :generated(_) and not @is_editing { start_again() }
+  if @source is :generated(_) and not (@is_editing or quizzing.is_on) { start_again() }
 }
 
 fn begin_editing() {
@@ -72,6 +76,15 @@ fn draw(own: History) {
   var rng = new_rng()
   show(:own(best_picture(edit rng, own)))
   end_editing()
+}
+
+fn start_quiz() {
+  @is_quiz_refused = not quizzing.start(first_picture(@source))
+}
+
+fn leave_quiz() {
+  quizzing.stop()
+  Window.focus("quiz")
 }
 
 fn stretch() {
@@ -99,6 +112,10 @@ live highlight = match @picked {
 }
 
 pub view Explore() {
+  if quizzing.is_on { <Quizzing on.leave={leave_quiz()}/> } else { <Sandbox/> }
+}
+
+view Sandbox() {
   <header class="prompt">
     <h2>"Pull a history around"</h2>
     if not @is_editing {
@@ -108,9 +125,13 @@ pub view Explore() {
         <button id="edit" on.click={begin_editing()}>
           <Icon name={icons.pencil}/>"Edit history"
         </button>
+        <button id="quiz" on.click={start_quiz()}>
+          <Icon name={icons.graduation_cap}/>"Quiz me"
+        </button>
       </div>
     }
   </header>
+  if @is_quiz_refused and not @is_editing { <TooSmall/> }
   if @is_editing {
     <Editor text={edit @typed} on.draw={draw(value)} on.cancel={end_editing()}/>
   }

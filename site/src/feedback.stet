@@ -22,7 +22,11 @@ pub view Lessons(round: Round, at: Int) {
     for index, mistake in mistakes key index {
       <Diagnosis history={question.puzzle.drawing.history} mistake={mistake} kind={round.kind}/>
     }
-    if mistakes.is_empty() and question.original is none { <Praise trap={question.puzzle.trap}/> }
+    // A quiz's question with no trap is just plain, and its picture needn't tell the truth.
+    is_plain = round.format == :quiz and question.puzzle.trap is none
+    if mistakes.is_empty() and question.original is none and not is_plain {
+      <Praise trap={question.puzzle.trap}/>
+    }
     <p class="muted">"Drag any event. The picture will change, and the answer won’t."</p>
   </div>
 }

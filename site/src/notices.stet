@@ -9,7 +9,13 @@ pub view Apology(shortfall: Shortfall) {
   }
   if shortfall.is_unchanged {
     <p class="alert warning" role="status">
-      "The page couldn’t find room to stretch this picture visibly."
+      "The page couldn’t find room to stretch this history visibly."
     </p>
   }
+}
+
+pub view TooSmall() {
+  <p class="alert warning" role="status">
+    "This history is too small for a quiz, which needs six pairs of events on different processes."
+  </p>
 }

@@ -1,4 +1,4 @@
-// One question of a drill: the prompt, the diagram, and then the reply or how it went.
+// One question of a drill or a quiz: the prompt, the diagram, and then the reply or how it went.
 import icons { Icon }
 import ./clock_question { ClockEvidence, ClockForm, ClockPrompt }
 import ./dice { new_rng }
@@ -6,8 +6,11 @@ import ./feedback { Lessons, asked_events }
 import ./habits { Answer }
 import ./highlights { Highlight, highlight_for }
 import ./marking { reply_text }
+import ./notices { Apology }
+import ./quiz_puzzles { best_opposite }
 import ./relation_question { RelationChoices, RelationEvidence, RelationPrompt }
 import ./round { Round }
+import ./search { Shortfall, shortfall }
 import ./session
 import ./stretchy { Stretchy }
 
@@ -26,16 +29,31 @@ pub view Question(round: Round, at: Int, on.answer: Answer, on.next) {
   var drawing = @puzzle.drawing
   live is_stretched = @drawing.places != @puzzle.drawing.places
 
+  // Only a quiz's pictures can fall short. A redraw mustn't give itself away before it's answered.
+  var last_stretch: Shortfall? = none
+  live lacking = @last_stretch else {
+    own = shortfall(@puzzle.disguise, @puzzle.drawing)
+    is_unmasked = @is_answered and round.questions[at].original is not none
+    Shortfall { ..own, is_unchanged: own.is_unchanged and is_unmasked }
+  }
+
   // A redraw goes back to how its history was first drawn.
   fn stretch() {
     var rng = new_rng()
-    @drawing = if @is_stretched {
-      @puzzle.drawing
-    } else if round.questions[at].original is not none {
+    if @is_stretched {
+      (@drawing, @last_stretch) = (@puzzle.drawing, none)
+      return
+    }
+
+    @drawing = if round.questions[at].original is not none {
       @puzzle.disguise
+    } else if round.format == :quiz {
+      best_opposite(edit rng, @puzzle)
     } else {
       @puzzle.stretched(edit rng)
     }
+
+    @last_stretch = shortfall(@puzzle.drawing, @drawing)
   }
 
   <header class="prompt">
@@ -53,6 +71,7 @@ pub view Question(round: Round, at: Int, on.answer: Answer, on.next) {
     can_drag={@is_answered}
     on.pick={if not @is_answered { session.count_up_to(@history, value) }}
   />
+  <Apology shortfall={@lacking}/>
   if @is_answered {
     <Outcome round={round} at={at} on.next={on.next()}>
       <button on.click={stretch()}>

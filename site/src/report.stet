@@ -1,4 +1,5 @@
-// The end of a drill: the score, the habits that showed, and each redraw beside its original.
+// The end of a drill or a quiz: the score, the habits that showed, and each redraw beside its
+// original.
 import icons { Icon }
 import ./clocks { clock_text, clocks }
 import ./diagram { Diagram }
@@ -6,8 +7,10 @@ import ./feedback { asked_events }
 import ./habits { Habit }
 import ./highlights { Highlight, highlight_for }
 import ./marking { reply_text }
+import ./notices { Apology }
 import ./puzzles { Kind, Puzzle }
 import ./round { Round }
+import ./search { shortfall }
 
 // The children go beside the score.
 pub view Report(round: Round, on.show: Int, children: view()) {
@@ -20,7 +23,12 @@ pub view Report(round: Round, on.show: Int, children: view()) {
     </div>
     children()
   </header>
-  <h3 class="divider">"Three histories came up twice"</h3>
+  <h3 class="divider">
+    match round.format {
+      :drill => "Three histories came up twice"
+      :quiz => "Two questions came up twice"
+    }
+  </h3>
   for redraw, question in round.questions key redraw {
     original = question.original else continue
     <section class="twins">
@@ -31,6 +39,7 @@ pub view Report(round: Round, on.show: Int, children: view()) {
       <Thumbnail round={round} at={original} highlight={highlight} on.show={on.show(value)}/>
       <Thumbnail round={round} at={redraw} highlight={highlight} on.show={on.show(value)}/>
     </section>
+    <Apology shortfall={shortfall(question.puzzle.drawing, question.puzzle.disguise)}/>
   }
 }
 
