@@ -65,7 +65,8 @@ pub view Diagram(
           />
         }
       </svg>
-      for id in by_lane(@history) {
+      // This is the order in which the Tab key and a screen reader meet the events.
+      for id in @history.by_name() {
         <div class="spot" style.left="{x(drawing, id)}%" style.top="{y(drawing, id)}%">
           <button
             class="plain event"
@@ -163,11 +164,6 @@ fn y(drawing: Drawing, event: Int) -> F64 {
 
 fn lane_y(history: History, process: Int) -> F64 {
   (F64(process) + 0.5) * 100.0 / F64(history.process_count)
-}
-
-// The order in which the Tab key and a screen reader meet the events.
-fn by_lane(history: History) -> List<Int> {
-  history.all().sorted_by(event => history.process(event))
 }
 
 // An event's clock goes on the side that its arrow leaves free.

@@ -68,6 +68,9 @@ pub fn History.all(self) -> List<Int> {
   List.filled_by(@events.size, event => event)
 }
 
+// The events in the order of their names, which is the same however they're listed.
+pub fn History.by_name(self) -> List<Int> { @all().sorted_by(event => @process(event)) }
+
 pub fn History.receiver(self, send: Int) -> Int? {
   claim every receive, event in @events { (result == receive) == (event.sender == send) }
 
