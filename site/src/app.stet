@@ -1,4 +1,5 @@
 import icons { Icon }
+import router
 import widgets/dialog
 import widgets/shortcuts { Command }
 import widgets/tabs
@@ -7,6 +8,8 @@ import ./diagram { Arrowhead }
 import ./explore { Explore }
 import ./habits { Answer }
 import ./levels { Level }
+import ./links { read_link }
+import ./notices { BrokenLink }
 import ./primer { Primer }
 import ./progress { Progress }
 import ./puzzles { Kind }
@@ -14,6 +17,7 @@ import ./question { Question }
 import ./quizzing
 import ./report { Report }
 import ./session
+import ./share { forget_link }
 
 // A student's habits are only forgotten once they've said that they're sure.
 claim before session.forget_habits() { dialog.confirm returned true }
@@ -36,6 +40,22 @@ const commands: List<Command<Shortcut>> = [
 var mode = Mode.relate
 var shows_primer = false
 var listener = shortcuts.Listener()
+var is_link_broken = false
+
+// A link may also be pasted into a tab that's already open.
+task open_link {
+  restart on router.fragment()
+
+  @is_link_broken = false
+  if router.fragment().is_empty() { return }
+  if read_link(router.fragment()) is some(link) {
+    explore.open(link)
+    @mode = :explore
+  } else {
+    @is_link_broken = true
+    @mode = :relate
+  }
+}
 
 fn run(shortcut: Shortcut) {
   match shortcut {
@@ -84,6 +104,7 @@ view Page() {
     </header>
     <main>
       <tabs.Panel id="modes" class="sheet">
+        if @is_link_broken { <BrokenLink on.dismiss={forget_link()}/> }
         if @mode.kind is some(kind) { <Sitting kind={kind}/> } else { <Explore/> }
       </tabs.Panel>
     </main>

@@ -9,11 +9,13 @@ import ./evidence { ClockComparison, Name, Relation }
 import ./highlights { Highlight }
 import ./history { History }
 import ./levels { Level }
+import ./links { Link }
 import ./notation { write_history }
 import ./notices { Apology, TooSmall }
 import ./quizzing { Quizzing }
 import ./search { Shortfall, best_picture, best_stretch, shortfall }
 import ./session
+import ./share { Share, forget_link }
 import ./stretch { Poses, is_clear }
 import ./stretchy { Stretchy }
 
@@ -30,6 +32,8 @@ var picked: List<Int> = []
 // What's in the box, while the history is being edited.
 var typed = ""
 var is_editing = false
+
+var is_sharing = false
 
 live history = @drawing.history
 
@@ -56,6 +60,21 @@ fn show(next: Source) {
 
 fn start_again() { show(:generated(fresh(session.level))) }
 
+fn new_history() {
+  forget_link()
+  start_again()
+}
+
+// The shared picture is shown just as it is, even if it has been dragged into a mess.
+pub fn open(link: Link) {
+  var rng = new_rng()
+  shared = link.drawing
+  show(:own(if is_clear(shared) { shared } else { best_picture(edit rng, shared.history) }))
+  @drawing = shared
+  (@is_editing, @is_sharing) = (false, false)
+  if link.purpose == :quiz { start_quiz() } else { quizzing.stop() }
+}
+
 // Cancel and Leave quiz both go back to the picture as it was, so it's kept for them.
 pub fn follow_size() {
   if @source is :generated(_) and not (@is_editing or quizzing.is_on) { start_again() }
@@ -75,6 +94,7 @@ fn end_editing() {
 fn draw(own: History) {
   var rng = new_rng()
   show(:own(best_picture(edit rng, own)))
+  forget_link()
   end_editing()
 }
 
@@ -84,6 +104,7 @@ fn start_quiz() {
 
 fn leave_quiz() {
   quizzing.stop()
+  forget_link()
   Window.focus("quiz")
 }
 
@@ -121,19 +142,23 @@ view Sandbox() {
     if not @is_editing {
       <div class="row">
         <button on.click={stretch()}><Icon name={icons.move_horizontal}/>"Stretch it"</button>
-        <button on.click={start_again()}><Icon name={icons.dices}/>"New history"</button>
+        <button on.click={new_history()}><Icon name={icons.dices}/>"New history"</button>
         <button id="edit" on.click={begin_editing()}>
           <Icon name={icons.pencil}/>"Edit history"
         </button>
         <button id="quiz" on.click={start_quiz()}>
           <Icon name={icons.graduation_cap}/>"Quiz me"
         </button>
+        <button on.click={@is_sharing = true}><Icon name={icons.link}/>"Share"</button>
       </div>
     }
   </header>
   if @is_quiz_refused and not @is_editing { <TooSmall/> }
   if @is_editing {
     <Editor text={edit @typed} on.draw={draw(value)} on.cancel={end_editing()}/>
+  }
+  if @is_sharing {
+    <Share drawing={@drawing} on.close={@is_sharing = false}/>
   }
   <Stretchy
     key={@history_count}
