@@ -115,6 +115,8 @@ fn stretch() {
     :own(best) => best_stretch(edit rng, @drawing, best)
   }
 
+  // A stretch may come upon a clear picture that the first search missed.
+  if @source is :own(best) and not is_clear(best) { @source = :own(after) }
   @lacking = shortfall(@drawing, after)
   @drawing = after
 }

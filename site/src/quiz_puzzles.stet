@@ -7,13 +7,13 @@ import ./habits { Habit, level_distance, right_answer }
 import ./history { History }
 import ./puzzles { Puzzle, bait, is_baited, near_or_far, opposite, suits }
 import ./search { change_lacking, cheapest, cost_of, improved }
-import ./stretch { clutter, is_clear, scattered, visible_change }
+import ./stretch { is_clear, scattered, visible_change }
 
 pub const puzzle_count = 6
 
 // A quiz needs a dozen pictures at once, so each gets a shorter search than Explore's does.
 const short_search = 3
-const trap_attempts = 12
+const trap_attempts = 20
 
 pub type Pair = (Int, Int)
 
@@ -83,7 +83,9 @@ pub fn quiz_puzzles(edit rng: Rng, known: Drawing) -> List<Puzzle> {
   history = known.history
   var puzzles = List<Puzzle>()
   for habit in Habit.all {
-    if trap(edit rng, history, unasked(history, puzzles), habit) is some(puzzle) {
+    // If no picture at all was found that's clear, there's no hope of one that's also a trap.
+    if is_clear(known)
+        and trap(edit rng, history, unasked(history, puzzles), habit) is some(puzzle) {
       mix_in(edit rng, edit puzzles, puzzle)
     }
   }
@@ -118,20 +120,17 @@ fn mix_in(edit rng: Rng, edit puzzles: List<Puzzle>, puzzle: Puzzle) {
 fn trap(edit rng: Rng, history: History, pairs: [Pair], habit: Habit) -> Puzzle? {
   var suited =
     pairs.flat_map(it => [it, (it.1, it.0)]).filter(it => suits(history, it.0, it.1, habit))
-  if suited.is_empty() { return none }
   rng.shuffle(edit suited)
-  var found: Puzzle? = none
-  for attempt in 0..trap_attempts {
-    pair = suited[attempt % suited.size]
+  var found: Puzzle? = none, attempts = 0
+  while attempts < trap_attempts and suited.pop() is some(pair) {
+    // Many pairs can't be posed as the trap needs. Those are dropped, and use up no attempt.
     start = bait(edit rng, :relations, history, pair.0, pair.1, habit)
-    drawing = improved(edit rng, start, it => {
-      (
-        if undisguised(it, pair, habit).is_tempting() { 0 } else { 1 },
-        0,
-        clutter(history, it.places),
-      )
-    })
+    if not undisguised(start, pair, habit).is_tempting() { continue }
+    suited.insert(0, pair)
+    attempts += 1
 
+    drawing =
+      improved(edit rng, start, it => cost_of(it), it => undisguised(it, pair, habit).is_tempting())
     puzzle = undisguised(drawing, pair, habit)
     if not (is_clear(drawing) and puzzle.is_tempting()) { continue }
     finished = Puzzle { ..puzzle, disguise: best_opposite(edit rng, puzzle, starts: 1) }

@@ -45,12 +45,14 @@ test "a trap is set just where the history has room for it" {
   (text, expected) = each(
     (long_chain, ""),
     ("A: 3, B: 3", "position"),
+    ("A: 6, B: 2, C: 7, C1 -> A4", "position backward"),
+    ("A: 4, B: 6, C: 4, A1 -> C4, A2 -> B5", "position backward"),
     ("A: 2, B: 3, A1 -> B3", "backward"),
     ("A: 1, B: 2, C: 2, A1 -> B1, B2 -> C1", "indirect"),
     ("A: 1, B: 8, C: 1, A1 -> B1, B8 -> C1", ""),
   )
 
-  expect traps(set_on(text, each(0..10))).map(it => it.name).join(" ") == expected
+  expect traps(set_on(text, each(0..20))).map(it => it.name).join(" ") == expected
 }
 
 test "a history's only concurrent pair, or its only ordered one, is always asked about" {

@@ -37,8 +37,13 @@ pub fn cost_of(drawing: Drawing, lack: Int = 0) -> Cost {
   (min(mess, 1), lack, mess)
 }
 
-// Drags events at random, and keeps each drag that lowers the cost.
-pub fn improved(edit rng: Rng, start: Drawing, cost: fn(Drawing) -> Cost) -> Drawing {
+// Drags events at random, and keeps each drag that lowers the cost and is allowed.
+pub fn improved(
+  edit rng: Rng,
+  start: Drawing,
+  cost: fn(Drawing) -> Cost,
+  allows: fn(Drawing) -> Bool,
+) -> Drawing {
   claim result.history == start.history
 
   var best = start, least = cost(start)
@@ -48,7 +53,7 @@ pub fn improved(edit rng: Rng, start: Drawing, cost: fn(Drawing) -> Cost) -> Dra
     limit = if rng.below(2) == 0 { width / 10 } else { width / 2 }
     tried = best.dragged(event, best.places[event] + rng.between(-limit, limit))
     price = cost(tried)
-    if price < least { (best, least) = (tried, price) }
+    if price < least and allows(tried) { (best, least) = (tried, price) }
   }
 
   best
@@ -67,12 +72,12 @@ pub fn cheapest(
 
   var best = known
   for _ in 0..starts {
-    tried = improved(edit rng, Drawing(known.history, start(edit rng).places), cost)
+    tried = improved(edit rng, Drawing(known.history, start(edit rng).places), cost, _ => true)
     if cost(tried) == perfect { return tried }
     if cost(tried) < cost(best) { best = tried }
   }
 
-  improved(edit rng, best, cost)
+  improved(edit rng, best, cost, _ => true)
 }
 
 pub fn best_picture(edit rng: Rng, history: History) -> Drawing {

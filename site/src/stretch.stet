@@ -161,12 +161,17 @@ table Screen | unit: F64 | lane_height: F64 | clearance: F64 {
   phone      | 0.3       | 96.0             | 16.0
 }
 
+const widest_clearance = 60
+
+expect Screen.all.all(screen => F64(widest_clearance) * screen.unit >= screen.clearance)
+
 // How badly arrows brush past events that they have nothing to do with. It's 0 if none does.
 pub fn clutter(history: History, places: [Int]) -> Int {
   var total = 0.0
   for message in history.messages() {
     for event in 0..places.size {
       if event == message.send or event == message.receive { continue }
+      if is_well_away(history, places, event, message) { continue }
       for screen in Screen.all {
         distance = distance_to_arrow(history, places, screen, event, message)
         total += max(screen.clearance - distance, 0.0)
@@ -175,6 +180,16 @@ pub fn clutter(history: History, places: [Int]) -> Int {
   }
 
   total.to_int_clamped(0, 10_000)
+}
+
+// Most events are beyond an arrow's ends by more than any screen's clearance, and needn't be
+// measured.
+fn is_well_away(history: History, places: [Int], event: Int, message: Message) -> Bool {
+  (one, other) = (history.process(message.send), history.process(message.receive))
+  not (min(one, other) <= history.process(event) <= max(one, other)
+    and places[message.send] - widest_clearance
+      < places[event]
+      < places[message.receive] + widest_clearance)
 }
 
 fn distance_to_arrow(
