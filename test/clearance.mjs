@@ -5,7 +5,7 @@
 import assert from "node:assert/strict";
 import { withSite } from "./support/chromium.mjs";
 import { distanceToLine } from "./support/lines.mjs";
-import { press, pressAndMeasure } from "./support/page.mjs";
+import { fillIn, press, pressAndMeasure, texts } from "./support/page.mjs";
 
 const shaftWidth = 2;
 
@@ -52,6 +52,34 @@ async function explore(page, where) {
   }
 }
 
+// These have room, so the page has nothing to own up to. The second has only two processes.
+const typed = [
+  "A: 4, B: 7, C: 4, A1 -> B2, B1 -> A2, B4 -> C3, B5 -> A4, C2 -> B7",
+  "A: 7, B: 6, A1 -> B6, B1 -> A7, A3 -> B3",
+];
+
+async function bringDiagrams(page, where) {
+  for (const text of typed) {
+    await page.run(press, "Edit history");
+    await page.run(fillIn, text);
+    let before = await page.run(pressAndMeasure, "Draw it");
+    for (let count = 1; count <= 200; count++) {
+      const after = await page.run(pressAndMeasure, "Stretch it");
+      expectStretch(before, after, `${where}, stretch ${count} of ${text}`);
+      before = after;
+    }
+
+    await page.run(press, "Quiz me");
+    for (let count = 1; count <= 8; count++) {
+      const asked = await page.run(pressAndMeasure, "Concurrent");
+      expectStretch(asked, await page.run(pressAndMeasure, "Stretch"), `${where}, question ${count} on ${text}`);
+      await page.run(press, count < 8 ? "Next" : "See how you did");
+    }
+    assert.deepEqual(await page.run(texts, ".alert"), []);
+    await page.run(press, "Leave quiz");
+  }
+}
+
 // A picture is tightest at 360 pixels, where three lanes are closer than four, and at 641, where the
 // circles grow to their full size.
 const screens = [[1280, "Large"], [641, "Large"], [360, "Large"], [360, "Medium"]];
@@ -59,6 +87,6 @@ const screens = [[1280, "Large"], [641, "Large"], [360, "Large"], [360, "Medium"
 await withSite(process.env.SITE, (open) => Promise.all(screens.map(async ([width, size], seed) => {
   const page = await open({ width, scheme: "light", motion: "reduce", seed });
   await page.run(press, size);
-  for (const visit of [sitDrills, explore]) await visit(page, `${size} at ${width} pixels`);
+  for (const visit of [sitDrills, explore, bringDiagrams]) await visit(page, `${size} at ${width} pixels`);
   await page.close();
 })));

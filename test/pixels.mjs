@@ -6,7 +6,7 @@
 import assert from "node:assert/strict";
 import { withSite } from "./support/chromium.mjs";
 import { checkLines } from "./support/lines.mjs";
-import { askedNames, count, describeDiagram, press } from "./support/page.mjs";
+import { askedNames, count, describeDiagram, fillIn, press } from "./support/page.mjs";
 import { checkShading } from "./support/shading.mjs";
 import { backwardAnswer } from "./support/student.mjs";
 
@@ -77,6 +77,11 @@ async function tour(page, device) {
   await expectToSee(["message", "future"], "a picked event");
   await click(arrow.to.name);
   await expectToSee(["message", "chain"], "two picked events");
+
+  await click("Edit history");
+  await page.run(fillIn, "A: 8, B: 8, A2 -> B3, B5 -> A7");
+  for (const label of ["Draw it", "A2", "A7"]) await click(label);
+  await expectToSee(["message", "chain"], "a typed history of 16 events");
 
   await click("How it works");
   await expectToSee(["message", "chain"], "the primer", "dialog .diagram");

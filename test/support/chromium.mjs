@@ -90,6 +90,7 @@ async function open(sendToBrowser, url, { width, scheme, motion, seed }) {
   const send = (method, params) => sendToBrowser(method, params, sessionId);
 
   await send("Page.enable");
+  await send("Performance.enable", { timeDomain: "threadTicks" });
   await send("Emulation.setDeviceMetricsOverride", {
     width, height: 900, deviceScaleFactor: scale, mobile: false,
   });
@@ -119,6 +120,12 @@ async function open(sendToBrowser, url, { width, scheme, motion, seed }) {
       });
       const pixel = decodePng(Buffer.from(data, "base64"));
       return ({ x, y }) => pixel(Math.floor(x * scale), Math.floor(y * scale));
+    },
+
+    // How long the page has spent working. Unlike the clock, this hardly depends on the machine's load.
+    async secondsBusy() {
+      const { metrics } = await send("Performance.getMetrics");
+      return metrics.find(({ name }) => name === "TaskDuration").value;
     },
 
     close: () => sendToBrowser("Target.disposeBrowserContext", context),

@@ -89,6 +89,26 @@ export async function pressAndMeasure(label) {
   return { events, arrows };
 }
 
+// Fills in the box that Edit history opens.
+export async function fillIn(text) {
+  await new Promise(requestAnimationFrame);
+  const box = document.querySelector("textarea");
+  box.value = text;
+  box.dispatchEvent(new InputEvent("input", { bubbles: true }));
+}
+
+export async function texts(selector) {
+  await new Promise(requestAnimationFrame);
+  return [...document.querySelectorAll(selector)].map((element) => element.textContent);
+}
+
+// Goes to a link without loading the page again, as pasting it into an open tab does.
+export function follow(link) {
+  const changed = new Promise((resolve) => addEventListener("hashchange", () => resolve(), { once: true }));
+  location.href = link;
+  return changed;
+}
+
 export function askedNames() {
   return [...document.querySelectorAll("h2 .name")].map((name) => name.textContent);
 }
