@@ -1,6 +1,6 @@
 // A history as someone writes it down: how many events each process has, and its messages, in any
 // order. Unlike a `History`, an outline may make no sense.
-import ./history { Event, History, max_events, max_processes, process_name }
+import ./history { Event, History, max_events, max_processes, numbers_follow_steps, process_name }
 
 pub const max_lane_events = 8
 
@@ -164,15 +164,51 @@ fn Outline.played(self) -> History fails Flaw {
 
   var history = History(@lanes.size)
   loop {
+    invariant @begins_with(history)
+
     due = @lanes.map(lane => next_on(history, lane.process)).filter(label => @has(label))
-    if due.is_empty() { return history }
+    if due.is_empty() {
+      proof labels_differ(history)
+      return history
+    }
+
     next = due
         .filter(label => @awaited(history, label) is none)
         .min_by(it => (it.number, it.process))
       else fail :circular(@loop_behind(history, due[0]))
-    sender = @sender(next).map(send => history.lane(send.process)[send.number - 1])
-    if not history.add(Event { process: next.process, sender }) { panic("a due event was refused") }
+    @play(edit history, next)
   }
+}
+
+// The history has only listed events, and each of them receives just what the outline says.
+spec fn Outline.begins_with(self, history: History) -> Bool {
+  history.process_count == @lanes.size
+    and every lane in @lanes {
+      history.count_before(history.size(), lane.process) <= lane.count
+    }
+    and every at, event in history.events {
+      @sender(label_of(history, at)) == event.sender.map(send => label_of(history, send))
+    }
+}
+
+proof fn labels_differ(history: History) {
+  claim every one in 0..history.size() {
+    every other in 0..history.size() {
+      if label_of(history, one) == label_of(history, other) { one == other }
+    }
+  } by {
+    numbers_follow_steps(history, one, other)
+    numbers_follow_steps(history, other, one)
+  }
+}
+
+fn Outline.play(self, edit history: History, next: Label) {
+  proved require @has_lawful_lanes() and @begins_with(history)
+  proved require @has(next) and next == next_on(history, next.process)
+  claim @begins_with(history)
+
+  sender = @sender(next).map(send => history.lane(send.process)[send.number - 1])
+  if not history.add(Event { process: next.process, sender }) { panic("a due event was refused") }
 }
 
 fn next_on(history: History, process: Int) -> Label {
@@ -192,8 +228,19 @@ fn Outline.awaited(self, history: History, event: Label) -> Label? {
 // Every process is stuck, so each event that's still to come waits for another. Going back from
 // one to the next has to come round.
 fn Outline.loop_behind(self, history: History, start: Label) -> List<Label> {
+  proved require @has_lawful_arrows() and @has(start) and not has_happened(history, start)
+  proved require every lane in @lanes {
+    next = next_on(history, lane.process)
+    if @has(next) { @awaited(history, next) is not none }
+  }
+
+  claim @is_loop(result)
+
   var trail: List<Label> = [start]
   loop {
+    invariant trail.size > 0 and @has(trail[0]) and not has_happened(history, trail[0])
+    invariant every at in 1..trail.size { @is_step(trail[at - 1], trail[at]) }
+
     event = trail[0]
     cause = @awaited(history, event) else Label { ..event, number: event.number - 1 }
     if trail.find(cause) is some(at) { return [cause] + trail[..at] }

@@ -5,9 +5,7 @@ import ./drawing { Drawing }
 import ./habits { Answer, Habit }
 import ./history { History }
 import ./puzzles { Puzzle }
-import ./quiz_puzzles {
-  are_different, have_both_kinds, is_fit, is_too_small, puzzle_count, quiz_puzzles,
-}
+import ./quiz_puzzles { are_fit, have_both_kinds, is_too_small, puzzle_count, quiz_puzzles }
 import ./round { Question, Round }
 import ./search { change_lacking }
 
@@ -15,8 +13,7 @@ pub type Quiz { pub readonly round: Round, history: History, puzzles: List<Puzzl
   claim @round.format == :quiz and @round.kind == :relations
   // Only the latest question can be waiting for its reply.
   claim 1 <= @round.questions.size <= 8 and 0 <= @round.questions.size - @round.replies.size <= 1
-  claim @puzzles.size == 6 and every puzzle in @puzzles { is_fit(@history, puzzle) }
-  claim are_different(@puzzles) and have_both_kinds(@history, @puzzles)
+  claim @puzzles.size == 6 and are_fit(@history, @puzzles) and have_both_kinds(@history, @puzzles)
   // The six come first. Questions 7 and 8 are the disguises of two different ones of the first
   // five.
   claim every at, question in @round.questions {

@@ -25,7 +25,18 @@ pub fn crossing_pairs(history: History) -> List<Pair> {
 
   var pairs = List<Pair>()
   for second in 0..history.size() {
+    invariant every pair: Pair {
+      pairs.has(pair) == (pair.0 < pair.1 < second and crosses(history, pair))
+    }
+
     for first in 0..second {
+      invariant every pair: Pair {
+        pairs.has(pair)
+          == (pair.0 < pair.1
+            and (pair.1 < second or (pair.1 == second and pair.0 < first))
+            and crosses(history, pair))
+      }
+
       if history.process(first) != history.process(second) { pairs.push((first, second)) }
     }
   }
@@ -51,13 +62,20 @@ fn is_unordered(history: History, pair: Pair) -> Bool {
 
 // It's about two events of this history, on different processes. If it's called a trap, then it's
 // baited just as a drill's would be, in a clear picture.
-pub spec fn is_fit(history: History, puzzle: Puzzle) -> Bool {
+spec fn is_fit(history: History, puzzle: Puzzle) -> Bool {
+  opaque
+
   puzzle.drawing.history == history
     and crosses(history, (puzzle.first, puzzle.second))
     and if puzzle.trap is not none { is_baited(puzzle) and is_clear(puzzle.drawing) }
 }
 
-pub spec fn are_different(puzzles: [Puzzle]) -> Bool {
+// Each is fit, and no two are about the same pair.
+pub spec fn are_fit(history: History, puzzles: [Puzzle]) -> Bool {
+  every puzzle in puzzles { is_fit(history, puzzle) } and are_different(puzzles)
+}
+
+spec fn are_different(puzzles: [Puzzle]) -> Bool {
   every at, puzzle in puzzles {
     every earlier in 0..at { not asks(puzzles[earlier], (puzzle.first, puzzle.second)) }
   }
@@ -65,64 +83,112 @@ pub spec fn are_different(puzzles: [Puzzle]) -> Bool {
 
 // If the history has concurrent pairs then one is asked about, and likewise for ordered ones.
 pub spec fn have_both_kinds(history: History, puzzles: [Puzzle]) -> Bool {
-  every pair: Pair {
-    if crosses(history, pair) {
-      any puzzle in puzzles {
-        are_concurrent(history, puzzle.first, puzzle.second)
-          == are_concurrent(history, pair.0, pair.1)
-      }
+  covers(history, puzzles, true) and covers(history, puzzles, false)
+}
+
+spec fn covers(history: History, puzzles: [Puzzle], unordered: Bool) -> Bool {
+  has_kind(history, puzzles, unordered) or every pair: Pair {
+    if pair.0 < pair.1 and crosses(history, pair) {
+      are_concurrent(history, pair.0, pair.1) != unordered
     }
+  }
+}
+
+spec fn has_kind(history: History, puzzles: [Puzzle], unordered: Bool) -> Bool {
+  any puzzle in puzzles {
+    are_concurrent(history, puzzle.first, puzzle.second) == unordered
   }
 }
 
 pub fn quiz_puzzles(edit rng: Rng, known: Drawing) -> List<Puzzle> {
   require not is_too_small(known.history)
-  claim result.size == 6 and every puzzle in result { is_fit(known.history, puzzle) }
-  claim are_different(result) and have_both_kinds(known.history, result)
+  claim result.size == 6
+    and are_fit(known.history, result)
+    and have_both_kinds(known.history, result)
 
   history = known.history
   var puzzles = List<Puzzle>()
-  for habit in Habit.all {
+  for at, habit in Habit.all {
+    invariant puzzles.size <= at and are_fit(history, puzzles)
+
     // If no picture at all was found that's clear, there's no hope of one that's also a trap.
-    if is_clear(known)
-        and trap(edit rng, history, unasked(history, puzzles), habit) is some(puzzle) {
-      mix_in(edit rng, edit puzzles, puzzle)
-    }
+    if not is_clear(known) { break }
+    puzzle = trap(edit rng, history, unasked(history, puzzles), habit) else continue
+    mix_in(edit rng, edit puzzles, puzzle)
   }
 
-  for kind in [true, false] {
-    if puzzles.any(it => is_unordered(history, (it.first, it.second)) == kind) { continue }
-    pairs = crossing_pairs(history).filter(pair => is_unordered(history, pair) == kind)
-    if not pairs.is_empty() {
-      mix_in(edit rng, edit puzzles, plain(edit rng, known, puzzles, pairs))
-    }
-  }
-
+  include(edit rng, edit puzzles, known, true)
+  include(edit rng, edit puzzles, known, false)
   while puzzles.size < puzzle_count {
+    invariant puzzles.size <= 6 and are_fit(history, puzzles) and have_both_kinds(history, puzzles)
+
     mix_in(edit rng, edit puzzles, plain(edit rng, known, puzzles, unasked(history, puzzles)))
   }
 
   puzzles
 }
 
+// Adds a plain question on a concurrent pair, or on an ordered one, if there's none yet.
+fn include(edit rng: Rng, edit puzzles: List<Puzzle>, known: Drawing, unordered: Bool) {
+  proved require are_fit(known.history, puzzles)
+  claim are_fit(known.history, puzzles) and puzzles.size <= old puzzles.size + 1
+  claim covers(known.history, puzzles, unordered)
+  claim if covers(known.history, old puzzles, not unordered) {
+    covers(known.history, puzzles, not unordered)
+  }
+
+  history = known.history
+  if puzzles.any(it => is_unordered(history, (it.first, it.second)) == unordered) { return }
+  pairs = crossing_pairs(history).filter(pair => is_unordered(history, pair) == unordered)
+  if not pairs.is_empty() {
+    mix_in(edit rng, edit puzzles, plain(edit rng, known, puzzles, pairs))
+  }
+}
+
 fn unasked(history: History, puzzles: [Puzzle]) -> List<Pair> {
+  claim every pair in result {
+    crosses(history, pair) and every it in puzzles { not asks(it, pair) }
+  }
+
   crossing_pairs(history).filter(pair => not puzzles.any(puzzle => asks(puzzle, pair)))
 }
 
 // Gives a puzzle a drawn place among the others, and draws which of its events is named first.
 fn mix_in(edit rng: Rng, edit puzzles: List<Puzzle>, puzzle: Puzzle) {
+  spec history = puzzle.drawing.history
+  proved require are_fit(history, puzzles) and is_fit(history, puzzle)
+  proved require every other in puzzles { not asks(other, (puzzle.first, puzzle.second)) }
+  claim are_fit(history, puzzles) and puzzles.size == old puzzles.size + 1
+  claim has_kind(history, puzzles, are_concurrent(history, puzzle.first, puzzle.second))
+  claim every unordered: Bool {
+    if has_kind(history, old puzzles, unordered) { has_kind(history, puzzles, unordered) }
+  }
+
   at = rng.below(puzzles.size + 1)
-  puzzles.insert(at, if rng.below(2) == 0 { puzzle.swapped() } else { copy puzzle })
+  named = if rng.below(2) == 0 { puzzle.swapped() } else { copy puzzle }
+  prove is_fit(history, named)
+  puzzles.insert(at, named)
+  prove every place in 0..puzzles.size { is_fit(history, puzzles[place]) } by {
+    cases place < at
+    cases place == at
+  }
+
+  prove are_different(puzzles)
 }
 
 // A trap for this habit on one of these pairs, if a clear picture is found that baits it. One whose
 // redraw looks as different as a drill's would is preferred.
 fn trap(edit rng: Rng, history: History, pairs: [Pair], habit: Habit) -> Puzzle? {
+  claim if result is some(puzzle) { is_trap_on(history, pairs, habit, puzzle) }
+
   var suited =
     pairs.flat_map(it => [it, (it.1, it.0)]).filter(it => suits(history, it.0, it.1, habit))
   rng.shuffle(edit suited)
   var found: Puzzle? = none, attempts = 0
   while attempts < trap_attempts and suited.pop() is some(pair) {
+    invariant every it in suited { pairs.has(it) or pairs.has((it.1, it.0)) }
+    invariant if found is some(puzzle) { is_trap_on(history, pairs, habit, puzzle) }
+
     // Many pairs can't be posed as the trap needs. Those are dropped, and use up no attempt.
     start = bait(edit rng, :relations, history, pair.0, pair.1, habit)
     if not undisguised(start, pair, habit).is_tempting() { continue }
@@ -141,9 +207,20 @@ fn trap(edit rng: Rng, history: History, pairs: [Pair], habit: Habit) -> Puzzle?
   found
 }
 
+spec fn is_trap_on(history: History, pairs: [Pair], habit: Habit, puzzle: Puzzle) -> Bool {
+  puzzle.drawing.history == history
+    and puzzle.trap == habit
+    and is_baited(puzzle)
+    and is_clear(puzzle.drawing)
+    and any pair in pairs { asks(puzzle, pair) }
+}
+
 // A question on one of these pairs, in a picture of its own that isn't aimed at anything. It
 // leaves no doubt which event is on the left, so that a reply can be diagnosed.
 fn plain(edit rng: Rng, known: Drawing, others: [Puzzle], pairs: [Pair]) -> Puzzle {
+  claim result.drawing.history == known.history and result.trap is none
+  claim pairs.has((result.first, result.second))
+
   pair = pairs[rng.below(pairs.size)]
   used = others.map(it => it.drawing.places) + [known.places]
   drawing = cheapest(
