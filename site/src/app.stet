@@ -22,6 +22,9 @@ import ./share { forget_link }
 // A student's habits are only forgotten once they've said that they're sure.
 claim before session.forget_habits() { dialog.confirm returned true }
 
+// Only a drill's reply, a new size and forgetting are saved. A quiz or a link saves nothing.
+claim never uses Storage.set except [session.reply, session.set_level, session.forget_habits]
+
 table Mode | title: Str       | kind: Kind? {
   relate   | "Relate events"  | :relations
   clocks   | "Fill in clocks" | :clocks

@@ -92,6 +92,9 @@ spec fn Outline.describes(self, history: History) -> Bool {
 
 // The processes are in order, and the messages are in the order of their sends' names.
 pub fn outline_of(history: History) -> Outline {
+  claim result.describes(history)
+
+  proof labels_differ(history)
   arrows = history.messages().map(message => {
     Arrow { from: label_of(history, message.send), to: label_of(history, message.receive) }
   })

@@ -30,6 +30,8 @@ pub fn stop() { @sitting = none }
 
 // Replies to the question on the screen, if that's still waiting.
 pub fn reply(given: Answer) {
+  claim never uses Storage
+
   if edit @sitting is some(current) and current.shown == current.quiz.round.replies.size {
     current.quiz.reply(given)
     Window.focus("next")
