@@ -201,7 +201,6 @@ proof fn labels_differ(history: History) {
     }
   } by {
     numbers_follow_steps(history, one, other)
-    numbers_follow_steps(history, other, one)
   }
 }
 

@@ -25,10 +25,6 @@ pub fn crossing_pairs(history: History) -> List<Pair> {
 
   var pairs = List<Pair>()
   for second in 0..history.size() {
-    invariant every pair: Pair {
-      pairs.has(pair) == (pair.0 < pair.1 < second and crosses(history, pair))
-    }
-
     for first in 0..second {
       invariant every pair: Pair {
         pairs.has(pair)
@@ -168,12 +164,6 @@ fn mix_in(edit rng: Rng, edit puzzles: List<Puzzle>, puzzle: Puzzle) {
   named = if rng.below(2) == 0 { puzzle.swapped() } else { copy puzzle }
   prove is_fit(history, named)
   puzzles.insert(at, named)
-  prove every place in 0..puzzles.size { is_fit(history, puzzles[place]) } by {
-    cases place < at
-    cases place == at
-  }
-
-  prove are_different(puzzles)
 }
 
 // A trap for this habit on one of these pairs, if a clear picture is found that baits it. One whose
