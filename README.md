@@ -12,7 +12,7 @@ A drill on message diagrams for a distributed systems course. It catches you tru
 
 - **Relate events.** Say whether one event is before, after or concurrent with another, by the buttons or the keys 1, 2 and 3.
 - **Fill in clocks.** Type an event's vector clock, or press the last event that it counts on each process. Every event ticks its own counter, starting from 1.
-- **Explore.** Pick an event to see its past and its future, or two to relate them.
+- **Explore.** Pick an event to see its past and its future, or two to relate them. You can also type in a history of your own, be quizzed on it, and share it.
 
 After an answer, and in Explore, drag an event or press **Stretch it**. The picture changes and the answer doesn't. The arrow keys move an event too. In a drill or on a generated history, **Stretch it** and **New history** never come to rest with an arrow under an event that it doesn't touch, though dragging is free to put one there. A stretch is milder where it has to be. After a question, its last resort is the picture that's kept for the redraw.
 
@@ -27,7 +27,7 @@ A drill has ten questions. Questions 4, 7 and 10 are earlier ones redrawn, which
 - each message joins listed events on different processes, and no event is an end of two messages;
 - no chain leads from an event back to itself.
 
-A refusal gives the first fault that it finds, quotes the item to blame or lists the loop, and keeps the text and the old diagram. A typed or linked history stays, whatever the size or the tab, until **New history**. With 15 or 16 events, the circles are a little smaller and can come a little closer.
+A refusal gives the first fault that it finds, quotes the item to blame or lists the loop, and keeps the text and the old diagram. A typed or linked history stays, whatever the size or the tab, until **New history**. A reload loses a typed one. While the box is open, a new size leaves even a generated one alone. With 15 or 16 events, the circles are a little smaller and can come a little closer.
 
 **Quiz me** asks eight questions about Explore's history, and marks them as **Relate events** does.
 
@@ -36,9 +36,9 @@ A refusal gives the first fault that it finds, quotes the item to blame or lists
 - Questions 7 and 8 redraw two of the first five, missed ones first.
 - **Leave quiz** goes back to Explore's picture as it was, so a new size doesn't replace that during a quiz. A quiz waits while you're on another tab. It changes neither your habits nor a drill, and the bounds on guessing don't apply to it.
 
-**Share** gives a link to exactly this picture and, unless the history is too small, one to a newly drawn quiz. All that they need is after the `#`, and nothing is saved. A link that's cut short, altered or impossible gets a notice, and the page opens on **Relate events**. The address keeps a link until you replace its history, leave its quiz or dismiss that notice.
+**Share** gives a link to exactly this picture and, unless the history is too small, one to a newly drawn quiz. All that they need is after the `#`, and nothing is saved. A link that's cut short, altered or impossible gets a notice, as does anything else after a `#`, and the page opens on **Relate events**. The address keeps a link until you replace its history, leave a quiz or dismiss that notice.
 
-A typed or linked history, or any quiz, may leave no room for a clear picture or a visible stretch. Within a second the page shows its best, and says which it couldn't manage. If it can have only one, it keeps the arrows clear.
+A typed or linked history, or any quiz, may leave no room for a clear picture or a visible stretch. Within a second the page shows its best, and says which it couldn't manage. If it can have only one, it keeps the arrows clear. The search is bounded, so it can miss a picture or a trap that only just fits. A redraw only owns up to looking the same once it's answered.
 
 ## The habits that it spots
 
@@ -76,9 +76,12 @@ The browser keeps your last eight meetings with each habit, and the size of diag
 | Every claim that one event precedes another comes with a chain | A verdict of "before" or "after" holds a real chain between the two events. The verdict is "concurrent" only if there's no chain either way. | That it's the chain with the fewest messages is only tested. | chains |
 | The chain is highlighted | A highlighted pair has all of its verdict's chain lit, and nothing else in that color. So the highlight for a question about ordered events has a real chain between them. Each event of a lit past or future has a whole chain lit, and the shading's edges take in just those events. A highlighted backward route is drawn from end to end. No lit step is false, unless it's marked as a wrong one. | The proof ends at a list of strokes and edges. That each screen asks for the right highlight, draws it, and has words to match is only tested. | highlights, chains |
 | The clocks agree with the chains | An event's clock counts just that event and those with a chain to it. One clock is below another just when there's a chain. | Writing each clock beside its event is only tested. | clocks |
-| Marking is fair | A reply is marked right just when the chains bear it out, and the score counts those replies. Only the first reply to a question counts. A right one is held against no habit, and a wrong one clears none. The report's slips, worst habit and comparison of a redraw follow from the same marks. | Reading a typed number, and passing a button's answer to the drill, are only tested. | marking, drill, draft |
-| A habit is blamed only if it fits | A wrong relation gets just the habits that fit it, by the table above. A wrong clock's mistakes get only habits that fit. A reply is a slip for a habit just when some mistake fits that habit and no other. A backward route keeps to the diagram's lines and goes against an arrow. | Where the picture suggests the same answer, a backward route only counts if it's short, and finding the shortest is only tested. So are which event a wrong counter is blamed on, and when a clock is let off position. | habits, marking, drill |
+| Marking is fair | A reply is marked right just when the chains bear it out, and the score counts those replies. Only the first reply to a question counts. A right one is held against no habit, and a wrong one clears none. The report's slips, worst habit and comparison of a redraw follow from the same marks. | Reading a typed number, and passing a button's answer to the drill, are only tested. | marking, round, drill, quiz, draft |
+| A habit is blamed only if it fits | A wrong relation gets just the habits that fit it, by the table above. A wrong clock's mistakes get only habits that fit. A reply is a slip for a habit just when some mistake fits that habit and no other. A backward route keeps to the diagram's lines and goes against an arrow. | Where the picture suggests the same answer, a backward route only counts if it's short, and finding the shortest is only tested. So are which event a wrong counter is blamed on, and when a clock is let off position. | habits, marking, round, drill |
 | A drill goes on as described | After a reply it asks one more question, up to ten. Questions 4, 7 and 10 redraw three different earlier ones, never the one just before. If no honest diagram has come before question 9, that one is honest, so every drill has one, and its two events are never concurrent. Any other new diagram is aimed at a habit that has just shown itself in that drill. Failing that, while a habit is untried, it's aimed at one that is, or is the drill's first honest one. No drill sets a trap three times running. | Which question is redrawn, which of several habits is picked, how often the weaker ones and honest diagrams come up, and that a first drill that's answered rightly sets all three traps are only tested. | drill |
+| What's typed is what's drawn | A list of processes and messages that's accepted keeps the first three rules above, and its history has just those events and arrows, so it has no loop. One that's refused really breaks a rule, and a loop that's listed is really there. The list that's written out for a history has just its events and arrows. | Reading the list from text, spelling it out, which item is blamed and the words of a refusal are only tested. | outline |
+| A quiz goes as described | It's refused just when its list of pairs across processes has fewer than six. It asks six different such pairs of the one history, with both concurrent and ordered ones if there are both. A question that's called a trap is baited as a drill's would be, in a clear picture. Questions 7 and 8 redraw two different ones of the first five, missed ones first. The habits that it lists as untempted are just those with no trap. | That a trap is ever found, the drawn order, that each picture is its own, and that the list has no pair twice are only tested. The bait is checked on every call. | quiz_puzzles, quiz |
+| A quiz or a link saves nothing | Only a drill's reply, a new size and forgetting write to the browser's storage, and a quiz's reply doesn't touch it. | That a quiz leaves a drill and Explore's picture alone is only tested. | app, quizzing |
 | Habits aren't forgotten by accident | **Forget my habits** only clears the record after its dialog is confirmed. | This rests on Stet's experimental model of a page. | app |
 
 The proofs are about calls that return. They take `History.is_step` as the definition of a step: on to a later event of the same process, or from a send to its receive. They take `History.number` as an event's place on its process. Distances such as "level" and "far apart" are the code's own constants, so the proofs don't say that those are well chosen.
@@ -87,7 +90,9 @@ The proofs are about calls that return. They take `History.is_step` as the defin
 
 - **Each puzzle is baited as its trap says.** The habit gives a wrong answer that no other habit would, or else the diagram is honest. Its redraw looks different, and has concurrent events suggest a new order. `new_puzzle` checks this on every call, and draws lots until one passes. It's proved that the check lets no other puzzle through. That one is ever found is only tested.
 - **A clock's picture is fair to count,** which is checked and proved in the same way. An honest one has just the event's causes on its left. A trap for position has a process whose last event on the left fits that habit alone. No event is nearly level with the asked one, even in the redraw, unless it's exactly level. That the other two traps catch their habits by a whole counter is only tested.
-- **Arrows keep clear of other events, and a stretch can be seen.** Every picture for a question, for **New history** and for **Stretch it** is checked as it's made, and it's proved that no other gets through. A stretch changes the distance between some two events by a tenth of the width, and has a checked picture to fall back on. The check goes by rough sizes for a desktop and a phone. That those suit the style sheet, that each button shows a checked picture, and that **New history** ever finds a history, are only tested.
+- **Arrows keep clear of other events, and a stretch can be seen.** Every picture for a drill's question, for **New history** and for **Stretch it** on those is checked as it's made, and it's proved that no other gets through. A stretch changes the distance between some two events by a tenth of the width, and has a checked picture to fall back on. The check goes by rough sizes for a desktop and a phone. That those suit the style sheet, that each button shows a checked picture, and that **New history** ever finds a history, are only tested.
+- **A best effort owns up.** The picture for a typed history, a quiz or a stretch of either is put to the same two checks, and it's proved that the shortfall is just what they find. That the page then says so is only tested.
+- **A link opens only what was shared.** It's refused unless sharing the picture that was read gives that very link, checksum and all. That's checked on every call, and it's proved that no other gets through. That a whole link is accepted, gives the same picture, and is refused once any run of it is lost are only tested.
 - **Callers keep to each `require` and `where`,** such as that an event is in its history. One that didn't would panic.
 
 ### Only tested
@@ -96,12 +101,14 @@ The proofs are about calls that return. They take `History.is_step` as the defin
 - **That it can be seen.** test/pixels.mjs photographs each screen that has a diagram, on a desktop and a phone, in light and dark. Each arrow needs a shaft, and a head that points at its receive. Each lit chain, past and future needs its color, a backward route needs its dots, and the paper has to be tinted just where it's shaded. It skips a head that another arrow crosses, a line that's all but covered and a sliver of shading.
 - **That the drill finds a habit.** Simulated students, each with one habit, sit both drills, and others count clocks by eye. On a first visit, one who always says "concurrent" averages under four of ten, one who always gives the same order fails, and one who distrusts every wide gap misses at least one. It hasn't been tried on real ones.
 - **That no gap rule averages 7.** Five cut-offs, each way round, sit 200 first drills and 200 later ones at each size, and others are drawn at random.
-- **That arrows keep clear on a real screen.** test/clearance.mjs stretches 200 questions and 1,000 new histories on each of four screens, from 360 to 1280 pixels wide, and measures every picture.
+- **That arrows keep clear on a real screen.** test/clearance.mjs stretches 200 questions and 1,000 new histories on each of four screens, from 360 to 1280 pixels wide, and measures every picture. It also stretches two typed histories 200 times each, and sits a quiz on them.
+- **That a history reads back as it was written,** and that at least 290 of 300 random typed ones get a clear picture.
+- **That the page answers within a second.** test/patience.mjs times each press and link on seven histories with little room. The slowest took about a third of a second on the machine that it was written on.
 - **That a backward trap's arrow is steep,** and that an indirect trap needs two messages.
 - **The record of habits, saving, keeping a half-filled clock, the keys and the fit on a phone.**
 
 ## The code
 
-The program is in site/src, and so are its tests. The rules have no vars or views, and read in this order: history, chains, clocks, drawing, habits, levels, stretch, puzzles, marking, record, drill, draft and highlights. The drills' state is in session.stet, and the views start from app.stet. The lemmas about dragging are in site/src/proofs, and the checks of the built page are in test.
+The program is in site/src, and so are its tests. The rules have no vars or views, and read in this order: history, outline, notation, chains, clocks, drawing, habits, levels, stretch, search, puzzles, marking, record, round, drill, quiz_puzzles, quiz, links, draft and highlights. The drills' state is in session.stet, a quiz's is in quizzing.stet, and the views start from app.stet. The lemmas about dragging are in site/src/proofs, and the checks of the built page are in test.
 
-The page uses Stet's look, tabs, dialogs, shortcuts and icons. It leaves out extra/zoomable, because a diagram always fits its box and dragging there moves an event, and extra/undo, because **Put it back** is the only step to undo. It has no table of data or list to sort.
+The page uses Stet's look, tabs, dialogs, shortcuts and icons. It leaves out extra/zoomable, because a diagram always fits its box and dragging there moves an event, and extra/undo, because **Put it back** is the only step to undo. It leaves out extra/code_view, because a link and a short list of items need no colors or line numbers, and toasts, because a notice belongs beside the picture that it's about, and has to go when that does. It has no table of data or list to sort.
