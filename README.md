@@ -8,6 +8,10 @@ A drill on message diagrams for a distributed systems course. It catches you tru
     stet test --scripts    # also checks the built page's pixels and layout, with Node and Chromium
     stet release           # writes the site to site/dist
 
+## A question for the owner
+
+The ticket for Lamport clocks has the note on two events read their order off their numbers. But a smaller number doesn't mean "happened before": in the textbook history C1 has 1 and B3 has 3, and they're concurrent. SPEC.md allows no such claim without a chain. So for concurrent events with different numbers, the note gives both numbers, and then says that the events are concurrent and that the numbers can't show it. Is that the wording that you want?
+
 ## How to use it
 
 - **Relate events.** Say whether one event is before, after or concurrent with another, by the buttons or the keys 1, 2 and 3.
@@ -17,6 +21,15 @@ A drill on message diagrams for a distributed systems course. It catches you tru
 After an answer, and in Explore, drag an event or press **Stretch it**. The picture changes and the answer doesn't. The arrow keys move an event too. In a drill or on a generated history, **Stretch it** and **New history** never come to rest with an arrow under an event that it doesn't touch, though dragging is free to put one there. A stretch is milder where it has to be. After a question, its last resort is the picture that's kept for the redraw.
 
 A drill has ten questions. Questions 4, 7 and 10 are earlier ones redrawn, which you're only told once you've answered. The report at the end shows each beside its original.
+
+## Lamport clocks
+
+Explore's **Clocks** switch labels the events with **Vector** or **Lamport** clocks. An event's Lamport number is one more than the larger of two: that of the previous event on its process and, for a receive, that of its send. One that's missing counts as 0. So it's larger than the number of every event that happened before it.
+
+- With one event picked, the note gives its number and those that it's worked out from, or says that the count starts here.
+- With two, the note gives both numbers, smaller first. It says that one happened before the other only if a chain leads there. Otherwise it says that they're concurrent, whether or not the numbers are equal.
+- Switching moves no event, and keeps what's picked.
+- The choice lasts until a reload, which goes back to Vector. It isn't saved or put in a link, and a link that's pasted into an open page leaves it alone. The drills, the quiz and the diagram in **How it works** keep vector clocks.
 
 ## Your own diagram
 
