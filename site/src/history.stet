@@ -77,6 +77,17 @@ pub fn History.receiver(self, send: Int) -> Int? {
   @events.find_where(event => event.sender == send)
 }
 
+// The event just before this one on its process.
+pub fn History.previous(self, event: Int) -> Int? {
+  require @has(event)
+  claim if result is some(before) { @is_step(before, event) and @process(before) == @process(event) }
+  claim every other in 0..event {
+    if @process(other) == @process(event) { result is some(before) and other <= before }
+  }
+
+  @events[..event].find_last_where(other => other.process == @process(event))
+}
+
 // The arrows of a diagram. They are just the steps that lead from one process to another.
 pub fn History.messages(self) -> List<Message> {
   claim every arrow in result { @is_crossing(arrow.send, arrow.receive) }

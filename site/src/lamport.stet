@@ -1,0 +1,48 @@
+// Lamport clocks, which give each event one number. A chain always leads to a larger number, but a
+// larger number doesn't mean that there's a chain.
+import ./chains { precedes }
+import ./history { History }
+
+// The textbook's definition.
+pub spec fn lamport(history: History, event: Int) -> Int {
+  require history.has(event)
+  claim result >= 1
+  decreases event
+
+  along = if history.previous(event) is some(before) { lamport(history, before) } else { 0 }
+  across = if history.events[event].sender is some(send) { lamport(history, send) } else { 0 }
+  max(along, across) + 1
+}
+
+// Each event's number, in the order of the history's events.
+pub fn lamport_numbers(history: History) -> List<Int> {
+  claim result.size == history.size()
+  claim every event, number in result { number == lamport(history, event) }
+
+  var done = List<Int>()
+  for event in 0..history.size() {
+    largest = sources(history, event).map(source => done[source]).max() else 0
+    done.push(largest + 1)
+  }
+
+  done
+}
+
+// The events that this one's number is worked out from: the previous one, and then its send.
+pub fn sources(history: History, event: Int) -> List<Int> {
+  require history.has(event)
+  claim every other: Int {
+    result.has(other) == (history.previous(event) == other or history.events[event].sender == other)
+  }
+
+  var found = List<Int>()
+  if history.previous(event) is some(before) { found.push(before) }
+  if history.events[event].sender is some(send) { found.push(send) }
+  found
+}
+
+// An event's number is larger than that of every event that happened before it.
+pub proof fn numbers_rise_along_chains(history: History, from: Int, to: Int) {
+  require precedes(history, from, to)
+  claim lamport(history, from) < lamport(history, to)
+}
