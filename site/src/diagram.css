@@ -116,6 +116,7 @@ marker path { fill: var(--ink); }
   animation: appear 0.5s;
 }
 
+.stamp.lamport { padding: 1px 5px; font-size: 13px; }
 .stamp.below { top: var(--lift); bottom: auto; }
 .stamp.asked { box-shadow: 0 0 0 1.5px var(--asked); color: var(--asked); }
 
@@ -155,4 +156,5 @@ marker path { fill: var(--ink); }
   .stroke { stroke-width: 6; }
   .stroke.chain { stroke-width: 9; }
   .stamp { flex-direction: column; gap: 0; padding: 1px 3px; font-size: 10px; line-height: 1; }
+  .stamp.lamport { padding: 2px 1px; min-width: 14px; font-size: 11px; text-align: center; }
 }

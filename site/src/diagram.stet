@@ -4,6 +4,12 @@ import ./clocks { clocks }
 import ./drawing { Drawing, is_crowded, width }
 import ./highlights { Highlight, future_edge, past_edge, tone_at }
 import ./history { History, process_name }
+import ./lamport { lamport_numbers }
+
+pub table ClockKind | title: Str {
+  vector | "Vector"
+  lamport | "Lamport"
+}
 
 pub data Press { event: Int, pointer: Int, client_x: F64 }
 pub data Nudge { event: Int, distance: Int }
@@ -17,6 +23,7 @@ pub view Diagram(
   highlight: Highlight = Highlight {},
   asked: [Int] = [],
   shows_clocks: Bool = false,
+  clock_kind: ClockKind = :vector,
   is_small: Bool = false,
   is_enabled: Bool = false,
   can_drag: Bool = false,
@@ -27,7 +34,7 @@ pub view Diagram(
 ) {
   live history = drawing.history
   live strokes = highlight.strokes(@history)
-  live stamps = clocks(@history)
+  live stamps = counters(@history, clock_kind)
 
   <div
     class="diagram"
@@ -93,7 +100,7 @@ pub view Diagram(
           </button>
           if shows_clocks {
             <span
-              class="stamp"
+              class="stamp {clock_kind.name}"
               class.asked={asked.has(id)}
               class.below={has_arrow_above(@history, id)}
             >
@@ -104,6 +111,14 @@ pub view Diagram(
       }
     </div>
   </div>
+}
+
+// What's written beside each event.
+fn counters(history: History, kind: ClockKind) -> List<List<Int>> {
+  match kind {
+    :vector => clocks(history)
+    :lamport => lamport_numbers(history).map(number => [number])
+  }
 }
 
 view Line(drawing: Drawing, from: Int, to: Int, ...line) {

@@ -2,6 +2,7 @@
 import icons { Icon }
 import ./chains { concurrent_with, future, past }
 import ./clocks { clock_text, clocks }
+import ./diagram { ClockKind }
 import ./dice { new_rng }
 import ./drawing { Drawing }
 import ./editor { Editor }
@@ -28,6 +29,7 @@ var lacking = Shortfall {}
 var is_quiz_refused = false
 var history_count = 1
 var picked: List<Int> = []
+var clock_kind = ClockKind.vector
 
 // What's in the box, while the history is being edited.
 var typed = ""
@@ -162,12 +164,14 @@ view Sandbox() {
   if @is_sharing {
     <Share drawing={@drawing} on.close={@is_sharing = false}/>
   }
+  <ClockSwitch/>
   <Stretchy
     key={@history_count}
     drawing={edit @drawing}
     highlight={@highlight}
     asked={@picked}
     shows_clocks
+    clock_kind={@clock_kind}
     on.pick={pick(value)}
   />
   <Apology shortfall={@lacking}/>
@@ -189,6 +193,17 @@ view Sandbox() {
         </p>
       }
     }
+  </div>
+}
+
+view ClockSwitch() {
+  <div class="row clock-switch">
+    <span id="clock-kinds" class="muted">"Clocks"</span>
+    <div class="segmented" role="group" aria-labelledby="clock-kinds">
+      for kind in ClockKind.all {
+        <button aria-pressed={kind == @clock_kind} on.click={@clock_kind = kind}>{kind.title}</button>
+      }
+    </div>
   </div>
 }
 

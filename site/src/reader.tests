@@ -87,6 +87,12 @@ pub fn Picture.clock(self, name: Str) -> List<Int> {
   List.filled_by(lanes.size, lane => known.count(dot => dot.name[0] - 'A' == lane))
 }
 
+// A Lamport number is the count of events on the longest chain that ends at its own.
+pub fn Picture.lamport(self, name: Str) -> Int {
+  steps = @dots.filter(dot => @is_step(dot.name, name))
+  (steps.map(dot => @lamport(dot.name)).max() else 0) + 1
+}
+
 // Every arrow points right, and each lane's events are in the order of their names.
 pub fn Picture.is_lawful(self) -> Bool {
   @arrows.all(arrow => @x(arrow.0) < @x(arrow.1))

@@ -1,17 +1,9 @@
 import test_tabs { BrowserTab, css, open_blank_tab, open_tab }
 import ./reader { read_picture, read_stamp }
 import ./samples { tangle, textbook }
-import ./student { apologies, draw, opened_with, pass, read_question }
+import ./student { apologies, draw, links, opened_with, pass, read_question }
 
 with test_tabs
-
-// The links that Share shows, without the site's name.
-fn links(tab: BrowserTab) -> List<Text> {
-  tab.click("Share")
-  shown = tab.texts(css("dialog code"))
-  tab.click("Done")
-  shown.map(link => "/#{link.cut('#').1 else panic("there's no # in {link}")}")
-}
 
 fn is_refused(tab: BrowserTab) -> Bool { tab.screen().contains("That link is cut short") }
 

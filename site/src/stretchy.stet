@@ -1,6 +1,6 @@
 // A diagram whose events can be dragged, and which glides to each new drawing of its history.
 // Give it a new `key` for a new history.
-import ./diagram { Diagram, Nudge, Press }
+import ./diagram { ClockKind, Diagram, Nudge, Press }
 import ./drawing { Drawing, width }
 import ./highlights { Highlight }
 
@@ -17,6 +17,7 @@ pub view Stretchy(
   highlight: Highlight,
   asked: [Int],
   shows_clocks: Bool,
+  clock_kind: ClockKind = :vector,
   is_enabled: Bool = true,
   can_drag: Bool = true,
   on.pick: Int,
@@ -79,6 +80,7 @@ pub view Stretchy(
     highlight={highlight}
     asked={asked}
     shows_clocks={shows_clocks}
+    clock_kind={clock_kind}
     is_enabled={is_enabled}
     can_drag={can_drag}
     on.pick={pick(value.0, value.1)}

@@ -82,6 +82,14 @@ pub fn opened_with(text: Str) -> BrowserTab {
   tab
 }
 
+// The links that Share shows, without the site's name.
+pub fn links(tab: BrowserTab) -> List<Text> {
+  tab.click("Share")
+  shown = tab.texts(css("dialog code"))
+  tab.click("Done")
+  shown.map(link => "/#{link.cut('#').1 else panic("there's no # in {link}")}")
+}
+
 // What the page says that it couldn't manage.
 pub fn apologies(tab: BrowserTab) -> List<Text> {
   all: List<Text> = ["a clear picture", "room to stretch"]
