@@ -2,6 +2,7 @@
 import ./chains { Chain, relate }
 import ./clocks { clocks, is_below }
 import ./history { History }
+import ./lamport { compare, lamport_numbers }
 
 pub view Name(history: History, event: Int, is_asked: Bool = false) {
   <b class="name" class.asked={is_asked}>{history.name(event)}</b>
@@ -79,6 +80,21 @@ pub view ClockComparison(history: History, first: Int, second: Int) {
       }
     </p>
   </div>
+}
+
+pub view LamportComparison(history: History, first: Int, second: Int) {
+  numbers = lamport_numbers(history)
+  pair = compare(history, first, second)
+  (one, other) = (history.name(pair.lower), history.name(pair.upper))
+  both = "{one} has {numbers[pair.lower]} and {other} has {numbers[pair.upper]}."
+
+  <p class="numbers">
+    match pair.reading {
+      :ordered => "{both} {one} happened before {other}."
+      :tied => "{one} and {other} both have {numbers[pair.lower]}, so they’re concurrent."
+      :misleading => "{both} But they’re concurrent, which these numbers can’t show: a smaller number doesn’t mean that there’s a chain."
+    }
+  </p>
 }
 
 // A clock, with each counter marked that's larger than its rival's.

@@ -6,9 +6,10 @@ import ./diagram { ClockKind }
 import ./dice { new_rng }
 import ./drawing { Drawing }
 import ./editor { Editor }
-import ./evidence { ClockComparison, Name, Relation }
+import ./evidence { ClockComparison, LamportComparison, Name, Relation }
 import ./highlights { Highlight }
 import ./history { History }
+import ./lamport { lamport_numbers, sources }
 import ./levels { Level }
 import ./links { Link }
 import ./notation { write_history }
@@ -177,10 +178,21 @@ view Sandbox() {
   <Apology shortfall={@lacking}/>
   <div class="notes" role="status">
     match @picked {
-      [event] => <Horizons history={@history} event={event}/>
+      [event] => {
+        <Horizons history={@history} event={event}/>
+        match @clock_kind {
+          :vector => <VectorNote history={@history} event={event}/>
+          :lamport => <LamportNote history={@history} event={event}/>
+        }
+      }
       [first, second] => {
         <div class="note"><Relation history={@history} first={first} second={second}/></div>
-        <div class="note"><ClockComparison history={@history} first={first} second={second}/></div>
+        <div class="note">
+          match @clock_kind {
+            :vector => <ClockComparison history={@history} first={first} second={second}/>
+            :lamport => <LamportComparison history={@history} first={first} second={second}/>
+          }
+        </div>
       }
       else => {
         <p class="note">
@@ -220,9 +232,29 @@ view Horizons(history: History, event: Int) {
       class="rest"
     />
   </dl>
+}
+
+view VectorNote(history: History, event: Int) {
+  name = history.name(event)
+
   <p class="note">
     <b>"{name}’s clock is {clock_text(clocks(history)[event])}."</b>
     "It counts the gold events on each process, and {name} itself. Pick another event to relate the two."
+  </p>
+}
+
+view LamportNote(history: History, event: Int) {
+  numbers = lamport_numbers(history)
+  terms = sources(history, event).map(source => "{history.name(source)}’s {numbers[source]}")
+
+  <p class="note numbers">
+    <b>"{history.name(event)}’s Lamport number is {numbers[event]}."</b>
+    match terms {
+      [] => "The count starts here."
+      [only] => "It’s one more than {only}."
+      else => "It’s one more than the larger of {terms.join(" and ")}."
+    }
+    " Pick another event to relate the two."
   </p>
 }
 

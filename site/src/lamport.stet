@@ -1,6 +1,6 @@
 // Lamport clocks, which give each event one number. A chain always leads to a larger number, but a
 // larger number doesn't mean that there's a chain.
-import ./chains { precedes }
+import ./chains { are_concurrent, find_chain, precedes }
 import ./history { History }
 
 // The textbook's definition.
@@ -45,4 +45,32 @@ pub fn sources(history: History, event: Int) -> List<Int> {
 pub proof fn numbers_rise_along_chains(history: History, from: Int, to: Int) {
   require precedes(history, from, to)
   claim lamport(history, from) < lamport(history, to)
+}
+
+// Two events, with the smaller number first.
+pub data Comparison { lower: Int, upper: Int, reading: Reading }
+
+// `misleading` is for events that are concurrent though their numbers differ.
+pub type Reading = ordered | tied | misleading
+
+// Equal numbers settle how two events stand. For unequal ones, only a chain can.
+pub fn compare(history: History, first: Int, second: Int) -> Comparison {
+  require history.has(first) and history.has(second)
+  claim (result.lower, result.upper) == (first, second)
+    or (result.lower, result.upper) == (second, first)
+  claim lamport(history, result.lower) <= lamport(history, result.upper)
+  claim (result.reading == :tied) == (lamport(history, first) == lamport(history, second))
+
+  // No student is told of an order that isn't there, or that ordered events are concurrent.
+  claim if result.reading == :ordered {
+    precedes(history, result.lower, result.upper)
+  } else {
+    are_concurrent(history, first, second)
+  }
+
+  numbers = lamport_numbers(history)
+  (lower, upper) = if numbers[first] <= numbers[second] { (first, second) } else { (second, first) }
+  if numbers[lower] == numbers[upper] { return Comparison { lower, upper, reading: :tied } }
+  has_chain = find_chain(history, lower, upper) is not none
+  Comparison { lower, upper, reading: if has_chain { :ordered } else { :misleading } }
 }

@@ -1,4 +1,4 @@
-import ./chains { find_chain }
+import ./chains { find_chain, relate }
 import ./notation { read_history }
 import ./samples { Move, long_chain, named, names, played, textbook }
 
@@ -28,6 +28,21 @@ test "the numbers are those of the textbook's algorithm" (moves: List<Move>) {
   }
 
   expect lamport_numbers(history) == stamps
+}
+
+test "two events are read as ordered just when there's a chain" (moves: List<Move>) {
+  history = played(moves)
+  for first in history.all() {
+    for second in history.all() {
+      pair = compare(history, first, second)
+      is_ordered = pair.reading == :ordered
+      expect match relate(history, first, second) {
+        :before(_) => is_ordered and (pair.lower, pair.upper) == (first, second)
+        :after(_) => is_ordered and (pair.lower, pair.upper) == (second, first)
+        :concurrent => not is_ordered
+      }
+    }
+  }
 }
 
 test "a chain always leads to a larger number" (moves: List<Move>) {

@@ -1,6 +1,6 @@
 // Explore's switch between vector and Lamport clocks.
 import test_tabs { BrowserTab, css, open_tab }
-import ./reader { expect_relation, read_picture, read_stamp }
+import ./reader { expect_chain, expect_relation, read_picture, read_stamp }
 import ./samples { long_chain, textbook }
 import ./student { choose, draw, links, opened_with, read_question }
 
@@ -60,6 +60,58 @@ test "the switch works by keyboard on a generated history, and keeps the picture
 
   expect tab.is_focused("Vector") and labels(tab) == vectors
   expect read_picture(tab) == picture and tab.texts(css(".event.asked")) == ["A1", "B2"]
+}
+
+test "a picked event's note gives its number, and those that it's worked out from" {
+  tab = on_lamport(textbook)
+  for (name, number, reason) in [
+    ("A4", 6, "It’s one more than the larger of A3’s 3 and B5’s 5."),
+    ("B7", 7, "It’s one more than the larger of B6’s 6 and C2’s 2."),
+    ("B3", 3, "It’s one more than B2’s 2."),
+    ("C1", 1, "The count starts here."),
+  ] {
+    tab.click(name)
+    expect tab.texts(css(".numbers b")) == ["{name}’s Lamport number is {number}."]
+    expect tab.has_text(css(".numbers"), reason) and not tab.has_text(css(".notes"), "[")
+    tab.click(name)
+  }
+
+  // A process's first event only starts the count if it receives nothing.
+  draw(tab, long_chain)
+  tab.click("B1")
+  expect tab.has_text(css(".numbers"), "It’s one more than A8’s 8.")
+  tab.click("Vector")
+  expect tab.is_visible("B1’s clock is [8, 1].") and tab.count(css(".numbers")) == 0
+}
+
+test "two ordered events are given smaller number first, and are still picked on Vector" {
+  (first, second) = each(("A1", "C4"), ("C4", "A1"))
+  tab = on_lamport(textbook)
+  for name in [first, second] { tab.click(name) }
+
+  picture = read_picture(tab)
+  expect tab.texts(css(".numbers")) == ["A1 has 1 and C4 has 6. A1 happened before C4."]
+  expect tab.count(css(".counters")) == 0
+  expect_chain(tab, picture, "A1", "C4")
+  tab.click("Vector")
+  expect tab.texts(css(".event.asked")) == ["A1", "C4"] and tab.count(css(".numbers")) == 0
+  expect tab.texts(css(".counters")).sorted() == ["[1, 0, 0]", "[1, 4, 4]"]
+  expect_relation(tab, picture, first, second)
+}
+
+test "two events with the same number are concurrent" {
+  tab = on_lamport(textbook)
+  for name in ["A3", "B3"] { tab.click(name) }
+
+  expect tab.texts(css(".numbers")) == ["A3 and B3 both have 3, so they’re concurrent."]
+}
+
+test "a smaller number isn't said to have happened before, where there's no chain" {
+  tab = on_lamport(textbook)
+  for name in each(["C1", "B3"], ["B3", "C1"]) { tab.click(name) }
+
+  expect tab.has_text(css(".numbers"), "C1 has 1 and B3 has 3. But they’re concurrent")
+  expect not tab.screen().contains("happened") and tab.count(css("line.chain")) == 0
 }
 
 test "a chain of 16 events counts to 16, and no number is cut off or covered on a phone" {
