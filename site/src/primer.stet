@@ -5,9 +5,11 @@ import ./diagram { Diagram }
 import ./drawing { Drawing }
 import ./highlights { Highlight }
 import ./history { Event, History }
+import ./lamport { lamport_numbers }
 
 const example = draw_example()
 const a1 = 0
+const a2 = 5
 const c2 = 4
 
 // A1 sends to B1, and B2 sends to C2. A2 comes too late to be passed on.
@@ -50,6 +52,11 @@ pub view Primer(on.close, children: view()) {
     <p>
       <b>"C2’s vector clock is {clock_text(clocks(history)[c2])}."</b>
       " It counts the events of A, B and C that have a chain to C2, and C2 itself."
+    </p>
+    <p>
+      <b>"C2’s Lamport number is {lamport_numbers(history)[c2]},"</b>
+      " one more than the larger of the previous event’s and, for a receive, its send’s. "
+      "Numbers rise along a chain, but a smaller one doesn’t mean “before”: A2’s is {lamport_numbers(history)[a2]}."
     </p>
     children()
     <footer><button class="primary" on.click={on.close()}>"Got it"</button></footer>
