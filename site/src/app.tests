@@ -94,7 +94,8 @@ test "the primer's words match its diagram" {
   expect tab.texts(css("dialog [data-tone=chain]")) == ["A1", "B1", "B2", "C2"]
   expect tab.texts(css("dialog [aria-label=A2] + .stamp span")) == ["2", "0", "0"]
   expect tab.is_visible("C2’s vector clock is [1, 2, 2].")
-  expect tab.is_visible("C2’s Lamport number is 4,") and tab.has_text(css("dialog"), "A2’s is 2.")
+  expect tab.is_visible("C2’s Lamport number is 4,")
+  expect tab.has_text(css("dialog"), "A2 has 2, and is concurrent with C2.")
   tab.press("escape")
   expect not tab.is_visible(role(:dialog, "How it works"))
 }

@@ -31,6 +31,7 @@ fn draw_example() -> Drawing {
 
 pub view Primer(on.close, children: view()) {
   history = example.history
+  numbers = lamport_numbers(history)
 
   <dialog.Dialog class="primer" aria-label="How it works" on.close={on.close()}>
     <h2 tabindex="-1" autofocus>"How it works"</h2>
@@ -54,9 +55,10 @@ pub view Primer(on.close, children: view()) {
       " It counts the events of A, B and C that have a chain to C2, and C2 itself."
     </p>
     <p>
-      <b>"C2’s Lamport number is {lamport_numbers(history)[c2]},"</b>
+      <b>"C2’s Lamport number is {numbers[c2]},"</b>
       " one more than the larger of the previous event’s and, for a receive, its send’s. "
-      "Numbers rise along a chain, but a smaller one doesn’t mean “before”: A2’s is {lamport_numbers(history)[a2]}."
+      "Numbers rise along a chain, but a smaller one doesn’t mean “before”: "
+      "A2 has {numbers[a2]}, and is concurrent with C2."
     </p>
     children()
     <footer><button class="primary" on.click={on.close()}>"Got it"</button></footer>
