@@ -1,4 +1,4 @@
-.editor { display: grid; grid-template-columns: minmax(0, 15em) minmax(0, 1fr); align-items: start; gap: 12px 20px; max-width: none; }
+.editor { display: grid; grid-template-columns: minmax(0, 1fr) minmax(0, 15em); align-items: start; gap: 12px 20px; max-width: none; }
 textarea { min-height: 8lh; max-height: 14lh; font-family: var(--font-mono); font-variant-ligatures: none; }
 code { white-space: nowrap; font-variant-ligatures: none; }
 .guide { display: grid; grid-template-columns: minmax(0, 1fr); gap: 12px; margin-top: 26px; }

@@ -60,6 +60,20 @@ test "the box opens on a generated history, which draws as itself" {
   expect after.dots.map(it => copy it.name) == before.dots.map(it => copy it.name)
 }
 
+test "on a desktop, the textbook history takes at most two lines of the box" {
+  tab = opened_with(textbook)
+  tab.resize(1280, 800)
+  tab.click("Edit history")
+
+  // The box grows with its text, once blank lines have taken it past its least height.
+  [two, three, typed] = ["1\n2", "1\n2\n3", textbook].map(text => {
+    tab.type("History", text + "\n".repeat(8))
+    tab.bounding_box("History").height
+  }) else panic("not three heights")
+
+  expect typed <= two < three
+}
+
 test "a refusal keeps the typed text and the old diagram" {
   (text, reason) = each(
     ("A: 2, B: 2, C: 2, A2 -> B1, B2 -> C1, C2 -> A1", "make a loop: A1, A2, B1, B2, C1, C2."),
