@@ -7,8 +7,8 @@ import ./history { History, process_name }
 import ./lamport { lamport_numbers }
 
 pub table ClockKind | title: Str {
-  vector | "Vector"
-  lamport | "Lamport"
+  vector            | "Vector"
+  lamport           | "Lamport"
 }
 
 pub data Press { event: Int, pointer: Int, client_x: F64 }

@@ -213,7 +213,9 @@ view ClockSwitch() {
     <span id="clock-kinds" class="muted">"Clocks"</span>
     <div class="segmented" role="group" aria-labelledby="clock-kinds">
       for kind in ClockKind.all {
-        <button aria-pressed={kind == @clock_kind} on.click={@clock_kind = kind}>{kind.title}</button>
+        <button aria-pressed={kind == @clock_kind} on.click={@clock_kind = kind}>
+          {kind.title}
+        </button>
       }
     </div>
   </div>

@@ -80,7 +80,10 @@ pub fn History.receiver(self, send: Int) -> Int? {
 // The event just before this one on its process.
 pub fn History.previous(self, event: Int) -> Int? {
   require @has(event)
-  claim if result is some(before) { @is_step(before, event) and @process(before) == @process(event) }
+  claim if result is some(before) {
+    @is_step(before, event) and @process(before) == @process(event)
+  }
+
   claim every other in 0..event {
     if @process(other) == @process(event) { result is some(before) and other <= before }
   }
