@@ -43,8 +43,7 @@ pub fn sources(history: History, event: Int) -> List<Int> {
 
 // An event's number is larger than that of every event that happened before it.
 pub proof fn numbers_rise_along_chains(history: History, from: Int, to: Int) {
-  require precedes(history, from, to)
-  claim lamport(history, from) < lamport(history, to)
+  claim if precedes(history, from, to) { lamport(history, from) < lamport(history, to) }
 }
 
 // Two events, with the smaller number first.
@@ -70,6 +69,10 @@ pub fn compare(history: History, first: Int, second: Int) -> Comparison {
 
   numbers = lamport_numbers(history)
   (lower, upper) = if numbers[first] <= numbers[second] { (first, second) } else { (second, first) }
+
+  // No chain leads to a number that isn't larger, so there's only one way to search.
+  proof numbers_rise_along_chains(history, upper, lower)
+  proof numbers_rise_along_chains(history, lower, upper)
   if numbers[lower] == numbers[upper] { return Comparison { lower, upper, reading: :tied } }
   has_chain = find_chain(history, lower, upper) is not none
   Comparison { lower, upper, reading: if has_chain { :ordered } else { :misleading } }
