@@ -16,7 +16,7 @@ The ticket for Lamport clocks has the note on two events read their order off th
 
 - **Relate events.** Say whether one event is before, after or concurrent with another, by the buttons or the keys 1, 2 and 3.
 - **Fill in clocks.** Type an event's vector clock, or press the last event that it counts on each process. Every event ticks its own counter, starting from 1.
-- **Explore.** Pick an event to see its past and its future, or two to relate them. You can also type in a history of your own, be quizzed on it, and share it.
+- **Explore.** Pick an event to see its past and its future, or two to relate them. You can also type in a history of your own, be quizzed on it, and share it. A switch shows Lamport clocks in place of vectors.
 
 After an answer, and in Explore, drag an event or press **Stretch it**. The picture changes and the answer doesn't. The arrow keys move an event too. In a drill or on a generated history, **Stretch it** and **New history** never come to rest with an arrow under an event that it doesn't touch, though dragging is free to put one there. A stretch is milder where it has to be. After a question, its last resort is the picture that's kept for the redraw.
 
@@ -88,7 +88,8 @@ The browser keeps your last eight meetings with each habit, and the size of diag
 | A drag moves what it should | The event goes as near to the place asked for as any drawing allows. Only its effects go right with it, and only its causes go left. | Reading the pointer and the keys is only tested. | drawing |
 | Every claim that one event precedes another comes with a chain | A verdict of "before" or "after" holds a real chain between the two events. The verdict is "concurrent" only if there's no chain either way. | That it's the chain with the fewest messages is only tested. | chains |
 | The chain is highlighted | A highlighted pair has all of its verdict's chain lit, and nothing else in that color. So the highlight for a question about ordered events has a real chain between them. Each event of a lit past or future has a whole chain lit, and the shading's edges take in just those events. A highlighted backward route is drawn from end to end. No lit step is false, unless it's marked as a wrong one. | The proof ends at a list of strokes and edges. That each screen asks for the right highlight, draws it, and has words to match is only tested. | highlights, chains |
-| The clocks agree with the chains | An event's clock counts just that event and those with a chain to it. One clock is below another just when there's a chain. | Writing each clock beside its event is only tested. | clocks |
+| The vector clocks agree with the chains | An event's clock counts just that event and those with a chain to it. One clock is below another just when there's a chain. | Writing each clock beside its event is only tested. | clocks |
+| Lamport numbers rise along chains | Each event's number follows the rule above, and is larger than that of every event that happened before it. The events that it's said to come from are just the previous one and its send. Of two events, the smaller number is put first, and they're read as ordered if there's a chain and as concurrent if there isn't. | Writing each number beside its event, and the words of the notes, are only tested. | lamport, history |
 | Marking is fair | A reply is marked right just when the chains bear it out, and the score counts those replies. Only the first reply to a question counts. A right one is held against no habit, and a wrong one clears none. The report's slips, worst habit and comparison of a redraw follow from the same marks. | Reading a typed number, and passing a button's answer to the drill, are only tested. | marking, round, drill, quiz, draft |
 | A habit is blamed only if it fits | A wrong relation gets just the habits that fit it, by the table above. A wrong clock's mistakes get only habits that fit. A reply is a slip for a habit just when some mistake fits that habit and no other. A backward route keeps to the diagram's lines and goes against an arrow. | Where the picture suggests the same answer, a backward route only counts if it's short, and finding the shortest is only tested. So are which event a wrong counter is blamed on, and when a clock is let off position. | habits, marking, round, drill |
 | A drill goes on as described | After a reply it asks one more question, up to ten. Questions 4, 7 and 10 redraw three different earlier ones, never the one just before. If no honest diagram has come before question 9, that one is honest, so every drill has one, and its two events are never concurrent. Any other new diagram is aimed at a habit that has just shown itself in that drill. Failing that, while a habit is untried, it's aimed at one that is, or is the drill's first honest one. No drill sets a trap three times running. | Which question is redrawn, which of several habits is picked, how often the weaker ones and honest diagrams come up, and that a first drill that's answered rightly sets all three traps are only tested. | drill |
@@ -115,6 +116,7 @@ The proofs are about calls that return. They take `History.is_step` as the defin
 - **That the drill finds a habit.** Simulated students, each with one habit, sit both drills, and others count clocks by eye. On a first visit, one who always says "concurrent" averages under four of ten, one who always gives the same order fails, and one who distrusts every wide gap misses at least one. It hasn't been tried on real ones.
 - **That no gap rule averages 7.** Five cut-offs, each way round, sit 200 first drills and 200 later ones at each size, and others are drawn at random.
 - **That arrows keep clear on a real screen.** test/clearance.mjs stretches 200 questions and 1,000 new histories on each of four screens, from 360 to 1280 pixels wide, and measures every picture. It also stretches two typed histories 200 times each, and sits a quiz on them.
+- **The Clocks switch:** that it moves no event, keeps what's picked, lasts until a reload, and leaves links, drills and quizzes alone. A chain of 16 numbers is measured at 360 and 641 pixels, where none may cover another.
 - **That a history reads back as it was written,** and that at least 290 of 300 random typed ones get a clear picture.
 - **That the page answers within a second.** test/patience.mjs times each press and link on seven histories with little room. The slowest took about a third of a second on the machine that it was written on.
 - **That a backward trap's arrow is steep,** and that an indirect trap needs two messages.
@@ -122,6 +124,6 @@ The proofs are about calls that return. They take `History.is_step` as the defin
 
 ## The code
 
-The program is in site/src, and so are its tests. The rules have no vars or views, and read in this order: history, outline, notation, chains, clocks, drawing, habits, levels, stretch, search, puzzles, marking, record, round, drill, quiz_puzzles, quiz, links, draft and highlights. The drills' state is in session.stet, a quiz's is in quizzing.stet, and the views start from app.stet. The lemmas about dragging are in site/src/proofs, and the checks of the built page are in test.
+The program is in site/src, and so are its tests. The rules have no vars or views, and read in this order: history, outline, notation, chains, clocks, lamport, drawing, habits, levels, stretch, search, puzzles, marking, record, round, drill, quiz_puzzles, quiz, links, draft and highlights. The drills' state is in session.stet, a quiz's is in quizzing.stet, and the views start from app.stet. The lemmas about dragging are in site/src/proofs, and the checks of the built page are in test.
 
 The page uses Stet's look, tabs, dialogs, shortcuts and icons. It leaves out extra/zoomable, because a diagram always fits its box and dragging there moves an event, and extra/undo, because **Put it back** is the only step to undo. It leaves out extra/code_view, because a link and a short list of items need no colors or line numbers, and toasts, because a notice belongs beside the picture that it's about, and has to go when that does. It has no table of data or list to sort.
