@@ -80,33 +80,37 @@ The browser keeps your last eight meetings with each habit, and the size of diag
 
 ### Proved
 
+The proofs are about the rules behind the page. **The page itself is only tested:** that it reads the keys, the pointer and typed text rightly, hands them to the right rule, and shows that rule's answer in its circles, arrows, labels and words.
+
 | Rule | What's proved | Where it stops | Files |
 |-|-|-|-|
-| No message arrives before it's sent | In every `Drawing`, each receive is to the right of its send, and each event is to the right of all that precede it. | A diagram is always given a `Drawing`, even in the middle of a drag or an animation. Turning its places into pixels is only tested. | drawing |
-| The arrows are the messages | There's one arrow for each step from one process to another, and no other. A history takes an event just when it can come next, and no message is received twice. | Drawing the arrows is only tested. | history |
-| Stretching never changes an answer | Stretching, dragging and animating keep the history, from which alone relations and clocks are worked out. A redraw asks about the same events of the same history. | That the page shows the stretched drawing is only tested. | drawing, stretch, puzzles, drill |
-| A drag moves what it should | The event goes as near to the place asked for as any drawing allows. Only its effects go right with it, and only its causes go left. | Reading the pointer and the keys is only tested. | drawing |
-| Every claim that one event precedes another comes with a chain | A verdict of "before" or "after" holds a real chain between the two events. The verdict is "concurrent" only if there's no chain either way. | That it's the chain with the fewest messages is only tested. | chains |
-| The chain is highlighted | A highlighted pair has all of its verdict's chain lit, and nothing else in that color. So the highlight for a question about ordered events has a real chain between them. Each event of a lit past or future has a whole chain lit, and the shading's edges take in just those events. A highlighted backward route is drawn from end to end. No lit step is false, unless it's marked as a wrong one. | The proof ends at a list of strokes and edges. That each screen asks for the right highlight, draws it, and has words to match is only tested. | highlights, chains |
-| The vector clocks agree with the chains | An event's clock counts just that event and those with a chain to it. One clock is below another just when there's a chain. | Writing each clock beside its event is only tested. | clocks |
-| Lamport numbers rise along chains | Each event's number follows the rule above, and is larger than that of every event that happened before it. The events that it's said to come from are just the previous one and its send. Of two events, the smaller number is put first, and they're read as ordered if there's a chain and as concurrent if there isn't. | Writing each number beside its event, and the words of the notes, are only tested. | lamport, history |
-| Marking is fair | A reply is marked right just when the chains bear it out, and the score counts those replies. Only the first reply to a question counts. A right one is held against no habit, and a wrong one clears none. The report's slips, worst habit and comparison of a redraw follow from the same marks. | Reading a typed number, and passing a button's answer to the drill, are only tested. | marking, round, drill, quiz, draft |
-| A habit is blamed only if it fits | A wrong relation gets just the habits that fit it, by the table above. A wrong clock's mistakes get only habits that fit. A reply is a slip for a habit just when some mistake fits that habit and no other. A backward route keeps to the diagram's lines and goes against an arrow. | Where the picture suggests the same answer, a backward route only counts if it's short, and finding the shortest is only tested. So are which event a wrong counter is blamed on, and when a clock is let off position. | habits, marking, round, drill |
-| A drill goes on as described | After a reply it asks one more question, up to ten. Questions 4, 7 and 10 redraw three different earlier ones, never the one just before. If no honest diagram has come before question 9, that one is honest, so every drill has one, and its two events are never concurrent. Any other new diagram is aimed at a habit that has just shown itself in that drill. Failing that, while a habit is untried, it's aimed at one that is, or is the drill's first honest one. No drill sets a trap three times running. | Which question is redrawn, which of several habits is picked, how often the weaker ones and honest diagrams come up, and that a first drill that's answered rightly sets all three traps are only tested. | drill |
-| What's typed is what's drawn | A list of processes and messages that's accepted keeps the first three rules above, and its history has just those events and arrows, so it has no loop. One that's refused really breaks a rule, and a loop that's listed is really there. The list that's written out for a history has just its events and arrows. | Reading the list from text, spelling it out, which item is blamed and the words of a refusal are only tested. | outline |
-| A quiz goes as described | It's refused just when its list of pairs across processes has fewer than six. It asks six different such pairs of the one history, with both concurrent and ordered ones if there are both. A question that's called a trap is baited as a drill's would be, in a clear picture. Questions 7 and 8 redraw two different ones of the first five, missed ones first. The habits that it lists as untempted are just those with no trap. | That a trap is ever found, the drawn order, that each picture is its own, and that the list has no pair twice are only tested. The bait is checked on every call. | quiz_puzzles, quiz |
-| A quiz or a link saves nothing | Only a drill's reply, a new size and forgetting write to the browser's storage, and a quiz's reply doesn't touch it. | That a quiz leaves a drill and Explore's picture alone is only tested. | app, quizzing |
-| Habits aren't forgotten by accident | **Forget my habits** only clears the record after its dialog is confirmed. | This rests on Stet's experimental model of a page. | app |
+| No message arrives before it's sent | Each receive is placed to the right of its send, and each event to the right of all that precede it, even in the middle of a drag or an animation. | | drawing |
+| The arrows are the messages | There's one arrow for each message, and no other. A message is sent before it's received, joins two processes, and isn't received twice. | | history |
+| Stretching never changes an answer | Stretching, dragging and animating keep the history, and answers and clocks are worked out from that alone. A redraw asks about the same events of the same history. | | drawing, stretch, puzzles, drill |
+| A drag moves what it should | The event goes as near to the place asked for as it can. Only its effects go right with it, and only its causes go left. | | drawing |
+| Every claim that one event precedes another comes with a chain | "Before" or "after" comes with a real chain between the two events. They're "concurrent" only if there's no chain either way. | That it's the chain with the fewest messages is only tested. | chains |
+| The chain is highlighted | For two ordered events, their whole chain is lit, and nothing else in that color. Each event of a lit past or future has a whole chain lit, and the shading takes in just those events. A backward route is lit from end to end. No lit step is false, unless it's marked as a wrong one. | | highlights, chains |
+| The vector clocks agree with the chains | An event's clock counts just that event and those with a chain to it. One clock is below another just when there's a chain. | | clocks |
+| Lamport numbers rise along chains | Each event's number follows the rule above, and is larger than that of every event that happened before it. It's said to come from just the previous event and the send. Of two events, the smaller number is put first, and they're called ordered if there's a chain and concurrent if there isn't. | | lamport, history |
+| Marking is fair | A reply is marked right just when the chains bear it out, and the score counts those replies. Only the first reply to a question counts. A right one is held against no habit, and a wrong one clears none. The report goes by the same marks. | | marking, round, drill, quiz, draft |
+| A habit is blamed only if it fits | A wrong answer is blamed only on habits that fit it, and in **Relate events** on all of those. It counts as a slip for a habit just when some mistake fits that habit and no other. A backward route keeps to the diagram's lines and goes against an arrow. | Fewer routes count as backward than the table of habits suggests. Between concurrent events, one that goes against two arrows doesn't. Nor does one of more than four events, if the picture suggests the same answer. Finding the shortest route is only tested. So are which event a wrong counter is blamed on, and when it's blamed on position. | habits, marking, round, drill |
+| A drill goes on as described | It asks up to ten questions, each after a reply to the last. Questions 4, 7 and 10 redraw three different earlier ones, never the one just before. An honest diagram comes by question 9, and its two events are never concurrent. No trap is set three times running. Within those limits, a new diagram is aimed at a habit that has just shown itself. If none has, untried habits come first, apart from the drill's first honest diagram. | Which question is redrawn, which of several habits is picked, how often the weaker ones and honest diagrams come up, and that a first drill that's answered rightly sets all three traps are only tested. | drill |
+| What's typed is what's drawn | Once the text has been read as a list of processes and messages, it's accepted just when it keeps the four rules above. Its history has just those events and arrows. A loop that's listed is really there. The list that's made from a history has just its events and arrows. | Turning text into that list and back, and which item a refusal blames, are only tested. | outline |
+| A quiz goes as described | It asks six different pairs across processes, with both concurrent and ordered ones if there are both. A question that's called a trap passes a drill's checks for that trap. Questions 7 and 8 ask two different ones of the first five again, missed ones first. The habits that it lists as untempted are just those with no trap. | That a trap is ever found, that each picture is its own, that a redraw looks different, the drawn order, and counting the pairs of a history that's too small are only tested. | quiz_puzzles, quiz |
+| A quiz or a link saves nothing | Only three actions save to the browser: answering in a drill, choosing a size and forgetting your habits. Marking a quiz's reply saves nothing. | That opening a link or sitting a quiz never sets off one of those three is only tested. So is that a quiz leaves a drill and Explore's picture alone. | app, quizzing |
+| Habits aren't forgotten by accident | **Forget my habits** only clears them after its dialog is confirmed. | That nothing else loses them, such as an answer, a new size or a reload, is only tested. | app |
 
-The proofs are about calls that return. They take `History.is_step` as the definition of a step: on to a later event of the same process, or from a send to its receive. They take `History.number` as an event's place on its process. Distances such as "level" and "far apart" are the code's own constants, so the proofs don't say that those are well chosen.
+The last two rules rest on Stet's experimental model of a page. The proofs are about calls that return. They take the code's own definitions of a step (`History.is_step`: on to a later event of the same process, or from a send to its receive), of an event's place on its process (`History.number`), and of distances such as "level" and "far apart".
 
 ### Checked at run time
 
-- **Each puzzle is baited as its trap says.** The habit gives a wrong answer that no other habit would, or else the diagram is honest. Its redraw looks different, and has concurrent events suggest a new order. `new_puzzle` checks this on every call, and draws lots until one passes. It's proved that the check lets no other puzzle through. That one is ever found is only tested.
-- **A clock's picture is fair to count,** which is checked and proved in the same way. An honest one has just the event's causes on its left. A trap for position has a process whose last event on the left fits that habit alone. No event is nearly level with the asked one, even in the redraw, unless it's exactly level. That the other two traps catch their habits by a whole counter is only tested.
-- **Arrows keep clear of other events, and a stretch can be seen.** Every picture for a drill's question, for **New history** and for **Stretch it** on those is checked as it's made, and it's proved that no other gets through. A stretch changes the distance between some two events by a tenth of the width, and has a checked picture to fall back on. The check goes by rough sizes for a desktop and a phone. That those suit the style sheet, that each button shows a checked picture, and that **New history** ever finds a history, are only tested.
-- **A best effort owns up.** The picture for a typed history, a quiz or a stretch of either is put to the same two checks, and it's proved that the shortfall is just what they find. That the page then says so is only tested.
-- **A link opens only what was shared.** It's refused unless sharing the picture that was read gives that very link, checksum and all. That's checked on every call, and it's proved that no other gets through. That a whole link is accepted, gives the same picture, and is refused once any run of it is lost are only tested.
+The page checks these each time that it makes a puzzle or a picture, or opens a link. It's proved that nothing gets past its check. That anything ever passes is only tested.
+
+- **Each of a drill's puzzles is baited as its trap says.** The habit gives a wrong answer that no other habit would, or else the diagram is honest. Its redraw looks different, and has concurrent events suggest a new order.
+- **A clock's picture is fair to count.** An honest one has just the event's causes on its left. In a trap for position, counting all that's on the left gives a wrong counter that only that habit explains. No event is nearly level with the asked one, even in the redraw, unless it's exactly level. That the other two traps catch their habits by a whole counter is only tested.
+- **Arrows keep clear of other events, and a stretch can be seen.** This covers a drill's questions, **New history**, and **Stretch it** on those. A stretch changes the distance between some two events by a tenth of the width. The check for "clear" goes by rough sizes for a desktop and a phone. That it measures rightly, here and in a quiz, and that those sizes suit the screen, are only tested.
+- **A best effort owns up.** The page's picture for a typed history, a quiz or a stretch of either gets the same two checks, but is shown even if it fails one. It's proved that the faults that are reported are just those that the checks find. A link's picture is shown as it was shared, with no notice if it was dragged into a mess.
+- **A link opens only what was shared.** It's refused unless sharing the picture that was read gives that very link, checksum and all. That a link holds the whole picture, and is refused once any run of it is lost, are only tested.
 - **Callers keep to each `require` and `where`,** such as that an event is in its history. One that didn't would panic.
 
 ### Only tested
