@@ -96,7 +96,7 @@ The proofs are about the rules behind the page. **The page itself is only tested
 | A habit is blamed only if it fits | A wrong answer is blamed only on habits that fit it, and in **Relate events** on all of those. It counts as a slip for a habit just when some mistake fits that habit and no other. A backward route keeps to the diagram's lines and goes against an arrow. | Fewer routes count as backward than the table of habits suggests. Between concurrent events, one that goes against two arrows doesn't. Nor does one of more than four events, if the picture suggests the same answer. Finding the shortest route is only tested. So are which event a wrong counter is blamed on, and when it's blamed on position. | habits, marking, round, drill |
 | A drill goes on as described | It asks up to ten questions, each after a reply to the last. Questions 4, 7 and 10 redraw three different earlier ones, never the one just before. An honest diagram comes by question 9, and its two events are never concurrent. No trap is set three times running. Within those limits, a new diagram is aimed at a habit that has just shown itself. If none has, untried habits come first, apart from the drill's first honest diagram. | Which question is redrawn, which of several habits is picked, how often the weaker ones and honest diagrams come up, and that a first drill that's answered rightly sets all three traps are only tested. | drill |
 | What's typed is what's drawn | Once the text has been read as a list of processes and messages, it's accepted just when it keeps the four rules above. Its history has just those events and arrows. A loop that's listed is really there. The list that's made from a history has just its events and arrows. | Turning text into that list and back, and which item a refusal blames, are only tested. | outline |
-| A quiz goes as described | It asks six different pairs across processes, with both concurrent and ordered ones if there are both. A question that's called a trap passes a drill's checks for that trap. Questions 7 and 8 ask two different ones of the first five again, missed ones first. The habits that it lists as untempted are just those with no trap. | That a trap is ever found, that each picture is its own, that a redraw looks different, the drawn order, and counting the pairs of a history that's too small are only tested. | quiz_puzzles, quiz |
+| A quiz goes as described | It asks six different pairs across processes, with both concurrent and ordered ones if there are both. A question that's called a trap is baited as a drill's would be, in a picture that passes the check for clear arrows. Questions 7 and 8 ask two different ones of the first five again, missed ones first. The habits that it lists as untempted are just those with no trap. | That a trap is ever found, that each picture is its own, that a redraw looks different, the drawn order, and counting the pairs of a history that's too small are only tested. | quiz_puzzles, quiz |
 | A quiz or a link saves nothing | Only three actions save to the browser: answering in a drill, choosing a size and forgetting your habits. Marking a quiz's reply saves nothing. | That opening a link or sitting a quiz never sets off one of those three is only tested. So is that a quiz leaves a drill and Explore's picture alone. | app, quizzing |
 | Habits aren't forgotten by accident | **Forget my habits** only clears them after its dialog is confirmed. | That nothing else loses them, such as an answer, a new size or a reload, is only tested. | app |
 
