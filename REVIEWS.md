@@ -26,3 +26,32 @@ All of it was on the released page, in Chromium.
 1. **Should a route against two arrows count as following arrows backward?** Take a quiz on `A: 2, B: 2, C: 1, A2 -> B2, B1 -> C1`, and say that C1 is before A2. A student who ignores arrowheads gets there by C1, B1, B2, A2. The page says "A slip, but not a habit", or blames position alone if C1 is on the left. The claims leave this route out, though README.md's table of habits seems to take it in.
 2. **Should a link warn of an arrow that's been dragged under an event?** `#explore/A:1,B:1,C:1,A1-C1/200,500,800/11234a43` opens with the arrow running through B1, and no notice. It's exactly the picture that was shared, but someone who didn't see the drag can read it as a chain through B1.
 3. **Is Edit history's box wide enough?** At 1024 pixels the textbook history still wraps in the middle of `B4 -> C3`'s arrow, which is the ticket's blemish. It takes two lines, and the ticket's case only asks about 1280.
+
+## 2027-01-09, at 9ef2354
+
+One bug, in how diagrams are drawn in high contrast. No wrong mark or explanation was found, and no panic or lost record. The code hasn't changed since the review above, so its bug is still open.
+
+### What was tried
+
+This review looked where the last one didn't. All of it was on the released page, in Chromium, whose emulation stood in for touch and high contrast.
+
+- 480 drills of both kinds, at Small and Large, sat by students with one habit each and by one who guesses. In 4,800 answers, the marks, the spelled-out chains and backward routes, and the reasons given for mistakes agreed with a separate model. The report named the student's own habit in 358 of 360 drills. The other two were a student who ignores arrowheads, as in the first question above.
+- 2,700 of the report's small diagrams, at all sizes and at six widths from 360 to 1280 pixels. No arrow ran under an event, and circles overlapped by 2 pixels at most.
+- Two tabs that answer, change the size and forget habits in turn. Storage that's blocked or full, which gets a notice while the drill goes on learning.
+- Taps on each event of a chain of 16 at 360 pixels, a drag with two fingers, and filling in a clock by touch.
+- Answer keys with modifiers or with nothing in focus, odd text in a clock's fields, and a link with `index.html` and a query before its `#`.
+- High contrast, light and dark, and printing.
+
+### Bug
+
+**1. In high contrast, a diagram has no process lines, and no event is marked as asked, picked or counted.**
+
+- **Input.** Turn on forced colors, as a Windows contrast theme does. In Chromium's DevTools that's Rendering, `forced-colors: active`. Open the page. Then draw `A: 2, B: 2, A1 -> B1` in Explore and pick A2 and B2, or press A2 in **Fill in clocks**.
+- **Right answer.** Each process has its line. SPEC.md's chains are made of local steps and messages, the lines are all that shows the local steps, and **How it works** says "Each line is a process". Asked, picked and counted events stand out from the rest, as they do in ordinary colors.
+- **What it did.** In both light and dark, it drew only circles and message arrows, so events on one process look unconnected. A question's two events look like all the others. Picking A2 and B2, or counting up to A2, changed no pixel of the diagram. The words, the marks and a lit chain were still right.
+- **Also on paper.** Printing Explore with Chromium's default settings loses the process lines too.
+
+### For the owner to decide
+
+1. **Should a tap that slides a little still pick an event?** In Explore on a touch screen, a finger that slides 4 to 10 pixels nudges the event and doesn't pick it. The same touch presses the **Lamport** button. It's plainly meant to tell a drag from a press, but it allows a finger no more than a mouse. It wasn't tried on a real phone.
+2. **Should the note point to gold when no event is gold?** After a concurrent pair it says, for example, "Gold marks what leads to A1", even if nothing leads there and only empty paper is shaded. A student who reads by position got that on 58 of 600 questions in **Relate events**.
