@@ -7,34 +7,39 @@ import { tmpdir } from "node:os";
 import { extname, join } from "node:path";
 import { decodePng } from "./png.mjs";
 
-const types = { ".html": "text/html", ".js": "text/javascript", ".css": "text/css" };
+const types = { ".html": "text/html", ".js": "text/javascript", ".css": "text/css", ".svg": "image/svg+xml" };
 const timeLimitMs = 300_000;
 
 // A picture has this many pixels to each of the page's, so that thin lines come out solid.
 const scale = 3;
 
 // Calls `use` with a function that opens the page, and then stops all that it started.
-export async function withSite(folder, use) {
-  const server = await serve(folder);
+export async function withSite(site, use) {
+  const servers = [];
   const profile = await mkdtemp(join(tmpdir(), "pixels-"));
   const browser = launch(profile);
   const send = connect(browser);
   const closed = new Promise((resolve) => browser.on("close", resolve));
   try {
-    await use((device) => open(send, `http://127.0.0.1:${server.address().port}/`, device));
+    await use(async ({ folder = "/", rest = "", ...device }) => {
+      const server = await serve(site, folder);
+      servers.push(server);
+      return open(send, `http://127.0.0.1:${server.address().port}${folder}${rest}`, device);
+    });
   } finally {
     send("Browser.close").catch(() => {});
     await closed;
-    server.close();
+    for (const server of servers) server.close();
     await rm(profile, { recursive: true, force: true, maxRetries: 5 });
   }
 }
 
-async function serve(folder) {
+// Serves the site's files in a folder, and nothing outside it.
+async function serve(site, folder) {
   const server = createServer(async (request, response) => {
-    const { pathname } = new URL(request.url, "http://127.0.0.1");
-    const file = join(folder, pathname === "/" ? "index.html" : pathname);
-    const body = await readFile(file).catch(() => null);
+    const [path] = request.url.split("?");
+    const file = join(site, path.slice(folder.length) || "index.html");
+    const body = path.startsWith(folder) ? await readFile(file).catch(() => null) : null;
     response.writeHead(body ? 200 : 404, { "content-type": types[extname(file)] ?? "text/plain" });
     response.end(body);
   });
@@ -83,7 +88,7 @@ function connect(browser) {
 }
 
 // Opens the page with empty storage. The same seed gives the same diagrams.
-async function open(sendToBrowser, url, { width, scheme, motion, seed }) {
+async function open(sendToBrowser, url, { width = 1280, scheme = "light", motion = "reduce", seed = 1 }) {
   const context = await sendToBrowser("Target.createBrowserContext");
   const target = await sendToBrowser("Target.createTarget", { url: "about:blank", ...context });
   const { sessionId } = await sendToBrowser("Target.attachToTarget", { ...target, flatten: true });
@@ -104,6 +109,11 @@ async function open(sendToBrowser, url, { width, scheme, motion, seed }) {
   await send("Page.navigate", { url });
 
   return {
+    // Leaves the page first, so that even a link to the same one is loaded afresh.
+    async visit(address) {
+      for (const next of ["about:blank", address]) await send("Page.navigate", { url: next });
+    },
+
     // Calls a function in the page, where it sees nothing of this script but its arguments.
     async run(inPage, ...args) {
       const { result, exceptionDetails } = await send("Runtime.evaluate", {

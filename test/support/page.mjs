@@ -112,3 +112,18 @@ export function follow(link) {
 export function askedNames() {
   return [...document.querySelectorAll("h2 .name")].map((name) => name.textContent);
 }
+
+// Waits for the page to start, and returns the heading of its screen.
+export async function heading() {
+  for (let frame = 0; frame < 600; frame++) {
+    await new Promise(requestAnimationFrame);
+    const found = document.querySelector("main h2");
+    if (found) return found.textContent;
+  }
+  throw new Error(`${location.href} didn't start: ${document.body.innerText}`);
+}
+
+export async function address() {
+  await new Promise(requestAnimationFrame);
+  return location.href;
+}

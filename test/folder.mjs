@@ -1,0 +1,69 @@
+#!/usr/bin/env node
+// Serves the same built files from different folders. The page has to start there, share links that
+// lead back there, and take nothing out of its address but a link.
+import assert from "node:assert/strict";
+import { withSite } from "./support/chromium.mjs";
+import { address, count, fillIn, follow, heading, press, texts } from "./support/page.mjs";
+import { ladder } from "./support/samples.mjs";
+
+async function expectDrill(page, where) {
+  const found = await page.run(heading).catch((error) => assert.fail(`the page didn't start at ${where}: ${error}`));
+  assert.match(found, /before, after or concurrent/);
+  assert.deepEqual(await page.run(texts, ".prompt p, .alert"), ["Question 1 of 10"]);
+}
+
+// `rest` is what follows the folder in the page's address.
+async function checkAt(open, folder, rest) {
+  const page = await open({ folder, rest });
+  await expectDrill(page, folder + rest);
+  const home = await page.run(address);
+  assert.equal(home.replace(/^http:..[^/]+/, ""), folder + rest);
+
+  const icon = await page.run(() => document.querySelector("link[rel=icon]").href);
+  assert.equal(icon, `${new URL(home).origin}${folder}favicon.svg`);
+  assert.ok((await fetch(icon)).ok);
+
+  await page.visit(home + ladder);
+  await page.run(press, "Share");
+  const links = await page.run(texts, "dialog code");
+  assert.deepEqual(links.map((link) => link.split("#")[0]), [home, home]);
+
+  // Each of these opens a link, sees what it should, and then has the page take the link away.
+  const [picture, quiz] = links;
+  const click = (label) => page.run(press, label);
+  const hasLadder = async () => await page.run(count, "main .stamp") === 16;
+  const ways = [
+    [picture, hasLadder, () => click("New history")],
+    [picture, hasLadder, async () => {
+      await click("Edit history");
+      await page.run(fillIn, "A: 2, B: 2, A1 -> B1");
+      await click("Draw it");
+    }],
+    [quiz, async () => (await page.run(texts, ".prompt p"))[0] === "Question 1 of 8", () => click("Leave quiz")],
+    [`${home}#nonsense`, async () => await page.run(count, ".alert") === 1, () => click("Dismiss")],
+  ];
+
+  for (const [link, hasOpened, leave] of ways) {
+    // The second time, the same link is pasted into the page that has just dropped it.
+    for (const arrive of [() => page.visit(link), () => page.run(follow, link)]) {
+      await arrive();
+      await page.run(heading);
+      assert.ok(await hasOpened(), `${link} didn't open`);
+      assert.equal(await page.run(address), link);
+      await leave();
+      assert.equal(await page.run(address), home);
+      assert.equal(await page.run(count, ".alert"), 0);
+    }
+
+    await page.visit(await page.run(address));
+    await expectDrill(page, folder + rest);
+  }
+
+  await page.close();
+}
+
+await withSite(process.env.SITE, async (open) => {
+  await checkAt(open, "/", "");
+  await checkAt(open, "/course/drill/", "");
+  await checkAt(open, "/course/drill/", "index.html?week=3");
+});
