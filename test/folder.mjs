@@ -4,7 +4,7 @@
 import assert from "node:assert/strict";
 import { withSite } from "./support/chromium.mjs";
 import { address, count, fillIn, follow, heading, press, texts } from "./support/page.mjs";
-import { ladder } from "./support/samples.mjs";
+import { dice, ladder } from "./support/samples.mjs";
 
 async function expectDrill(page, where) {
   const found = await page.run(heading).catch((error) => assert.fail(`the page didn't start at ${where}: ${error}`));
@@ -62,8 +62,19 @@ async function checkAt(open, folder, rest) {
   await page.close();
 }
 
+// Addresses are drawn from parts that a page could get wrong by reading them and writing them again.
+const names = ["course/", "~ann/", "week%203/", "caf%C3%A9/", "a%2Fb/", "10:30/", "v1.2/", "100%/", "/"];
+const files = ["", "index.html"];
+const queries = ["", "?", "?week=3", "?a=1&a=2&b", "?q=a+b%20c%23d", "?from=//x.test/?y", "?dir=a\\b", "?%"];
+
 await withSite(process.env.SITE, async (open) => {
   await checkAt(open, "/", "");
   await checkAt(open, "/course/drill/", "");
   await checkAt(open, "/course/drill/", "index.html?week=3");
+
+  const below = dice(1), drawn = (choices) => choices[below(choices.length)];
+  for (const [at, name] of names.entries()) {
+    const folder = `/${name}${Array.from({ length: below(3) }, () => drawn(names)).join("")}`;
+    await checkAt(open, folder, drawn(files) + queries[at % queries.length]);
+  }
 });

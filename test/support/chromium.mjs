@@ -1,4 +1,5 @@
 // Serves the built site on the loopback address, and drives Chromium through its debugging pipe.
+import assert from "node:assert/strict";
 import { spawn } from "node:child_process";
 import { once } from "node:events";
 import { mkdtemp, readFile, rm } from "node:fs/promises";
@@ -13,16 +14,17 @@ const timeLimitMs = 300_000;
 // A picture has this many pixels to each of the page's, so that thin lines come out solid.
 const scale = 3;
 
-// Calls `use` with a function that opens the page, and then stops all that it started.
+// Calls `use` with a function that opens the page, and then stops all that it started. The page is
+// served in a folder, and whatever a script does, it may ask for nothing outside that.
 export async function withSite(site, use) {
-  const servers = [];
+  const servers = [], strays = new Set();
   const profile = await mkdtemp(join(tmpdir(), "pixels-"));
   const browser = launch(profile);
   const send = connect(browser);
   const closed = new Promise((resolve) => browser.on("close", resolve));
   try {
-    await use(async ({ folder = "/", rest = "", ...device }) => {
-      const server = await serve(site, folder);
+    await use(async ({ folder = "/course/drill/", rest = "", ...device }) => {
+      const server = await serve(site, folder, strays);
       servers.push(server);
       return open(send, `http://127.0.0.1:${server.address().port}${folder}${rest}`, device);
     });
@@ -31,13 +33,15 @@ export async function withSite(site, use) {
     await closed;
     for (const server of servers) server.close();
     await rm(profile, { recursive: true, force: true, maxRetries: 5 });
+    assert.deepEqual([...strays], [], "the page asked for something outside its folder");
   }
 }
 
 // Serves the site's files in a folder, and nothing outside it.
-async function serve(site, folder) {
+async function serve(site, folder, strays) {
   const server = createServer(async (request, response) => {
     const [path] = request.url.split("?");
+    if (!path.startsWith(folder)) strays.add(path);
     const file = join(site, path.slice(folder.length) || "index.html");
     const body = path.startsWith(folder) ? await readFile(file).catch(() => null) : null;
     response.writeHead(body ? 200 : 404, { "content-type": types[extname(file)] ?? "text/plain" });
@@ -106,12 +110,19 @@ async function open(sendToBrowser, url, { width = 1280, scheme = "light", motion
     ],
   });
   await send("Page.addScriptToEvaluateOnNewDocument", { source: `(${seedRandom})(${seed})` });
-  await send("Page.navigate", { url });
 
+  // Chromium may never answer a navigation that's begun before the last one has loaded.
+  async function load(address) {
+    await send("Page.navigate", { url: address });
+    const expression = `document.readyState === "complete" || new Promise((resolve) => onload = () => resolve())`;
+    await send("Runtime.evaluate", { expression, awaitPromise: true });
+  }
+
+  await load(url);
   return {
     // Leaves the page first, so that even a link to the same one is loaded afresh.
     async visit(address) {
-      for (const next of ["about:blank", address]) await send("Page.navigate", { url: next });
+      for (const next of ["about:blank", address]) await load(next);
     },
 
     // Calls a function in the page, where it sees nothing of this script but its arguments.
@@ -138,7 +149,13 @@ async function open(sendToBrowser, url, { width = 1280, scheme = "light", motion
       return metrics.find(({ name }) => name === "TaskDuration").value;
     },
 
-    close: () => sendToBrowser("Target.disposeBrowserContext", context),
+    // Whatever a script did, all that may have changed in the address is what follows the #.
+    async close() {
+      const { entries } = await send("Page.getNavigationHistory");
+      await sendToBrowser("Target.disposeBrowserContext", context);
+      const moves = entries.filter((entry) => !["about:blank", url.split("#")[0]].includes(entry.url.split("#")[0]));
+      assert.deepEqual(moves.map((entry) => entry.url), [], `the page moved its address from ${url}`);
+    },
   };
 }
 
