@@ -8,6 +8,10 @@ A drill on message diagrams for a distributed systems course. It catches you tru
     stet test --scripts    # also checks the built page's pixels and layout, with Node and Chromium
     stet release           # writes the site to site/dist
 
+## How to publish it
+
+Run `stet release`, and copy all that's in site/dist to any host of static files. The same files work at the top of a site or in any folder, with no rebuilding, and ask for nothing outside that folder. Give out the folder's address with its last slash, as in `/course/drill/`, or that of its `index.html`. The page needs a web server, and won't run from a file on disk. Copies on one site share a student's saved habits.
+
 ## A question for the owner
 
 The ticket for Lamport clocks has the note on two events read their order off their numbers. But a smaller number doesn't mean "happened before": in the textbook history C1 has 1 and B3 has 3, and they're concurrent. SPEC.md allows no such claim without a chain. So for concurrent events with different numbers, the note gives both numbers, and then says that the events are concurrent and that the numbers can't show it. Is that the wording that you want?
@@ -49,7 +53,7 @@ A refusal gives the first fault that it finds, quotes the item to blame or lists
 - Questions 7 and 8 redraw two of the first five, missed ones first.
 - **Leave quiz** goes back to Explore's picture as it was, so a new size doesn't replace that during a quiz. A quiz waits while you're on another tab. It changes neither your habits nor a drill, and the bounds on guessing don't apply to it.
 
-**Share** gives a link to exactly this picture and, unless the history is too small, one to a newly drawn quiz. All that they need is after the `#`, and nothing is saved. A link that's cut short, altered or impossible gets a notice, as does anything else after a `#`, and the page opens on **Relate events**. The address keeps a link until you replace its history, leave a quiz or dismiss that notice.
+**Share** gives a link to exactly this picture and, unless the history is too small, one to a newly drawn quiz. Both begin with the page's own address, query and all. The rest is after the `#`, and nothing is saved. A link that's cut short, altered or impossible gets a notice, as does anything else after a `#`, and the page opens on **Relate events**. The address keeps a link until you replace its history, leave a quiz or dismiss that notice. Then only the `#` and what follows it go.
 
 A typed or linked history, or any quiz, may leave no room for a clear picture or a visible stretch. Within a second the page shows its best, and says which it couldn't manage. If it can have only one, it keeps the arrows clear. The search is bounded, so it can miss a picture or a trap that only just fits. A redraw only owns up to looking the same once it's answered.
 

@@ -54,10 +54,10 @@ async function checkAt(open, folder, rest) {
       assert.equal(await page.run(address), home);
       assert.equal(await page.run(count, ".alert"), 0);
     }
-
-    await page.visit(await page.run(address));
-    await expectDrill(page, folder + rest);
   }
+
+  await page.visit(await page.run(address));
+  await expectDrill(page, folder + rest);
 
   await page.close();
 }
@@ -68,13 +68,12 @@ const files = ["", "index.html"];
 const queries = ["", "?", "?week=3", "?a=1&a=2&b", "?q=a+b%20c%23d", "?from=//x.test/?y", "?dir=a\\b", "?%"];
 
 await withSite(process.env.SITE, async (open) => {
-  await checkAt(open, "/", "");
-  await checkAt(open, "/course/drill/", "");
-  await checkAt(open, "/course/drill/", "index.html?week=3");
-
   const below = dice(1), drawn = (choices) => choices[below(choices.length)];
+  const places = [["/", ""], ["/course/drill/", ""], ["/course/drill/", "index.html?week=3"]];
   for (const [at, name] of names.entries()) {
     const folder = `/${name}${Array.from({ length: below(3) }, () => drawn(names)).join("")}`;
-    await checkAt(open, folder, drawn(files) + queries[at % queries.length]);
+    places.push([folder, drawn(files) + queries[at % queries.length]]);
   }
+
+  await Promise.all(places.map(([folder, rest]) => checkAt(open, folder, rest)));
 });

@@ -1,5 +1,6 @@
 import icons { Icon }
 import router
+import site
 import widgets/dialog
 import widgets/shortcuts { Command }
 import widgets/tabs
@@ -18,6 +19,9 @@ import ./quizzing
 import ./report { Report }
 import ./session
 import ./share { forget_link }
+
+// The same released files work in any folder.
+const config = site.Config { base: "./" }
 
 // A student's habits are only forgotten once they've said that they're sure.
 claim before session.forget_habits() { dialog.confirm returned true }

@@ -14,7 +14,9 @@ table title(purpose: Purpose) -> Str {
 
 // Takes a link out of the address once it no longer says what's showing.
 pub fn forget_link() {
-  if not router.fragment().is_empty() { router.replace("/") }
+  // An empty address leads to the present one, with all of its path and query and no fragment.
+  here = safe_href("") else panic("an empty address is a relative one")
+  if not router.fragment().is_empty() { router.replace(here) }
 }
 
 pub view Share(drawing: Drawing, on.close) {
