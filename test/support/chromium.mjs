@@ -91,8 +91,10 @@ function connect(browser) {
   });
 }
 
-// Opens the page with empty storage. The same seed gives the same diagrams.
-async function open(sendToBrowser, url, { width = 1280, scheme = "light", motion = "reduce", seed = 1 }) {
+// Opens the page with empty storage. The same seed gives the same diagrams. The medium is "screen",
+// "high contrast" or "paper".
+async function open(sendToBrowser, url, device) {
+  const { width = 1280, scheme = "light", motion = "reduce", medium = "screen", seed = 1 } = device;
   const context = await sendToBrowser("Target.createBrowserContext");
   const target = await sendToBrowser("Target.createTarget", { url: "about:blank", ...context });
   const { sessionId } = await sendToBrowser("Target.attachToTarget", { ...target, flatten: true });
@@ -104,7 +106,9 @@ async function open(sendToBrowser, url, { width = 1280, scheme = "light", motion
     width, height: 900, deviceScaleFactor: scale, mobile: false,
   });
   await send("Emulation.setEmulatedMedia", {
+    media: medium === "paper" ? "print" : "screen",
     features: [
+      { name: "forced-colors", value: medium === "high contrast" ? "active" : "none" },
       { name: "prefers-color-scheme", value: scheme },
       { name: "prefers-reduced-motion", value: motion },
     ],
@@ -136,9 +140,11 @@ async function open(sendToBrowser, url, { width = 1280, scheme = "light", motion
 
     // Returns the color at each place in a box, measured from its top left corner.
     async photograph(box) {
+      if (medium === "paper") await this.run(dropBackgrounds);
       const { data } = await send("Page.captureScreenshot", {
         clip: { ...box, scale: 1 }, optimizeForSpeed: true,
       });
+      if (medium === "paper") await this.run(() => document.getAnimations().forEach((it) => it.cancel()));
       const pixel = decodePng(Buffer.from(data, "base64"));
       return ({ x, y }) => pixel(Math.floor(x * scale), Math.floor(y * scale));
     },
@@ -157,6 +163,17 @@ async function open(sendToBrowser, url, { width = 1280, scheme = "light", motion
       assert.deepEqual(moves.map((entry) => entry.url), [], `the page moved its address from ${url}`);
     },
   };
+}
+
+// Does what Chromium's printing does by default, which its emulation leaves out. A background comes
+// out white unless its element insists on it. Cancelling the animations puts them back.
+function dropBackgrounds() {
+  for (const element of document.querySelectorAll("*")) {
+    const { printColorAdjust, backgroundColor } = getComputedStyle(element);
+    if (printColorAdjust === "exact") continue;
+    const background = backgroundColor === "rgba(0, 0, 0, 0)" ? "none" : "white";
+    element.animate({ background }, { fill: "forwards" });
+  }
 }
 
 function seedRandom(state) {

@@ -37,7 +37,8 @@ export async function describeDiagram(selector, index) {
   const spots = [...diagram.querySelectorAll(".spot")];
   const events = spots.map((spot) => {
     const button = spot.querySelector(".event"), { x, y, width } = boxOf(button);
-    return { name: button.ariaLabel, x: x + width / 2, y: y + width / 2, radius: width / 2 };
+    const look = ["asked", "counted"].find((name) => button.classList.contains(name)) ?? "plain";
+    return { name: button.ariaLabel, x: x + width / 2, y: y + width / 2, radius: width / 2, look };
   });
 
   const isAt = (style, length) => Math.abs(parseFloat(style) - parseFloat(length)) < 0.01;
@@ -56,6 +57,7 @@ export async function describeDiagram(selector, index) {
         return { x: x - left, y: y - top };
       }),
     })),
+    plot: boxOf(diagram.querySelector(".plot")),
     stamps: [...diagram.querySelectorAll(".stamp")].map(boxOf),
     lines: [...diagram.querySelectorAll(".lines line")].map((line) => ({
       from: eventAt(line, 1),
