@@ -1,10 +1,11 @@
 #!/usr/bin/env node
 // Photographs the built page, and checks that what a diagram's markup says is what a student sees:
-// each arrow has a head that points at its receive, each lit line has its color, a past or a
-// future is shaded, and a backward route is dotted. The page tests go by the markup, so they would
-// miss a style that hid those.
+// each process has a line, each name and counter can be read, each arrow has a head that points at
+// its receive, each lit line has its color, a past or a future is shaded, and a backward route is
+// dotted. The page tests go by the markup, so they would miss a style that hid those.
 import assert from "node:assert/strict";
 import { withSite } from "./support/chromium.mjs";
+import { checkLanes, checkLooks, checkWriting } from "./support/contrast.mjs";
 import { checkLines } from "./support/lines.mjs";
 import { askedNames, count, describeDiagram, fillIn, press } from "./support/page.mjs";
 import { checkShading } from "./support/shading.mjs";
@@ -15,6 +16,11 @@ const devices = [
   { width: 1280, scheme: "dark", motion: "reduce", seed: 2 },
   { width: 390, scheme: "light", motion: "reduce", seed: 3 },
   { width: 390, scheme: "dark", motion: "no-preference", seed: 4 },
+  { width: 1280, scheme: "light", medium: "high contrast", seed: 5 },
+  { width: 1280, scheme: "dark", medium: "high contrast", seed: 6 },
+  { width: 360, scheme: "light", medium: "high contrast", seed: 7 },
+  { width: 360, scheme: "dark", medium: "high contrast", seed: 8 },
+  { width: 720, scheme: "light", medium: "paper", seed: 10 },
 ];
 
 // Goes through every screen that has a diagram.
@@ -28,7 +34,11 @@ async function tour(page, device) {
     for (let index = 0; index < diagramCount; index++) {
       const diagram = await page.run(describeDiagram, selector, index);
       const colorAt = await page.photograph(diagram.box);
-      const picture = { ...diagram, colorAt, scheme: device.scheme };
+      const picture = { ...diagram, ...device, colorAt };
+      if (device.medium === "paper") picture.paper = [255, 255, 255];
+      checkLanes(picture, where);
+      checkWriting(picture, where);
+      if (device.medium === "high contrast") checkLooks(picture, where);
       seen.push(...checkLines(picture, where), ...checkShading(picture, where));
     }
 
@@ -64,7 +74,10 @@ async function tour(page, device) {
 
   // Pressing a first event twice counts none, and a clock of zeros has no false trail on its past.
   await click("Fill in clocks");
-  for (const label of ["A1", "A1", "B1", "B1", "C1", "C1", "D1", "D1", "Check"]) await click(label);
+  const firsts = ["A1", "B1", "C1", "D1"];
+  for (const label of firsts) await click(label);
+  await expectToSee(["message"], "counted events");
+  for (const label of [...firsts, "Check"]) await click(label);
   await expectToSee(["message", "past"], "a clock");
 
   await click("Explore");
@@ -87,10 +100,8 @@ async function tour(page, device) {
   await expectToSee(["message", "chain"], "the primer", "dialog .diagram");
 }
 
-await withSite(process.env.SITE, async (open) => {
-  for (const device of devices) {
-    const page = await open(device);
-    await tour(page, device);
-    await page.close();
-  }
-});
+await withSite(process.env.SITE, (open) => Promise.all(devices.map(async (device) => {
+  const page = await open(device);
+  await tour(page, device);
+  await page.close();
+})));

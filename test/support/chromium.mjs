@@ -106,7 +106,7 @@ async function open(sendToBrowser, url, device) {
     width, height: 900, deviceScaleFactor: scale, mobile: false,
   });
   await send("Emulation.setEmulatedMedia", {
-    media: medium === "paper" ? "print" : "screen",
+    media: medium === "paper" ? "print" : "",
     features: [
       { name: "forced-colors", value: medium === "high contrast" ? "active" : "none" },
       { name: "prefers-color-scheme", value: scheme },

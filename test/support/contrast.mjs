@@ -32,7 +32,7 @@ export function checkLanes({ events, stamps, lines, plot, colorAt, medium }, whe
 // Fails unless asked, counted and plain events differ sharply, in a fifth of their area. Two events'
 // names and arrows alone make much less of a difference. Returns the looks that it saw.
 export function checkLooks({ events, colorAt }, where) {
-  const reach = events[0].radius + 3, steps = range(-reach, reach, 0.5);
+  const reach = events[0].radius + 2, steps = range(-reach, reach, 0.5);
   const disc = steps.flatMap((x) => steps.map((y) => ({ x, y }))).filter(({ x, y }) => Math.hypot(x, y) <= reach);
   const colorsOf = (event) => disc.map(({ x, y }) => colorAt({ x: event.x + x, y: event.y + y }));
   for (const one of events.filter(({ look }) => look !== "plain")) {
@@ -44,4 +44,15 @@ export function checkLooks({ events, colorAt }, where) {
   }
 
   return events.map(({ look }) => `${look} event`);
+}
+
+// Fails unless each event's name and each counter stands out from what's behind it.
+export function checkWriting({ writing, colorAt }, where) {
+  for (const { text, x, y, width, height } of writing) {
+    const places = range(x, x + width, 0.33).flatMap((across) =>
+      range(y + height / 4, y + height * 3 / 4, 0.33).map((down) => ({ x: across, y: down })));
+    const colors = places.map(colorAt).sort((one, other) => luminance(one) - luminance(other));
+    const [dark, light] = [0.1, 0.9].map((share) => colors[Math.floor(share * colors.length)]);
+    assert.ok(contrast(dark, light) >= 4, `${where}: ${text} is too faint to read: ${contrast(dark, light)}`);
+  }
 }

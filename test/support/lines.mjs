@@ -5,7 +5,7 @@ import assert from "node:assert/strict";
 const tones = {
   chain: ([red, green, blue]) => green > red + 30 && green > blue + 15,
   past: ([red, green, blue]) => red > blue + 60 && green > blue + 30,
-  future: ([red, green, blue]) => blue > red + 40 && green > red + 20,
+  future: ([red, green, blue]) => blue > red + 40 && green > red + 20 && blue > green,
 };
 
 // The lines of a backward route are drawn in red dots.

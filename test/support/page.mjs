@@ -57,6 +57,11 @@ export async function describeDiagram(selector, index) {
         return { x: x - left, y: y - top };
       }),
     })),
+    writing: [...diagram.querySelectorAll(".event, .stamp span")].map((element) => {
+      const range = new Range();
+      range.selectNodeContents(element);
+      return { text: element.textContent, ...boxOf(range) };
+    }),
     plot: boxOf(diagram.querySelector(".plot")),
     stamps: [...diagram.querySelectorAll(".stamp")].map(boxOf),
     lines: [...diagram.querySelectorAll(".lines line")].map((line) => ({
