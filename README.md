@@ -26,6 +26,8 @@ After an answer, and in Explore, drag an event or press **Stretch it**. The pict
 
 A drill has ten questions. Questions 4, 7 and 10 are earlier ones redrawn, which you're only told once you've answered. The report at the end shows each beside its original.
 
+In high contrast, a diagram takes the theme's colors. An asked or picked event is solid, a counted one has a thick ring, and a plain one has a thin ring. Lit lines keep their colors. A printout shows the process lines without needing backgrounds.
+
 ## Lamport clocks
 
 Explore's **Clocks** switch labels the events with **Vector** or **Lamport** clocks. An event's Lamport number is one more than the larger of two: that of the previous event on its process and, for a receive, that of its send. One that's missing counts as 0. So it's larger than the number of every event that happened before it.
@@ -120,7 +122,8 @@ The page checks these each time that it makes a puzzle or a picture, or opens a 
 ### Only tested
 
 - **What's on the screen.** The page tests read the circles and arrows back off the page, work out the answers with code of their own, and compare those with the page's words, clocks, highlights, shading and score.
-- **That it can be seen.** test/pixels.mjs photographs each screen that has a diagram, on a desktop and a phone, in light and dark. Each arrow needs a shaft, and a head that points at its receive. Each lit chain, past and future needs its color, a backward route needs its dots, and the paper has to be tinted just where it's shaded. It skips a head that another arrow crosses, a line that's all but covered and a sliver of shading.
+- **That it can be seen.** test/pixels.mjs photographs each screen that has a diagram, on a desktop and a phone, in light and dark, in ordinary colors and high contrast, and as it's printed. Each process needs its line, and each name and counter has to stand out. So do asked and counted events in high contrast. Each arrow needs a shaft, and a head that points at its receive. Each lit chain, past and future needs its color, a backward route needs its dots, and the paper has to be tinted just where it's shaded. It skips a head that another arrow crosses, a line that's all but covered and a sliver of shading. High contrast is Chromium's emulation, and a printout is the page's print styles with the backgrounds taken away.
+- **That it works in any folder.** test/folder.mjs opens, shares and drops links at a dozen addresses. Every script fails if the page asks for anything outside its folder, or changes its address before the `#`.
 - **That the drill finds a habit.** Simulated students, each with one habit, sit both drills, and others count clocks by eye. On a first visit, one who always says "concurrent" averages under four of ten, one who always gives the same order fails, and one who distrusts every wide gap misses at least one. It hasn't been tried on real ones.
 - **That no gap rule averages 7.** Five cut-offs, each way round, sit 200 first drills and 200 later ones at each size, and others are drawn at random.
 - **That arrows keep clear on a real screen.** test/clearance.mjs stretches 200 questions and 1,000 new histories on each of four screens, from 360 to 1280 pixels wide, and measures every picture. It also stretches two typed histories 200 times each, and sits a quiz on them.

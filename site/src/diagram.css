@@ -13,12 +13,12 @@
   user-select: none;
 }
 
+/* The line is a border, since a printer drops backgrounds. */
 .lane {
   position: absolute;
   inset-inline: var(--label) 0;
-  height: 2px;
   margin-top: -1px;
-  background: var(--lane);
+  border-bottom: 2px solid var(--lane);
 }
 
 .lane b {
@@ -81,6 +81,7 @@ marker path { fill: var(--ink); }
   font-weight: 700;
   line-height: 1;
   opacity: 1;
+  print-color-adjust: exact;
   transition: box-shadow 0.15s, background 0.15s;
 }
 
@@ -157,4 +158,33 @@ marker path { fill: var(--ink); }
   .stroke.chain { stroke-width: 9; }
   .stamp { flex-direction: column; gap: 0; padding: 1px 3px; font-size: 10px; line-height: 1; }
   .stamp.lamport { padding: 2px 1px; min-width: 14px; font-size: 11px; text-align: center; }
+}
+
+/* High contrast would take away every fill and shadow, so the diagram takes the theme's colors itself.
+   A printout doesn't, since a dark theme's white ink wouldn't show on paper. */
+@media screen and (forced-colors: active) {
+  .diagram, .definitions {
+    --sheet: Canvas;
+    --card: Canvas;
+    --grid: Canvas;
+    --ink: CanvasText;
+    --lane: CanvasText;
+    --border: CanvasText;
+    --muted-foreground: CanvasText;
+    --asked: CanvasText;
+    --on-asked: Canvas;
+    --ring: Highlight;
+    forced-color-adjust: none;
+  }
+
+  /* A lit line is stronger, and a process's line runs over it, as an arrow does. */
+  .stroke:is(.past, .future, .chain) { stroke: color-mix(in oklab, var(--tone) 70%, Canvas); }
+  .lane, .spot { z-index: 1; }
+  .stamp { background: Canvas; }
+
+  /* An asked event is solid, and a counted one has a thick ring. */
+  .event.counted:not(.asked) {
+    background: radial-gradient(closest-side, Canvas 70%, CanvasText 74%) border-box;
+    box-shadow: 0 0 0 1px CanvasText;
+  }
 }
