@@ -102,9 +102,10 @@ async function open(sendToBrowser, url, device) {
 
   await send("Page.enable");
   await send("Performance.enable", { timeDomain: "threadTicks" });
-  await send("Emulation.setDeviceMetricsOverride", {
-    width, height: 900, deviceScaleFactor: scale, mobile: false,
+  const resize = (next) => send("Emulation.setDeviceMetricsOverride", {
+    width: next, height: 900, deviceScaleFactor: scale, mobile: false,
   });
+  await resize(width);
   await send("Emulation.setEmulatedMedia", {
     media: medium === "paper" ? "print" : "",
     features: [
@@ -124,6 +125,8 @@ async function open(sendToBrowser, url, device) {
 
   await load(url);
   return {
+    resize,
+
     // Leaves the page first, so that even a link to the same one is loaded afresh.
     async visit(address) {
       for (const next of ["about:blank", address]) await load(next);

@@ -134,3 +134,26 @@ export async function address() {
   await new Promise(requestAnimationFrame);
   return location.href;
 }
+
+// Holds an arrow key down on an event, until it has gone as far as it can.
+export async function push(name, key) {
+  const event = document.querySelector(`main .event[aria-label=${name}]`);
+  for (let count = 0; count < 40; count++) {
+    event.dispatchEvent(new KeyboardEvent("keydown", { key, bubbles: true }));
+    await new Promise((resolve) => setTimeout(resolve));
+  }
+}
+
+// Each label's box takes in its outline, and any counter that spills out of it.
+export function measureLabels(selector) {
+  return [...document.querySelectorAll(selector)].map((diagram) => ({
+    paper: diagram.getBoundingClientRect().toJSON(),
+    labels: [...diagram.querySelectorAll(".stamp")].map((stamp) => {
+      const boxes = [stamp, ...stamp.children].map((element) => element.getBoundingClientRect());
+      const [left, top] = ["left", "top"].map((side) => Math.min(...boxes.map((box) => box[side])) - 1);
+      const [right, bottom] = ["right", "bottom"].map((side) => Math.max(...boxes.map((box) => box[side])) + 1);
+      const name = stamp.previousElementSibling.ariaLabel;
+      return { name, text: stamp.textContent, size: parseFloat(getComputedStyle(stamp).fontSize), left, top, right, bottom };
+    }),
+  }));
+}
