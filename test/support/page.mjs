@@ -152,8 +152,13 @@ export function measureLabels(selector) {
       const boxes = [stamp, ...stamp.children].map((element) => element.getBoundingClientRect());
       const [left, top] = ["left", "top"].map((side) => Math.min(...boxes.map((box) => box[side])) - 1);
       const [right, bottom] = ["right", "bottom"].map((side) => Math.max(...boxes.map((box) => box[side])) + 1);
-      const name = stamp.previousElementSibling.ariaLabel;
-      return { name, text: stamp.textContent, size: parseFloat(getComputedStyle(stamp).fontSize), left, top, right, bottom };
+      return {
+        name: stamp.previousElementSibling.ariaLabel,
+        text: stamp.textContent,
+        isVector: stamp.classList.contains("vector"),
+        size: parseFloat(getComputedStyle(stamp).fontSize),
+        left, top, right, bottom,
+      };
     }),
   }));
 }
