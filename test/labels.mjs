@@ -54,9 +54,13 @@ async function checkDrill(open) {
   const page = await open({ width: 641 }), click = (label) => page.run(press, label);
   for (const label of ["Large", "Fill in clocks"]) await click(label);
   for (let number = 1; number <= 10; number++) {
-    for (const label of ["A1", "B1", "C1", "D1", "Check"]) await click(label);
+    for (const label of ["A1", "B1", "C1", "D1"]) await click(label);
+    const [waiting] = await page.run(measureLabels, ".diagram");
+    await click("Check");
     await page.run(heading);
-    expectClear((await page.run(measureLabels, ".diagram"))[0], `question ${number}`, 641);
+    const [answered] = await page.run(measureLabels, ".diagram");
+    expectClear(answered, `question ${number}`, 641);
+    assert.equal(answered.paper.height, waiting.paper.height, "the labels moved the events");
     await click(number < 10 ? "Next" : "See how you did");
   }
 

@@ -4,8 +4,9 @@
   --lane-height: 96px;
   --margin: 4%;
   --label: 40px;
+  --counter-gap: 3px;
+  --comma-margin: -1px;
   position: relative;
-  height: calc(var(--lanes) * var(--lane-height));
   overflow: hidden;
   container-type: inline-size;
   border-radius: 12px;
@@ -31,7 +32,12 @@
   text-align: center;
 }
 
-.plot { position: absolute; inset: 0 var(--margin) 0 calc(var(--label) + var(--margin)); }
+.plot {
+  position: relative;
+  height: calc(var(--lanes) * var(--lane-height));
+  margin-inline: calc(var(--label) + var(--margin)) var(--margin);
+}
+
 .plot svg { position: absolute; inset: 0; width: 100%; height: 100%; overflow: visible; }
 .shading polygon { fill: var(--tone); opacity: 0.12; animation: appear 0.5s; }
 
@@ -105,8 +111,8 @@ marker path { fill: var(--ink); }
   position: absolute;
   bottom: var(--lift);
   display: flex;
-  gap: 3px;
-  padding: 2px 3px;
+  gap: var(--counter-gap);
+  padding: 2px var(--counter-gap);
   translate: -50%;
   border-radius: 5px;
   background: color-mix(in oklab, var(--card) 82%, transparent);
@@ -124,11 +130,19 @@ marker path { fill: var(--ink); }
 /* There's only room for commas when the events can't come closer than a clock's width. */
 @container (min-width: 860px) {
   .stamp { gap: 0; font-size: 11.5px; }
-  .stamp span + span::before { content: ","; margin-inline: -1px; font-weight: 400; }
+  .stamp span + span::before { content: ","; margin-inline: var(--comma-margin); font-weight: 400; }
 }
 
-/* A crowded history's events come closer together, and mustn't cover each other. */
-.crowded { --size: 30px; }
+/* Events can come closer than four counters' width here, so those clocks stand upright. */
+@media (width > 640px) {
+  @container (max-width: 700px) {
+    .four-counters .plot { --lift: 21px; --lane-height: 132px; }
+    .four-counters .stamp.vector { flex-direction: column; gap: 0; padding: 1px 3px; line-height: 1; }
+  }
+}
+
+/* A crowded history's events come closer together, and neither they nor their clocks may overlap. */
+.crowded { --size: 30px; --counter-gap: 2px; --comma-margin: -1.5px; }
 .crowded.thumbnail { --size: 18px; }
 .crowded.thumbnail .event { font-size: 9px; }
 

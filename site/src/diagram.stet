@@ -17,12 +17,14 @@ pub data Nudge { event: Int, distance: Int }
 const nudge_distance = 25
 
 // `on.pick` gives an event, and whether a pointer picked it. Other handlers go on the box that the
-// places are measured in.
+// places are measured in. `awaits_clocks` leaves room for them, so that they move no event when
+// they come.
 pub view Diagram(
   drawing: Drawing,
   highlight: Highlight = Highlight {},
   asked: [Int] = [],
   shows_clocks: Bool = false,
+  awaits_clocks: Bool = false,
   clock_kind: ClockKind = :vector,
   is_small: Bool = false,
   is_enabled: Bool = false,
@@ -40,6 +42,7 @@ pub view Diagram(
     class="diagram"
     class.thumbnail={is_small}
     class.crowded={is_crowded(@history)}
+    class.four-counters={(shows_clocks or awaits_clocks) and @history.process_count == 4}
     role="group"
     aria-label="Message diagram"
     style.--lanes={@history.process_count}

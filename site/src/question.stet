@@ -67,6 +67,7 @@ pub view Question(round: Round, at: Int, on.answer: Answer, on.next) {
     highlight={@highlight}
     asked={asked_events(round.kind, @puzzle)}
     shows_clocks={@is_clock and @is_answered}
+    awaits_clocks={@is_clock}
     is_enabled={@is_clock or @is_answered}
     can_drag={@is_answered}
     on.pick={if not @is_answered { session.count_up_to(@history, value) }}

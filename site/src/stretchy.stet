@@ -17,6 +17,7 @@ pub view Stretchy(
   highlight: Highlight,
   asked: [Int],
   shows_clocks: Bool,
+  awaits_clocks: Bool = false,
   clock_kind: ClockKind = :vector,
   is_enabled: Bool = true,
   can_drag: Bool = true,
@@ -80,6 +81,7 @@ pub view Stretchy(
     highlight={highlight}
     asked={asked}
     shows_clocks={shows_clocks}
+    awaits_clocks={awaits_clocks}
     clock_kind={clock_kind}
     is_enabled={is_enabled}
     can_drag={can_drag}
