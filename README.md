@@ -26,6 +26,8 @@ After an answer, and in Explore, drag an event or press **Stretch it**. The pict
 
 A drill has ten questions. Questions 4, 7 and 10 are earlier ones redrawn, which you're only told once you've answered. The report at the end shows each beside its original.
 
+Where events can be dragged, a finger that stays within 12 pixels of where it landed is a tap, and moves nothing. One that goes further drags, and picks nothing, even if it comes back. A swipe up or down still scrolls the page, and picks nothing once the browser has taken it for that. A mouse drags after 4 pixels.
+
 Each clock's label is whole and clear of the others, at any width and wherever events are dragged. Vector clocks stand upright on a phone, and so do those of four processes in a diagram of up to 700 pixels, which is taller to make room.
 
 In high contrast, a diagram takes the theme's colors. An asked or picked event is solid, a counted one has a thick ring, and a plain one has a thin ring. Lit lines keep their colors. A printout shows the process lines without needing backgrounds.
@@ -130,6 +132,7 @@ The page checks these each time that it makes a puzzle or a picture, or opens a 
 - **That no gap rule averages 7.** Five cut-offs, each way round, sit 200 first drills and 200 later ones at each size, and others are drawn at random.
 - **That arrows keep clear on a real screen.** test/clearance.mjs stretches 200 questions and 1,000 new histories on each of four screens, from 360 to 1280 pixels wide, and measures every picture. It also stretches two typed histories 200 times each, and sits a quiz on them.
 - **That labels keep clear.** test/labels.mjs pushes histories of two, three and four processes against each edge, where their events are as close as they can come. It measures both kinds of label at every width from 360 pixels up, in the fonts that Chromium finds. None may touch another, leave the paper or shrink.
+- **Taps and drags,** on some 40 paths of an emulated finger. They haven't been tried on a real phone.
 - **The Clocks switch:** that it moves no event, keeps what's picked, lasts until a reload, and leaves links, drills and quizzes alone. A chain of 16 numbers is measured at 360 and 641 pixels, where none may cover another.
 - **That a history reads back as it was written,** and that at least 290 of 300 random typed ones get a clear picture.
 - **That the page answers within a second.** test/patience.mjs times each press and link on seven histories with little room. The slowest took about a third of a second on the machine that it was written on.

@@ -11,7 +11,7 @@ pub table ClockKind | title: Str {
   lamport           | "Lamport"
 }
 
-pub data Press { event: Int, pointer: Int, client_x: F64 }
+pub data Press { event: Int, pointer: PointerEvent }
 pub data Nudge { event: Int, distance: Int }
 
 const nudge_distance = 25
@@ -89,11 +89,7 @@ pub view Diagram(
             // While a clock is being filled in, Tab goes straight to its fields.
             tabindex={if can_drag { 0 } else { -1 }}
             on.click={on.pick((id, event.click_count > 0))}
-            on.pointerdown={
-              if event.button == 0 {
-                on.press(Press { event: id, pointer: event.id, client_x: event.client_x })
-              }
-            }
+            on.pointerdown={if event.button == 0 { on.press(Press { event: id, pointer: event }) }}
             // With both handlers, the button follows the pointer beyond its own edges.
             on.pointermove={}
             on.keydown.left.prevent={on.nudge(Nudge { event: id, distance: -nudge_distance })}

@@ -6,11 +6,14 @@ import ./highlights { Highlight }
 
 const glide_ms = 900.0
 
-// A press has to move this many pixels to be a drag.
+// A mouse has to move this many pixels sideways to drag.
 const drag_threshold = 4.0
 
+// A finger that stays within this many pixels of where it landed is a tap.
+const tap_radius = 12.0
+
 // A drag starts again from `start` at each move, so that what it pushed springs back.
-data Drag { press: Press, start: Drawing }
+data Drag { press: Press, start: Drawing, has_moved: Bool = false }
 
 pub view Stretchy(
   edit drawing: Drawing,
@@ -25,7 +28,7 @@ pub view Stretchy(
 ) {
   var shown = @drawing
   var drag: Drag? = none
-  var has_moved = false
+  var ignores_click = false
 
   task glide {
     restart on @drawing
@@ -52,17 +55,25 @@ pub view Stretchy(
   fn grab(press: Press) {
     if not can_drag { return }
     @drag = Drag { press, start: @shown }
-    @has_moved = false
+    @ignores_click = press.pointer.touch
   }
 
   fn follow(pointer: PointerEvent) {
     held = copy @drag else return
-    if pointer.id != held.press.pointer { return }
-    pixels = pointer.client_x - held.press.client_x
-    if pixels.abs() >= drag_threshold { @has_moved = true }
-    if not @has_moved { return }
+    landing = held.press.pointer
+    if pointer.id != landing.id or not (held.has_moved or is_drag(landing, pointer)) { return }
+    (@drag, @ignores_click) = (Drag { ..held, has_moved: true }, true)
+    pixels = pointer.client_x - landing.client_x
     distance = (pixels * F64(width) / pointer.width).round().to_int_clamped(-width, width)
     jump_to(held.start.dragged(held.press.event, held.start.places[held.press.event] + distance))
+  }
+
+  // A finger picks as it lifts, since each browser has its own idea of which touches get a click.
+  fn let_go(pointer: PointerEvent) {
+    held = copy @drag else return
+    if pointer.id != held.press.pointer.id { return }
+    @drag = none
+    if pointer.touch and not held.has_moved { on.pick(held.press.event) }
   }
 
   fn nudge(by: Nudge) {
@@ -71,9 +82,10 @@ pub view Stretchy(
     }
   }
 
-  // The click that ends a drag doesn't pick the event.
+  // The click that ends a drag doesn't pick the event, and a tap has picked it already.
   fn pick(event: Int, is_by_pointer: Bool) {
-    if not (is_by_pointer and @has_moved) { on.pick(event) }
+    if not (is_by_pointer and @ignores_click) { on.pick(event) }
+    @ignores_click = false
   }
 
   <Diagram
@@ -89,9 +101,14 @@ pub view Stretchy(
     on.press={grab(value)}
     on.nudge={nudge(value)}
     on.pointermove={follow(event)}
-    on.pointerup={@drag = none}
+    on.pointerup={let_go(event)}
     on.pointercancel={@drag = none}
   />
+}
+
+fn is_drag(landing: PointerEvent, now: PointerEvent) -> Bool {
+  (right, down) = (now.client_x - landing.client_x, now.client_y - landing.client_y)
+  if landing.touch { right.hypot(down) > tap_radius } else { right.abs() >= drag_threshold }
 }
 
 // Starts and ends gently. The result is in thousandths.
