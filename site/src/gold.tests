@@ -1,0 +1,49 @@
+// What the notes say of the gold that marks an event's past.
+import test_tabs { css }
+import ./student { choose, opened_with, read_question }
+
+with test_tabs
+
+test "a quiz only points to gold if something leads to the event" {
+  set_time_limit(2m)
+  tab = opened_with("A: 2, B: 3")
+  tab.click("Quiz me")
+  var pairs = Set<Text>()
+  for _ in 0..8 {
+    asked = read_question(tab)
+    pair = [asked.first, asked.second].sorted().join(" ")
+    pairs.add(pair)
+    choose(tab, "concurrent")
+    if pair == "A1 B1" {
+      expect tab.is_visible("Nothing leads to A1, so B1 can’t have happened before it.")
+        or tab.is_visible("Nothing leads to B1, so A1 can’t have happened before it.")
+      expect not tab.screen().lower_ascii().contains("gold")
+    }
+
+    if pair == "A2 B2" {
+      expect tab.has_text(css(".notes"), "Gold marks what leads to")
+    }
+
+    tab.click(css(".outcome .primary"))
+  }
+
+  expect pairs.has("A1 B1") and pairs.has("A2 B2")
+}
+
+test "Explore only points to gold if something leads to the picked event" {
+  tab = opened_with("A: 2, B: 2, A1 -> B1")
+  tab.click("A1")
+  expect tab.texts(css("p.note b")) == ["A1’s clock is [1, 0]."]
+  expect tab.has_text(
+    css("p.note"),
+    "Nothing leads to A1, so it counts only A1 itself. Pick another event to relate the two.",
+  )
+
+  for name in ["A1", "B1"] { tab.click(name) }
+
+  expect tab.texts(css("p.note b")) == ["B1’s clock is [1, 1]."]
+  expect tab.has_text(
+    css("p.note"),
+    "It counts the gold events on each process, and B1 itself. Pick another event to relate the two.",
+  )
+}
