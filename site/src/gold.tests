@@ -1,5 +1,9 @@
 // What the notes say of the gold that marks an event's past.
+import random
 import test_tabs { css }
+import ./notation { write_history }
+import ./reader { expect_true_gold, read_picture }
+import ./samples { typed_at_random }
 import ./student { choose, opened_with, read_question }
 
 with test_tabs
@@ -46,4 +50,24 @@ test "Explore only points to gold if something leads to the picked event" {
     css("p.note"),
     "It counts the gold events on each process, and B1 itself. Pick another event to relate the two.",
   )
+}
+
+test "on any history, each note speaks of gold just when there's some to see" {
+  set_time_limit(2m)
+  var rng = random.new(each(1, 2, 3))
+  tab = opened_with(write_history(typed_at_random(edit rng)))
+  picture = read_picture(tab)
+  for dot in picture.dots {
+    tab.click(dot.name)
+    expect_true_gold(tab, picture)
+    expect tab.screen().contains("Nothing leads to {dot.name}") != picture.has_past(dot.name)
+    tab.click(dot.name)
+  }
+
+  tab.click("Quiz me")
+  for _ in 0..8 {
+    choose(tab, ["before", "after", "concurrent"][rng.below(3)])
+    expect_true_gold(tab, picture)
+    tab.click(css(".outcome .primary"))
+  }
 }

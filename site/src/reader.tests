@@ -114,6 +114,7 @@ pub fn expect_chain(tab: BrowserTab, picture: Picture, from: Str, to: Str) {
 // Checks all that the page says about how two events stand.
 pub fn expect_relation(tab: BrowserTab, picture: Picture, first: Str, second: Str) {
   answer = picture.answer(first, second)
+  expect_true_gold(tab, picture)
   expect tab.texts(css(".counters")) == [first, second].map(name => written(picture.clock(name)))
   (one, other) = (picture.clock(first), picture.clock(second))
   expect tab.texts(css(".ahead")) == ahead(one, other) + ahead(other, one)
@@ -128,6 +129,18 @@ pub fn expect_relation(tab: BrowserTab, picture: Picture, first: Str, second: St
   expect tab.has_text(css(".fact"), "{first} happened {answer} {second}")
   expect tab.is_visible("The clocks agree: {from}’s is nowhere ahead of {to}’s.")
   expect_chain(tab, picture, from, to)
+}
+
+pub fn Picture.has_past(self, name: Str) -> Bool { @dots.any(dot => @leads_to(dot.name, name)) }
+
+// Checks that the page speaks of gold just when it shows some, and only says that nothing leads to
+// an event if that's so.
+pub fn expect_true_gold(tab: BrowserTab, picture: Picture) {
+  words = tab.screen()
+  expect words.lower_ascii().contains("gold") == (tab.count(css("line.past")) > 0)
+  for dot in picture.dots {
+    if words.contains("Nothing leads to {dot.name}") { expect not picture.has_past(dot.name) }
+  }
 }
 
 // Checks that lines of this tone are all real steps, and make a chain for each of these pairs.
