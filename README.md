@@ -24,6 +24,8 @@ The ticket for Lamport clocks has the note on two events read their order off th
 
 After an answer, and in Explore, drag an event or press **Stretch it**. The picture changes and the answer doesn't. The arrow keys move an event too. In a drill or on a generated history, **Stretch it** and **New history** never come to rest with an arrow under an event that it doesn't touch, though dragging is free to put one there. A stretch is milder where it has to be. After a question, its last resort is the picture that's kept for the redraw.
 
+Gold marks what leads to an event. If nothing does, the note says that instead.
+
 A drill has ten questions. Questions 4, 7 and 10 are earlier ones redrawn, which you're only told once you've answered. The report at the end shows each beside its original.
 
 Where events can be dragged, a finger that stays within 12 pixels of where it landed is a tap, and moves nothing. One that goes further drags, and picks nothing, even if it comes back. A swipe up or down still scrolls the page, and picks nothing once the browser has taken it for that. A mouse drags after 4 pixels.
@@ -125,7 +127,7 @@ The page checks these each time that it makes a puzzle or a picture, or opens a 
 
 ### Only tested
 
-- **What's on the screen.** The page tests read the circles and arrows back off the page, work out the answers with code of their own, and compare those with the page's words, clocks, highlights, shading and score.
+- **What's on the screen.** The page tests read the circles and arrows back off the page, work out the answers with code of their own, and compare those with the page's words, clocks, highlights, shading and score. A note has to speak of gold just when some is shown.
 - **That it can be seen.** test/pixels.mjs photographs each screen that has a diagram, on a desktop and a phone, in light and dark, in ordinary colors and high contrast, and as it's printed. Each process needs its line, and each name and counter has to stand out. So do asked and counted events in high contrast. Each arrow needs a shaft, and a head that points at its receive. Each lit chain, past and future needs its color, a backward route needs its dots, and the paper has to be tinted just where it's shaded. It skips a head that another arrow crosses, a line that's all but covered and a sliver of shading. High contrast is Chromium's emulation, and a printout is the page's print styles with the backgrounds taken away.
 - **That it works in any folder.** test/folder.mjs opens, shares and drops links at a dozen addresses. Every script fails if the page asks for anything outside its folder, or changes its address before the `#`.
 - **That the drill finds a habit.** Simulated students, each with one habit, sit both drills, and others count clocks by eye. On a first visit, one who always says "concurrent" averages under four of ten, one who always gives the same order fails, and one who distrusts every wide gap misses at least one. It hasn't been tried on real ones.

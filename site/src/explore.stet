@@ -241,7 +241,12 @@ view VectorNote(history: History, event: Int) {
 
   <p class="note">
     <b>"{name}’s clock is {clock_text(clocks(history)[event])}."</b>
-    "It counts the gold events on each process, and {name} itself. Pick another event to relate the two."
+    if past(history, event).is_empty() {
+      "Nothing leads to {name}, so it counts only {name} itself."
+    } else {
+      "It counts the gold events on each process, and {name} itself."
+    }
+    " Pick another event to relate the two."
   </p>
 }
 

@@ -1,4 +1,5 @@
 // The parts of a question that asks how two events stand.
+import ./chains { past }
 import ./evidence { ClockComparison, Name, Relation }
 import ./habits { Answer }
 import ./highlights { seemingly_later }
@@ -52,7 +53,11 @@ pub view RelationEvidence(puzzle: Puzzle, mistakes: [Mistake]) {
       later = seemingly_later(puzzle, mistakes)
       other = if later == puzzle.first { puzzle.second } else { puzzle.first }
       <p>
-        "Gold marks what leads to {history.name(later)}, and {history.name(other)} isn’t part of it."
+        if past(history, later).is_empty() {
+          "Nothing leads to {history.name(later)}, so {history.name(other)} can’t have happened before it."
+        } else {
+          "Gold marks what leads to {history.name(later)}, and {history.name(other)} isn’t part of it."
+        }
       </p>
     }
     <ClockComparison history={history} first={puzzle.first} second={puzzle.second}/>
