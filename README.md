@@ -12,10 +12,6 @@ A drill on message diagrams for a distributed systems course. It catches you tru
 
 Run `stet release`, and copy all that's in site/dist to any host of static files. The same files work at the top of a site or in any folder, with no rebuilding, and ask for nothing outside that folder. Give out the folder's address with its last slash, as in `/course/drill/`, or that of its `index.html`. The page needs a web server, and won't run from a file on disk. Copies on one site share a student's saved habits.
 
-## A question for the owner
-
-The ticket for Lamport clocks has the note on two events read their order off their numbers. But a smaller number doesn't mean "happened before": in the textbook history C1 has 1 and B3 has 3, and they're concurrent. SPEC.md allows no such claim without a chain. So for concurrent events with different numbers, the note gives both numbers, and then says that the events are concurrent and that the numbers can't show it. Is that the wording that you want?
-
 ## How to use it
 
 - **Relate events.** Say whether one event is before, after or concurrent with another, by the buttons or the keys 1, 2 and 3.
@@ -70,7 +66,7 @@ A typed or linked history, or any quiz, may leave no room for a clear picture or
 | Habit | A wrong answer fits it when | A diagram tempts it by |
 |-|-|-|
 | Reading by position | it's the order, or the count, that left and right suggest | drawing two concurrent events at least a tenth of the width apart, or far apart for a clock |
-| Following arrows backward | there's a route that goes against an arrow | standing that arrow nearly upright, with the two events level so that position can't be the cause |
+| Following arrows backward | it gives an order, and a route that way goes against an arrow. Between concurrent events, the route goes against just one arrow, and forward everywhere else. Between ordered ones, it's their chain read from its end, and they're on different processes. If the picture suggests the same answer, the route has at most four events | standing that arrow nearly upright, with the two events level so that position can't be the cause |
 | Missing indirect chains | it overlooks a chain of more than one step | squeezing a chain of two or more messages into less than a third of the width |
 
 After a wrong answer that fits a habit, the drill's next new diagram is aimed at it, unless that would set a trap three times running or question 9 has to be honest. Otherwise each habit is tried once, in a drawn order, and then the weaker ones come up more often. A mistake that fits two habits counts against neither, and each wrong counter of a clock is a mistake of its own. A diagnosis is a guess from an answer, so the page says "looks like".
@@ -83,11 +79,19 @@ The browser keeps your last eight meetings with each habit, and the size of diag
 
 ## The rules that it keeps
 
+- The page and its links work from any folder, and the page never moves its address out of that folder.
+- Every process line and every counter that a diagram shows can be read, at any width from 360 pixels, in ordinary colors or high contrast.
+- Links and saved habits from earlier releases still open.
+
 ### Settled by the owner
 
 - A reload starts a new drill. The old one's answers, its report and a half-filled clock are lost.
 - A new drill goes by the record alone, so it needn't open on the latest slip.
 - A clock's label may lie over an arrow's shaft.
+- For concurrent events with different Lamport numbers, the note gives both, and says that the numbers can't show that they're concurrent.
+- Only the routes in the table of habits count as following arrows backward.
+- A link opens exactly the shared picture, with no warning about where it was dragged.
+- A long history may wrap anywhere in its box.
 - The narrowest screen that the page is made for is 360 pixels.
 
 ### Proved
@@ -105,7 +109,7 @@ The proofs are about the rules behind the page. **The page itself is only tested
 | The vector clocks agree with the chains | An event's clock counts just that event and those with a chain to it. One clock is below another just when there's a chain. | | clocks |
 | Lamport numbers rise along chains | Each event's number follows the rule above, and is larger than that of every event that happened before it. It's said to come from just the previous event and the send. Of two events, the smaller number is put first, and they're called ordered if there's a chain and concurrent if there isn't. | | lamport, history |
 | Marking is fair | A reply is marked right just when the chains bear it out, and the score counts those replies. Only the first reply to a question counts. A right one is held against no habit, and a wrong one clears none. The report goes by the same marks. | | marking, round, drill, quiz, draft |
-| A habit is blamed only if it fits | A wrong answer is blamed only on habits that fit it, and in **Relate events** on all of those. It counts as a slip for a habit just when some mistake fits that habit and no other. A backward route keeps to the diagram's lines and goes against an arrow. | Fewer routes count as backward than the table of habits suggests. Between concurrent events, one that goes against two arrows doesn't. Nor does one of more than four events, if the picture suggests the same answer. Finding the shortest route is only tested. So are which event a wrong counter is blamed on, and when it's blamed on position. | habits, marking, round, drill |
+| A habit is blamed only if it fits | A wrong answer is blamed only on habits that fit it, and in **Relate events** on all of those. It counts as a slip for a habit just when some mistake fits that habit and no other. A backward route keeps to the diagram's lines and goes against an arrow. | Finding the shortest route is only tested. So are which event a wrong counter is blamed on, and when it's blamed on position. | habits, marking, round, drill |
 | A drill goes on as described | It asks up to ten questions, each after a reply to the last. Questions 4, 7 and 10 redraw three different earlier ones, never the one just before. An honest diagram comes by question 9, and its two events are never concurrent. No trap is set three times running. Within those limits, a new diagram is aimed at a habit that has just shown itself. If none has, untried habits come first, apart from the drill's first honest diagram. | Which question is redrawn, which of several habits is picked, how often the weaker ones and honest diagrams come up, and that a first drill that's answered rightly sets all three traps are only tested. | drill |
 | What's typed is what's drawn | Once the text has been read as a list of processes and messages, it's accepted just when it keeps the four rules above. Its history has just those events and arrows. A loop that's listed is really there. The list that's made from a history has just its events and arrows. | Turning text into that list and back, and which item a refusal blames, are only tested. | outline |
 | A quiz goes as described | It asks six different pairs across processes, with both concurrent and ordered ones if there are both. A question that's called a trap is baited as a drill's would be, in a picture that passes the check for clear arrows. Questions 7 and 8 ask two different ones of the first five again, missed ones first. The habits that it lists as untempted are just those with no trap. | That a trap is ever found, that each picture is its own, that a redraw looks different, the drawn order, and counting the pairs of a history that's too small are only tested. | quiz_puzzles, quiz |
