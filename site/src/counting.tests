@@ -1,8 +1,8 @@
 import test_tabs { BrowserTab, css, open_tab, role }
 import ./habits { Habit }
 import ./levels { Level }
-import ./reader { Picture, expect_lit, read_picture, read_stamp, written }
-import ./student { opened_on }
+import ./reader { Picture, expect_lit, read_picture, read_stamp, twin, written }
+import ./student { go_on, opened_on }
 
 with test_tabs
 
@@ -38,7 +38,7 @@ fn by_position(picture: Picture, name: Str) -> List<Int> {
 fn expect_twins(tab: BrowserTab, questions: [(Picture, Text)]) {
   for at in 0..6 {
     (picture, name) = questions[3 + at / 2 * 3]
-    within = ".twins:nth-of-type({at / 2 + 1}) figure:nth-of-type({at % 2 + 1})"
+    within = twin(at)
     expect tab.texts(css("{within} .event.asked")) == [name]
     past = picture.dots.filter(dot => picture.leads_to(dot.name, name))
     pairs = past.map(dot => (copy dot.name, copy name))
@@ -75,7 +75,7 @@ test "ten right clocks are each borne out by chains" {
       for at in 1..route.size { expect picture.is_step(route[at - 1], route[at]) }
     }
 
-    tab.click(css(".outcome .primary"))
+    go_on(tab)
   }
 
   expect tab.texts(css(".score")) == ["10 of 10"]
@@ -107,7 +107,7 @@ test "each event that's left out of a clock is explained by the diagram's own li
     }
 
     expect tab.texts(css(".lesson.bad > p")) == expected
-    tab.click(css(".outcome .primary"))
+    go_on(tab)
   }
 
   expect step_count > 0
@@ -120,7 +120,7 @@ test "the report lights a whole past for a clock that was built round a chain" {
   questions = List.filled_by(10, at => {
     (picture, name) = (read_picture(tab), asked(tab))
     fill_in(tab, if at == 0 { [0, 0, 0] } else { picture.clock(name) })
-    tab.click(css(".outcome .primary"))
+    go_on(tab)
     (picture, name)
   })
 
@@ -145,7 +145,7 @@ test "counting a later event of the same process is a slip, and no habit" {
       return
     }
 
-    tab.click(css(".outcome .primary"))
+    go_on(tab)
   }
 
   panic("every question was about a process's last event")

@@ -4,7 +4,7 @@ import test_tabs { css }
 import ./notation { write_history }
 import ./reader { expect_true_gold, read_picture }
 import ./samples { typed_at_random }
-import ./student { choose, opened_with, read_question }
+import ./student { choose, go_on, opened_with, read_question }
 
 with test_tabs
 
@@ -28,7 +28,7 @@ test "a quiz only points to gold if something leads to the event" {
       expect tab.has_text(css(".notes"), "Gold marks what leads to")
     }
 
-    tab.click(css(".outcome .primary"))
+    go_on(tab)
   }
 
   expect pairs.has("A1 B1") and pairs.has("A2 B2")
@@ -68,6 +68,6 @@ test "on any history, each note speaks of gold just when there's some to see" {
   for _ in 0..8 {
     choose(tab, ["before", "after", "concurrent"][rng.below(3)])
     expect_true_gold(tab, picture)
-    tab.click(css(".outcome .primary"))
+    go_on(tab)
   }
 }

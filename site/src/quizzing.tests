@@ -1,7 +1,7 @@
 import test_tabs { BrowserTab, css, open_tab }
-import ./reader { expect_relation, read_picture }
+import ./reader { expect_relation, read_picture, twin, twin_numbers }
 import ./samples { long_chain, tangle, textbook }
-import ./student { Asked, apologies, choose, draw, opened_with, pass, read_question }
+import ./student { Asked, apologies, choose, draw, go_on, opened_with, pass, read_question }
 
 with test_tabs
 
@@ -10,8 +10,6 @@ fn quizzed_on(text: Str) -> BrowserTab {
   tab.click("Quiz me")
   tab
 }
-
-fn go_on(tab: BrowserTab) { tab.click(css(".outcome .primary")) }
 
 test "a quiz is marked and explained as its arrows say, and only its traps are called anything" {
   set_time_limit(2m)
@@ -51,11 +49,10 @@ test "the report shows the two missed questions beside their redraws" {
   })
 
   expect tab.texts(css(".score")) == ["6 of 8"] and tab.is_visible("Two questions came up twice")
-  numbers = tab.texts(css(".twins .link")).map(text => text.cut(' ').1?.to_int() else 0)
+  numbers = twin_numbers(tab)
   expect numbers == [2, 7, 5, 8] or numbers == [5, 7, 2, 8]
   for at, number in numbers {
-    within = ".twins:nth-of-type({at / 2 + 1}) figure:nth-of-type({at % 2 + 1})"
-    expect read_picture(tab, within: within) == all[number - 1].picture
+    expect read_picture(tab, within: twin(at)) == all[number - 1].picture
   }
 
   tab.click("Question 5")

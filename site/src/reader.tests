@@ -17,6 +17,14 @@ pub fn read_picture(tab: BrowserTab, within: Str = "") -> Picture {
   Picture { dots, arrows: read_lines(tab, dots, ".message", within: within) }
 }
 
+// Selects one of the report's pictures. They come in twins: an original, and then its redraw.
+pub fn twin(at: Int) -> Text { ".twins:nth-of-type({at / 2 + 1}) figure:nth-of-type({at % 2 + 1})" }
+
+// The number of the question that each of the report's pictures shows.
+pub fn twin_numbers(tab: BrowserTab) -> List<Int> {
+  tab.texts(css(".twins .link")).map(text => text.cut(' ').1?.to_int() else 0)
+}
+
 // Each process's line runs through its own events.
 pub fn expect_lanes(tab: BrowserTab, picture: Picture) {
   for at, letter in tab.texts(css(".lane b")) {

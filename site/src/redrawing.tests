@@ -1,6 +1,6 @@
 import test_tabs { BrowserTab, css, open_tab, wait }
-import ./reader { joins, read_lines, read_picture }
-import ./student { Asked, choose, opened_on, pass, read_question }
+import ./reader { joins, read_lines, read_picture, twin, twin_numbers }
+import ./student { Asked, choose, go_on, opened_on, pass, read_question }
 
 with test_tabs
 
@@ -9,7 +9,7 @@ fn trust_pictures(tab: BrowserTab, count: Int) -> List<Asked> {
   List.filled_by(count, _ => {
     asked = read_question(tab)
     choose(tab, asked.looks())
-    tab.click(css(".outcome .primary"))
+    go_on(tab)
     asked
   })
 }
@@ -67,7 +67,7 @@ test "the report adds up a drill that went by the pictures" {
   expect tab.is_visible("Watch for reading by position")
   expect tab.has_text(css(".finding"), "It explains {10 - score} wrong answers.")
 
-  numbers = tab.texts(css(".twins .link")).map(text => text.cut(' ').1?.to_int() else 0)
+  numbers = twin_numbers(tab)
   expect numbers.size == 6 and [numbers[1], numbers[3], numbers[5]] == [4, 7, 10]
   for pair in numbers.chunks(2) {
     expect all[pair[0] - 1].picture.arrows == all[pair[1] - 1].picture.arrows
@@ -86,14 +86,14 @@ test "the report shows each twin as it was asked, with a chain if it says that t
   all = List.filled_by(10, _ => {
     asked = read_question(tab)
     choose(tab, "concurrent")
-    tab.click(css(".outcome .primary"))
+    go_on(tab)
     asked
   })
 
   expect tab.count(css(".twins line.chain")) > 0
-  for at, label in tab.texts(css(".twins .link")) {
-    asked = all[(label.cut(' ').1?.to_int() else 0) - 1]
-    within = ".twins:nth-of-type({at / 2 + 1}) figure:nth-of-type({at % 2 + 1})"
+  for at, number in twin_numbers(tab) {
+    asked = all[number - 1]
+    within = twin(at)
     expect read_picture(tab, within: within) == asked.picture
     chain = read_lines(tab, asked.picture.dots, ".chain", within: within)
     expect joins(chain, asked.first, asked.second) == (asked.truth() == "before")

@@ -1,6 +1,6 @@
 import test_tabs { css, open_tab, wait }
 import ./reader { expect_lanes, expect_lit, expect_relation, read_lines, read_picture }
-import ./student { choose, opened_on, pass, read_question, reload_until }
+import ./student { choose, go_on, opened_on, pass, read_question, reload_until }
 
 with test_tabs
 
@@ -23,7 +23,7 @@ test "every question is marked as its arrows say, and nothing is lit until it's 
     choose(tab, given)
     expect tab.is_visible(if given == asked.truth() { "Right." } else { "Not quite." })
     expect_relation(tab, asked.picture, asked.first, asked.second)
-    tab.click(css(".outcome .primary"))
+    go_on(tab)
   }
 }
 

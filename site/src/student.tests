@@ -33,11 +33,14 @@ pub fn choose(tab: BrowserTab, answer: Str) {
   tab.click("{answer[..1].upper_ascii()}{answer[1..]}")
 }
 
+// Presses Next, or after the last question the button that leads to the report.
+pub fn go_on(tab: BrowserTab) { tab.click(css(".outcome .primary")) }
+
 // Answers so many questions rightly, and goes on from each.
 pub fn pass(tab: BrowserTab, count: Int) {
   for _ in 0..count {
     choose(tab, read_question(tab).truth())
-    tab.click(css(".outcome .primary"))
+    go_on(tab)
   }
 }
 
