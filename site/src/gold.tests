@@ -3,7 +3,7 @@ import random
 import test_tabs { css }
 import ./notation { write_history }
 import ./reader { expect_true_gold, read_picture }
-import ./samples { typed_at_random }
+import ./samples { small_history, typed_at_random }
 import ./student { choose, go_on, opened_with, read_question }
 
 with test_tabs
@@ -35,7 +35,7 @@ test "a quiz only points to gold if something leads to the event" {
 }
 
 test "Explore only points to gold if something leads to the picked event" {
-  tab = opened_with("A: 2, B: 2, A1 -> B1")
+  tab = opened_with(small_history)
   tab.click("A1")
   expect tab.texts(css("p.note b")) == ["A1’s clock is [1, 0]."]
   expect tab.has_text(

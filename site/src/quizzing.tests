@@ -1,6 +1,6 @@
 import test_tabs { BrowserTab, css, open_tab }
 import ./reader { expect_relation, read_picture, twin, twin_numbers }
-import ./samples { long_chain, tangle, textbook }
+import ./samples { long_chain, small_history, tangle, textbook }
 import ./student { Asked, apologies, choose, draw, go_on, opened_with, pass, read_question }
 
 with test_tabs
@@ -105,6 +105,76 @@ test "a quiz on a generated history waits on another tab, and outlasts a change 
   expect tab.is_visible("Question 1, waiting")
 }
 
+test "a number key answers a quiz's waiting question only while that's on the screen" {
+  set_time_limit(2m)
+  tab = quizzed_on(textbook)
+  pass(tab, 2)
+  (waiting, marks) = (read_question(tab), tab.texts(css(".progress .right")))
+  tab.click("Question 1, right")
+  said = tab.texts(css("#outcome"))
+  tab.press("2")
+  expect tab.texts(css("#outcome")) == said and tab.texts(css(".progress .right")) == marks
+  expect marks == ["1", "2"] and tab.is_visible("Question 3, waiting")
+  tab.click("Next")
+  expect read_question(tab) == waiting and tab.is_visible("Question 3, waiting")
+  tab.press("2")
+  expect tab.is_visible("You said {waiting.first} after {waiting.second}.")
+}
+
+test "a half-filled clock doesn't show in a quiz, and outlasts it" {
+  set_time_limit(2m)
+  tab = open_tab("/")
+  tab.click("Fill in clocks")
+  tab.type("A", "1")
+  picture = read_picture(tab)
+  tab.click("Explore")
+  draw(tab, textbook)
+  tab.click("Quiz me")
+  for _ in 0..8 {
+    expect tab.count(css(".counted")) == 0
+    choose(tab, read_question(tab).truth())
+    expect tab.count(css(".counted")) == 0
+    go_on(tab)
+  }
+
+  expect tab.texts(css(".score")) == ["8 of 8"] and tab.count(css(".counted")) == 0
+  tab.click("Fill in clocks")
+  expect read_picture(tab) == picture and tab.texts(css(".counted")) == ["A1"]
+  expect [tab.value("A"), tab.value("B"), tab.value("C")] == ["1", "", ""]
+  expect tab.stored_keys(:local).is_empty() and tab.stored_keys(:session).is_empty()
+}
+
+test "answers that go against the picture, with no arrow to follow, fit no habit" {
+  set_time_limit(2m)
+  tab = quizzed_on("A: 2, B: 3")
+  for _ in 0..8 {
+    choose(tab, if read_question(tab).looks() == "before" { "after" } else { "before" })
+    expect tab.texts(css(".lesson.bad h3")) == ["A slip, but not a habit"]
+    go_on(tab)
+  }
+
+  expect tab.texts(css(".score")) == ["0 of 8"] and tab.is_visible("No one habit stands out")
+}
+
+test "a quiz's redraw has no lesson but its own, and stretches to its original and back" {
+  set_time_limit(2m)
+  tab = quizzed_on(textbook)
+  all = List.filled_by(7, at => {
+    asked = read_question(tab)
+    choose(tab, asked.truth())
+    if at < 6 { go_on(tab) }
+    asked
+  })
+
+  expect tab.texts(css(".lesson h3")) == ["The picture didn’t move you"]
+  number = [1, 2, 3, 4, 5].first_where(it => tab.screen().contains("This is question {it} again"))
+    else panic("no earlier question is named")
+  tab.click("Stretch to question {number}")
+  expect read_question(tab) == all[number - 1]
+  tab.click("Put it back")
+  expect read_question(tab) == all[6] and all[6] != all[number - 1]
+}
+
 test "an answered question stretches, and goes back" {
   tab = quizzed_on(textbook)
   asked = read_question(tab)
@@ -127,6 +197,15 @@ test "a history with four pairs is too small for a quiz" {
   expect tab.texts(css(".untempted")) == [
     "With this history, the quiz couldn’t tempt you into following arrows backward or missing indirect chains.",
   ]
+}
+
+test "the notice of a small history goes while it's being edited, and with the history" {
+  tab = quizzed_on(small_history)
+  expect tab.screen().contains("too small for a quiz")
+  for (label, is_shown) in [("Edit history", false), ("Cancel", true), ("New history", false)] {
+    tab.click(label)
+    expect tab.screen().contains("too small for a quiz") == is_shown
+  }
 }
 
 test "a single chain's quiz owns up to its redraws once they're answered, and tempts nothing" {

@@ -49,6 +49,11 @@ pub fn played(moves: [Move]) -> History {
 
 pub const textbook = "A: 4, B: 7, C: 4, A1 -> B2, B1 -> A2, B4 -> C3, B5 -> A4, C2 -> B7"
 
+pub const small_history = "A: 2, B: 2, A1 -> B1"
+
+// One chain through four events on each of four processes.
+pub const ladder_link = "/#explore/A:4,B:4,C:4,D:4,B4-A1,C4-B1,D4-C1/802,868,934,1000,574,640,706,772,346,412,478,544,118,184,250,316/fdd7b4bc"
+
 // One chain through all 16 events, which all but fills the paper.
 pub const long_chain = "A: 8, B: 8, A8 -> B1"
 

@@ -1,6 +1,6 @@
 import test_tabs { BrowserTab, css, open_blank_tab, open_tab }
 import ./reader { read_picture, read_stamp }
-import ./samples { tangle, textbook }
+import ./samples { ladder_link, small_history, tangle, textbook }
 import ./student { apologies, draw, links, opened_with, pass, read_question }
 
 with test_tabs
@@ -70,6 +70,29 @@ test "a link that's cut short gets a notice, and the page opens as usual" {
     expect not is_refused(other) and other.address() == "/"
     other.close()
   }
+}
+
+test "a pasted link closes the box and drops the picks, but keeps the kind of clock" {
+  tab = opened_with(small_history)
+  for label in ["Lamport", "A1", "Edit history"] { tab.click(label) }
+
+  expect tab.count(css("textarea")) == 1 and tab.texts(css(".event.asked")) == ["A1"]
+  tab.visit(ladder_link)
+  expect tab.count(css("textarea")) == 0 and tab.count(css(".event.asked")) == 0
+  expect read_stamp(tab, "D1") == [1] and read_stamp(tab, "A4") == [16]
+}
+
+test "a damaged link that's pasted during a quiz leaves its question waiting" {
+  tab = opened_with(textbook)
+  tab.click("Quiz me")
+  pass(tab, 1)
+  waiting = read_question(tab)
+  tab.visit("/#nonsense")
+  expect is_refused(tab) and tab.texts(css("[role=tab][aria-selected=true]")) == ["Relate events"]
+  for label in ["Dismiss", "Explore"] { tab.click(label) }
+
+  expect not is_refused(tab) and tab.is_visible("Question 2, waiting")
+  expect tab.is_visible("Question 2 of 8") and read_question(tab) == waiting
 }
 
 test "a history with no clear picture says so when it's linked" {

@@ -1,7 +1,8 @@
 // Telling a tap from a drag.
 import random
-import test_tabs { BrowserTab, css, open_blank_tab }
+import test_tabs { BrowserTab, css, open_blank_tab, open_tab }
 import ./reader { read_picture }
+import ./samples { small_history }
 import ./student { draw }
 
 with test_tabs
@@ -37,9 +38,19 @@ fn toward_middle(tab: BrowserTab, name: Str) -> Int {
   if read_picture(tab).x(name) > 50.0 { -1 } else { 1 }
 }
 
+// Drags an event toward the middle with a mouse.
+fn drag_inward(tab: BrowserTab, name: Str, pixels: Int) {
+  (x, y) = center(tab, name)
+  end = x + F64(pixels * toward_middle(tab, name))
+  tab.point_at(css(".plot"), x, y)
+  tab.pointer_down()
+  tab.point_at(css(".plot"), end, y)
+  tab.pointer_up()
+}
+
 test "a finger that slides 10 pixels picks, one that slides 30 drags, and a mouse drags at 6" {
   set_time_limit(2m)
-  tab = on_a_phone("A: 2, B: 2, A1 -> B1")
+  tab = on_a_phone(small_history)
   first = read_picture(tab)
   slide(tab, "B2", [(-10, 0)])
   expect picked(tab) == ["B2"] and read_picture(tab) == first
@@ -48,12 +59,7 @@ test "a finger that slides 10 pixels picks, one that slides 30 drags, and a mous
   second = read_picture(tab)
   expect picked(tab) == ["B2"] and second.x("A2") != first.x("A2")
 
-  (x, y) = center(tab, "A2")
-  end = x + F64(6 * toward_middle(tab, "A2"))
-  tab.point_at(css(".plot"), x, y)
-  tab.pointer_down()
-  tab.point_at(css(".plot"), end, y)
-  tab.pointer_up()
+  drag_inward(tab, "A2", 6)
   expect picked(tab) == ["B2"] and read_picture(tab).x("A2") != second.x("A2")
 }
 
@@ -117,4 +123,27 @@ test "a swipe up from an event scrolls the page, and a canceled touch picks noth
   slide(tab, "B1", [(0, -60)])
   expect picked(tab).is_empty() and read_picture(tab) == picture
   expect tab.bounding_box(css(".plot")).y < top
+}
+
+test "a clock's events can't be moved until it's answered, and can then be put back" {
+  set_time_limit(2m)
+  tab = open_tab("/")
+  tab.set_reduced_motion(true)
+  tab.click("Fill in clocks")
+  (picture, name) = (read_picture(tab), tab.texts(css("h2 .name"))[0])
+  drag_inward(tab, name, 40)
+  expect read_picture(tab) == picture
+  for key in ["left", "right"] {
+    tab.press_in(name, key)
+    expect read_picture(tab) == picture
+  }
+
+  for field in ["A", "B", "C"] { tab.type(field, "0") }
+
+  tab.click("Check")
+  expect tab.is_visible("Stretch it")
+  drag_inward(tab, name, 40)
+  expect read_picture(tab).x(name) != picture.x(name) and not tab.is_visible("Stretch it")
+  tab.click("Put it back")
+  expect read_picture(tab) == picture and tab.is_visible("Stretch it")
 }
