@@ -3,6 +3,7 @@ import ./chains { find_chain, message_count }
 import ./drawing { Drawing }
 import ./habits { false_trail, picture_answer }
 import ./record { Standing }
+import ./simulated { looks, sit_drill }
 
 // A student is a way of judging whether one event comes before another. One with no habit is right.
 fn believes(habit: Habit?, drawing: Drawing, from: Int, to: Int) -> Bool {
@@ -43,14 +44,7 @@ fn sat_by(habit: Habit?, kind: Kind, seed: Int) -> (Drill, Record) {
 
 fn sat(kind: Kind, seed: Int, student: fn(Drill) -> Reply) -> (Drill, Record) {
   var rng = random.new(seed), record = Record {}
-  level = Level.all[seed % 3]
-  var drill = Drill(edit rng, kind, level, record)
-  while not drill.round.is_over() {
-    for meeting in drill.reply(student(drill)) { record.add(meeting) }
-
-    drill.advance(edit rng, level, record)
-  }
-
+  drill = sit_drill(edit rng, kind, Level.all[seed % 3], edit record, student)
   (drill, record)
 }
 
@@ -181,8 +175,8 @@ test "a student who follows the chains meets an honest diagram, but never two ru
   honest = honest_ones(drill)
   expect 1 <= honest.size <= 3
   for at in honest {
-    Puzzle { drawing, first, second, .. } = drill.round.questions[at].puzzle
-    expect picture_answer(drawing, first, second) == drill.round.questions[at].puzzle.answer()
+    puzzle = drill.round.questions[at].puzzle
+    expect looks(puzzle) == puzzle.answer()
     expect not honest.has(if at % 3 == 2 { at + 2 } else { at + 1 })
   }
 }

@@ -5,6 +5,7 @@ import ./habits { Answer }
 import ./levels { Level }
 import ./puzzles { Puzzle }
 import ./record { Record }
+import ./simulated { sit_drill }
 
 // She says "concurrent" for level events and on one side of the cut-off, which is in thousandths of
 // the width. On the other side she gives the picture's order.
@@ -22,15 +23,9 @@ fn Course.sat(self, count: Int, student: fn(Puzzle) -> Answer) -> List<Drill> {
   var rng = random.new(@seed), record = Record {}
   List.filled_by(count, _ => {
     if not @keeps_record { record = Record {} }
-    var drill = Drill(edit rng, :relations, @level, record)
-    while not drill.round.is_over() {
-      given = student(drill.round.questions[drill.round.latest()].puzzle)
-      for meeting in drill.reply(:relation(given)) { record.add(meeting) }
-
-      drill.advance(edit rng, @level, record)
-    }
-
-    drill
+    sit_drill(edit rng, :relations, @level, edit record, drill => {
+      :relation(student(drill.round.questions[drill.round.latest()].puzzle))
+    })
   })
 }
 

@@ -1,20 +1,13 @@
 import random
 import ./levels { Level }
-import ./samples { textbook, typed_at_random }
+import ./samples { described, dragged_at_random, textbook, typed_at_random }
 import ./search { best_picture }
 import ./stretch { Poses }
 
 fn sealed(body: Str) -> Text { "{body}/{crc.crc32(0, body).hex(8)}" }
 
-// Each event's name, place and sender.
 fn seen(drawing: Drawing) -> List<Text> {
-  history = drawing.history
-  history.all()
-    .map(event => {
-      sender = history.events[event].sender.map(send => history.name(send)) else ""
-      "{history.name(event)}@{drawing.places[event]}{sender}"
-    })
-    .sorted()
+  described(drawing.history, event => "{drawing.places[event]}")
 }
 
 fn textbook_links() -> List<Text> {
@@ -33,15 +26,12 @@ test "a link opens on just the picture that was shared, however it was dragged" 
   moves: List<(u8, u16)>,
 ) {
   var rng = random.new(seed)
-  var drawing = match level {
+  start = match level {
     some(size) => Poses(edit rng, size).first
     none => best_picture(edit rng, typed_at_random(edit rng))
   }
 
-  for (event, place) in moves {
-    drawing = drawing.dragged(Int(event) % drawing.places.size, place % 1001)
-  }
-
+  drawing = dragged_at_random(start, moves)
   links = links_to(drawing)
   expect links.size == if is_too_small(drawing.history) { 1 } else { 2 }
   for link in links {

@@ -2,7 +2,7 @@ import random
 import ./clocks { clocks }
 import ./habits { right_answer }
 import ./levels { Level, random_history }
-import ./samples { named, textbook }
+import ./samples { described, named, textbook }
 
 fn clock_of(history: History, name: Str) -> List<Int> { clocks(history)[named(history, name)] }
 
@@ -74,14 +74,7 @@ test "a message that makes no sense is refused" {
 }
 
 // Each event's name, with its clock and its sender, which between them say all that there is.
-fn facts(history: History) -> List<Text> {
-  history.all()
-    .map(event => {
-      sender = history.events[event].sender.map(send => history.name(send)) else ""
-      "{history.name(event)} {clocks(history)[event]} {sender}"
-    })
-    .sorted()
-}
+fn facts(history: History) -> List<Text> { described(history, event => "{clocks(history)[event]}") }
 
 test "a history that's written out reads back the same" (seed: u32, level: Level) {
   var rng = random.new(seed)

@@ -1,13 +1,12 @@
 import random
 import ./habits { picture_answer }
+import ./simulated { looks }
 import ./stretch { clutter }
 
 fn made(seed: Int, level: Level, trap: Habit?) -> Puzzle {
   var rng = random.new(seed)
   new_puzzle(edit rng, :relations, level, trap)
 }
-
-fn looks(puzzle: Puzzle) -> Answer { picture_answer(puzzle.drawing, puzzle.first, puzzle.second) }
 
 test "a trap for position has concurrent events that look ordered" {
   puzzle = made(each(0..40), each(Level.all), :position)

@@ -1,8 +1,8 @@
 import random
-import ./habits { picture_answer }
 import ./notation { read_history }
 import ./samples { long_chain, textbook }
 import ./search { best_picture }
+import ./simulated { looks }
 
 fn begun(text: Str, seed: Int) -> Quiz? {
   var rng = random.new(seed)
@@ -67,7 +67,7 @@ test "whichever are missed, two of the first five are redrawn, and missed ones f
 }
 
 test "a student who goes by the picture is found to, in every quiz" {
-  quiz = sat(textbook, each(0..100), (_, it) => picture_answer(it.drawing, it.first, it.second))
+  quiz = sat(textbook, each(0..100), (_, it) => looks(it))
   expect quiz.round.worst_habit() == :position
 }
 

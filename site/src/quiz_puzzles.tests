@@ -1,9 +1,9 @@
 import random
-import ./habits { Answer, picture_answer }
 import ./levels { Level }
 import ./notation { read_history }
 import ./samples { long_chain, tangle, textbook, typed_at_random }
 import ./search { best_picture }
+import ./simulated { looks }
 import ./stretch { Poses }
 
 fn set_on(text: Str, seed: Int) -> List<Puzzle> {
@@ -14,8 +14,6 @@ fn set_on(text: Str, seed: Int) -> List<Puzzle> {
 fn traps(puzzles: [Puzzle]) -> List<Habit> {
   Habit.all.filter(habit => puzzles.any(it => it.trap == habit))
 }
-
-fn looks(puzzle: Puzzle) -> Answer { picture_answer(puzzle.drawing, puzzle.first, puzzle.second) }
 
 test "a history is too small if it has fewer than six pairs across processes" {
   for text in ["A: 1, B: 1", "A: 2, B: 2", "A: 1, B: 5", "A: 1, B: 1, C: 2"] {

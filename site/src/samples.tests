@@ -1,5 +1,6 @@
-// Histories for the other tests to share.
+// Histories and pictures for the other tests to share.
 import random { Rng }
+import ./drawing { Drawing }
 import ./history { Event, History }
 import ./outline { Arrow, Label, Lane, Outline }
 
@@ -21,6 +22,17 @@ pub fn named(history: History, name: Str) -> Int {
 
 pub fn names(history: History, events: [Int]) -> Text {
   events.map(event => history.name(event)).join(" ")
+}
+
+// Each event's name, then what `detail` says of it, and then its sender. However the events are
+// listed, they come out the same.
+pub fn described(history: History, detail: fn(Int) -> Text) -> List<Text> {
+  history.all()
+    .map(event => {
+      sender = history.events[event].sender.map(send => history.name(send)) else ""
+      "{history.name(event)}@{detail(event)}{sender}"
+    })
+    .sorted()
 }
 
 // A2 sends to B2, and B3 sends to C2.
@@ -76,4 +88,14 @@ pub fn typed_at_random(edit rng: Rng) -> History {
     outline = Outline { lanes, arrows: arrows.filter(it => it.from.process != it.to.process) }
     return outline.history() catch _ { continue }
   }
+}
+
+// Makes generated drags, each of an event to a place.
+pub fn dragged_at_random(start: Drawing, drags: [(u8, u16)]) -> Drawing {
+  var drawing = start
+  for (event, place) in drags {
+    drawing = drawing.dragged(Int(event) % drawing.places.size, place % 1001)
+  }
+
+  drawing
 }

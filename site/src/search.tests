@@ -1,6 +1,6 @@
 import random
 import ./notation { read_history }
-import ./samples { long_chain, tangle, textbook, typed_at_random }
+import ./samples { dragged_at_random, long_chain, tangle, textbook, typed_at_random }
 
 test "the textbook history always has a clear picture, and a clear stretch that can be seen" {
   var rng = random.new(each(0..5))
@@ -38,11 +38,7 @@ test "however a picture has been dragged, its stretch is as clear as the first p
 ) {
   var rng = random.new(seed)
   known = best_picture(edit rng, typed_at_random(edit rng))
-  var from = copy known
-  for (event, place) in moves {
-    from = from.dragged(Int(event) % from.places.size, place % 1001)
-  }
-
+  from = dragged_at_random(known, moves)
   after = best_stretch(edit rng, from, known)
   expect after.history == known.history and (is_clear(after) or not is_clear(known))
   expect shortfall(from, after).is_unchanged != differs(from, after, 100)

@@ -1,5 +1,5 @@
 import random
-import ./samples { named, relay, written }
+import ./samples { dragged_at_random, named, relay, written }
 
 fn distance_when_posed(seed: u32, first_name: Str, second_name: Str, distance: Int) -> Int {
   var rng = random.new(seed)
@@ -45,11 +45,7 @@ test "a picture that's been dragged anyhow stretches to a clear one" (
 ) {
   var rng = random.new(seed)
   poses = Poses(edit rng, level)
-  var from = copy poses.first
-  for (event, place) in drags {
-    from = from.dragged(Int(event) % level.event_count, place % 1001)
-  }
-
+  from = dragged_at_random(poses.first, drags)
   after = poses.stretched(edit rng, from)
   expect after.history == from.history and is_clear(after)
   expect from.history.all().any(event => (after.places[event] - from.places[event]).abs() >= 50)
