@@ -1,5 +1,11 @@
+import random
 import test_tabs { BrowserTab, css, open_tab, wait }
-import ./reader { expect_lit, expect_relation, read_picture, read_shaded, read_stamp, written }
+import ./notation { write_history }
+import ./reader {
+  expect_lit, expect_relation, expect_true_gold, read_picture, read_shaded, read_stamp, written,
+}
+import ./samples { small_history, typed_at_random }
+import ./student { choose, go_on, opened_with }
 
 with test_tabs
 
@@ -114,6 +120,44 @@ test "picking two events relates them, with a chain if there is one" {
   }
 
   expect answers.size == 3
+}
+
+test "Explore only points to gold if something leads to the picked event" {
+  tab = opened_with(small_history)
+  tab.click("A1")
+  expect tab.texts(css("p.note b")) == ["A1’s clock is [1, 0]."]
+  expect tab.has_text(
+    css("p.note"),
+    "Nothing leads to A1, so it counts only A1 itself. Pick another event to relate the two.",
+  )
+
+  for name in ["A1", "B1"] { tab.click(name) }
+
+  expect tab.texts(css("p.note b")) == ["B1’s clock is [1, 1]."]
+  expect tab.has_text(
+    css("p.note"),
+    "It counts the gold events on each process, and B1 itself. Pick another event to relate the two.",
+  )
+}
+
+test "on any history, each note speaks of gold just when there's some to see" {
+  set_time_limit(2m)
+  var rng = random.new(each(1, 2, 3))
+  tab = opened_with(write_history(typed_at_random(edit rng)))
+  picture = read_picture(tab)
+  for dot in picture.dots {
+    tab.click(dot.name)
+    expect_true_gold(tab, picture)
+    expect tab.screen().contains("Nothing leads to {dot.name}") != picture.has_past(dot.name)
+    tab.click(dot.name)
+  }
+
+  tab.click("Quiz me")
+  for _ in 0..8 {
+    choose(tab, ["before", "after", "concurrent"][rng.below(3)])
+    expect_true_gold(tab, picture)
+    go_on(tab)
+  }
 }
 
 test "a new history in the middle of a stretch starts clean" {

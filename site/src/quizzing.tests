@@ -38,6 +38,32 @@ test "a quiz is marked and explained as its arrows say, and only its traps are c
     and tab.count(css(".untempted")) == 0
 }
 
+test "a quiz only points to gold if something leads to the event" {
+  set_time_limit(2m)
+  tab = opened_with("A: 2, B: 3")
+  tab.click("Quiz me")
+  var pairs = Set<Text>()
+  for _ in 0..8 {
+    asked = read_question(tab)
+    pair = [asked.first, asked.second].sorted().join(" ")
+    pairs.add(pair)
+    choose(tab, "concurrent")
+    if pair == "A1 B1" {
+      expect tab.is_visible("Nothing leads to A1, so B1 can’t have happened before it.")
+        or tab.is_visible("Nothing leads to B1, so A1 can’t have happened before it.")
+      expect not tab.screen().lower_ascii().contains("gold")
+    }
+
+    if pair == "A2 B2" {
+      expect tab.has_text(css(".notes"), "Gold marks what leads to")
+    }
+
+    go_on(tab)
+  }
+
+  expect pairs.has("A1 B1") and pairs.has("A2 B2")
+}
+
 test "the report shows the two missed questions beside their redraws" {
   set_time_limit(2m)
   tab = quizzed_on(textbook)
