@@ -1,4 +1,4 @@
-import ./samples { Move, named, names, played, relay, written }
+import ./samples { Move, history_of, named, names, played, relay }
 
 fn told(history: History, first: Str, second: Str) -> Text {
   match relate(history, named(history, first), named(history, second)) {
@@ -20,11 +20,11 @@ test "an event after a send, or before a receive, isn't on the message's chain" 
 }
 
 test "a message that arrives after the relay has left is no help" {
-  expect told(written(3, "A B C<B1 B<A1"), "A1", "C1") == "concurrent"
+  expect told(history_of(3, "A B C<B1 B<A1"), "A1", "C1") == "concurrent"
 }
 
 test "the chain with the fewest messages is the one shown" {
-  history = written(3, "A A B<A1 B C<A2 C<B2")
+  history = history_of(3, "A A B<A1 B C<A2 C<B2")
   expect told(history, "A1", "C2") == "before: A1 A2 C1 C2"
 }
 

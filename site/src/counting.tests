@@ -1,7 +1,7 @@
 import test_tabs { BrowserTab, css, open_tab, role }
 import ./habits { Habit }
 import ./levels { Level }
-import ./reader { Picture, expect_lit, read_picture, read_stamp, twin, written }
+import ./reader { Picture, bracketed, expect_lit, read_picture, read_stamp, twin }
 import ./student { go_on, opened_on }
 
 with test_tabs
@@ -20,7 +20,7 @@ fn counting_from(habit: Habit) -> BrowserTab {
 
 fn asked(tab: BrowserTab) -> Text { tab.texts(css("h2 .name"))[0] }
 
-fn fill_in(tab: BrowserTab, clock: [Int]) {
+fn answer_clock(tab: BrowserTab, clock: [Int]) {
   for process, counter in clock { tab.type(["A", "B", "C", "D"][process], "{counter}") }
 
   tab.click("Check")
@@ -55,10 +55,10 @@ test "ten right clocks are each borne out by chains" {
     expect tab.count(css(".stamp, .stroke, .counted")) == 0 and tab.value("A") == ""
     expect tab.texts(css(".event.asked")) == [name]
     clock = picture.clock(name)
-    solutions.push("Both times, {name}’s clock is {written(clock)}.")
+    solutions.push("Both times, {name}’s clock is {bracketed(clock)}.")
     questions.push((picture, name))
-    fill_in(tab, clock)
-    expect tab.is_visible("Right.") and tab.is_visible("{name}’s clock is {written(clock)}.")
+    answer_clock(tab, clock)
+    expect tab.is_visible("Right.") and tab.is_visible("{name}’s clock is {bracketed(clock)}.")
     for dot in picture.dots { expect read_stamp(tab, dot.name) == picture.clock(dot.name) }
 
     past = picture.dots.filter(dot => picture.leads_to(dot.name, name))
@@ -89,7 +89,7 @@ test "each event that's left out of a clock is explained by the diagram's own li
   var step_count = 0
   for _ in 0..10 {
     (picture, name) = (read_picture(tab), asked(tab))
-    fill_in(tab, [0, 0, 0])
+    answer_clock(tab, [0, 0, 0])
     var expected = List<Text>()
     for lane, counter in picture.clock(name) {
       if counter == 0 { continue }
@@ -119,7 +119,7 @@ test "the report lights a whole past for a clock that was built round a chain" {
   tab = counting_from(:indirect)
   questions = List.filled_by(10, at => {
     (picture, name) = (read_picture(tab), asked(tab))
-    fill_in(tab, if at == 0 { [0, 0, 0] } else { picture.clock(name) })
+    answer_clock(tab, if at == 0 { [0, 0, 0] } else { picture.clock(name) })
     go_on(tab)
     (picture, name)
   })
@@ -138,7 +138,7 @@ test "counting a later event of the same process is a slip, and no habit" {
     later = "{name[..1]}{clock[lane] + 1}"
     has_later = picture.dots.any(dot => dot.name == later)
     if has_later { clock[lane] += 1 }
-    fill_in(tab, clock)
+    answer_clock(tab, clock)
     if has_later {
       expect tab.is_visible("A slip, but not a habit")
       expect tab.is_visible("You counted {later}. No chain leads from {later} to {name}.")
@@ -155,9 +155,9 @@ test "counting all that's to the left is spotted, and the wrong counters are mar
   tab = counting_from(:position)
   (picture, name) = (read_picture(tab), asked(tab))
   (given, right) = (by_position(picture, name), picture.clock(name))
-  fill_in(tab, given)
+  answer_clock(tab, given)
   wrong = [0, 1, 2].filter(lane => given[lane] != right[lane])
-  expect tab.is_visible("You said {written(given)}.")
+  expect tab.is_visible("You said {bracketed(given)}.")
   expect tab.texts(css(".missed .count"))
     == wrong.map(lane => "{["A", "B", "C"][lane]}: {right[lane]}, not {given[lane]}")
   expect tab.screen().contains("Looks like reading by position")
@@ -169,7 +169,7 @@ test "where the page says that the picture told the truth, the picture gives the
   tab = counting()
   for _ in 1..=9 {
     (picture, name) = (read_picture(tab), asked(tab))
-    fill_in(tab, picture.clock(name))
+    answer_clock(tab, picture.clock(name))
     if tab.is_visible("No trap this time") {
       expect by_position(picture, name) == picture.clock(name)
       return
@@ -184,7 +184,7 @@ test "where the page says that the picture told the truth, the picture gives the
 test "a clock of zeros is told that an event counts itself" {
   tab = counting()
   name = asked(tab)
-  fill_in(tab, [0, 0, 0])
+  answer_clock(tab, [0, 0, 0])
   expect tab.is_visible("You left out {name}. An event’s own clock always counts it.")
 }
 
@@ -194,7 +194,7 @@ test "a clock that's unfinished or impossible isn't marked" {
   expect tab.texts(role(:alert)).all(text => text.is_empty())
   tab.click("Check")
   expect tab.is_visible("Give every process a counter, even if it’s 0.")
-  fill_in(tab, [1, 9, 0])
+  answer_clock(tab, [1, 9, 0])
   size = read_picture(tab).dots.count(dot => dot.name.starts_with("B"))
   expect tab.is_visible("B’s counter has to be a number from 0 to {size}.")
   expect tab.is_visible("Question 1, waiting")
@@ -248,7 +248,7 @@ test "no detour loses a half-filled clock or its diagram" (is_first: Bool, detou
   set_time_limit(2m)
   tab = counting()
   if not is_first {
-    fill_in(tab, [0, 0, 0])
+    answer_clock(tab, [0, 0, 0])
     tab.click("Next")
   }
 

@@ -151,19 +151,19 @@ pub view Arrowhead() {
 view Shading(drawing: Drawing, highlight: Highlight) {
   <svg class="shading" viewBox="0 0 {width} 100" preserveAspectRatio="none" aria-hidden="true">
     if highlight.past_of is some(event) {
-      <polygon class="past" points={outline(drawing.history, past_edge(drawing, event), -width)}/>
+      <polygon class="past" points={shaded_area(drawing.history, past_edge(drawing, event), -width)}/>
     }
     if highlight.future_of is some(event) {
       <polygon
         class="future"
-        points={outline(drawing.history, future_edge(drawing, event), 2 * width)}
+        points={shaded_area(drawing.history, future_edge(drawing, event), 2 * width)}
       />
     }
   </svg>
 }
 
-// The shape between one side of the diagram and an edge that crosses every lane.
-fn outline(history: History, edge: [Int], side: Int) -> Text {
+// The corners of the shape between one side of the diagram and an edge that crosses every lane.
+fn shaded_area(history: History, edge: [Int], side: Int) -> Text {
   var points = "{side},0 {edge[0]},0"
   for process, place in edge { points.add(" {place},{lane_y(history, process)}") }
 

@@ -27,14 +27,14 @@ pub view Relation(history: History, first: Int, second: Int) {
   }
 }
 
-// A chain or a false trail, with a word on each link.
+// A chain or a false trail, with a word on each hop.
 pub view Route(history: History, events: Chain, ...ol) {
   <ol class="route" ...>
     for at, event in events key at {
       <li>
         if at > 0 {
-          link = link_between(history, events[at - 1], event)
-          <small class="via" class.broken={link.is_broken}>{link.word}</small>
+          hop = hop_between(history, events[at - 1], event)
+          <small class="via" class.broken={hop.is_broken}>{hop.word}</small>
         }
         <Name history={history} event={event}/>
       </li>
@@ -42,14 +42,15 @@ pub view Route(history: History, events: Chain, ...ol) {
   </ol>
 }
 
-table Link | word: Str  | is_broken: Bool {
+// How a route gets from one event to the next. A broken hop is one that no chain could take.
+table Hop | word: Str  | is_broken: Bool {
   local    | "then"     | false
   message  | "sends"    | false
   earlier  | "earlier"  | true
   reversed | "backward" | true
 }
 
-fn link_between(history: History, from: Int, to: Int) -> Link {
+fn hop_between(history: History, from: Int, to: Int) -> Hop {
   is_local = history.process(from) == history.process(to)
   if history.is_step(from, to) {
     return if is_local { :local } else { :message }

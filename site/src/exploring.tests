@@ -2,7 +2,7 @@ import random
 import test_tabs { BrowserTab, css, open_tab, wait }
 import ./notation { write_history }
 import ./reader {
-  expect_lit, expect_relation, expect_true_gold, read_picture, read_shaded, read_stamp, written,
+  bracketed, expect_lit, expect_relation, expect_true_gold, read_picture, read_shaded, read_stamp,
 }
 import ./samples { small_history, typed_at_random }
 import ./student { choose, go_on, opened_with }
@@ -99,7 +99,7 @@ test "picking an event lists its past and its future, and lights a chain for eac
       == names.filter(other => other != name and picture.answer(name, other) == "concurrent")
     expect read_shaded(tab, picture, ".past") == past
     expect read_shaded(tab, picture, ".future") == future
-    expect tab.is_visible("{name}’s clock is {written(picture.clock(name))}.")
+    expect tab.is_visible("{name}’s clock is {bracketed(picture.clock(name))}.")
     expect_lit(tab, picture, ".past", past.map(other => (copy other, "{name}")))
     expect_lit(tab, picture, ".future", future.map(other => ("{name}", copy other)))
     tab.click(name)

@@ -1,4 +1,4 @@
-import ./samples { named, names, relay, written }
+import ./samples { history_of, named, names, relay }
 
 // The relay's events are listed as A1 B1 C1 A2 B2 B3 C2 A3 B4 C3.
 fn drawn() -> Drawing {
@@ -16,13 +16,13 @@ test "an order that only the picture suggests is reading by position" {
 }
 
 test "events that are all but level suggest no order" {
-  history = written(2, "A B")
+  history = history_of(2, "A B")
   expect diagnose(Drawing(history, [500, 511]), 0, 1, :before).is_empty()
   expect diagnose(Drawing(history, [500, 512]), 0, 1, :before) == [:position]
 }
 
 test "giving the picture's order for concurrent events 15% apart is reading by position" {
-  drawing = Drawing(written(2, "A B"), [400, 550])
+  drawing = Drawing(history_of(2, "A B"), [400, 550])
   expect diagnose(drawing, 0, 1, :before) == [:position]
   expect right_answer(drawing.history, 0, 1) == :concurrent
 }
@@ -37,7 +37,7 @@ test "an answer can fit two habits" { expect blamed("B1", "A3", :before) == [:po
 
 test "a long trail is only suspected if the picture can't be" {
   // The trail from A1 to C2 is A1 A2 B1 B2 C1 C2.
-  history = written(3, "A A C B<A2 B<C1 C")
+  history = history_of(3, "A A C B<A2 B<C1 C")
   expect diagnose(Drawing(history, [0, 100, 0, 200, 300, 900]), 0, 5, :before) == [:position]
   expect diagnose(Drawing(history, [500, 600, 0, 700, 800, 100]), 0, 5, :before) == [:backward]
 }
@@ -54,7 +54,7 @@ test "a right answer fits no habit" {
 }
 
 test "a false trail may follow one arrow and go against the next" {
-  history = written(3, "A C B<A1 B<C1")
+  history = history_of(3, "A C B<A1 B<C1")
   trail = false_trail(history, named(history, "A1"), named(history, "C1")) else panic("no trail")
   expect names(history, trail) == "A1 B1 B2 C1"
   expect reversed_message(history, trail) == Message { send: 1, receive: 3 }
@@ -63,7 +63,7 @@ test "a false trail may follow one arrow and go against the next" {
 
 test "the shortest false trail is the one shown" {
   // Going against the first arrow would take B1 B2 A1 A3.
-  history = written(2, "A A A B B<A1 B<A3")
+  history = history_of(2, "A A A B B<A1 B<A3")
   trail = false_trail(history, named(history, "B1"), named(history, "A3")) else panic("no trail")
   expect names(history, trail) == "B1 B3 A3"
 }

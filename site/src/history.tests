@@ -1,4 +1,4 @@
-import ./samples { named, names, relay, written }
+import ./samples { history_of, named, names, relay }
 
 test "events are named by their process and their place on it" {
   history = relay()
@@ -17,7 +17,7 @@ test "a step goes forward along a process or a message" {
 }
 
 test "a message is received once, by another process, after it's sent" {
-  var history = written(3, "A A B<A1")
+  var history = history_of(3, "A A B<A1")
   expect not history.add(Event { process: 2, sender: 0 })
   expect not history.add(Event { process: 0, sender: 1 })
   expect not history.add(Event { process: 2, sender: 3 })
@@ -26,6 +26,6 @@ test "a message is received once, by another process, after it's sent" {
 }
 
 test "a full history takes no more events" {
-  var history = written(1, "A ".repeat(max_events))
+  var history = history_of(1, "A ".repeat(max_events))
   expect not history.add(Event { process: 0 })
 }

@@ -123,7 +123,7 @@ pub fn expect_chain(tab: BrowserTab, picture: Picture, from: Str, to: Str) {
 pub fn expect_relation(tab: BrowserTab, picture: Picture, first: Str, second: Str) {
   answer = picture.answer(first, second)
   expect_true_gold(tab, picture)
-  expect tab.texts(css(".counters")) == [first, second].map(name => written(picture.clock(name)))
+  expect tab.texts(css(".counters")) == [first, second].map(name => bracketed(picture.clock(name)))
   (one, other) = (picture.clock(first), picture.clock(second))
   expect tab.texts(css(".ahead")) == ahead(one, other) + ahead(other, one)
   if answer == "concurrent" {
@@ -187,7 +187,8 @@ pub fn read_shaded(tab: BrowserTab, picture: Picture, selector: Str) -> List<Tex
   inside.map(dot => copy dot.name)
 }
 
-pub fn written(clock: [Int]) -> Text { "[{clock.map(counter => "{counter}").join(", ")}]" }
+// A clock as the page prints it.
+pub fn bracketed(clock: [Int]) -> Text { "[{clock.map(counter => "{counter}").join(", ")}]" }
 
 pub fn read_stamp(tab: BrowserTab, name: Str) -> List<Int> {
   tab.texts(css("[aria-label={name}] + .stamp span")).map(text => text.to_int() else -1)

@@ -5,7 +5,7 @@ import ./history { Event, History }
 import ./outline { Arrow, Label, Lane, Outline }
 
 // Reads events such as "A A B<A1", where the third is on B and receives a message from A1.
-pub fn written(process_count: Int, text: Str) -> History {
+pub fn history_of(process_count: Int, text: Str) -> History {
   var history = History(process_count)
   for word in text.words() {
     (_, sender) = word.cut('<')
@@ -42,7 +42,7 @@ pub fn described(history: History, detail: fn(Int) -> Text) -> List<Text> {
 //     B1     B2  B3        B4
 //                  \
 //     C1            C2  C3
-pub fn relay() -> History { written(3, "A B C A B<A2 B C<B3 A B C") }
+pub fn relay() -> History { history_of(3, "A B C A B<A2 B C<B3 A B C") }
 
 pub type Small = Int where 0 <= it <= 15
 pub data Move { process: Small, sender: Small? }

@@ -25,16 +25,22 @@ pub fn change_lacking(before: Drawing, after: Drawing) -> Int {
   max(visible_change - ((moves.max() else 0) - (moves.min() else 0)), 0)
 }
 
-// Lower is better, and the first part that differs decides.
-pub type Cost = (Int, Int, Int)
+// Lower is better, and the first field that differs decides. A picture whose arrows aren't clear
+// seems to show another history, which is worse than anything else that it may lack.
+pub data Cost {
+  is_cluttered: Bool,
+  // How far the picture is from whatever else its search wants, such as a visible change.
+  lack: Int,
+  clutter: Int,
+}
 
-const perfect: Cost = (0, 0, 0)
+pub Cost is Ordered
 
-// A picture whose arrows aren't clear seems to show another history, which is worse than anything
-// else that it may lack.
+const perfect = Cost { is_cluttered: false, lack: 0, clutter: 0 }
+
 pub fn cost_of(drawing: Drawing, lack: Int = 0) -> Cost {
   mess = clutter(drawing.history, drawing.places)
-  (min(mess, 1), lack, mess)
+  Cost { is_cluttered: mess > 0, lack, clutter: mess }
 }
 
 // Drags events at random, and keeps each drag that lowers the cost and is allowed.

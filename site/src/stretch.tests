@@ -1,5 +1,5 @@
 import random
-import ./samples { dragged_at_random, named, relay, written }
+import ./samples { dragged_at_random, history_of, named, relay }
 
 fn distance_when_posed(seed: u32, first_name: Str, second_name: Str, distance: Int) -> Int {
   var rng = random.new(seed)
@@ -19,19 +19,19 @@ test "a chain can be squeezed no shorter than its steps" (seed: u8) {
 }
 
 test "an arrow that runs through another event is clutter" {
-  history = written(3, "A B C<A1")
+  history = history_of(3, "A B C<A1")
   expect clutter(history, [100, 200, 300]) > 0
   expect clutter(history, [100, 600, 300]) == 0
 }
 
 test "a scattered drawing keeps its arrows clear" (seed: u8) {
   var rng = random.new(seed)
-  history = written(3, "A B B C<A1 B")
+  history = history_of(3, "A B B C<A1 B")
   expect clutter(history, scattered(edit rng, history).places) == 0
 }
 
 test "a stretch whose goal isn't clear stops short of it" {
-  history = written(3, "A B C<A1")
+  history = history_of(3, "A B C<A1")
   (from, goal) = (Drawing(history, [100, 900, 300]), Drawing(history, [100, 200, 300]))
   found = clear_stretch(from, () => copy goal) else panic("there's no milder stretch")
   expect 250 <= found.places[1] <= 300
