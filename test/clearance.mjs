@@ -5,7 +5,8 @@
 import assert from "node:assert/strict";
 import { withSite } from "./support/chromium.mjs";
 import { distanceToLine } from "./support/lines.mjs";
-import { fillIn, press, pressAndMeasure, texts } from "./support/page.mjs";
+import { press, pressAndMeasure, texts } from "./support/page.mjs";
+import { typeHistory } from "./support/typing.mjs";
 
 const shaftWidth = 2;
 
@@ -60,8 +61,7 @@ const typed = [
 
 async function bringDiagrams(page, where) {
   for (const text of typed) {
-    await page.run(press, "Edit history");
-    await page.run(fillIn, text);
+    await typeHistory(page, text);
     let before = await page.run(pressAndMeasure, "Draw it");
     for (let count = 1; count <= 200; count++) {
       const after = await page.run(pressAndMeasure, "Stretch it");

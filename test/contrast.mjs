@@ -1,32 +1,22 @@
 #!/usr/bin/env node
 // Photographs diagrams in high contrast and on paper, where a browser drops or replaces colors.
-import assert from "node:assert/strict";
 import { withSite } from "./support/chromium.mjs";
 import { checkLanes, checkLooks } from "./support/contrast.mjs";
 import { checkLines } from "./support/lines.mjs";
-import { askedNames, describeDiagram, fillIn, press } from "./support/page.mjs";
+import { askedNames, press } from "./support/page.mjs";
+import { inspector } from "./support/sight.mjs";
+import { drawHistory } from "./support/typing.mjs";
 
 async function visit(open, device) {
   const page = await open(device), click = (label) => page.run(press, label);
-
-  async function expectToSee(kinds, screen) {
-    const where = `${JSON.stringify(device)}, ${screen}`;
-    await page.run(() => document.activeElement.blur());
-    const diagram = await page.run(describeDiagram, "main .diagram", 0);
-    const picture = { ...diagram, ...device, colorAt: await page.photograph(diagram.box) };
-    checkLanes(picture, where);
-    const seen = [...checkLines(picture, where), ...checkLooks(picture, where)];
-    for (const kind of kinds) assert.ok(seen.includes(kind), `${where}: no ${kind} was seen`);
-  }
+  const expectToSee = inspector(page, device, [checkLanes, checkLines, checkLooks]);
 
   await expectToSee(["asked event", "plain event"], "a question");
   await click("Concurrent");
   await expectToSee(["asked event", "plain event"], "an answered question");
 
   await click("Explore");
-  await click("Edit history");
-  await page.run(fillIn, "A: 2, B: 2, A1 -> B1");
-  await click("Draw it");
+  await drawHistory(page, "A: 2, B: 2, A1 -> B1");
   await expectToSee(["message"], "the small history");
   for (const name of ["A2", "B2"]) await click(name);
   await expectToSee(["message", "asked event", "plain event"], "two picked events");

@@ -3,8 +3,9 @@
 // lead back there, and take nothing out of its address but a link.
 import assert from "node:assert/strict";
 import { withSite } from "./support/chromium.mjs";
-import { address, count, fillIn, follow, heading, press, texts } from "./support/page.mjs";
+import { address, count, follow, heading, press, texts } from "./support/page.mjs";
 import { dice, ladder } from "./support/samples.mjs";
+import { drawHistory } from "./support/typing.mjs";
 
 async function expectDrill(page, where) {
   const found = await page.run(heading).catch((error) => assert.fail(`the page didn't start at ${where}: ${error}`));
@@ -34,11 +35,7 @@ async function checkAt(open, folder, rest) {
   const hasLadder = async () => await page.run(count, "main .stamp") === 16;
   const ways = [
     [picture, hasLadder, () => click("New history")],
-    [picture, hasLadder, async () => {
-      await click("Edit history");
-      await page.run(fillIn, "A: 2, B: 2, A1 -> B1");
-      await click("Draw it");
-    }],
+    [picture, hasLadder, () => drawHistory(page, "A: 2, B: 2, A1 -> B1")],
     [quiz, async () => (await page.run(texts, ".prompt p"))[0] === "Question 1 of 8", () => click("Leave quiz")],
     [`${home}#nonsense`, async () => await page.run(count, ".alert") === 1, () => click("Dismiss")],
   ];

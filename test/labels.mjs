@@ -2,8 +2,9 @@
 // Measures the clocks' labels. Each has to be whole, on the paper and clear of every other.
 import assert from "node:assert/strict";
 import { withSite } from "./support/chromium.mjs";
-import { fillIn, heading, measureLabels, press, push } from "./support/page.mjs";
+import { heading, measureLabels, press, push } from "./support/page.mjs";
 import { ladder } from "./support/samples.mjs";
+import { drawHistory } from "./support/typing.mjs";
 
 // Room mustn't be made by shrinking the digits below these sizes.
 function leastSize({ isVector }, paper, width) {
@@ -93,9 +94,8 @@ async function checkEveryWidth(open) {
 
   await click("Explore");
   for (const { lanes, kind, text } of [2, 3, 4].flatMap((count) => [...histories(count, 14), ...histories(count, 16)])) {
-    await click("Edit history");
-    await page.run(fillIn, text);
-    for (const label of ["Draw it", kind]) await click(label);
+    await drawHistory(page, text);
+    await click(kind);
     for (const key of ["ArrowLeft", "ArrowRight"]) {
       for (const { letter, size } of lanes) await page.run(push, letter + (key === "ArrowLeft" ? size : 1), key);
       await keep(`${text}, on ${kind} after ${key}`);

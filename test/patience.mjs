@@ -3,7 +3,8 @@
 // use up the whole search, and still have to be answered within a second.
 import assert from "node:assert/strict";
 import { withSite } from "./support/chromium.mjs";
-import { fillIn, follow, press, texts } from "./support/page.mjs";
+import { follow, press, texts } from "./support/page.mjs";
+import { typeHistory } from "./support/typing.mjs";
 
 const histories = [
   "A: 8, B: 8, A8 -> B1",
@@ -30,8 +31,7 @@ await withSite(process.env.SITE, async (open) => {
 
   await page.run(press, "Explore");
   for (const history of histories) {
-    await page.run(press, "Edit history");
-    await page.run(fillIn, history);
+    await typeHistory(page, history);
     for (const label of ["Draw it", "Stretch it", "Quiz me", "Concurrent", "Stretch it", "Leave quiz", "Share"]) {
       await timed(history, press, label);
     }
@@ -42,8 +42,7 @@ await withSite(process.env.SITE, async (open) => {
   }
 
   // A text of a megabyte is refused as quickly.
-  await page.run(press, "Edit history");
-  await page.run(fillIn, `A: 2, B: 2${", A1 -> B1".repeat(100_000)}`);
+  await typeHistory(page, `A: 2, B: 2${", A1 -> B1".repeat(100_000)}`);
   await timed("a long text", press, "Draw it");
   assert.match((await page.run(texts, "[role=alert]"))[0], /uses A1 again/);
   await page.close();

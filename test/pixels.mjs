@@ -7,9 +7,11 @@ import assert from "node:assert/strict";
 import { withSite } from "./support/chromium.mjs";
 import { checkLanes, checkLooks, checkWriting } from "./support/contrast.mjs";
 import { checkLines } from "./support/lines.mjs";
-import { askedNames, count, describeDiagram, fillIn, press } from "./support/page.mjs";
+import { askedNames, count, describeDiagram, press } from "./support/page.mjs";
 import { checkShading } from "./support/shading.mjs";
+import { inspector } from "./support/sight.mjs";
 import { backwardAnswer } from "./support/student.mjs";
+import { drawHistory } from "./support/typing.mjs";
 
 const devices = [
   { width: 1280, scheme: "light", motion: "no-preference", seed: 1 },
@@ -26,25 +28,9 @@ const devices = [
 // Goes through every screen that has a diagram.
 async function tour(page, device) {
   const click = (label) => page.run(press, label);
-
-  // Checks each diagram on the screen. These kinds of line and shading have to have been in plain view.
-  async function expectToSee(kinds, screen, selector = "main .diagram") {
-    const where = `${JSON.stringify(device)}, ${screen}`, seen = [];
-    const diagramCount = await page.run(count, selector);
-    for (let index = 0; index < diagramCount; index++) {
-      const diagram = await page.run(describeDiagram, selector, index);
-      const colorAt = await page.photograph(diagram.box);
-      const picture = { ...diagram, ...device, colorAt };
-      if (device.medium === "paper") picture.paper = [255, 255, 255];
-      checkLanes(picture, where);
-      checkWriting(picture, where);
-      if (device.medium === "high contrast") checkLooks(picture, where);
-      seen.push(...checkLines(picture, where), ...checkShading(picture, where));
-    }
-
-    for (const kind of kinds) assert.ok(seen.includes(kind), `${where}: no ${kind} was seen`);
-    return seen;
-  }
+  const checks = [checkLanes, checkWriting, checkLines, checkShading];
+  if (device.medium === "high contrast") checks.push(checkLooks);
+  const expectToSee = inspector(page, device, checks);
 
   // A first drill has both concurrent and ordered events, and only the ordered ones are missed here.
   await click("Large");
@@ -91,9 +77,8 @@ async function tour(page, device) {
   await click(arrow.to.name);
   await expectToSee(["message", "chain"], "two picked events");
 
-  await click("Edit history");
-  await page.run(fillIn, "A: 8, B: 8, A2 -> B3, B5 -> A7");
-  for (const label of ["Draw it", "A2", "A7"]) await click(label);
+  await drawHistory(page, "A: 8, B: 8, A2 -> B3, B5 -> A7");
+  for (const label of ["A2", "A7"]) await click(label);
   await expectToSee(["message", "chain"], "a typed history of 16 events");
 
   await click("How it works");

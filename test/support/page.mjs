@@ -96,8 +96,8 @@ export async function pressAndMeasure(label) {
   return { events, arrows };
 }
 
-// Fills in the box that Edit history opens.
-export async function fillIn(text) {
+// Replaces the text in the box that Edit history opens.
+export async function typeInBox(text) {
   await new Promise(requestAnimationFrame);
   const box = document.querySelector("textarea");
   box.value = text;
