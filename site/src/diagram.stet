@@ -151,7 +151,10 @@ pub view Arrowhead() {
 view Shading(drawing: Drawing, highlight: Highlight) {
   <svg class="shading" viewBox="0 0 {width} 100" preserveAspectRatio="none" aria-hidden="true">
     if highlight.past_of is some(event) {
-      <polygon class="past" points={shaded_area(drawing.history, past_edge(drawing, event), -width)}/>
+      <polygon
+        class="past"
+        points={shaded_area(drawing.history, past_edge(drawing, event), -width)}
+      />
     }
     if highlight.future_of is some(event) {
       <polygon

@@ -2,6 +2,7 @@
 // ones in disguise.
 import random { Rng }
 import ./chains { are_concurrent }
+import ./clutter { is_clear }
 import ./habits { Answer, Habit }
 import ./levels { Level }
 import ./marking { Reply, mistakes, sure_habits }
@@ -11,7 +12,6 @@ import ./puzzles {
 }
 import ./record { Meeting, Record }
 import ./round { Format, Question, Round, asks_the_same }
-import ./stretch { is_clear }
 
 const question_count = Format.drill.size
 

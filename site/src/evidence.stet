@@ -43,7 +43,7 @@ pub view Route(history: History, events: Chain, ...ol) {
 }
 
 // How a route gets from one event to the next. A broken hop is one that no chain could take.
-table Hop | word: Str  | is_broken: Bool {
+table Hop  | word: Str  | is_broken: Bool {
   local    | "then"     | false
   message  | "sends"    | false
   earlier  | "earlier"  | true

@@ -2,6 +2,7 @@
 import icons { Icon }
 import ./chains { concurrent_with, future, past }
 import ./clocks { clock_text, clocks }
+import ./clutter { is_clear }
 import ./diagram { ClockKind }
 import ./dice { new_rng }
 import ./drawing { Drawing }
@@ -14,11 +15,11 @@ import ./levels { Level }
 import ./links { Link }
 import ./notation { write_history }
 import ./notices { Apology, TooSmall }
+import ./poses { Poses }
 import ./quizzing { Quizzing }
 import ./search { Shortfall, best_picture, best_stretch, shortfall }
 import ./session
 import ./share { Share, forget_link }
-import ./stretch { Poses, is_clear }
 import ./stretchy { Stretchy }
 
 // A student's own history comes with the best picture that was found of it, which may not be clear.

@@ -1,8 +1,8 @@
 import random
 import ./levels { Level }
+import ./poses { Poses }
 import ./samples { described, dragged_at_random, textbook, typed_at_random }
 import ./search { best_picture }
-import ./stretch { Poses }
 
 fn sealed(body: Str) -> Text { "{body}/{crc.crc32(0, body).hex(8)}" }
 

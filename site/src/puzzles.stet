@@ -1,14 +1,16 @@
 // A puzzle is a drawing and two of its events, stretched so that one habit gives the wrong answer.
 import random { Rng }
 import ./chains { are_concurrent, chains_to, concurrent_with, find_chain, message_count, precedes }
+import ./clutter { is_clear }
 import ./drawing { Drawing, causes_are_to_the_left, lane_gap, message_gap, width }
 import ./habits {
   Answer, Habit, diagnose, false_trail, fits, is_true, looks_earlier, picture_answer,
   reversed_message, right_answer, short_trail,
 }
 import ./history { History, Message }
+import ./layout { posed }
 import ./levels { Level, random_history }
-import ./stretch { clear_stretch, differs, is_clear, posed, visible_change }
+import ./stretch { clear_stretch, differs, visible_change }
 
 // What's asked: how a puzzle's two events stand, or the second one's clock.
 pub type Kind = relations | clocks

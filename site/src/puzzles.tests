@@ -1,7 +1,7 @@
 import random
+import ./clutter { clutter }
 import ./habits { picture_answer }
 import ./simulated { looks }
-import ./stretch { clutter }
 
 fn made(seed: Int, level: Level, trap: Habit?) -> Puzzle {
   var rng = random.new(seed)

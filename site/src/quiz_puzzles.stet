@@ -2,12 +2,14 @@
 // to make do with the same one. `known` is the best picture that has been found of it so far.
 import random { Rng }
 import ./chains { are_concurrent }
+import ./clutter { is_clear }
 import ./drawing { Drawing, message_gap }
 import ./habits { Habit, level_distance, right_answer }
 import ./history { History }
+import ./layout { scattered }
 import ./puzzles { Puzzle, bait, is_baited, near_or_far, opposite, suits }
 import ./search { change_lacking, cheapest, cost_of, improved }
-import ./stretch { is_clear, scattered, visible_change }
+import ./stretch { visible_change }
 
 pub const puzzle_count = 6
 

@@ -1,10 +1,10 @@
 import random
 import ./levels { Level }
 import ./notation { read_history }
+import ./poses { Poses }
 import ./samples { long_chain, tangle, textbook, typed_at_random }
 import ./search { best_picture }
 import ./simulated { looks }
-import ./stretch { Poses }
 
 fn set_on(text: Str, seed: Int) -> List<Puzzle> {
   var rng = random.new(seed)

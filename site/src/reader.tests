@@ -18,7 +18,9 @@ pub fn read_picture(tab: BrowserTab, within: Str = "") -> Picture {
 }
 
 // Selects one of the report's pictures. They come in twins: an original, and then its redraw.
-pub fn twin(at: Int) -> Text { ".twins:nth-of-type({at / 2 + 1}) figure:nth-of-type({at % 2 + 1})" }
+pub fn twin(at: Int) -> Text {
+  ".twins:nth-of-type({at / 2 + 1}) figure:nth-of-type({at % 2 + 1})"
+}
 
 // The number of the question that each of the report's pictures shows.
 pub fn twin_numbers(tab: BrowserTab) -> List<Int> {

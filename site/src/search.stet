@@ -1,9 +1,11 @@
 // The best pictures that can be found of a history that the page didn't choose. A generated history
 // that can't be drawn well is thrown away, but this one has to be shown, so each search is bounded.
 import random { Rng }
+import ./clutter { clutter, is_clear }
 import ./drawing { Drawing, width }
 import ./history { History }
-import ./stretch { clutter, differs, is_clear, scattered, visible_change }
+import ./layout { scattered }
+import ./stretch { differs, visible_change }
 
 // A search for one picture starts afresh this many times, and tries so many drags after each.
 const full_search = 12

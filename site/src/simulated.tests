@@ -8,7 +8,9 @@ import ./puzzles { Kind, Puzzle }
 import ./record { Record }
 
 // What someone would say who went by the picture alone.
-pub fn looks(puzzle: Puzzle) -> Answer { picture_answer(puzzle.drawing, puzzle.first, puzzle.second) }
+pub fn looks(puzzle: Puzzle) -> Answer {
+  picture_answer(puzzle.drawing, puzzle.first, puzzle.second)
+}
 
 // Sits a whole drill, and keeps the record up to date as the page does.
 pub fn sit_drill(
