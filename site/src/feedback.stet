@@ -1,6 +1,5 @@
 // What a reply shows about how the student reads a diagram.
 import ./evidence { Route }
-import ./habits { Habit }
 import ./history { History }
 import ./marking { Mistake, reply_text }
 import ./puzzles { Kind, Puzzle }
@@ -12,20 +11,26 @@ pub fn asked_events(kind: Kind, puzzle: Puzzle) -> List<Int> {
 }
 
 pub view Lessons(round: Round, at: Int) {
-  question = round.questions[at]
+  puzzle = round.questions[at]
   mistakes = round.mistakes(at)
 
   <div class="note">
-    if question.original is some(earlier) {
-      <Unmasking round={round} original={earlier} redraw={at}/>
+    match puzzle.role {
+      :trap(habit) => if mistakes.is_empty() {
+        <Praise title="You saw through it">
+          "This diagram was stretched to tempt you into {habit.title.lower_ascii()}."
+        </Praise>
+      }
+      :honest => if mistakes.is_empty() {
+        <Praise title="No trap this time">
+          "Sometimes the picture tells the truth. Only the chains can say when."
+        </Praise>
+      }
+      :plain => {}
+      :redraw(original) => <Unmasking round={round} original={original} redraw={at}/>
     }
     for index, mistake in mistakes key index {
-      <Diagnosis history={question.puzzle.drawing.history} mistake={mistake} kind={round.kind}/>
-    }
-    // A quiz's question with no trap is just plain, and its picture needn't tell the truth.
-    is_plain = round.format == :quiz and question.puzzle.trap is none
-    if mistakes.is_empty() and question.original is none and not is_plain {
-      <Praise trap={question.puzzle.trap}/>
+      <Diagnosis history={puzzle.drawing.history} mistake={mistake} kind={round.kind}/>
     }
     <p class="muted">"Drag any event. The picture will change, and the answer won’t."</p>
   </div>
@@ -33,7 +38,7 @@ pub view Lessons(round: Round, at: Int) {
 
 // A student only learns that a question was a redraw once they've answered it.
 view Unmasking(round: Round, original: Int, redraw: Int) {
-  said = reply_text(round.questions[original].puzzle, round.replies[original])
+  said = reply_text(round.questions[original], round.replies[original])
 
   <section class="lesson redraw">
     <h3>{round.change(original, redraw).headline}</h3>
@@ -41,15 +46,10 @@ view Unmasking(round: Round, original: Int, redraw: Int) {
   </section>
 }
 
-view Praise(trap: Habit?) {
+view Praise(title: Str, children: view()) {
   <section class="lesson good">
-    if trap is some(habit) {
-      <h3>"You saw through it"</h3>
-      <p>"This diagram was stretched to tempt you into {habit.title.lower_ascii()}."</p>
-    } else {
-      <h3>"No trap this time"</h3>
-      <p>"Sometimes the picture tells the truth. Only the chains can say when."</p>
-    }
+    <h3>{title}</h3>
+    <p>children()</p>
   </section>
 }
 

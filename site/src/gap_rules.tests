@@ -24,7 +24,7 @@ fn Course.sat(self, count: Int, student: fn(Puzzle) -> Answer) -> List<Drill> {
   List.filled_by(count, _ => {
     if not @keeps_record { record = Record {} }
     sit_drill(edit rng, :relations, @level, edit record, drill => {
-      :relation(student(drill.round.questions[drill.round.latest()].puzzle))
+      :relation(student(drill.round.questions[drill.round.latest()]))
     })
   })
 }
@@ -72,9 +72,9 @@ test "concurrent and ordered pairs both come near and far apart, in new question
   for is_redraw in [false, true] {
     for is_concurrent in [false, true] {
       gaps = questions
-        .filter(it => (it.original is not none) == is_redraw)
-        .filter(it => (it.puzzle.answer() == :concurrent) == is_concurrent)
-        .map(it => it.puzzle.distance().abs())
+        .filter(it => (it.role is :redraw(_)) == is_redraw)
+        .filter(it => (it.answer() == :concurrent) == is_concurrent)
+        .map(it => it.distance().abs())
       (near, far) = (gaps.count(gap => 0 < gap <= 300), gaps.count(gap => gap >= 400))
       expect near < 4 * far and far < 4 * near
       expect gaps.all(gap => gap == 0 or gap >= 100)

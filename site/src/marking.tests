@@ -9,7 +9,7 @@ fn asking(first: Str, second: Str) -> Puzzle {
     disguise: drawing,
     first: named(relay(), first),
     second: named(relay(), second),
-    trap: none,
+    role: :plain,
   }
 }
 

@@ -1,4 +1,5 @@
-// A puzzle is a drawing and two of its events, stretched so that one habit gives the wrong answer.
+// A puzzle is a drawing and two of its events. Most are stretched so that one habit gives the wrong
+// answer.
 import random { Rng }
 import ./chains { are_concurrent, chains_to, concurrent_with, find_chain, message_count, precedes }
 import ./clutter { is_clear }
@@ -15,9 +16,20 @@ import ./stretch { clear_stretch, differs, visible_change }
 // What's asked: how a puzzle's two events stand, or the second one's clock.
 pub type Kind = relations | clocks
 
-// A puzzle with no trap is a decoy. Its picture tells the truth, so that distrusting every picture
-// is no way to pass. `disguise` is kept back, for when the same question is asked again.
-pub data Puzzle { drawing: Drawing, disguise: Drawing, first: Int, second: Int, trap: Habit? }
+// Why a puzzle is asked, and so what its picture promises.
+pub type Role =
+  // The picture tempts this habit into a wrong answer.
+  | trap(Habit)
+  // The picture tells the truth. A drill has these so that distrusting every picture is no way to
+  // pass.
+  | honest
+  // The picture promises nothing. A quiz has these where it sets no trap.
+  | plain
+  // The question at this place in the round is asked again, in its disguise.
+  | redraw(original: Int)
+
+// `disguise` is kept back, for when the same question is asked again.
+pub data Puzzle { drawing: Drawing, disguise: Drawing, first: Int, second: Int, role: Role }
   where disguise.history == drawing.history
     and drawing.history.has(first)
     and drawing.history.has(second)
@@ -41,26 +53,27 @@ spec fn tempts(drawing: Drawing, first: Int, second: Int, given: Answer, habit: 
   }
 }
 
-// The picture is as its trap says, whichever event is named first.
+// It's a trap or it's honest, and its picture is as that role says, whichever event is named first.
 pub spec fn is_baited(puzzle: Puzzle) -> Bool {
-  is_baited_in_order(puzzle.drawing, puzzle.first, puzzle.second, puzzle.trap)
-    or is_baited_in_order(puzzle.drawing, puzzle.second, puzzle.first, puzzle.trap)
+  is_baited_in_order(puzzle.drawing, puzzle.first, puzzle.second, puzzle.role)
+    or is_baited_in_order(puzzle.drawing, puzzle.second, puzzle.first, puzzle.role)
 }
 
-spec fn is_baited_in_order(drawing: Drawing, one: Int, other: Int, trap: Habit?) -> Bool {
+spec fn is_baited_in_order(drawing: Drawing, one: Int, other: Int, role: Role) -> Bool {
   history = drawing.history
   distance = drawing.places[other] - drawing.places[one]
-  match trap {
-    none => precedes(history, one, other) and distance >= clear_distance
-    some(:position) => are_concurrent(history, one, other)
+  match role {
+    :honest => precedes(history, one, other) and distance >= clear_distance
+    :trap(:position) => are_concurrent(history, one, other)
       and distance >= least_distance
       and tempts(drawing, one, other, :before, :position)
-    some(:backward) => are_concurrent(history, one, other)
+    :trap(:backward) => are_concurrent(history, one, other)
       and distance == 0
       and tempts(drawing, one, other, :before, :backward)
-    some(:indirect) => precedes(history, one, other)
+    :trap(:indirect) => precedes(history, one, other)
       and distance <= squeezed_distance
       and tempts(drawing, one, other, :concurrent, :indirect)
+    :plain | :redraw(_) => false
   }
 }
 
@@ -101,11 +114,11 @@ pub fn is_plain_around(drawing: Drawing, event: Int) -> Bool {
 
 // What a puzzle needs besides its bait, if it's to ask for a clock.
 pub spec fn suits_a_clock(puzzle: Puzzle) -> Bool {
-  Puzzle { drawing, disguise, second, trap, .. } = puzzle
+  Puzzle { drawing, disguise, second, role, .. } = puzzle
   is_plain_around(drawing, second)
     and is_plain_around(disguise, second)
-    and (if trap is none { shows_true_clock(drawing, second) })
-    and (if trap == :position {
+    and (if role == :honest { shows_true_clock(drawing, second) })
+    and (if role == :trap(:position) {
       puzzle.distance() >= clear_distance and tempts_a_miscount(drawing, second)
     })
 }
@@ -122,21 +135,22 @@ pub spec fn is_disguised(puzzle: Puzzle) -> Bool {
     }
 }
 
-// Makes a puzzle whose first event precedes the second, or else is meant to seem to. It draws lots
-// until one passes its checks, so the claims don't say that it ever finds one.
-pub fn new_puzzle(edit rng: Rng, kind: Kind, level: Level, trap: Habit?) -> Puzzle {
-  claim result.trap == trap and is_baited(result) and is_disguised(result)
+// Makes a trap or an honest puzzle, whose first event precedes the second, or else is meant to seem
+// to. It draws lots until one passes its checks, so the claims don't say that it ever finds one.
+pub fn new_puzzle(edit rng: Rng, kind: Kind, level: Level, role: Role) -> Puzzle {
+  require role is :trap(_) | :honest
+  claim result.role == role and is_baited(result) and is_disguised(result)
   claim is_clear(result.drawing) and is_clear(result.disguise)
   claim if kind == :clocks { suits_a_clock(result) }
 
   loop {
     history = random_history(edit rng, level)
-    (first, second) = rng.choice(suitable_pairs(history, trap)) else continue
-    drawing = bait(edit rng, kind, history, first, second, trap)
+    (first, second) = rng.choice(suitable_pairs(history, role)) else continue
+    drawing = bait(edit rng, kind, history, first, second, role)
     if not is_clear(drawing) { continue }
     apart = if kind == :relations { near_or_far(edit rng) } else { clear_distance }
     disguise = opposite(edit rng, drawing, first, second, apart)
-    puzzle = Puzzle { drawing, disguise, first, second, trap }
+    puzzle = Puzzle { drawing, disguise, first, second, role }
     if is_clear(disguise)
         and puzzle.is_tempting()
         and puzzle.is_well_disguised()
@@ -146,33 +160,34 @@ pub fn new_puzzle(edit rng: Rng, kind: Kind, level: Level, trap: Habit?) -> Puzz
   }
 }
 
-fn suitable_pairs(history: History, trap: Habit?) -> List<(Int, Int)> {
+fn suitable_pairs(history: History, role: Role) -> List<(Int, Int)> {
   var pairs = List<(Int, Int)>()
   for second in history.all() {
     // An event that has heard from nobody would have a dull clock.
     if chains_to(history, second).size < history.number(second) { continue }
     for first in history.all() {
       if history.process(first) == history.process(second) { continue }
-      if suits(history, first, second, trap) { pairs.push((first, second)) }
+      if suits(history, first, second, role) { pairs.push((first, second)) }
     }
   }
 
   pairs
 }
 
-pub fn suits(history: History, first: Int, second: Int, trap: Habit?) -> Bool {
+pub fn suits(history: History, first: Int, second: Int, role: Role) -> Bool {
   if find_chain(history, first, second) is some(chain) {
-    return can_be_squeezed(history, first, second) and match trap {
-      none => chain.size > 2
-      some(habit) => habit == :indirect and message_count(history, chain) >= 2
+    return can_be_squeezed(history, first, second) and match role {
+      :honest => chain.size > 2
+      :trap(:indirect) => message_count(history, chain) >= 2
+      else => false
     }
   }
 
   if find_chain(history, second, first) is not none { return false }
-  match trap {
-    some(:position) =>
+  match role {
+    :trap(:position) =>
       not has_short_trail(history, first, second) and not has_short_trail(history, second, first)
-    some(:backward) => has_short_trail(history, first, second)
+    :trap(:backward) => has_short_trail(history, first, second)
     else => false
   }
 }
@@ -193,30 +208,32 @@ pub fn bait(
   history: History,
   first: Int,
   second: Int,
-  trap: Habit?,
+  role: Role,
 ) -> Drawing {
   claim result.history == history
 
-  match trap {
+  match role {
     // All that the clock doesn't count is kept to the right of its event.
-    none if kind == :clocks => {
+    :honest if kind == :clocks => {
       uncounted = concurrent_with(history, second)
       posed(edit rng, history, first, second, far_apart(edit rng), kept_right: uncounted)
     }
 
-    some(:position) if kind == :relations =>
+    :trap(:position) if kind == :relations =>
       posed(edit rng, history, first, second, near_or_far(edit rng))
-    none | some(:position) => posed(edit rng, history, first, second, far_apart(edit rng))
+    :honest | :trap(:position) => posed(edit rng, history, first, second, far_apart(edit rng))
 
     // The chain is squeezed until its ends look nearly simultaneous.
-    some(:indirect) => posed(edit rng, history, first, second, 0)
+    :trap(:indirect) => posed(edit rng, history, first, second, 0)
 
     // The arrow stands as near upright as it can, so that its direction is easy to miss. The two
     // events are level, so that position can't be what misled.
-    some(:backward) => {
+    :trap(:backward) => {
       arrow = tempting_arrow(history, first, second)
       posed(edit rng, history, first, second, 0, drawn_in: [arrow.send, arrow.receive])
     }
+
+    :plain | :redraw(_) => panic("only a trap or an honest puzzle has a bait")
   }
 }
 
@@ -241,7 +258,8 @@ fn tempting_arrow(history: History, first: Int, second: Int) -> Message {
   reversed_message(history, trail) else panic("the trail reverses no arrow")
 }
 
-// Whether the trap's habit gives a wrong answer that no other habit would.
+// Whether a trap's habit gives a wrong answer that no other habit would, or an honest picture gives
+// the right one.
 pub fn Puzzle.is_tempting(self) -> Bool {
   claim if result { is_baited(self) }
 
@@ -250,15 +268,16 @@ pub fn Puzzle.is_tempting(self) -> Bool {
     causes_are_to_the_left(@drawing, @second, @first)
   }
 
-  match @trap {
-    none => @answer() == :before and @distance() >= clear_distance
-    some(:position) => @distance() >= least_distance and @blames(:before, :position)
-    some(:backward) => {
+  match @role {
+    :honest => @answer() == :before and @distance() >= clear_distance
+    :trap(:position) => @distance() >= least_distance and @blames(:before, :position)
+    :trap(:backward) => {
       arrow = tempting_arrow(@drawing.history, @first, @second)
       is_steep = @drawing.places[arrow.receive] - @drawing.places[arrow.send] <= steep_run
       is_steep and @distance() == 0 and @blames(:before, :backward)
     }
-    some(:indirect) => 0 < @distance() <= squeezed_distance and @blames(:concurrent, :indirect)
+    :trap(:indirect) => 0 < @distance() <= squeezed_distance and @blames(:concurrent, :indirect)
+    :plain | :redraw(_) => false
   }
 }
 
@@ -267,8 +286,9 @@ fn Puzzle.is_fair_to_count(self) -> Bool {
 
   is_plain_around(@drawing, @second)
     and is_plain_around(@disguise, @second)
-    and (@trap is not none or is_honest_about(@drawing, @second))
-    and (@trap != :position or (@distance() >= clear_distance and @blames_count_on_position()))
+    and (@role != :honest or is_honest_about(@drawing, @second))
+    and (@role != :trap(:position)
+      or (@distance() >= clear_distance and @blames_count_on_position()))
 }
 
 // Someone who counts the first event by position goes on to the last that's left of the second.
@@ -299,7 +319,7 @@ pub fn Puzzle.is_well_disguised(self) -> Bool {
   claim if result { is_disguised(self) }
 
   has_changed_sides = picture_answer(@disguise, @first, @second) == :after and @distance() >= 0
-  (@redrawn().distance() - @distance()).abs() >= visible_change
+  (@disguised_distance() - @distance()).abs() >= visible_change
     and (has_changed_sides or @answer() != :concurrent)
 }
 
@@ -312,6 +332,8 @@ fn Puzzle.blames(self, given: Answer, habit: Habit) -> Bool {
 // How far right of the first event the second is drawn.
 pub fn Puzzle.distance(self) -> Int { @drawing.places[@second] - @drawing.places[@first] }
 
+fn Puzzle.disguised_distance(self) -> Int { @disguise.places[@second] - @disguise.places[@first] }
+
 pub fn Puzzle.answer(self) -> Answer {
   claim every answer: Answer {
     (result == answer) == is_true(@drawing.history, @first, @second, answer)
@@ -322,15 +344,16 @@ pub fn Puzzle.answer(self) -> Answer {
 
 // The same puzzle, with its events named in the other order.
 pub fn Puzzle.swapped(self) -> Puzzle {
-  claim result.first == @second and result.second == @first and result.trap == @trap
+  claim result.first == @second and result.second == @first and result.role == @role
   claim is_baited(result) == is_baited(self) and is_disguised(result) == is_disguised(self)
 
   Puzzle { ..self, first: @second, second: @first }
 }
 
-// The same question about the same history, in its other drawing.
-pub fn Puzzle.redrawn(self) -> Puzzle {
-  Puzzle { ..self, drawing: @disguise, disguise: @drawing, trap: none }
+// The same question about the same history, in its other drawing. `original` is the place that this
+// puzzle has in its round.
+pub fn Puzzle.redrawn(self, original: Int) -> Puzzle {
+  Puzzle { ..self, drawing: @disguise, disguise: @drawing, role: :redraw(original) }
 }
 
 // Another picture of an answered puzzle. The disguise is given away only if no other is found.
@@ -340,7 +363,7 @@ pub fn Puzzle.stretched(self, edit rng: Rng) -> Drawing {
   claim if is_disguised(self) { differs(@drawing, result, visible_change) }
 
   // If concurrent events have no room to change sides by much, the disguise shows what does fit.
-  for apart in [clear_distance, @redrawn().distance().abs()] {
+  for apart in [clear_distance, @disguised_distance().abs()] {
     found = clear_stretch(@drawing, () => opposite(edit rng, @drawing, @first, @second, apart))
     if found is some(drawing) { return drawing }
   }

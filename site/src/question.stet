@@ -16,7 +16,7 @@ import ./stretchy { Stretchy }
 
 // Give it a new `key` for each question.
 pub view Question(round: Round, at: Int, on.answer: Answer, on.next) {
-  live puzzle = round.questions[at].puzzle
+  live puzzle = round.questions[at]
   live is_answered = at < round.replies.size
   live is_clock = round.kind == :clocks
   live history = @puzzle.drawing.history
@@ -33,7 +33,7 @@ pub view Question(round: Round, at: Int, on.answer: Answer, on.next) {
   var last_stretch: Shortfall? = none
   live lacking = @last_stretch else {
     own = shortfall(@puzzle.disguise, @puzzle.drawing)
-    is_unmasked = @is_answered and round.questions[at].original is not none
+    is_unmasked = @is_answered and @puzzle.role is :redraw(_)
     Shortfall { ..own, is_unchanged: own.is_unchanged and is_unmasked }
   }
 
@@ -45,7 +45,7 @@ pub view Question(round: Round, at: Int, on.answer: Answer, on.next) {
       return
     }
 
-    @drawing = if round.questions[at].original is not none {
+    @drawing = if @puzzle.role is :redraw(_) {
       @puzzle.disguise
     } else if round.format == :quiz {
       best_opposite(edit rng, @puzzle)
@@ -79,7 +79,7 @@ pub view Question(round: Round, at: Int, on.answer: Answer, on.next) {
         <Icon name={icons.move_horizontal}/>
         if @is_stretched {
           "Put it back"
-        } else if round.questions[at].original is some(earlier) {
+        } else if @puzzle.role is :redraw(earlier) {
           "Stretch to question {earlier + 1}"
         } else {
           "Stretch it"
@@ -110,7 +110,7 @@ view Outcome(round: Round, at: Int, on.next, children: view()) {
       <b>
         if is_right { "Right." } else { "Not quite." }
       </b>
-      <span>"You said {reply_text(round.questions[at].puzzle, round.replies[at])}."</span>
+      <span>"You said {reply_text(round.questions[at], round.replies[at])}."</span>
     </p>
     <div class="row">
       children()

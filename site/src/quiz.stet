@@ -6,7 +6,7 @@ import ./habits { Answer, Habit }
 import ./history { History }
 import ./puzzles { Puzzle }
 import ./quiz_puzzles { are_fit, have_both_kinds, is_too_small, puzzle_count, quiz_puzzles }
-import ./round { Question, Round }
+import ./round { Round }
 import ./search { change_lacking }
 
 pub type Quiz { pub readonly round: Round, history: History, puzzles: List<Puzzle> }
@@ -17,12 +17,12 @@ pub type Quiz { pub readonly round: Round, history: History, puzzles: List<Puzzl
   // The six come first. Questions 7 and 8 are the disguises of two different ones of the first
   // five.
   claim every at, question in @round.questions {
-    match question.original {
-      none => at < 6 and question.puzzle == @puzzles[at]
-      some(earlier) => at >= 6
+    match question.role {
+      :redraw(earlier) => at >= 6
         and 0 <= earlier < 5
-        and is_redraw_of(question.puzzle, @puzzles[earlier])
-        and every other in 0..at { @round.questions[other].original != earlier }
+        and is_redraw_of(question, @puzzles[earlier])
+        and every other in 0..at { @round.questions[other].role != :redraw(earlier) }
+      else => at < 6 and question == @puzzles[at]
     }
   }
 
@@ -30,7 +30,6 @@ spec fn is_redraw_of(redraw: Puzzle, original: Puzzle) -> Bool {
   redraw.drawing == original.disguise
     and redraw.disguise == original.drawing
     and (redraw.first, redraw.second) == (original.first, original.second)
-    and redraw.trap is none
 }
 
 // `known` is the best picture that has been found of the history.
@@ -42,7 +41,7 @@ pub fn new_quiz(edit rng: Rng, known: Drawing) -> Quiz? {
 
   if is_too_small(known.history) { return none }
   puzzles = quiz_puzzles(edit rng, known)
-  round = Round { format: :quiz, kind: :relations, questions: [Question { puzzle: puzzles[0] }] }
+  round = Round { format: :quiz, kind: :relations, questions: [puzzles[0]] }
   Quiz { round, history: known.history, puzzles }
 }
 
@@ -63,24 +62,24 @@ pub fn Quiz.advance(edit self) {
   claim @round.replies == old @round.replies and @history == old @history
   claim @round.questions.size == if is_due { asked + 1 } else { asked }
   claim @round.questions[..asked] == old @round.questions
-  claim if is_due and @round.questions[asked].original is some(earlier) {
+  claim if is_due and @round.questions[asked].role is :redraw(earlier) {
     (old self).is_missed_first(earlier)
   }
 
   if @round.is_waiting() or @round.is_over() { return }
   at = @round.questions.size
   if at < puzzle_count {
-    @round.questions.push(Question { puzzle: @puzzles[at] })
+    @round.questions.push(@puzzles[at])
   } else {
     original = @due_for_redraw()
-    @round.questions.push(Question { puzzle: @puzzles[original].redrawn(), original })
+    @round.questions.push(@puzzles[original].redrawn(original))
   }
 }
 
 // One that was answered rightly is only redrawn if no missed one of the first five is left.
 spec fn Quiz.is_missed_first(self, chosen: Int) -> Bool {
   not @round.deserves_mark(chosen) or every at in 0..5 {
-    @round.deserves_mark(at) or any question in @round.questions { question.original == at }
+    @round.deserves_mark(at) or any question in @round.questions { question.role == :redraw(at) }
   }
 }
 
@@ -89,10 +88,10 @@ spec fn Quiz.is_missed_first(self, chosen: Int) -> Bool {
 fn Quiz.due_for_redraw(self) -> Int {
   proved require @round.replies.size >= 6
   claim 0 <= result < 5 and @is_missed_first(result)
-  claim every question in @round.questions { question.original != result }
+  claim every question in @round.questions { question.role != :redraw(result) }
 
   unused = @round.answered().filter(at => {
-    at < puzzle_count - 1 and not @round.questions.any(it => it.original == at)
+    at < puzzle_count - 1 and not @round.questions.any(it => it.role == :redraw(at))
   })
 
   best = unused.min_by(at => {
@@ -110,8 +109,8 @@ fn Quiz.due_for_redraw(self) -> Int {
 // The habits that no trap was set for.
 pub fn Quiz.untempted(self) -> List<Habit> {
   claim every habit: Habit {
-    result.has(habit) == every puzzle in @puzzles { puzzle.trap != habit }
+    result.has(habit) == every puzzle in @puzzles { puzzle.role != :trap(habit) }
   }
 
-  Habit.all.filter(habit => not @puzzles.any(puzzle => puzzle.trap == habit))
+  Habit.all.filter(habit => not @puzzles.any(puzzle => puzzle.role == :trap(habit)))
 }

@@ -2,7 +2,7 @@ import random
 import ./notation { read_history }
 import ./samples { long_chain, textbook }
 import ./search { best_picture }
-import ./simulated { looks }
+import ./simulated { looks, originals_in }
 
 fn begun(text: Str, seed: Int) -> Quiz? {
   var rng = random.new(seed)
@@ -14,7 +14,7 @@ fn sat(text: Str, seed: Int, student: fn(Int, Puzzle) -> Answer) -> Quiz {
   var quiz = begun(text, seed) else panic("it's too small")
   while not quiz.round.is_over() {
     at = quiz.round.latest()
-    quiz.reply(student(at + 1, quiz.round.questions[at].puzzle))
+    quiz.reply(student(at + 1, quiz.round.questions[at]))
     quiz.advance()
   }
 
@@ -30,9 +30,7 @@ fn missing(numbers: [Int], seed: Int) -> Quiz {
   })
 }
 
-fn redrawn_numbers(quiz: Quiz) -> List<Int> {
-  quiz.round.questions.filter_map(it => it.original).map(at => at + 1).sorted()
-}
+fn redrawn_numbers(quiz: Quiz) -> List<Int> { originals_in(quiz.round).map(at => at + 1).sorted() }
 
 test "a history with four pairs has no quiz" {
   expect begun("A: 2, B: 2, A1 -> B2, B1 -> A2", 1) is none
@@ -41,15 +39,15 @@ test "a history with four pairs has no quiz" {
 test "a hundred quizzes that are answered rightly score 8, set every trap, and open differently" {
   quizzes = List.filled_by(100, seed => missing([], seed))
   for quiz in quizzes {
-    asked = quiz.round.questions.map(it => it.puzzle)
+    asked = quiz.round.questions
     expect quiz.round.score() == 8 and quiz.round.worst_habit() is none
     expect Set.of(asked[..6].map(pair_of)).size == 6 and quiz.untempted().is_empty()
-    expect Habit.all.all(habit => asked.count(it => it.trap == habit) == 1)
+    expect Habit.all.all(habit => asked.count(it => it.role == :trap(habit)) == 1)
   }
 
-  openings = quizzes.map(quiz => quiz.round.questions[0].puzzle)
+  openings = quizzes.map(quiz => quiz.round.questions[0])
   expect Set.of(openings.map(pair_of)).size >= 20
-  expect Habit.all.all(habit => 5 <= openings.count(it => it.trap == habit) <= 30)
+  expect Habit.all.all(habit => 5 <= openings.count(it => it.role == :trap(habit)) <= 30)
   expect [Answer.before, :after].all(order => openings.count(it => it.answer() == order) >= 10)
 }
 
@@ -74,7 +72,7 @@ test "a student who goes by the picture is found to, in every quiz" {
 test "a single chain has no concurrent events, and tempts no habit" {
   quiz = sat(long_chain, each(0..5), (_, puzzle) => puzzle.answer())
   expect quiz.round.questions.size == 8 and quiz.untempted() == Habit.all
-  expect quiz.round.questions.all(it => it.puzzle.answer() != :concurrent)
+  expect quiz.round.questions.all(it => it.answer() != :concurrent)
 }
 
 test "a second reply, or a skipped one, changes nothing" {

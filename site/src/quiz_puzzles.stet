@@ -7,7 +7,7 @@ import ./drawing { Drawing, message_gap }
 import ./habits { Habit, level_distance, right_answer }
 import ./history { History }
 import ./layout { scattered }
-import ./puzzles { Puzzle, bait, is_baited, near_or_far, opposite, suits }
+import ./puzzles { Puzzle, Role, bait, is_baited, near_or_far, opposite, suits }
 import ./search { change_lacking, cheapest, cost_of, improved }
 import ./stretch { visible_change }
 
@@ -58,14 +58,18 @@ fn is_unordered(history: History, pair: Pair) -> Bool {
   right_answer(history, pair.0, pair.1) == :concurrent
 }
 
-// It's about two events of this history, on different processes. If it's called a trap, then it's
+// It's about two events of this history, on different processes. It's plain, or else a trap that's
 // baited just as a drill's would be, in a clear picture.
 spec fn is_fit(history: History, puzzle: Puzzle) -> Bool {
   opaque
 
   puzzle.drawing.history == history
     and crosses(history, (puzzle.first, puzzle.second))
-    and if puzzle.trap is not none { is_baited(puzzle) and is_clear(puzzle.drawing) }
+    and match puzzle.role {
+      :trap(_) => is_baited(puzzle) and is_clear(puzzle.drawing)
+      :plain => true
+      :honest | :redraw(_) => false
+    }
 }
 
 // Each is fit, and no two are about the same pair.
@@ -173,8 +177,9 @@ fn mix_in(edit rng: Rng, edit puzzles: List<Puzzle>, puzzle: Puzzle) {
 fn trap(edit rng: Rng, history: History, pairs: [Pair], habit: Habit) -> Puzzle? {
   claim if result is some(puzzle) { is_trap_on(history, pairs, habit, puzzle) }
 
+  role = Role.trap(habit)
   var suited =
-    pairs.flat_map(it => [it, (it.1, it.0)]).filter(it => suits(history, it.0, it.1, habit))
+    pairs.flat_map(it => [it, (it.1, it.0)]).filter(it => suits(history, it.0, it.1, role))
   rng.shuffle(edit suited)
   var found: Puzzle? = none, attempts = 0
   while attempts < trap_attempts and suited.pop() is some(pair) {
@@ -182,14 +187,14 @@ fn trap(edit rng: Rng, history: History, pairs: [Pair], habit: Habit) -> Puzzle?
     invariant if found is some(puzzle) { is_trap_on(history, pairs, habit, puzzle) }
 
     // Many pairs can't be posed as the trap needs. Those are dropped, and use up no attempt.
-    start = bait(edit rng, :relations, history, pair.0, pair.1, habit)
-    if not undisguised(start, pair, habit).is_tempting() { continue }
+    start = bait(edit rng, :relations, history, pair.0, pair.1, role)
+    if not undisguised(start, pair, role).is_tempting() { continue }
     suited.insert(0, pair)
     attempts += 1
 
     drawing =
-      improved(edit rng, start, it => cost_of(it), it => undisguised(it, pair, habit).is_tempting())
-    puzzle = undisguised(drawing, pair, habit)
+      improved(edit rng, start, it => cost_of(it), it => undisguised(it, pair, role).is_tempting())
+    puzzle = undisguised(drawing, pair, role)
     if not (is_clear(drawing) and puzzle.is_tempting()) { continue }
     finished = Puzzle { ..puzzle, disguise: best_opposite(edit rng, puzzle, starts: 1) }
     if finished.is_well_disguised() { return finished }
@@ -201,7 +206,7 @@ fn trap(edit rng: Rng, history: History, pairs: [Pair], habit: Habit) -> Puzzle?
 
 spec fn is_trap_on(history: History, pairs: [Pair], habit: Habit, puzzle: Puzzle) -> Bool {
   puzzle.drawing.history == history
-    and puzzle.trap == habit
+    and puzzle.role == :trap(habit)
     and is_baited(puzzle)
     and is_clear(puzzle.drawing)
     and any pair in pairs { asks(puzzle, pair) }
@@ -210,7 +215,7 @@ spec fn is_trap_on(history: History, pairs: [Pair], habit: Habit, puzzle: Puzzle
 // A question on one of these pairs, in a picture of its own that isn't aimed at anything. It
 // leaves no doubt which event is on the left, so that a reply can be diagnosed.
 fn plain(edit rng: Rng, known: Drawing, others: [Puzzle], pairs: [Pair]) -> Puzzle {
-  claim result.drawing.history == known.history and result.trap is none
+  claim result.drawing.history == known.history and result.role == :plain
   claim pairs.has((result.first, result.second))
 
   pair = pairs[rng.below(pairs.size)]
@@ -226,12 +231,12 @@ fn plain(edit rng: Rng, known: Drawing, others: [Puzzle], pairs: [Pair]) -> Puzz
     starts: short_search,
   )
 
-  puzzle = undisguised(drawing, pair, none)
+  puzzle = undisguised(drawing, pair, :plain)
   Puzzle { ..puzzle, disguise: best_opposite(edit rng, puzzle) }
 }
 
-fn undisguised(drawing: Drawing, pair: Pair, trap: Habit?) -> Puzzle {
-  Puzzle { drawing, disguise: drawing, first: pair.0, second: pair.1, trap }
+fn undisguised(drawing: Drawing, pair: Pair, role: Role) -> Puzzle {
+  Puzzle { drawing, disguise: drawing, first: pair.0, second: pair.1, role }
 }
 
 // A picture in which a puzzle's events look different, as far as there's room. Its last resort is

@@ -12,7 +12,7 @@ fn set_on(text: Str, seed: Int) -> List<Puzzle> {
 }
 
 fn traps(puzzles: [Puzzle]) -> List<Habit> {
-  Habit.all.filter(habit => puzzles.any(it => it.trap == habit))
+  Habit.all.filter(habit => puzzles.any(it => it.role == :trap(habit)))
 }
 
 test "a history is too small if it has fewer than six pairs across processes" {
@@ -27,14 +27,14 @@ test "a history is too small if it has fewer than six pairs across processes" {
 
 test "the textbook history gets every trap, and clear pictures whose redraws look different" {
   puzzles = set_on(textbook, each(0..100))
-  expect traps(puzzles) == Habit.all and puzzles.count(it => it.trap is none) == 3
+  expect traps(puzzles) == Habit.all and puzzles.count(it => it.role == :plain) == 3
   for puzzle in puzzles {
     expect is_clear(puzzle.drawing) and is_clear(puzzle.disguise)
-    expect (puzzle.redrawn().distance() - puzzle.distance()).abs() >= 100
+    expect (puzzle.redrawn(0).distance() - puzzle.distance()).abs() >= 100
 
     // A plain question may fall on A2 and B7, which have little room to change sides clearly.
-    if puzzle.answer() == :concurrent and puzzle.trap is not none {
-      expect looks(puzzle.redrawn()) != looks(puzzle) and looks(puzzle.redrawn()) != :concurrent
+    if puzzle.answer() == :concurrent and puzzle.role is :trap(_) {
+      expect looks(puzzle.redrawn(0)) != looks(puzzle) and looks(puzzle.redrawn(0)) != :concurrent
     }
   }
 }
@@ -92,7 +92,8 @@ test "a generated history gets each trap that some pair of it suits" {
   for at in 0..300 {
     known = Poses(edit rng, Level.all[at % 3]).first
     suited = Habit.all.filter(habit => crossing_pairs(known.history).any(((one, other)) => {
-      suits(known.history, one, other, habit) or suits(known.history, other, one, habit)
+      suits(known.history, one, other, :trap(habit))
+        or suits(known.history, other, one, :trap(habit))
     }))
 
     if traps(quiz_puzzles(edit rng, known)) != suited { missed += 1 }

@@ -30,16 +30,16 @@ pub view Report(round: Round, on.show: Int, children: view()) {
     }
   </h3>
   for redraw, question in round.questions key redraw {
-    original = question.original else continue
+    :redraw(original) = question.role else continue
     <section class="twins">
       <h4>{round.change(original, redraw).headline}</h4>
-      <p>"Both times, {solution(round.kind, question.puzzle)}."</p>
+      <p>"Both times, {solution(round.kind, question)}."</p>
       // The two share their highlights, so that only the stretching differs.
-      highlight = highlight_for(round.kind, round.questions[original].puzzle, [])
+      highlight = highlight_for(round.kind, round.questions[original], [])
       <Thumbnail round={round} at={original} highlight={highlight} on.show={on.show(value)}/>
       <Thumbnail round={round} at={redraw} highlight={highlight} on.show={on.show(value)}/>
     </section>
-    <Apology shortfall={shortfall(question.puzzle.drawing, question.puzzle.disguise)}/>
+    <Apology shortfall={shortfall(question.drawing, question.disguise)}/>
   }
 }
 
@@ -68,7 +68,7 @@ fn solution(kind: Kind, puzzle: Puzzle) -> Text {
 }
 
 view Thumbnail(round: Round, at: Int, highlight: Highlight, on.show: Int) {
-  puzzle = round.questions[at].puzzle
+  puzzle = round.questions[at]
 
   <figure>
     <Diagram

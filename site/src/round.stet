@@ -8,10 +8,7 @@ pub table Format | size: Int {
   quiz           | 8
 }
 
-// `original` is the place in the round of the question that this one redraws.
-pub data Question { puzzle: Puzzle, original: Int? = none }
-
-pub data Round { format: Format, kind: Kind, questions: List<Question>, replies: List<Reply> = [] }
+pub data Round { format: Format, kind: Kind, questions: List<Puzzle>, replies: List<Reply> = [] }
 
 pub spec fn asks_the_same(one: Puzzle, other: Puzzle) -> Bool {
   one.drawing.history == other.drawing.history
@@ -23,18 +20,16 @@ pub fn Round.latest(self) -> Int { @questions.size - 1 }
 pub fn Round.is_waiting(self) -> Bool { @replies.size < @questions.size }
 pub fn Round.is_over(self) -> Bool { @replies.size == @format.size }
 
-pub fn Round.mistakes(self, at: Int) -> List<Mistake> {
-  mistakes(@questions[at].puzzle, @replies[at])
-}
+pub fn Round.mistakes(self, at: Int) -> List<Mistake> { mistakes(@questions[at], @replies[at]) }
 
 pub spec fn Round.deserves_mark(self, at: Int) -> Bool {
-  0 <= at < @replies.size and is_right_reply(@questions[at].puzzle, @replies[at])
+  0 <= at < @replies.size and is_right_reply(@questions[at], @replies[at])
 }
 
 // Some mistake in this reply fits the habit, and no other.
 pub spec fn Round.is_slip(self, at: Int, habit: Habit) -> Bool {
   0 <= at < @replies.size
-    and any wrong in mistakes(@questions[at].puzzle, @replies[at]) { wrong.habits == [habit] }
+    and any wrong in mistakes(@questions[at], @replies[at]) { wrong.habits == [habit] }
 }
 
 pub fn Round.is_right(self, at: Int) -> Bool {
