@@ -12,12 +12,9 @@ import ./levels { Level }
 import ./links { read_link }
 import ./notices { BrokenLink }
 import ./primer { Primer }
-import ./progress { Progress }
 import ./puzzles { Kind }
-import ./question { Question }
 import ./quizzing
-import ./report { Report }
-import ./session
+import ./session { Drilling }
 import ./share { forget_link }
 
 // The same released files work in any folder.
@@ -69,7 +66,7 @@ fn run(shortcut: Shortcut) {
     :answer(answer) => match @mode {
       :relate => session.reply(:relations, :relation(answer))
       :clocks => {}
-      :explore => quizzing.reply(answer)
+      :explore => quizzing.reply(:relation(answer))
     }
     :help => @shows_primer = true
   }
@@ -112,7 +109,7 @@ view Page() {
     <main>
       <tabs.Panel id="modes" class="sheet">
         if @is_link_broken { <BrokenLink on.dismiss={forget_link()}/> }
-        if @mode.kind is some(kind) { <Sitting kind={kind}/> } else { <Explore/> }
+        if @mode.kind is some(kind) { <Drilling kind={kind}/> } else { <Explore/> }
       </tabs.Panel>
     </main>
     <aside>
@@ -127,26 +124,4 @@ view Page() {
     <Arrowhead/>
     <dialog.ConfirmDialog/>
   </div>
-}
-
-view Sitting(kind: Kind) {
-  sitting = session.sitting(kind)
-  round = sitting.drill.round
-
-  <Progress round={round} shown={sitting.shown} on.show={session.show(kind, value)}/>
-  if sitting.shown is some(at) {
-    <Question
-      key="{kind.name} {sitting.number} {at}"
-      round={round}
-      at={at}
-      on.answer={session.reply(kind, :relation(value))}
-      on.next={session.next(kind)}
-    />
-  } else {
-    <Report round={round} on.show={session.show(kind, value)}>
-      <button class="primary" on.click={session.start_again(kind)}>
-        <Icon name={icons.rotate_ccw}/>"Ten more"
-      </button>
-    </Report>
-  }
 }

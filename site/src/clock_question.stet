@@ -1,10 +1,10 @@
 // The parts of a question that asks for an event's vector clock.
 import ./chains { find_chain }
-import ./clocks { clock_text, clocks }
+import ./clocks { Clock, clock_text, clocks }
+import ./draft { Draft }
 import ./evidence { Name, Route }
 import ./history { History, process_name }
 import ./puzzles { Puzzle }
-import ./session
 
 pub view ClockPrompt(puzzle: Puzzle) {
   "What is the vector clock of "
@@ -12,11 +12,11 @@ pub view ClockPrompt(puzzle: Puzzle) {
   "?"
 }
 
-pub view ClockForm(puzzle: Puzzle) {
+pub view ClockForm(puzzle: Puzzle, edit draft: Draft, on.check: Clock) {
   live history = puzzle.drawing.history
   var has_tried = false
-  live complaint = session.draft.complaint(@history)
-    else if @has_tried and session.draft.clock(@history) is none {
+  live complaint = @draft.complaint(@history)
+    else if @has_tried and @draft.clock(@history) is none {
       "Give every process a counter, even if it’s 0."
     } else {
       ""
@@ -24,7 +24,7 @@ pub view ClockForm(puzzle: Puzzle) {
 
   fn check() {
     @has_tried = true
-    if session.draft.clock(@history) is some(clock) { session.reply(:clocks, :clock(clock)) }
+    if @draft.clock(@history) is some(clock) { on.check(clock) }
   }
 
   <form class="clock-form" on.submit={check()}>
@@ -36,8 +36,8 @@ pub view ClockForm(puzzle: Puzzle) {
             inputmode="numeric"
             autocomplete="off"
             placeholder="?"
-            value={session.draft.fields[process]}
-            on.input={session.type_counter(process, value)}
+            value={@draft.fields[process]}
+            on.input={@draft.fields[process] = value}
           />
         </label>
       }

@@ -11,7 +11,7 @@ import ./puzzles {
   suits_a_clock, tempts_a_miscount,
 }
 import ./record { Meeting, Record }
-import ./round { Format, Round, asks_the_same }
+import ./round { Exercise, Format, Round, asks_the_same }
 
 const question_count = Format.drill.size
 
@@ -82,6 +82,10 @@ pub type Drill { pub readonly round: Round }
         and is_plain_around(question.disguise, question.second)
     }
   }
+
+pub Drill is Exercise {
+  fn so_far(self) -> read Round { @round }
+}
 
 // Places count from 0.
 spec fn is_redraw(at: Int) -> Bool { at == 3 or at == 6 or at == 9 }

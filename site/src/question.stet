@@ -2,20 +2,19 @@
 import icons { Icon }
 import ./clock_question { ClockEvidence, ClockForm, ClockPrompt }
 import ./dice { new_rng }
+import ./draft { Draft }
 import ./feedback { Lessons, asked_events }
-import ./habits { Answer }
 import ./highlights { Highlight, highlight_for }
-import ./marking { reply_text }
+import ./marking { Reply, reply_text }
 import ./notices { Apology }
 import ./quiz_puzzles { best_opposite }
 import ./relation_question { RelationChoices, RelationEvidence, RelationPrompt }
 import ./round { Round }
 import ./search { Shortfall, shortfall }
-import ./session
 import ./stretchy { Stretchy }
 
 // Give it a new `key` for each question.
-pub view Question(round: Round, at: Int, on.answer: Answer, on.next) {
+pub view Question(round: Round, at: Int, edit draft: Draft, on.reply: Reply, on.next) {
   live puzzle = round.questions[at]
   live is_answered = at < round.replies.size
   live is_clock = round.kind == :clocks
@@ -23,7 +22,7 @@ pub view Question(round: Round, at: Int, on.answer: Answer, on.next) {
   live highlight = if @is_answered {
     highlight_for(round.kind, @puzzle, round.mistakes(at))
   } else {
-    Highlight { counted: if @is_clock { session.draft.counted(@history) } else { [] } }
+    Highlight { counted: if @is_clock { @draft.counted(@history) } else { [] } }
   }
 
   var drawing = @puzzle.drawing
@@ -70,7 +69,7 @@ pub view Question(round: Round, at: Int, on.answer: Answer, on.next) {
     awaits_clocks={@is_clock}
     is_enabled={@is_clock or @is_answered}
     can_drag={@is_answered}
-    on.pick={if not @is_answered { session.count_up_to(@history, value) }}
+    on.pick={if not @is_answered { @draft.toggle(@history, value) }}
   />
   <Apology shortfall={@lacking}/>
   if @is_answered {
@@ -94,9 +93,9 @@ pub view Question(round: Round, at: Int, on.answer: Answer, on.next) {
       <Lessons round={round} at={at}/>
     </div>
   } else if @is_clock {
-    <ClockForm puzzle={@puzzle}/>
+    <ClockForm puzzle={@puzzle} draft={edit @draft} on.check={on.reply(:clock(value))}/>
   } else {
-    <RelationChoices puzzle={@puzzle} on.choose={on.answer(value)}/>
+    <RelationChoices puzzle={@puzzle} on.choose={on.reply(:relation(value))}/>
   }
 }
 

@@ -2,11 +2,12 @@
 // drill, it knows nothing of the student's record.
 import random { Rng }
 import ./drawing { Drawing }
-import ./habits { Answer, Habit }
+import ./habits { Habit }
 import ./history { History }
+import ./marking { Reply }
 import ./puzzles { Puzzle }
 import ./quiz_puzzles { are_fit, have_both_kinds, is_too_small, puzzle_count, quiz_puzzles }
-import ./round { Round }
+import ./round { Exercise, Round }
 import ./search { change_lacking }
 
 pub type Quiz { pub readonly round: Round, history: History, puzzles: List<Puzzle> }
@@ -25,6 +26,10 @@ pub type Quiz { pub readonly round: Round, history: History, puzzles: List<Puzzl
       else => at < 6 and question == @puzzles[at]
     }
   }
+
+pub Quiz is Exercise {
+  fn so_far(self) -> read Round { @round }
+}
 
 spec fn is_redraw_of(redraw: Puzzle, original: Puzzle) -> Bool {
   redraw.drawing == original.disguise
@@ -46,13 +51,12 @@ pub fn new_quiz(edit rng: Rng, known: Drawing) -> Quiz? {
 }
 
 // Only the first reply to a question counts.
-pub fn Quiz.reply(edit self, given: Answer) {
+pub fn Quiz.reply(edit self, given: Reply) {
   spec was = old @round
-  claim @round.replies
-    == if was.is_waiting() { was.replies + [:relation(given)] } else { was.replies }
+  claim @round.replies == if was.is_waiting() { was.replies + [given] } else { was.replies }
   claim @round.questions == was.questions and @history == old @history
 
-  if @round.is_waiting() { @round.replies.push(:relation(given)) }
+  if @round.is_waiting() { @round.replies.push(given) }
 }
 
 // Asks the next question, unless one is waiting or the quiz is over.

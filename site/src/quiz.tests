@@ -1,4 +1,5 @@
 import random
+import ./habits { Answer }
 import ./notation { read_history }
 import ./samples { long_chain, textbook }
 import ./search { best_picture }
@@ -14,7 +15,7 @@ fn sat(text: Str, seed: Int, student: fn(Int, Puzzle) -> Answer) -> Quiz {
   var quiz = begun(text, seed) else panic("it's too small")
   while not quiz.round.is_over() {
     at = quiz.round.latest()
-    quiz.reply(student(at + 1, quiz.round.questions[at]))
+    quiz.reply(:relation(student(at + 1, quiz.round.questions[at])))
     quiz.advance()
   }
 
@@ -78,7 +79,7 @@ test "a single chain has no concurrent events, and tempts no habit" {
 test "a second reply, or a skipped one, changes nothing" {
   var quiz = begun(textbook, 1) else panic("it's too small")
   quiz.advance()
-  quiz.reply(:before)
-  quiz.reply(:after)
+  quiz.reply(:relation(:before))
+  quiz.reply(:relation(:after))
   expect quiz.round.questions.size == 1 and quiz.round.replies == [:relation(:before)]
 }

@@ -1,81 +1,52 @@
-// The quiz that's under way in Explore, if there is one.
+// The quiz that's under way in Explore, if there is one. Unlike a drill, it saves nothing.
 import icons { Icon }
 import ./dice { new_rng }
 import ./drawing { Drawing }
-import ./habits { Answer, Habit }
-import ./progress { Progress }
-import ./question { Question }
+import ./habits { Habit }
+import ./marking { Reply }
 import ./quiz { Quiz, new_quiz }
-import ./report { Report }
+import ./sitting { Sitting, SittingView }
 
-// `shown` is the question that's on the screen, or none for the report.
-data Sitting { quiz: Quiz, shown: Int? = 0 }
-
-var sitting: Sitting? = none
-var quiz_count = 0
+var sitting: Sitting<Quiz>? = none
 
 pub live is_on = @sitting is not none
 
 // Returns false if the history is too small.
 pub fn start(known: Drawing) -> Bool {
+  claim never uses Storage
+
   var rng = new_rng()
   quiz = new_quiz(edit rng, known) else return false
-  @sitting = Sitting { quiz }
-  @quiz_count += 1
+  @sitting = Sitting(quiz, (@sitting?.number else 0) + 1)
   Window.focus("prompt")
   true
 }
 
 pub fn stop() { @sitting = none }
 
-// Replies to the question on the screen, if that's still waiting.
-pub fn reply(given: Answer) {
+pub fn reply(given: Reply) {
   claim never uses Storage
 
-  if edit @sitting is some(current) and current.shown == current.quiz.round.replies.size {
-    current.quiz.reply(given)
-    Window.focus("next")
-  }
+  if edit @sitting is some(current) { current.reply((edit quiz) => quiz.reply(given)) }
 }
 
-fn show(at: Int?) {
-  if edit @sitting is some(current) { current.shown = at }
-  Window.focus("prompt")
-}
-
-// Goes on from any answered question to where the quiz has got to.
 fn next() {
-  if edit @sitting is some(current) {
-    current.quiz.advance()
-    current.shown = if current.quiz.round.is_over() { none } else { current.quiz.round.latest() }
-  }
+  claim never uses Storage
 
-  Window.focus("prompt")
+  if edit @sitting is some(current) { current.next((edit quiz) => quiz.advance()) }
 }
 
 pub view Quizzing(on.leave) {
-  current = @sitting else return
-  round = current.quiz.round
-
   <div class="banner">
     <button class="ghost small" on.click={on.leave()}>
       <Icon name={icons.arrow_left}/>"Leave quiz"
     </button>
     <p class="muted">"A quiz doesn’t count toward your habits."</p>
   </div>
-  <Progress round={round} shown={current.shown} on.show={show(value)}/>
-  if current.shown is some(at) {
-    <Question
-      key="{@quiz_count} {at}"
-      round={round}
-      at={at}
-      on.answer={reply(value)}
-      on.next={next()}
-    />
-  } else {
-    <Report round={round} on.show={show(value)}>
-      <Untempted habits={current.quiz.untempted()}/>
-    </Report>
+  if @sitting is some(current) {
+    <SittingView sitting={edit current} on.reply={reply(value)} on.next={next()}>
+      <Untempted habits={current.exercise.untempted()}/>
+    </SittingView>
   }
 }
 

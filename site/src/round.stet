@@ -10,6 +10,9 @@ pub table Format | size: Int {
 
 pub data Round { format: Format, kind: Kind, questions: List<Puzzle>, replies: List<Reply> = [] }
 
+// What a student sits: a drill or a quiz. Each asks its round a question at a time.
+pub trait Exercise: Copy + Owned { so_far(self) -> read Round uses nothing }
+
 pub spec fn asks_the_same(one: Puzzle, other: Puzzle) -> Bool {
   one.drawing.history == other.drawing.history
     and one.first == other.first
