@@ -13,6 +13,12 @@
 
 .name.asked { border-color: var(--asked); background: var(--asked); color: var(--on-asked); font-size: 0.66em; vertical-align: 0.2em; }
 
+.horizons div { display: grid; grid-template-columns: 6em 1fr; align-items: center; min-height: 28px; }
+.horizons dt { color: var(--muted-foreground); }
+.horizons dd { display: flex; flex-wrap: wrap; gap: 3px; margin: 0; }
+.horizons .past { --tone: var(--past); }
+.horizons .future { --tone: var(--future); }
+
 .route { --tone: var(--right); display: flex; flex-wrap: wrap; row-gap: 6px; margin: 0; padding: 0; list-style: none; }
 .route.past { --tone: var(--past); }
 .route.trail { --tone: var(--wrong); }

@@ -1,11 +1,86 @@
-// The pieces that show why two events stand as they do.
-import ./chains { Chain, relate }
-import ./clocks { clocks, is_below }
+// The notes that show how one event stands to all the others, or why two stand as they do.
+import ./chains { Chain, concurrent_with, future, past, relate }
+import ./clocks { clock_text, clocks, is_below }
+import ./diagram { ClockKind }
 import ./history { History }
-import ./lamport { compare, lamport_numbers }
+import ./lamport { compare, lamport_numbers, sources }
 
 pub view Name(history: History, event: Int, is_asked: Bool = false) {
   <b class="name" class.asked={is_asked}>{history.name(event)}</b>
+}
+
+pub view EventNotes(history: History, event: Int, kind: ClockKind) {
+  <Horizons history={history} event={event}/>
+  match kind {
+    :vector => <VectorNote history={history} event={event}/>
+    :lamport => <LamportNote history={history} event={event}/>
+  }
+}
+
+view Horizons(history: History, event: Int) {
+  name = history.name(event)
+
+  <dl class="note horizons">
+    <Group title="Before {name}" history={history} events={past(history, event)} class="past"/>
+    <Group title="After {name}" history={history} events={future(history, event)} class="future"/>
+    <Group
+      title="Concurrent"
+      history={history}
+      events={concurrent_with(history, event)}
+      class="rest"
+    />
+  </dl>
+}
+
+view Group(title: Str, history: History, events: [Int], ...div) {
+  <div ...>
+    <dt>{title}</dt>
+    <dd>
+      for event in events.sorted_by(it => history.process(it)) {
+        <Name history={history} event={event}/>
+      }
+      if events.is_empty() { "Nothing" }
+    </dd>
+  </div>
+}
+
+view VectorNote(history: History, event: Int) {
+  name = history.name(event)
+
+  <p class="note">
+    <b>"{name}’s clock is {clock_text(clocks(history)[event])}."</b>
+    if past(history, event).is_empty() {
+      "Nothing leads to {name}, so it counts only {name} itself."
+    } else {
+      "It counts the gold events on each process, and {name} itself."
+    }
+    " Pick another event to relate the two."
+  </p>
+}
+
+view LamportNote(history: History, event: Int) {
+  numbers = lamport_numbers(history)
+  terms = sources(history, event).map(source => "{history.name(source)}’s {numbers[source]}")
+
+  <p class="note numbers">
+    <b>"{history.name(event)}’s Lamport number is {numbers[event]}."</b>
+    match terms {
+      [] => "The count starts here."
+      [only] => "It’s one more than {only}."
+      else => "It’s one more than the larger of {terms.join(" and ")}."
+    }
+    " Pick another event to relate the two."
+  </p>
+}
+
+pub view PairNotes(history: History, first: Int, second: Int, kind: ClockKind) {
+  <div class="note"><Relation history={history} first={first} second={second}/></div>
+  <div class="note">
+    match kind {
+      :vector => <ClockComparison history={history} first={first} second={second}/>
+      :lamport => <LamportComparison history={history} first={first} second={second}/>
+    }
+  </div>
 }
 
 // One sentence, with the chain spelled out below it if there is one.
@@ -83,7 +158,7 @@ pub view ClockComparison(history: History, first: Int, second: Int) {
   </div>
 }
 
-pub view LamportComparison(history: History, first: Int, second: Int) {
+view LamportComparison(history: History, first: Int, second: Int) {
   numbers = lamport_numbers(history)
   pair = compare(history, first, second)
   (one, other) = (history.name(pair.lower), history.name(pair.upper))

@@ -1,16 +1,13 @@
 // A diagram with no questions, to poke at.
 import icons { Icon }
-import ./chains { concurrent_with, future, past }
-import ./clocks { clock_text, clocks }
 import ./clutter { is_clear }
 import ./diagram { ClockKind }
 import ./dice { new_rng }
 import ./drawing { Drawing }
 import ./editor { Editor }
-import ./evidence { ClockComparison, LamportComparison, Name, Relation }
+import ./evidence { EventNotes, PairNotes }
 import ./highlights { Highlight }
 import ./history { History }
-import ./lamport { lamport_numbers, sources }
 import ./levels { Level }
 import ./links { Link }
 import ./notation { write_history }
@@ -179,21 +176,9 @@ view Sandbox() {
   <Apology shortfall={@lacking}/>
   <div class="notes" role="status">
     match @picked {
-      [event] => {
-        <Horizons history={@history} event={event}/>
-        match @clock_kind {
-          :vector => <VectorNote history={@history} event={event}/>
-          :lamport => <LamportNote history={@history} event={event}/>
-        }
-      }
+      [event] => <EventNotes history={@history} event={event} kind={@clock_kind}/>
       [first, second] => {
-        <div class="note"><Relation history={@history} first={first} second={second}/></div>
-        <div class="note">
-          match @clock_kind {
-            :vector => <ClockComparison history={@history} first={first} second={second}/>
-            :lamport => <LamportComparison history={@history} first={first} second={second}/>
-          }
-        </div>
+        <PairNotes history={@history} first={first} second={second} kind={@clock_kind}/>
       }
       else => {
         <p class="note">
@@ -219,61 +204,5 @@ view ClockSwitch() {
         </button>
       }
     </div>
-  </div>
-}
-
-view Horizons(history: History, event: Int) {
-  name = history.name(event)
-
-  <dl class="note horizons">
-    <Group title="Before {name}" history={history} events={past(history, event)} class="past"/>
-    <Group title="After {name}" history={history} events={future(history, event)} class="future"/>
-    <Group
-      title="Concurrent"
-      history={history}
-      events={concurrent_with(history, event)}
-      class="rest"
-    />
-  </dl>
-}
-
-view VectorNote(history: History, event: Int) {
-  name = history.name(event)
-
-  <p class="note">
-    <b>"{name}’s clock is {clock_text(clocks(history)[event])}."</b>
-    if past(history, event).is_empty() {
-      "Nothing leads to {name}, so it counts only {name} itself."
-    } else {
-      "It counts the gold events on each process, and {name} itself."
-    }
-    " Pick another event to relate the two."
-  </p>
-}
-
-view LamportNote(history: History, event: Int) {
-  numbers = lamport_numbers(history)
-  terms = sources(history, event).map(source => "{history.name(source)}’s {numbers[source]}")
-
-  <p class="note numbers">
-    <b>"{history.name(event)}’s Lamport number is {numbers[event]}."</b>
-    match terms {
-      [] => "The count starts here."
-      [only] => "It’s one more than {only}."
-      else => "It’s one more than the larger of {terms.join(" and ")}."
-    }
-    " Pick another event to relate the two."
-  </p>
-}
-
-view Group(title: Str, history: History, events: [Int], ...div) {
-  <div ...>
-    <dt>{title}</dt>
-    <dd>
-      for event in events.sorted_by(it => history.process(it)) {
-        <Name history={history} event={event}/>
-      }
-      if events.is_empty() { "Nothing" }
-    </dd>
   </div>
 }
