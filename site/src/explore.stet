@@ -1,107 +1,81 @@
 // A diagram with no questions, to poke at.
 import icons { Icon }
-import ./clutter { is_clear }
 import ./diagram { ClockKind }
 import ./dice { new_rng }
-import ./drawing { Drawing }
 import ./editor { Editor }
 import ./evidence { EventNotes, PairNotes }
-import ./highlights { Highlight }
 import ./history { History }
-import ./levels { Level }
 import ./links { Link }
 import ./notation { write_history }
 import ./notices { Apology, TooSmall }
-import ./poses { Poses }
 import ./quizzing { Quizzing }
-import ./search { Shortfall, best_picture, best_stretch, shortfall }
+import ./scene { Scene }
 import ./session
 import ./share { Share, forget_link }
 import ./stretchy { Stretchy }
 
-// A student's own history comes with the best picture that was found of it, which may not be clear.
-type Source = generated(Poses) | own(Drawing)
+// The editor holds the text that's in its box.
+type Panel = closed | editor(Text) | share
 
-var source = Source.generated(fresh(session.level))
-var drawing = first_picture(@source)
-var lacking = Shortfall {}
-var is_quiz_refused = false
-var history_count = 1
-var picked: List<Int> = []
+// Only `show` replaces the scene, and it counts them so that the diagram starts afresh too.
+var scene = generated_scene()
+var scene_count = 1
+
+// This lasts until it's closed, or a link is opened.
+var panel = Panel.closed
+
+// This lasts until a reload.
 var clock_kind = ClockKind.vector
 
-// What's in the box, while the history is being edited.
-var typed = ""
-var is_editing = false
+live history = @scene.drawing.history
+live highlight = @scene.highlight()
+live is_editing = @panel is :editor(_)
 
-var is_sharing = false
-
-live history = @drawing.history
-
-fn fresh(level: Level) -> Poses {
+fn generated_scene() -> Scene {
   var rng = new_rng()
-  Poses(edit rng, level)
+  Scene.generated(edit rng, session.level)
 }
 
-fn first_picture(source: Source) -> Drawing {
-  match source {
-    :generated(poses) => poses.first
-    :own(best) => best
-  }
+fn show(take next: Scene) {
+  @scene = next
+  @scene_count += 1
 }
-
-fn show(next: Source) {
-  @drawing = first_picture(next)
-  @source = next
-  @lacking = Shortfall { is_cluttered: not is_clear(@drawing) }
-  @is_quiz_refused = false
-  @history_count += 1
-  @picked = []
-}
-
-fn start_again() { show(:generated(fresh(session.level))) }
 
 fn new_history() {
   forget_link()
-  start_again()
+  show(generated_scene())
 }
 
-// The shared picture is shown just as it is, even if it has been dragged into a mess.
 pub fn open(link: Link) {
   var rng = new_rng()
-  shared = link.drawing
-  show(:own(if is_clear(shared) { shared } else { best_picture(edit rng, shared.history) }))
-  @drawing = shared
-  (@is_editing, @is_sharing) = (false, false)
+  show(Scene.linked(edit rng, link.drawing))
+  @panel = :closed
   if link.purpose == :quiz { start_quiz() } else { quizzing.stop() }
 }
 
 // Cancel and Leave quiz both go back to the picture as it was, so it's kept for them.
 pub fn follow_size() {
-  if @source is :generated(_) and not (@is_editing or quizzing.is_on) { start_again() }
+  if @scene.is_generated() and not (@is_editing or quizzing.is_on) { show(generated_scene()) }
 }
 
 fn begin_editing() {
-  @typed = write_history(@history)
-  @is_editing = true
+  @panel = :editor(write_history(@history))
   Window.focus("typed")
 }
 
 fn end_editing() {
-  @is_editing = false
+  @panel = :closed
   Window.focus("edit")
 }
 
 fn draw(own: History) {
   var rng = new_rng()
-  show(:own(best_picture(edit rng, own)))
+  show(Scene.typed(edit rng, own))
   forget_link()
   end_editing()
 }
 
-fn start_quiz() {
-  @is_quiz_refused = not quizzing.start(first_picture(@source))
-}
+fn start_quiz() { @scene.is_quiz_refused = not quizzing.start(@scene.best()) }
 
 fn leave_quiz() {
   quizzing.stop()
@@ -111,28 +85,7 @@ fn leave_quiz() {
 
 fn stretch() {
   var rng = new_rng()
-  after = match @source {
-    :generated(poses) => poses.stretched(edit rng, @drawing)
-    :own(best) => best_stretch(edit rng, @drawing, best)
-  }
-
-  // A stretch may come upon a clear picture that the first search missed.
-  if @source is :own(best) and not is_clear(best) { @source = :own(after) }
-  @lacking = shortfall(@drawing, after)
-  @drawing = after
-}
-
-// A second press lets go of an event, and a third event starts a new pair.
-fn pick(event: Int) {
-  if @picked.has(event) { return @picked.retain(other => other != event) }
-  if @picked.size == 2 { @picked.clear() }
-  @picked.push(event)
-}
-
-live highlight = match @picked {
-  [event] => Highlight { past_of: event, future_of: event }
-  [first, second] => Highlight { pair: (first, second) }
-  else => Highlight {}
+  @scene.stretch(edit rng)
 }
 
 pub view Explore() {
@@ -152,30 +105,29 @@ view Sandbox() {
         <button id="quiz" on.click={start_quiz()}>
           <Icon name={icons.graduation_cap}/>"Quiz me"
         </button>
-        <button on.click={@is_sharing = true}><Icon name={icons.link}/>"Share"</button>
+        <button on.click={@panel = :share}><Icon name={icons.link}/>"Share"</button>
       </div>
     }
   </header>
-  if @is_quiz_refused and not @is_editing { <TooSmall/> }
-  if @is_editing {
-    <Editor text={edit @typed} on.draw={draw(value)} on.cancel={end_editing()}/>
-  }
-  if @is_sharing {
-    <Share drawing={@drawing} on.close={@is_sharing = false}/>
+  if @scene.is_quiz_refused and not @is_editing { <TooSmall/> }
+  match @panel {
+    :closed => {}
+    :editor(text) => <Editor text={edit text} on.draw={draw(value)} on.cancel={end_editing()}/>
+    :share => <Share drawing={@scene.drawing} on.close={@panel = :closed}/>
   }
   <ClockSwitch/>
   <Stretchy
-    key={@history_count}
-    drawing={edit @drawing}
+    key={@scene_count}
+    drawing={edit @scene.drawing}
     highlight={@highlight}
-    asked={@picked}
+    asked={@scene.picked}
     shows_clocks
     clock_kind={@clock_kind}
-    on.pick={pick(value)}
+    on.pick={@scene.pick(value)}
   />
-  <Apology shortfall={@lacking}/>
+  <Apology shortfall={@scene.lacking}/>
   <div class="notes" role="status">
-    match @picked {
+    match @scene.picked {
       [event] => <EventNotes history={@history} event={event} kind={@clock_kind}/>
       [first, second] => {
         <PairNotes history={@history} first={first} second={second} kind={@clock_kind}/>
