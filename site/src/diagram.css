@@ -1,11 +1,8 @@
 .diagram {
   --size: 32px;
-  --lift: 23px;
   --lane-height: 96px;
   --margin: 4%;
   --label: 40px;
-  --counter-gap: 3px;
-  --comma-margin: -1px;
   position: relative;
   overflow: hidden;
   container-type: inline-size;
@@ -107,42 +104,8 @@ marker path { fill: var(--ink); }
   box-shadow: 0 0 0 5px color-mix(in oklab, var(--asked) 22%, transparent);
 }
 
-.stamp {
-  position: absolute;
-  bottom: var(--lift);
-  display: flex;
-  gap: var(--counter-gap);
-  padding: 2px var(--counter-gap);
-  translate: -50%;
-  border-radius: 5px;
-  background: color-mix(in oklab, var(--card) 82%, transparent);
-  box-shadow: 0 0 0 1px var(--border);
-  color: var(--muted-foreground);
-  font: 600 10px / 1.15 var(--font-mono);
-  pointer-events: none;
-  animation: appear 0.5s;
-}
-
-.stamp.lamport { padding: 1px 5px; font-size: 13px; }
-.stamp.below { top: var(--lift); bottom: auto; }
-.stamp.asked { box-shadow: 0 0 0 1.5px var(--asked); color: var(--asked); }
-
-/* There's only room for commas when the events can't come closer than a clock's width. */
-@container (min-width: 860px) {
-  .stamp { gap: 0; font-size: 11.5px; }
-  .stamp span + span::before { content: ","; margin-inline: var(--comma-margin); font-weight: 400; }
-}
-
-/* Events can come closer than four counters' width here, so those clocks stand upright. */
-@media (width > 640px) {
-  @container (max-width: 700px) {
-    .four-counters .plot { --lift: 21px; --lane-height: 132px; }
-    .four-counters .stamp.vector { flex-direction: column; gap: 0; padding: 1px 3px; line-height: 1; }
-  }
-}
-
-/* A crowded history's events come closer together, and neither they nor their clocks may overlap. */
-.crowded { --size: 30px; --counter-gap: 2px; --comma-margin: -1.5px; }
+/* A crowded history's events come closer together, so they're smaller. */
+.crowded { --size: 30px; }
 .crowded.thumbnail { --size: 18px; }
 .crowded.thumbnail .event { font-size: 9px; }
 
@@ -160,9 +123,9 @@ marker path { fill: var(--ink); }
   to { stroke-dasharray: 1 1; }
 }
 
-/* Events can be 22 pixels apart here, so the clocks stand upright. */
+/* At 360 pixels, a process's events can be about 22 pixels apart, or 19 in a crowded history. */
 @media (max-width: 640px) {
-  .diagram:not(.thumbnail) { --size: 22px; --lift: 14px; --lane-height: max(96px, var(--lanes) * 22px + 30px); --label: 18px; }
+  .diagram:not(.thumbnail) { --size: 22px; --label: 18px; }
   .diagram.crowded { --size: 19px; }
   .crowded .event { font-size: 9px; }
   .lane b { font-size: 0.95rem; }
@@ -170,8 +133,77 @@ marker path { fill: var(--ink); }
   .message { stroke-width: 1.5; }
   .stroke { stroke-width: 6; }
   .stroke.chain { stroke-width: 9; }
-  .stamp { flex-direction: column; gap: 0; padding: 1px 3px; font-size: 10px; line-height: 1; }
-  .stamp.lamport { padding: 2px 1px; min-width: 14px; font-size: 11px; text-align: center; }
+}
+
+/* Stamps. None may touch another, however the events are dragged, and test/labels.mjs measures that.
+
+   Two events of a process can come within 7.5% of the plot's width, or 6.6% in a crowded history
+   (drawing.stet), and the plot is 92% of the diagram less 40px. A digit is 0.6 of its font size
+   wide. The widths and gaps below each leave 4 to 6px between the closest stamps of four counters. */
+.diagram {
+  /* From an event's center to its stamp. */
+  --lift: 23px;
+  --upright-lift: 21px;
+  --counter-gap: 3px;
+  /* A comma is as wide as a digit, so the digits are pulled in on each side of it. */
+  --comma-margin: -1px;
+}
+
+/* A crowded history has 5 to 7px less room, so these take 5px off a row of four counters: 1px from
+   each of its five gaps, or half a pixel from each side of three commas and 1px from each end. */
+.crowded { --counter-gap: 2px; --comma-margin: -1.5px; }
+
+.stamp {
+  position: absolute;
+  bottom: var(--lift);
+  display: flex;
+  translate: -50%;
+  border-radius: 5px;
+  background: color-mix(in oklab, var(--card) 82%, transparent);
+  box-shadow: 0 0 0 1px var(--border);
+  color: var(--muted-foreground);
+  font: 600 1em / 1.15 var(--font-mono);
+  pointer-events: none;
+  animation: appear 0.5s;
+}
+
+.stamp.below { top: var(--lift); bottom: auto; }
+.stamp.asked { box-shadow: 0 0 0 1.5px var(--asked); color: var(--asked); }
+
+/* A Lamport number has two sizes. On a phone its two digits have to fit in 19px. */
+.stamp.lamport { padding: 1px 5px; font-size: 13px; }
+
+@media (max-width: 640px) {
+  .stamp.lamport { display: grid; min-width: 14px; padding: 2px 1px; font-size: 11px; line-height: 1; text-align: center; }
+}
+
+/* A vector has three forms: in a row, in a row with commas, and upright. */
+.stamp.vector { gap: var(--counter-gap); padding: 2px var(--counter-gap); font-size: 10px; }
+
+/* From 860px, events stay 56px apart, and four larger digits and their commas take 51px. */
+@container (min-width: 860px) {
+  .stamp.vector { gap: 0; font-size: 11.5px; }
+  .stamp span + span::before { content: ","; margin-inline: var(--comma-margin); font-weight: 400; }
+}
+
+/* A diagram is tight if a row may not fit. That's one with four counters, or any on a phone. */
+.four-counters { container-name: tight; }
+
+@media (max-width: 640px) {
+  .diagram:not(.thumbnail) { container-name: tight; --upright-lift: 14px; }
+}
+
+/* At 700px, events can be 45px apart, and a row of four counters takes 41px. So up to that width,
+   which takes in every phone, a tight diagram's vectors stand upright. Its lanes make room for two
+   stamps that face each other: each has its lift, a 1px outline, and 11px for each counter, which
+   is a 10px digit and a share of the padding. With four counters that's 132px, or 118px on a phone. */
+@container tight (max-width: 700px) {
+  .stamp.vector { flex-direction: column; gap: 0; padding: 1px 3px; line-height: 1; }
+
+  .plot {
+    --lift: var(--upright-lift);
+    --lane-height: max(96px, 2 * (var(--lift) + var(--lanes) * 11px + 1px));
+  }
 }
 
 /* High contrast would take away every fill and shadow, so the diagram takes the theme's colors itself.

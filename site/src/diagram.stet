@@ -11,21 +11,22 @@ pub table ClockKind | title: Str {
   lamport           | "Lamport"
 }
 
+// A stamp is the label beside an event that gives its clock. Awaited ones have room left for them,
+// so that they move no event when they come.
+pub type Stamps = hidden | awaited | shown(ClockKind)
+
 pub data Press { event: Int, pointer: PointerEvent }
 pub data Nudge { event: Int, distance: Int }
 
 const nudge_distance = 25
 
 // `on.pick` gives an event, and whether a pointer picked it. Other handlers go on the box that the
-// places are measured in. `awaits_clocks` leaves room for them, so that they move no event when
-// they come.
+// places are measured in.
 pub view Diagram(
   drawing: Drawing,
   highlight: Highlight = Highlight {},
   asked: [Int] = [],
-  shows_clocks: Bool = false,
-  awaits_clocks: Bool = false,
-  clock_kind: ClockKind = :vector,
+  stamps: Stamps = :hidden,
   is_small: Bool = false,
   is_enabled: Bool = false,
   can_drag: Bool = false,
@@ -36,13 +37,13 @@ pub view Diagram(
 ) {
   live history = drawing.history
   live strokes = highlight.strokes(@history)
-  live stamps = counters(@history, clock_kind)
+  live all_counters = if stamps is :shown(kind) { counters(@history, kind) } else { [] }
 
   <div
     class="diagram"
     class.thumbnail={is_small}
     class.crowded={is_crowded(@history)}
-    class.four-counters={(shows_clocks or awaits_clocks) and @history.process_count == 4}
+    class.four-counters={stamps != :hidden and @history.process_count == 4}
     role="group"
     aria-label="Message diagram"
     style.--lanes={@history.process_count}
@@ -97,13 +98,13 @@ pub view Diagram(
           >
             {@history.name(id)}
           </button>
-          if shows_clocks {
+          if stamps is :shown(kind) {
             <span
-              class="stamp {clock_kind.name}"
+              class="stamp {kind.name}"
               class.asked={asked.has(id)}
               class.below={has_arrow_above(@history, id)}
             >
-              for process, counter in @stamps[id] key process { <span>"{counter}"</span> }
+              for process, counter in @all_counters[id] key process { <span>"{counter}"</span> }
             </span>
           }
         </div>

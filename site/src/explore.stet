@@ -121,8 +121,7 @@ view Sandbox() {
     drawing={edit @scene.drawing}
     highlight={@highlight}
     asked={@scene.picked}
-    shows_clocks
-    clock_kind={@clock_kind}
+    stamps={:shown(@clock_kind)}
     on.pick={@scene.pick(value)}
   />
   <Apology shortfall={@scene.lacking}/>

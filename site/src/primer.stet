@@ -40,7 +40,7 @@ pub view Primer(on.close, children: view()) {
       drawing={example}
       highlight={Highlight { pair: (a1, c2) }}
       asked={[a1, c2]}
-      shows_clocks
+      stamps={:shown(:vector)}
     />
     <p>
       <b>"A1 is before C2,"</b>

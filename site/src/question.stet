@@ -65,8 +65,7 @@ pub view Question(round: Round, at: Int, edit draft: Draft, on.reply: Reply, on.
     drawing={edit @drawing}
     highlight={@highlight}
     asked={asked_events(round.kind, @puzzle)}
-    shows_clocks={@is_clock and @is_answered}
-    awaits_clocks={@is_clock}
+    stamps={if not @is_clock { :hidden } else if @is_answered { :shown(:vector) } else { :awaited }}
     is_enabled={@is_clock or @is_answered}
     can_drag={@is_answered}
     on.pick={if not @is_answered { @draft.toggle(@history, value) }}

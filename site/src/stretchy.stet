@@ -1,6 +1,6 @@
 // A diagram whose events can be dragged, and which glides to each new drawing of its history.
 // Give it a new `key` for a new history.
-import ./diagram { ClockKind, Diagram, Nudge, Press }
+import ./diagram { Diagram, Nudge, Press, Stamps }
 import ./drawing { Drawing, width }
 import ./highlights { Highlight }
 
@@ -19,9 +19,7 @@ pub view Stretchy(
   edit drawing: Drawing,
   highlight: Highlight,
   asked: [Int],
-  shows_clocks: Bool,
-  awaits_clocks: Bool = false,
-  clock_kind: ClockKind = :vector,
+  stamps: Stamps,
   is_enabled: Bool = true,
   can_drag: Bool = true,
   on.pick: Int,
@@ -92,9 +90,7 @@ pub view Stretchy(
     drawing={@shown}
     highlight={highlight}
     asked={asked}
-    shows_clocks={shows_clocks}
-    awaits_clocks={awaits_clocks}
-    clock_kind={clock_kind}
+    stamps={stamps}
     is_enabled={is_enabled}
     can_drag={can_drag}
     on.pick={pick(value.0, value.1)}
