@@ -46,6 +46,18 @@ test "no message arrives before it's sent at any point in a stretch, even an int
   expect read_picture(tab).dots != before.dots
 }
 
+test "picking an event in the middle of a stretch doesn't hold the stretch up" {
+  tab = exploring()
+  before = read_picture(tab)
+  tab.click("Stretch it")
+  wait(600ms)
+  tab.press_in("A1", "enter")
+  wait(400ms)
+  after = read_picture(tab)
+  wait(1s)
+  expect after != before and read_picture(tab) == after and tab.texts(css(".event.asked")) == ["A1"]
+}
+
 test "a send that's dragged off the edge pushes its receive along, and isn't picked" {
   tab = exploring()
   before = read_picture(tab)

@@ -12,8 +12,29 @@ const drag_threshold = 4.0
 // A finger that stays within this many pixels of where it landed is a tap.
 const tap_radius = 12.0
 
-// A drag starts again from `start` at each move, so that what it pushed springs back.
-data Drag { press: Press, start: Drawing, has_moved: Bool = false }
+// An event that a pointer is holding. A drag starts again from `start` at each move, so that what
+// it pushed springs back.
+data Hold { press: Press, start: Drawing, has_moved: Bool = false }
+
+// What a hold has turned out to be. A drag stays one, even if it comes back.
+type Gesture = mouse_press | tap | drag
+
+fn Hold.gesture(self) -> Gesture {
+  if @has_moved { :drag } else if @press.pointer.touch { :tap } else { :mouse_press }
+}
+
+// What the browser reports. A key's click comes from no pointer.
+type Signal = lift | pointer_click | key_click
+
+// When a press picks its event. A finger picks as it lifts, since each browser has its own idea of
+// which touches get a click. There's no gesture on a diagram that can't be dragged, so that goes by
+// the browser's rule for buttons.
+table picks(signal: Signal, gesture: Gesture?) -> Bool {
+  :lift          | some(:tap)                 => true
+  :pointer_click | some(:mouse_press) or none => true
+  :key_click     | _                          => true
+  _              | _                          => false
+}
 
 pub view Stretchy(
   edit drawing: Drawing,
@@ -25,8 +46,10 @@ pub view Stretchy(
   on.pick: Int,
 ) {
   var shown = @drawing
-  var drag: Drag? = none
-  var ignores_click = false
+  var hold: Hold? = none
+
+  // A click comes after its pointer has let go, so the gesture is kept until then.
+  var gesture: Gesture? = none
 
   task glide {
     restart on @drawing
@@ -50,40 +73,38 @@ pub view Stretchy(
     @drawing = next
   }
 
+  fn keep(held: Hold) { (@hold, @gesture) = (held, held.gesture()) }
+
   fn grab(press: Press) {
-    if not can_drag { return }
-    @drag = Drag { press, start: @shown }
-    @ignores_click = press.pointer.touch
+    if can_drag { keep(Hold { press, start: @shown }) }
   }
 
   fn follow(pointer: PointerEvent) {
-    held = copy @drag else return
+    held = copy @hold else return
     landing = held.press.pointer
     if pointer.id != landing.id or not (held.has_moved or is_drag(landing, pointer)) { return }
-    (@drag, @ignores_click) = (Drag { ..held, has_moved: true }, true)
+    keep(Hold { ..held, has_moved: true })
     pixels = pointer.client_x - landing.client_x
     distance = (pixels * F64(width) / pointer.width).round().to_int_clamped(-width, width)
     jump_to(held.start.dragged(held.press.event, held.start.places[held.press.event] + distance))
   }
 
-  // A finger picks as it lifts, since each browser has its own idea of which touches get a click.
   fn let_go(pointer: PointerEvent) {
-    held = copy @drag else return
+    held = copy @hold else return
     if pointer.id != held.press.pointer.id { return }
-    @drag = none
-    if pointer.touch and not held.has_moved { on.pick(held.press.event) }
+    @hold = none
+    if picks(:lift, held.gesture()) { on.pick(held.press.event) }
+  }
+
+  fn click(event: Int, is_by_pointer: Bool) {
+    signal: Signal = if is_by_pointer { :pointer_click } else { :key_click }
+    if picks(signal, @gesture.take()) { on.pick(event) }
   }
 
   fn nudge(by: Nudge) {
     if can_drag {
       jump_to(@shown.dragged(by.event, @shown.places[by.event] + by.distance))
     }
-  }
-
-  // The click that ends a drag doesn't pick the event, and a tap has picked it already.
-  fn pick(event: Int, is_by_pointer: Bool) {
-    if not (is_by_pointer and @ignores_click) { on.pick(event) }
-    @ignores_click = false
   }
 
   <Diagram
@@ -93,12 +114,12 @@ pub view Stretchy(
     stamps={stamps}
     is_enabled={is_enabled}
     can_drag={can_drag}
-    on.pick={pick(value.0, value.1)}
+    on.pick={click(value.0, value.1)}
     on.press={grab(value)}
     on.nudge={nudge(value)}
     on.pointermove={follow(event)}
     on.pointerup={let_go(event)}
-    on.pointercancel={@drag = none}
+    on.pointercancel={@hold = none}
   />
 }
 
