@@ -1,6 +1,6 @@
 import test_tabs { css, open_tab, role }
 import ./reader { expect_lanes, expect_relation, read_lines, read_picture, read_stamp }
-import ./samples { long_chain, tangle, textbook }
+import ./samples { long_chain, small_history, tangle, textbook }
 import ./student { apologies, draw, opened_with }
 
 with test_tabs
@@ -19,6 +19,19 @@ test "the textbook history is drawn, with its clocks and its chains" {
   expect_relation(tab, picture, "A1", "C4")
   chain = read_lines(tab, picture.dots, ".chain")
   expect chain.has(("A1", "B2")) and chain.has(("B4", "C3"))
+}
+
+test "the example in README.md works as it's shown" {
+  tab = opened_with(small_history)
+  for name in ["A1", "B2"] { tab.click(name) }
+
+  expect tab.texts(css(".fact")) == ["A1 happened before B2, by this chain:"]
+  expect tab.texts(css("[data-tone=chain]")) == ["A1", "B1", "B2"]
+  for name in ["A2", "B2"] { tab.click(name) }
+
+  expect tab.texts(css(".fact"))
+    == ["A2 and B2 are concurrent. No chain leads from either to the other."]
+  expect tab.texts(css(".counters")) == ["[2, 0]", "[1, 2]"]
 }
 
 test "a typed history stays through a change of size or tab, until New history" {
